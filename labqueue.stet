@@ -1,0 +1,1 @@
+// Sends teaching assistants to benches during a programming lab.

@@ -1,0 +1,99 @@
+// One queue of requests, kept in the order in which they should be served.
+
+must only panic explicitly
+
+// The server's own number for a student, such as a roll number.
+pub type Student = distinct Int
+
+// The server's own number for a bench.
+pub type Bench = distinct Int
+
+// The server's own number for a step of the lab sheet.
+pub type Step = distinct Int
+
+// A student's place in a queue.
+pub data Request {
+  student: Student,
+  bench: Bench,
+  step: Step,
+  // Whether this queue has already served the student.
+  is_repeat: Bool,
+}
+
+pub type Queue {
+  pub readonly requests: List<Request> = [],
+  pub readonly served: Set<Student> = Set(),
+}
+  // A student holds at most one place.
+  claim every i, a in @requests {
+    every j, b in @requests { i == j or a.student != b.student }
+  }
+  // First requests are ahead of repeat requests.
+  claim every i, a in @requests {
+    every j, b in @requests {
+      if i < j and a.is_repeat { b.is_repeat }
+    }
+  }
+  claim every request in @requests { request.is_repeat == @served.has(request.student) }
+
+pub fn Queue.new() -> Queue { Queue {} }
+
+// Returns how many requests are ahead of the student's, or none if they have no request.
+pub fn Queue.place(self, student: Student) -> Int? {
+  @requests.find_where(request => request.student == student)
+}
+
+// Adds a request behind the others of its kind, or edits the one that the student already has.
+pub fn Queue.ask(edit self, student: Student, bench: Bench, step: Step) {
+  claim identical(@served, old @served)
+  claim is_after_asking(old @requests, @requests, student, bench, step)
+
+  if @place(student) is some(at) {
+    @requests[at] = Request { ..@requests[at], bench, step }
+    return
+  }
+
+  is_repeat = @served.has(student)
+  first_repeat = @requests.find_where(request => request.is_repeat) else @requests.size
+  at = if is_repeat { @requests.size } else { first_repeat }
+  @requests.insert(at, Request { student, bench, step, is_repeat })
+}
+
+// An edit changes the bench and the step, and moves nobody. A new request leaves the others in
+// their order, and is only ahead of any if it's a first request and they are repeats.
+pub spec fn is_after_asking(
+  before: [Request],
+  after: [Request],
+  student: Student,
+  bench: Bench,
+  step: Step,
+) -> Bool {
+  if before.find_where(request => request.student == student) is some(at) {
+    return after == before.with_item_at(at, Request { ..before[at], bench, step })
+  }
+
+  at = after.find_where(request => request.student == student) else return false
+  after.without(at) == before
+    and after[at].bench == bench
+    and after[at].step == step
+    and every i in at + 1..after.size { after[i].is_repeat and not after[at].is_repeat }
+}
+
+// Drops the student's request, if there is one. That doesn't count as being served.
+pub fn Queue.withdraw(edit self, student: Student) {
+  claim @requests == (old @requests).filter(request => request.student != student)
+  claim identical(@served, old @served)
+
+  @requests.retain(request => request.student != student)
+}
+
+// Drops the student's request, and makes their later ones repeats.
+pub fn Queue.serve(edit self, student: Student) {
+  claim @requests == (old @requests).filter(request => request.student != student)
+  claim every other: Student {
+    @served.has(other) == (other == student or (old @served).has(other))
+  }
+
+  @withdraw(student)
+  @served.add(student)
+}
