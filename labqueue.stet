@@ -1,22 +1,42 @@
 // Sends teaching assistants to benches during a programming lab. The lab's server keeps the
 // terminals and the clock, reports what happens, and asks for each assistant's next visit.
 
+part src/rules
+
 // A panic would end the server, or lose it every student's place.
 must only panic explicitly
 
 import ./src/queue { Bench, Queue, Request, Step, Student, is_after_asking }
-
-// The two queues.
-pub type Kind = help | check
+import ./src/visits { Assistant, Kind, Visit, VisitId, Visits }
 
 // Why a call was refused. A call that's refused changes nothing.
-pub type Refusal = unknown_student
+pub type Refusal =
+  // The student hasn't been added, or has left.
+  | unknown_student
+  // The assistant hasn't been added, or has left.
+  | unknown_assistant
+  // No visit with that id is under way. It may have been reported already.
+  | unknown_visit
+  // An assistant has been sent for this request. Finish or abandon that visit first.
+  | being_visited
+
+// The steps that an assistant can handle.
+type Skills { helps_with: List<Step>, checks: List<Step> }
+
+fn Skills.cover(self, kind: Kind, step: Step) -> Bool {
+  match kind {
+    :help => @helps_with.has(step)
+    :check => @checks.has(step)
+  }
+}
 
 // One lab session.
 pub type Lab {
   present: Set<Student> = Set(),
   help: Queue = Queue.new(),
   checks: Queue = Queue.new(),
+  assistants: Map<Assistant, Skills> = Map(),
+  visits: Visits = Visits.new(),
 }
 
 export fn Lab.new() -> Lab { Lab {} }
@@ -36,15 +56,45 @@ export fn Lab.add_student(edit self, student: Student) { @present.add(student) }
 export fn Lab.remove_student(edit self, student: Student) fails Refusal {
   claim if fails { identical(self, old self) }
 
-  @withdraw(:help, student)
-  @withdraw(:check, student)
+  if not @present.has(student) { fail :unknown_student }
+  if @visits.of_student(student) is not none { fail :being_visited }
+  @help.withdraw(student)
+  @checks.withdraw(student)
   @present.swap_remove(student)
+}
+
+// Adds an assistant with the steps that they can help with and can check, or replaces those steps.
+// A visit that's under way goes on.
+export fn Lab.set_assistant(edit self, assistant: Assistant, helps_with: [Step], checks: [Step]) {
+  claim @assistants.get(assistant) is some(skills)
+    and skills.helps_with == helps_with
+    and skills.checks == checks
+
+  @assistants[assistant] = Skills { helps_with, checks }
+}
+
+// Reports that an assistant has left. If they were on a visit, it's abandoned.
+export fn Lab.remove_assistant(edit self, assistant: Assistant) fails Refusal {
+  claim if fails { identical(self, old self) }
+  claim every kind: Kind { @requests(kind) == (old self).requests(kind) }
+
+  if not @assistants.has(assistant) { fail :unknown_assistant }
+  if @visits.of_assistant(assistant) is some(visit) { @visits.end(visit.id) }
+  @assistants.swap_remove(assistant)
+}
+
+// Says why a student can't make, edit or withdraw a request now. One that's being visited has to
+// stay as it is, or its assistant could arrive to work that they can't handle.
+fn Lab.refusal_to_change(self, kind: Kind, student: Student) -> Refusal? {
+  if not @present.has(student) { return :unknown_student }
+  if @visits.of_student(student) is some(visit) and visit.kind == kind { return :being_visited }
+  none
 }
 
 // Puts a student in a queue. If they're already in it, this edits their request and keeps its
 // place.
 export fn Lab.ask(edit self, kind: Kind, student: Student, bench: Bench, step: Step) fails Refusal {
-  claim succeeds == (old @present).has(student)
+  claim succeeds == ((old self).refusal_to_change(kind, student) is none)
   claim if fails { identical(self, old self) }
   claim if succeeds {
     is_after_asking((old self).requests(kind), @requests(kind), student, bench, step)
@@ -54,7 +104,7 @@ export fn Lab.ask(edit self, kind: Kind, student: Student, bench: Bench, step: S
     other == kind or @requests(other) == (old self).requests(other)
   }
 
-  if not @present.has(student) { fail :unknown_student }
+  if @refusal_to_change(kind, student) is some(reason) { fail reason }
   @queue(kind).ask(student, bench, step)
 }
 
@@ -62,11 +112,67 @@ export fn Lab.ask(edit self, kind: Kind, student: Student, bench: Bench, step: S
 export fn Lab.withdraw(edit self, kind: Kind, student: Student) fails Refusal {
   claim if fails { identical(self, old self) }
 
-  if not @present.has(student) { fail :unknown_student }
+  if @refusal_to_change(kind, student) is some(reason) { fail reason }
   @queue(kind).withdraw(student)
 }
 
-// Returns a queue's requests in order of priority. They're borrowed until the lab next changes.
+// Sends an assistant on their next visit, or returns none if nothing that they can handle is
+// waiting. If they're on a visit already, it returns that one, so it's safe to call again.
+export fn Lab.next_visit(edit self, assistant: Assistant) -> Visit? fails Refusal {
+  spec was = old self
+  spec is_free = was.visits.of_assistant(assistant) is none
+
+  claim succeeds == was.assistants.has(assistant)
+  claim identical(self, Lab { ..was, visits: @visits })
+  claim if fails or not is_free or result is none { identical(self, was) }
+
+  // A free assistant is only left idle if there's nothing that they could take.
+  claim if succeeds and is_free and result is none {
+    every kind: Kind {
+      every request in was.requests(kind) { not was.could_take(assistant, kind, request) }
+    }
+  }
+
+  claim if succeeds and is_free and result is some(visit) {
+    visit.assistant == assistant
+      and @visits.under_way == was.visits.under_way + [visit]
+      and was.is_within_skills(visit)
+      and was.is_in_turn(visit)
+      and was.puts_first_requests_first(visit)
+  }
+
+  skills = @assistants.get(assistant) else fail :unknown_assistant
+  if @visits.of_assistant(assistant) is some(visit) { return visit }
+
+  help = @open_requests(:help, skills)
+  if not help.is_empty() { return @visits.start(assistant, :help, help[..1]) }
+  checks = @open_requests(:check, skills)
+  if not checks.is_empty() { return @visits.start(assistant, :check, checks[..1]) }
+  none
+}
+
+// Returns the requests that an assistant with these skills could take now, in order of priority.
+fn Lab.open_requests(self, kind: Kind, skills: Skills) -> List<Request> {
+  @requests(kind).filter(request => {
+    skills.cover(kind, request.step) and @visits.of_student(request.student) is none
+  })
+}
+
+// Calls off a visit, as when its assistant is called away or finds the bench empty. Its students
+// keep their places.
+export fn Lab.abandon_visit(edit self, id: VisitId) fails Refusal {
+  claim if fails { identical(self, old self) }
+  claim every kind: Kind { @requests(kind) == (old self).requests(kind) }
+
+  if @visits.with_id(id) is none { fail :unknown_visit }
+  @visits.end(id)
+}
+
+// Returns the visits that are under way. They're borrowed until the lab next changes.
+export fn Lab.visits_under_way(self) -> [Visit] { @visits.under_way }
+
+// Returns a queue's requests in order of priority, including those that are being visited. They're
+// borrowed until the lab next changes.
 export fn Lab.requests(self, kind: Kind) -> [Request] { @queue(kind).requests }
 
 // Returns how many requests are ahead of a student's, or none if they aren't in that queue.

@@ -37,3 +37,73 @@ test "a student who leaves is out of both queues, and can't ask" {
   expect lab.ask(each(Kind.all), 1, 1, 1) fails :unknown_student
   expect lab.remove_student(1) fails :unknown_student
 }
+
+const ann: Assistant = 101
+const bala: Assistant = 102
+const every_step: [Step; 3] = [1, 2, 3]
+
+// Makes a small lab in which Ann and Bala can handle everything.
+fn staffed_lab() -> Lab {
+  var lab = small_lab()
+  for assistant in [ann, bala] { lab.set_assistant(assistant, every_step, every_step) }
+  lab
+}
+
+// Returns the assistant's next visit, where there has to be one.
+fn Lab.send(edit self, assistant: Assistant) -> Visit {
+  @next_visit(assistant) else panic("there's no visit for assistant {assistant}")
+}
+
+fn students_in(visit: Visit) -> List<Student> { visit.requests.map(request => request.student) }
+
+test "an assistant passes over work that they can't handle, and it keeps its place" {
+  var lab = staffed_lab()
+  lab.set_assistant(ann, [2], [1])
+  lab.ask_all(:help, [1], 1)
+  lab.ask_all(:check, [2], 2)
+  expect lab.next_visit(ann) is none
+
+  lab.ask_all(:help, [3], 2)
+  expect students_in(lab.send(ann)) == [3]
+  expect students_in(lab.send(bala)) == [1]
+}
+
+test "asking again for a busy assistant returns the same visit" {
+  var lab = staffed_lab()
+  lab.ask_all(:check, [1, 2], 1)
+  visit = lab.send(ann)
+  expect lab.send(ann) == visit and lab.visits_under_way() == [visit]
+}
+
+test "a student in both queues is only visited by one assistant at a time" {
+  var lab = staffed_lab()
+  for kind in Kind.all { lab.ask_all(kind, [1], 1) }
+  expect lab.send(ann).kind == :help
+  expect lab.next_visit(bala) is none
+}
+
+test "a request that's being visited can't be changed, but the student's other one can" {
+  var lab = staffed_lab()
+  lab.ask_all(:help, [1], 1)
+  _ = lab.send(ann)
+  expect lab.ask(:help, 1, 1, 2) fails :being_visited
+  expect lab.withdraw(:help, 1) fails :being_visited
+  expect lab.remove_student(1) fails :being_visited
+  expect lab.ask(:check, 1, 1, 2) succeeds
+}
+
+test "a student keeps their place if their visit is abandoned or their assistant leaves" {
+  var lab = staffed_lab()
+  lab.ask_all(:check, [1, 2], 1)
+  visit = lab.send(ann)
+  if each(true, false) { lab.abandon_visit(visit.id) } else { lab.remove_assistant(ann) }
+  expect students_in(lab.send(bala)) == [1]
+  expect lab.abandon_visit(visit.id) fails :unknown_visit
+}
+
+test "an assistant who has left can't be sent" {
+  var lab = staffed_lab()
+  lab.remove_assistant(ann)
+  expect lab.next_visit(ann) fails :unknown_assistant
+  expect lab.remove_assistant(ann) fails :unknown_assistant
+}

@@ -1,0 +1,43 @@
+// The terms that the lab's claims are written in. None of this runs, and it's worded apart from
+// the code that it judges, so that one slip can't change both.
+
+part of labqueue
+
+// Whether the assistant has the skill for a request, and its student is free.
+spec fn Lab.could_take(self, assistant: Assistant, kind: Kind, request: Request) -> Bool {
+  skills = @assistants.get(assistant) else return false
+  steps = if kind == :help { skills.helps_with } else { skills.checks }
+  steps.has(request.step) and every visit in @visits.under_way {
+    every other in visit.requests { other.student != request.student }
+  }
+}
+
+// Everyone in the visit asked for its step, and its assistant can handle that.
+spec fn Lab.is_within_skills(self, visit: Visit) -> Bool {
+  every request in visit.requests {
+    @requests(visit.kind).has(request)
+      and request.step == visit.step
+      and @could_take(visit.assistant, visit.kind, request)
+  }
+}
+
+// The visit is led by the earliest request in its queue that its assistant could take.
+spec fn Lab.is_in_turn(self, visit: Visit) -> Bool {
+  queue = @requests(visit.kind)
+  at = queue.find_where(request => @could_take(visit.assistant, visit.kind, request))
+    else return false
+  visit.requests.size > 0 and visit.requests[0] == queue[at]
+}
+
+// If the visit has a repeat request, it leaves behind no first one that its assistant could take.
+spec fn Lab.puts_first_requests_first(self, visit: Visit) -> Bool {
+  every chosen in visit.requests {
+    every other in @requests(visit.kind) {
+      if chosen.is_repeat
+          and not other.is_repeat
+          and @could_take(visit.assistant, visit.kind, other) {
+        visit.requests.has(other)
+      }
+    }
+  }
+}

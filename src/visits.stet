@@ -1,0 +1,76 @@
+// The visits that are under way.
+
+must only panic explicitly
+
+import ./queue { Request, Step, Student }
+
+// The server's own number for an assistant.
+pub type Assistant = distinct Int
+
+// The library's number for a visit. A lab never uses one twice.
+pub type VisitId = distinct Int
+
+// The two queues.
+pub type Kind = help | check
+
+// Where an assistant is to go, and what for.
+pub data Visit {
+  id: VisitId,
+  assistant: Assistant,
+  kind: Kind,
+  step: Step,
+  // The students and their benches, in order of priority.
+  requests: List<Request>,
+}
+
+pub fn Visit.includes(self, student: Student) -> Bool {
+  @requests.any(request => request.student == student)
+}
+
+pub type Visits { pub readonly under_way: List<Visit> = [], started_count: Size = 0 }
+  claim every visit in @under_way { Int(visit.id) <= @started_count }
+  // Nobody is in two visits at once.
+  claim every i, a in @under_way {
+    every j, b in @under_way { i == j or are_apart(a, b) }
+  }
+
+spec fn are_apart(a: Visit, b: Visit) -> Bool {
+  a.id != b.id and a.assistant != b.assistant and every x in a.requests {
+    every y in b.requests { x.student != y.student }
+  }
+}
+
+pub fn Visits.new() -> Visits { Visits {} }
+
+pub fn Visits.with_id(self, id: VisitId) -> read Visit? {
+  @under_way.first_where(visit => visit.id == id)
+}
+
+pub fn Visits.of_assistant(self, assistant: Assistant) -> read Visit? {
+  @under_way.first_where(visit => visit.assistant == assistant)
+}
+
+pub fn Visits.of_student(self, student: Student) -> read Visit? {
+  @under_way.first_where(visit => visit.includes(student))
+}
+
+// Records a visit by a free assistant to free students, and returns it.
+pub fn Visits.start(edit self, assistant: Assistant, kind: Kind, requests: [Request]) -> Visit {
+  proved require @of_assistant(assistant) is none
+  proved require not requests.is_empty()
+  proved require every request in requests { @of_student(request.student) is none }
+  claim @under_way == old @under_way + [result]
+  claim result.assistant == assistant and result.kind == kind
+  claim result.requests == requests and result.step == requests[0].step
+
+  @started_count += 1
+  visit = Visit { id: VisitId(@started_count), assistant, kind, step: requests[0].step, requests }
+  @under_way.push(visit)
+  visit
+}
+
+pub fn Visits.end(edit self, id: VisitId) {
+  claim @under_way == (old @under_way).filter(visit => visit.id != id)
+
+  @under_way.retain(visit => visit.id != id)
+}
