@@ -19,6 +19,8 @@ pub type Refusal =
   | unknown_visit
   // An assistant has been sent for this request. Finish or abandon that visit first.
   | being_visited
+  // A student who was listed as unresolved wasn't in the visit.
+  | not_in_visit
 
 // The steps that an assistant can handle.
 type Skills { helps_with: List<Step>, checks: List<Step> }
@@ -158,6 +160,46 @@ fn Lab.open_requests(self, kind: Kind, skills: Skills) -> List<Request> {
   })
 }
 
+// Reports that a visit is over. `unresolved` lists the students who are still stuck, or whose work
+// wasn't accepted. The visit's other students are served, and leave its queue.
+//
+// A student who is still stuck goes to the back as a repeat request. One whose work wasn't accepted
+// leaves the queue, and asks again once they've mended it.
+export fn Lab.finish_visit(edit self, id: VisitId, unresolved: [Student]) fails Refusal {
+  spec was = old self
+
+  claim succeeds
+    == (was.visits.with_id(id) is some(visit)
+      and unresolved.all(student => visit.includes(student)))
+  claim if fails { identical(self, was) }
+  claim if succeeds { @visits.with_id(id) is none }
+
+  // A student only counts as checked if a check of theirs was accepted.
+  claim if succeeds and was.visits.with_id(id) is some(visit) {
+    every student: Student {
+      is_accepted = visit.kind == :check and visit.includes(student) and not unresolved.has(student)
+      @checks.served.has(student) == (is_accepted or was.checks.served.has(student))
+    }
+  }
+
+  visit = copy @visits.with_id(id) else fail :unknown_visit
+  if not unresolved.all(student => visit.includes(student)) { fail :not_in_visit }
+
+  @visits.end(id)
+  students = visit.requests.map(request => request.student)
+  match visit.kind {
+    :check => {
+      @checks.serve(students.filter(student => not unresolved.has(student)))
+      for student in unresolved { @checks.withdraw(student) }
+    }
+    :help => {
+      @help.serve(students)
+      request = visit.requests[0]
+      if unresolved.has(request.student) { @help.ask(request.student, request.bench, request.step) }
+    }
+  }
+}
+
 // Calls off a visit, as when its assistant is called away or finds the bench empty. Its students
 // keep their places.
 export fn Lab.abandon_visit(edit self, id: VisitId) fails Refusal {
@@ -166,6 +208,12 @@ export fn Lab.abandon_visit(edit self, id: VisitId) fails Refusal {
 
   if @visits.with_id(id) is none { fail :unknown_visit }
   @visits.end(id)
+}
+
+// Returns the students in the lab who have yet to have work accepted, whether or not they've asked
+// for a check.
+export fn Lab.unchecked_students(self) -> List<Student> {
+  @present.keys().filter(student => not @checks.served.has(student))
 }
 
 // Returns the visits that are under way. They're borrowed until the lab next changes.

@@ -107,3 +107,61 @@ test "an assistant who has left can't be sent" {
   expect lab.next_visit(ann) fails :unknown_assistant
   expect lab.remove_assistant(ann) fails :unknown_assistant
 }
+
+// Sends an assistant on a visit and finishes it. Returns the students that it was for.
+fn Lab.visit(edit self, assistant: Assistant, unresolved: [Student] = []) -> List<Student> {
+  visit = @send(assistant)
+  @finish_visit(visit.id, unresolved)
+  students_in(visit)
+}
+
+test "a first request goes before an earlier repeat, even if that student left and came back" {
+  var lab = staffed_lab()
+  lab.ask_all(:help, [1], 1)
+  expect lab.visit(ann) == [1] and lab.order(:help).is_empty()
+
+  lab.remove_student(1)
+  lab.add_student(1)
+  lab.ask_all(:help, [1], 2)
+  lab.ask_all(:help, [2], 3)
+  expect lab.visit(ann) == [2]
+  expect lab.visit(ann) == [1]
+}
+
+test "a student who is still stuck after a one-to-one visit goes to the back as a repeat" {
+  var lab = staffed_lab()
+  lab.ask_all(:help, [1], 1)
+  expect lab.visit(ann, unresolved: [1]) == [1]
+  lab.ask_all(:help, [2], 2)
+  expect lab.order(:help) == [2, 1]
+}
+
+test "only an accepted check counts, and a further one waits behind those who have none" {
+  var lab = staffed_lab()
+  lab.ask_all(:check, [1, 2], 1)
+  expect lab.visit(ann) == [1]
+  expect lab.visit(ann, unresolved: [2]) == [2]
+  expect lab.order(:check).is_empty()
+  expect lab.unchecked_students() == [2, 3, 4, 5, 6, 7, 8, 9]
+
+  lab.ask_all(:check, [1, 2], 1)
+  expect lab.order(:check) == [2, 1]
+}
+
+test "a report that arrives twice doesn't finish the assistant's next visit" {
+  var lab = staffed_lab()
+  lab.ask_all(:check, [1, 2], 1)
+  first = lab.send(ann)
+  lab.finish_visit(first.id, [])
+  second = lab.send(ann)
+  expect lab.finish_visit(first.id, []) fails :unknown_visit
+  expect lab.visits_under_way() == [second]
+}
+
+test "a report that names someone outside the visit is refused" {
+  var lab = staffed_lab()
+  lab.ask_all(:help, [1], 1)
+  visit = lab.send(ann)
+  expect lab.finish_visit(visit.id, [1, 2]) fails :not_in_visit
+  expect lab.visits_under_way() == [visit]
+}

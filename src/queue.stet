@@ -87,13 +87,13 @@ pub fn Queue.withdraw(edit self, student: Student) {
   @requests.retain(request => request.student != student)
 }
 
-// Drops the student's request, and makes their later ones repeats.
-pub fn Queue.serve(edit self, student: Student) {
-  claim @requests == (old @requests).filter(request => request.student != student)
-  claim every other: Student {
-    @served.has(other) == (other == student or (old @served).has(other))
+// Drops the students' requests, and makes their later ones repeats.
+pub fn Queue.serve(edit self, students: [Student]) {
+  claim @requests == (old @requests).filter(request => not students.has(request.student))
+  claim every student: Student {
+    @served.has(student) == (students.has(student) or (old @served).has(student))
   }
 
-  @withdraw(student)
-  @served.add(student)
+  @requests.retain(request => not students.has(request.student))
+  @served.extend(students)
 }

@@ -19,15 +19,14 @@ test "asking again edits the request and keeps its place" {
 
 test "a first request goes ahead of repeats, which stay in their order" {
   var queue = queue_of([1, 2, 3])
-  queue.serve(1)
-  queue.serve(2)
+  queue.serve([1, 2])
   for student in [Student(2), 1, 4] { queue.ask(student, 1, 1) }
   expect queue.order() == [3, 4, 2, 1]
 }
 
 test "withdrawing loses the place, but the next request is still a first one" {
   var queue = queue_of([1, 2, 3])
-  queue.serve(3)
+  queue.serve([3])
   queue.ask(3, 1, 1)
   queue.withdraw(1)
   expect queue.place(1) is none

@@ -21,7 +21,7 @@ pub data Visit {
   step: Step,
   // The students and their benches, in order of priority.
   requests: List<Request>,
-}
+} where requests.size > 0
 
 pub fn Visit.includes(self, student: Student) -> Bool {
   @requests.any(request => request.student == student)
