@@ -6,6 +6,7 @@ part src/rules
 // A panic would end the server, or lose it every student's place.
 must only panic explicitly
 
+import ./src/groups { GroupSize, form_group }
 import ./src/queue { Bench, Queue, Request, Step, Student, is_after_asking }
 import ./src/visits { Assistant, Kind, Visit, VisitId, Visits }
 
@@ -22,6 +23,15 @@ pub type Refusal =
   // A student who was listed as unresolved wasn't in the visit.
   | not_in_visit
 
+// How a lab is run.
+pub data Settings {
+  // The most students in one help visit. With 1, there are no groups.
+  max_group_size: Int,
+}
+
+// Why a lab couldn't be made.
+pub type BadSettings = group_size_below_one
+
 // The steps that an assistant can handle.
 type Skills { helps_with: List<Step>, checks: List<Step> }
 
@@ -34,6 +44,7 @@ fn Skills.cover(self, kind: Kind, step: Step) -> Bool {
 
 // One lab session.
 pub type Lab {
+  max_group_size: GroupSize,
   present: Set<Student> = Set(),
   help: Queue = Queue.new(),
   checks: Queue = Queue.new(),
@@ -41,7 +52,13 @@ pub type Lab {
   visits: Visits = Visits.new(),
 }
 
-export fn Lab.new() -> Lab { Lab {} }
+// Makes a lab with nobody in it.
+export fn Lab.new(settings: Settings) -> Lab fails BadSettings {
+  claim if succeeds { result.max_group_size == settings.max_group_size }
+
+  max_group_size = GroupSize.of(settings.max_group_size) else fail :group_size_below_one
+  Lab { max_group_size }
+}
 
 fn Lab.queue(self, kind: Kind) -> edit Queue {
   match kind {
@@ -139,6 +156,7 @@ export fn Lab.next_visit(edit self, assistant: Assistant) -> Visit? fails Refusa
     visit.assistant == assistant
       and @visits.under_way == was.visits.under_way + [visit]
       and was.is_within_skills(visit)
+      and visit.requests.size <= if visit.kind == :help { was.max_group_size } else { 1 }
       and was.is_in_turn(visit)
       and was.puts_first_requests_first(visit)
   }
@@ -147,7 +165,10 @@ export fn Lab.next_visit(edit self, assistant: Assistant) -> Visit? fails Refusa
   if @visits.of_assistant(assistant) is some(visit) { return visit }
 
   help = @open_requests(:help, skills)
-  if not help.is_empty() { return @visits.start(assistant, :help, help[..1]) }
+  if not help.is_empty() {
+    return @visits.start(assistant, :help, form_group(help, @max_group_size))
+  }
+
   checks = @open_requests(:check, skills)
   if not checks.is_empty() { return @visits.start(assistant, :check, checks[..1]) }
   none
@@ -163,8 +184,9 @@ fn Lab.open_requests(self, kind: Kind, skills: Skills) -> List<Request> {
 // Reports that a visit is over. `unresolved` lists the students who are still stuck, or whose work
 // wasn't accepted. The visit's other students are served, and leave its queue.
 //
-// A student who is still stuck goes to the back as a repeat request. One whose work wasn't accepted
-// leaves the queue, and asks again once they've mended it.
+// A student who is still stuck keeps their priority after a group visit, and goes to the back as a
+// repeat request after a one-to-one visit. One whose work wasn't accepted leaves the queue, and
+// asks again once they've mended it.
 export fn Lab.finish_visit(edit self, id: VisitId, unresolved: [Student]) fails Refusal {
   spec was = old self
 
@@ -173,6 +195,16 @@ export fn Lab.finish_visit(edit self, id: VisitId, unresolved: [Student]) fails 
       and unresolved.all(student => visit.includes(student)))
   claim if fails { identical(self, was) }
   claim if succeeds { @visits.with_id(id) is none }
+
+  // After a group visit, only those who were helped leave the queue. Everyone else stays in the
+  // same order, and no first request becomes a repeat.
+  claim if succeeds and was.visits.with_id(id) is some(visit) and is_group_help(visit) {
+    staying = was.help.requests.filter(request => {
+      unresolved.has(request.student) or not visit.includes(request.student)
+    })
+
+    have_same_priorities(@help.requests, staying)
+  }
 
   // A student only counts as checked if a check of theirs was accepted.
   claim if succeeds and was.visits.with_id(id) is some(visit) {
@@ -187,15 +219,28 @@ export fn Lab.finish_visit(edit self, id: VisitId, unresolved: [Student]) fails 
 
   @visits.end(id)
   students = visit.requests.map(request => request.student)
+  resolved = students.filter(student => not unresolved.has(student))
   match visit.kind {
     :check => {
-      @checks.serve(students.filter(student => not unresolved.has(student)))
+      @checks.serve(resolved)
       for student in unresolved { @checks.withdraw(student) }
+    }
+    :help if visit.is_group() => {
+      @help.serve(resolved)
+      prove every student: Student {
+        resolved.has(student) == (visit.includes(student) and not unresolved.has(student))
+      }
+
+      prove @help.requests == was.help.requests.filter(request => {
+        unresolved.has(request.student) or not visit.includes(request.student)
+      })
+
+      @help.mark_tried_group(unresolved)
     }
     :help => {
       @help.serve(students)
       request = visit.requests[0]
-      if unresolved.has(request.student) { @help.ask(request.student, request.bench, request.step) }
+      if resolved.is_empty() { @help.ask(request.student, request.bench, request.step) }
     }
   }
 }

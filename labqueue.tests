@@ -1,6 +1,8 @@
+const usual_settings = Settings { max_group_size: 3 }
+
 // Makes a lab with the students 1 to 9.
 fn small_lab() -> Lab {
-  var lab = Lab.new()
+  var lab = Lab.new(usual_settings)
   for number in 1..=9 { lab.add_student(Student(number)) }
   lab
 }
@@ -164,4 +166,69 @@ test "a report that names someone outside the visit is refused" {
   visit = lab.send(ann)
   expect lab.finish_visit(visit.id, [1, 2]) fails :not_in_visit
   expect lab.visits_under_way() == [visit]
+}
+
+test "a group has to have room for a student" {
+  settings = Settings { ..usual_settings, max_group_size: each(0, -1) }
+  expect Lab.new(settings) fails :group_size_below_one
+}
+
+test "students on the same step share a visit, up to the group's size" {
+  var lab = staffed_lab()
+  lab.ask_all(:help, [1], 1)
+  lab.ask_all(:help, [2], 2)
+  lab.ask_all(:help, [3, 4, 5], 1)
+  expect students_in(lab.send(ann)) == [1, 3, 4]
+  expect lab.visit(bala) == [2]
+  expect lab.visit(bala) == [5]
+}
+
+test "checks are never shared" {
+  var lab = staffed_lab()
+  lab.ask_all(:check, [1, 2], 1)
+  expect lab.visit(ann) == [1]
+}
+
+test "a repeat request only takes a spare seat if no first request is left waiting" {
+  var lab = staffed_lab()
+  lab.ask_all(:help, [1], 1)
+  expect lab.visit(ann, unresolved: [1]) == [1]
+  lab.ask_all(:help, [2], 1)
+  lab.ask_all(:help, [3], 2)
+  expect lab.visit(ann) == [2]
+  expect lab.visit(ann) == [3]
+
+  lab.ask_all(:help, [4], 1)
+  expect lab.visit(ann) == [4, 1]
+}
+
+test "those still stuck after a group keep their priority, and are seen alone in their turn" {
+  var lab = staffed_lab()
+  lab.ask_all(:help, [1, 2], 1)
+  lab.ask_all(:help, [3], 2)
+  lab.ask_all(:help, [4, 5], 1)
+  expect lab.visit(ann, unresolved: [4, 1]) == [1, 2, 4]
+  expect lab.order(:help) == [1, 3, 4, 5]
+  expect lab.requests(:help).all(request => not request.is_repeat)
+  for student in [Student(1), 3, 4, 5] { expect lab.visit(ann) == [student] }
+}
+
+test "a student who has tried a group isn't passed over for a seat in another" {
+  var lab = staffed_lab()
+  lab.ask_all(:help, [1], 1)
+  lab.ask_all(:help, [2], 2)
+  lab.ask_all(:help, [3], 1)
+  expect lab.visit(ann, unresolved: [3]) == [1, 3]
+  lab.ask_all(:help, [2, 4, 5], 1)
+  expect lab.visit(ann) == [2, 3, 4]
+}
+
+test "a group that's never helped doesn't hold up those behind it for ever" {
+  var lab = staffed_lab()
+  lab.ask_all(:help, [1, 2], 1)
+  lab.ask_all(:help, [3], 2)
+  expect lab.visit(ann, unresolved: [1, 2]) == [1, 2]
+  expect lab.visit(ann, unresolved: [1]) == [1]
+  expect lab.visit(ann, unresolved: [2]) == [2]
+  expect lab.visit(ann) == [3]
 }

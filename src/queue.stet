@@ -18,6 +18,8 @@ pub data Request {
   step: Step,
   // Whether this queue has already served the student.
   is_repeat: Bool,
+  // Whether the student was still stuck after a group visit for this request.
+  has_tried_group: Bool = false,
 }
 
 pub type Queue {
@@ -28,13 +30,17 @@ pub type Queue {
   claim every i, a in @requests {
     every j, b in @requests { i == j or a.student != b.student }
   }
-  // First requests are ahead of repeat requests.
-  claim every i, a in @requests {
-    every j, b in @requests {
+  claim firsts_are_ahead(@requests)
+  claim every request in @requests { request.is_repeat == @served.has(request.student) }
+
+// First requests are ahead of repeat requests.
+pub spec fn firsts_are_ahead(requests: [Request]) -> Bool {
+  every i, a in requests {
+    every j, b in requests {
       if i < j and a.is_repeat { b.is_repeat }
     }
   }
-  claim every request in @requests { request.is_repeat == @served.has(request.student) }
+}
 
 pub fn Queue.new() -> Queue { Queue {} }
 
@@ -96,4 +102,16 @@ pub fn Queue.serve(edit self, students: [Student]) {
 
   @requests.retain(request => not students.has(request.student))
   @served.extend(students)
+}
+
+// Notes that a group visit didn't help these students. Nobody moves.
+pub fn Queue.mark_tried_group(edit self, students: [Student]) {
+  claim @requests == (old @requests).map(request => marked(request, students))
+  claim identical(@served, old @served)
+
+  @requests = @requests.map(request => marked(request, students))
+}
+
+fn marked(request: Request, students: [Student]) -> Request {
+  Request { ..request, has_tried_group: request.has_tried_group or students.has(request.student) }
 }

@@ -41,3 +41,12 @@ spec fn Lab.puts_first_requests_first(self, visit: Visit) -> Bool {
     }
   }
 }
+
+spec fn is_group_help(visit: Visit) -> Bool { visit.kind == :help and visit.requests.size >= 2 }
+
+// The same students are in the same order, and the same ones are repeats.
+spec fn have_same_priorities(a: [Request], b: [Request]) -> Bool {
+  a.size == b.size and every i in 0..a.size {
+    a[i].student == b[i].student and a[i].is_repeat == b[i].is_repeat
+  }
+}

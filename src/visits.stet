@@ -27,6 +27,8 @@ pub fn Visit.includes(self, student: Student) -> Bool {
   @requests.any(request => request.student == student)
 }
 
+pub fn Visit.is_group(self) -> Bool { @requests.size > 1 }
+
 pub type Visits { pub readonly under_way: List<Visit> = [], started_count: Size = 0 }
   claim every visit in @under_way { Int(visit.id) <= @started_count }
   // Nobody is in two visits at once.

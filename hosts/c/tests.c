@@ -13,6 +13,11 @@
   } while (0)
 
 enum { HELP = labqueue_Kind_help, CHECK = labqueue_Kind_check };
+enum { ANN = 101 };
+
+static const labqueue_Settings usual_settings = {.max_group_size = 3};
+static const labqueue_IntSlice every_step = {(const int64_t[]){1, 2, 3}, 3};
+static const labqueue_IntSlice empty = {NULL, 0};
 
 static bool is_ok(labqueue_NothingOrRefusal result) {
   return result.kind == labqueue_NothingOrRefusal_ok;
@@ -24,8 +29,9 @@ static bool is_refused(labqueue_NothingOrRefusal result, labqueue_Refusal reason
 
 // Makes a lab whose students are numbered from 1.
 static labqueue_Lab new_lab(int students) {
-  labqueue_Lab lab;
-  labqueue_Lab_new(&lab);
+  labqueue_LabOrBadSettings made = labqueue_Lab_new(&usual_settings);
+  EXPECT(made.kind == labqueue_LabOrBadSettings_ok);
+  labqueue_Lab lab = made.ok;
   for (int student = 1; student <= students; student++) labqueue_Lab_add_student(&lab, student);
   return lab;
 }
@@ -46,7 +52,39 @@ static void test_an_edit_keeps_its_place(void) {
   labqueue_drop_Lab(&lab);
 }
 
+// Returns the assistant's next visit, where there has to be one. The caller frees it.
+static labqueue_Visit send(labqueue_Lab *lab, int64_t assistant) {
+  labqueue_VisitOrNoneOrRefusal next = labqueue_Lab_next_visit(lab, assistant);
+  EXPECT(next.kind == labqueue_VisitOrNoneOrRefusal_ok && next.ok.is_some);
+  return next.ok.value;
+}
+
+static void test_a_group_visit(void) {
+  labqueue_Lab lab = new_lab(3);
+  labqueue_Lab_set_assistant(&lab, ANN, every_step, empty);
+  EXPECT(is_ok(labqueue_Lab_ask(&lab, HELP, 1, 10, 2)));
+  EXPECT(is_ok(labqueue_Lab_ask(&lab, HELP, 2, 20, 1)));
+  EXPECT(is_ok(labqueue_Lab_ask(&lab, HELP, 3, 30, 2)));
+
+  labqueue_Visit group = send(&lab, ANN);
+  EXPECT(group.assistant == ANN && group.kind == HELP && group.step == 2);
+  EXPECT(group.requests.size == 2);
+  EXPECT(group.requests.data[0].bench == 10 && group.requests.data[1].bench == 30);
+
+  labqueue_IntSlice still_stuck = {(const int64_t[]){1}, 1};
+  EXPECT(is_ok(labqueue_Lab_finish_visit(&lab, group.id, still_stuck)));
+  EXPECT(is_refused(labqueue_Lab_finish_visit(&lab, group.id, empty),
+                    labqueue_Refusal_unknown_visit));
+
+  labqueue_Visit alone = send(&lab, ANN);
+  EXPECT(alone.requests.size == 1 && alone.requests.data[0].student == 1);
+  labqueue_drop_Visit(&group);
+  labqueue_drop_Visit(&alone);
+  labqueue_drop_Lab(&lab);
+}
+
 int main(void) {
   test_an_edit_keeps_its_place();
+  test_a_group_visit();
   puts("The C tests passed.");
 }
