@@ -7,6 +7,7 @@ part src/rules
 must only panic explicitly
 
 import ./src/groups { GroupSize, form_group }
+import ./src/lengths { Lengths, learned }
 import ./src/queue { Bench, Queue, Request, Step, Student, is_after_asking }
 import ./src/visits { Assistant, Kind, Visit, VisitId, Visits }
 
@@ -27,10 +28,12 @@ pub type Refusal =
 pub data Settings {
   // The most students in one help visit. With 1, there are no groups.
   max_group_size: Int,
+  // First guesses, which finished visits then correct.
+  lengths: Lengths,
 }
 
 // Why a lab couldn't be made.
-pub type BadSettings = group_size_below_one
+pub type BadSettings = group_size_below_one | length_not_positive
 
 // The steps that an assistant can handle.
 type Skills { helps_with: List<Step>, checks: List<Step> }
@@ -45,19 +48,22 @@ fn Skills.cover(self, kind: Kind, step: Step) -> Bool {
 // One lab session.
 pub type Lab {
   max_group_size: GroupSize,
+  lengths: Lengths,
   present: Set<Student> = Set(),
   help: Queue = Queue.new(),
   checks: Queue = Queue.new(),
   assistants: Map<Assistant, Skills> = Map(),
   visits: Visits = Visits.new(),
 }
+  claim @lengths.are_positive()
 
 // Makes a lab with nobody in it.
 export fn Lab.new(settings: Settings) -> Lab fails BadSettings {
   claim if succeeds { result.max_group_size == settings.max_group_size }
 
   max_group_size = GroupSize.of(settings.max_group_size) else fail :group_size_below_one
-  Lab { max_group_size }
+  if not settings.lengths.are_positive() { fail :length_not_positive }
+  Lab { max_group_size, lengths: settings.lengths }
 }
 
 fn Lab.queue(self, kind: Kind) -> edit Queue {
@@ -137,7 +143,7 @@ export fn Lab.withdraw(edit self, kind: Kind, student: Student) fails Refusal {
 
 // Sends an assistant on their next visit, or returns none if nothing that they can handle is
 // waiting. If they're on a visit already, it returns that one, so it's safe to call again.
-export fn Lab.next_visit(edit self, assistant: Assistant) -> Visit? fails Refusal {
+export fn Lab.next_visit(edit self, assistant: Assistant, now: Moment) -> Visit? fails Refusal {
   spec was = old self
   spec is_free = was.visits.of_assistant(assistant) is none
 
@@ -166,11 +172,11 @@ export fn Lab.next_visit(edit self, assistant: Assistant) -> Visit? fails Refusa
 
   help = @open_requests(:help, skills)
   if not help.is_empty() {
-    return @visits.start(assistant, :help, form_group(help, @max_group_size))
+    return @visits.start(assistant, :help, form_group(help, @max_group_size), now)
   }
 
   checks = @open_requests(:check, skills)
-  if not checks.is_empty() { return @visits.start(assistant, :check, checks[..1]) }
+  if not checks.is_empty() { return @visits.start(assistant, :check, checks[..1], now) }
   none
 }
 
@@ -187,7 +193,8 @@ fn Lab.open_requests(self, kind: Kind, skills: Skills) -> List<Request> {
 // A student who is still stuck keeps their priority after a group visit, and goes to the back as a
 // repeat request after a one-to-one visit. One whose work wasn't accepted leaves the queue, and
 // asks again once they've mended it.
-export fn Lab.finish_visit(edit self, id: VisitId, unresolved: [Student]) fails Refusal {
+export fn Lab.finish_visit(edit self, id: VisitId, unresolved: [Student], now: Moment)
+    fails Refusal {
   spec was = old self
 
   claim succeeds
@@ -218,6 +225,9 @@ export fn Lab.finish_visit(edit self, id: VisitId, unresolved: [Student]) fails 
   if not unresolved.all(student => visit.includes(student)) { fail :not_in_visit }
 
   @visits.end(id)
+  edit typical = @lengths.of_visit(visit.kind, visit.requests.size)
+  typical = learned(typical, now - visit.started)
+
   students = visit.requests.map(request => request.student)
   resolved = students.filter(student => not unresolved.has(student))
   match visit.kind {
@@ -246,7 +256,7 @@ export fn Lab.finish_visit(edit self, id: VisitId, unresolved: [Student]) fails 
 }
 
 // Calls off a visit, as when its assistant is called away or finds the bench empty. Its students
-// keep their places.
+// keep their places, and nothing is learned from its length.
 export fn Lab.abandon_visit(edit self, id: VisitId) fails Refusal {
   claim if fails { identical(self, old self) }
   claim every kind: Kind { @requests(kind) == (old self).requests(kind) }
@@ -260,6 +270,9 @@ export fn Lab.abandon_visit(edit self, id: VisitId) fails Refusal {
 export fn Lab.unchecked_students(self) -> List<Student> {
   @present.keys().filter(student => not @checks.served.has(student))
 }
+
+// Returns what the lab has learned so far about how long visits take.
+export fn Lab.typical_lengths(self) -> Lengths { @lengths }
 
 // Returns the visits that are under way. They're borrowed until the lab next changes.
 export fn Lab.visits_under_way(self) -> [Visit] { @visits.under_way }

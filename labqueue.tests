@@ -1,4 +1,6 @@
-const usual_settings = Settings { max_group_size: 3 }
+const start = Moment.epoch()
+const guesses = Lengths { one_to_one: 5m, group: 8m, check: 4m }
+const usual_settings = Settings { max_group_size: 3, lengths: guesses }
 
 // Makes a lab with the students 1 to 9.
 fn small_lab() -> Lab {
@@ -52,8 +54,8 @@ fn staffed_lab() -> Lab {
 }
 
 // Returns the assistant's next visit, where there has to be one.
-fn Lab.send(edit self, assistant: Assistant) -> Visit {
-  @next_visit(assistant) else panic("there's no visit for assistant {assistant}")
+fn Lab.send(edit self, assistant: Assistant, now: Moment = start) -> Visit {
+  @next_visit(assistant, now) else panic("there's no visit for assistant {assistant}")
 }
 
 fn students_in(visit: Visit) -> List<Student> { visit.requests.map(request => request.student) }
@@ -63,7 +65,7 @@ test "an assistant passes over work that they can't handle, and it keeps its pla
   lab.set_assistant(ann, [2], [1])
   lab.ask_all(:help, [1], 1)
   lab.ask_all(:check, [2], 2)
-  expect lab.next_visit(ann) is none
+  expect lab.next_visit(ann, start) is none
 
   lab.ask_all(:help, [3], 2)
   expect students_in(lab.send(ann)) == [3]
@@ -81,7 +83,7 @@ test "a student in both queues is only visited by one assistant at a time" {
   var lab = staffed_lab()
   for kind in Kind.all { lab.ask_all(kind, [1], 1) }
   expect lab.send(ann).kind == :help
-  expect lab.next_visit(bala) is none
+  expect lab.next_visit(bala, start) is none
 }
 
 test "a request that's being visited can't be changed, but the student's other one can" {
@@ -106,14 +108,14 @@ test "a student keeps their place if their visit is abandoned or their assistant
 test "an assistant who has left can't be sent" {
   var lab = staffed_lab()
   lab.remove_assistant(ann)
-  expect lab.next_visit(ann) fails :unknown_assistant
+  expect lab.next_visit(ann, start) fails :unknown_assistant
   expect lab.remove_assistant(ann) fails :unknown_assistant
 }
 
 // Sends an assistant on a visit and finishes it. Returns the students that it was for.
 fn Lab.visit(edit self, assistant: Assistant, unresolved: [Student] = []) -> List<Student> {
   visit = @send(assistant)
-  @finish_visit(visit.id, unresolved)
+  @finish_visit(visit.id, unresolved, start)
   students_in(visit)
 }
 
@@ -154,9 +156,9 @@ test "a report that arrives twice doesn't finish the assistant's next visit" {
   var lab = staffed_lab()
   lab.ask_all(:check, [1, 2], 1)
   first = lab.send(ann)
-  lab.finish_visit(first.id, [])
+  lab.finish_visit(first.id, [], start)
   second = lab.send(ann)
-  expect lab.finish_visit(first.id, []) fails :unknown_visit
+  expect lab.finish_visit(first.id, [], start) fails :unknown_visit
   expect lab.visits_under_way() == [second]
 }
 
@@ -164,7 +166,7 @@ test "a report that names someone outside the visit is refused" {
   var lab = staffed_lab()
   lab.ask_all(:help, [1], 1)
   visit = lab.send(ann)
-  expect lab.finish_visit(visit.id, [1, 2]) fails :not_in_visit
+  expect lab.finish_visit(visit.id, [1, 2], start) fails :not_in_visit
   expect lab.visits_under_way() == [visit]
 }
 
@@ -231,4 +233,30 @@ test "a group that's never helped doesn't hold up those behind it for ever" {
   expect lab.visit(ann, unresolved: [1]) == [1]
   expect lab.visit(ann, unresolved: [2]) == [2]
   expect lab.visit(ann) == [3]
+}
+
+test "a guess has to be longer than nothing" {
+  var lengths = guesses
+  lengths.of_visit(each(Kind.all), each(1, 2)) = each(0s, -1s)
+  expect Lab.new(Settings { ..usual_settings, lengths }) fails :length_not_positive
+}
+
+test "each sort of visit has a typical length of its own" {
+  var lab = staffed_lab()
+  lab.ask_all(:help, [1], 1)
+  lab.finish_visit(lab.send(ann, start).id, [], start + 10m)
+  expect lab.typical_lengths() == Lengths { ..guesses, one_to_one: 6m }
+
+  lab.ask_all(:help, [2, 3], 1)
+  lab.finish_visit(lab.send(ann, start + 10m).id, [], start + 13m)
+  lab.ask_all(:check, [1], 1)
+  lab.finish_visit(lab.send(ann, start + 13m).id, [1], start + 22m)
+  expect lab.typical_lengths() == Lengths { one_to_one: 6m, group: 7m, check: 5m }
+}
+
+test "a visit still finishes if the clock was set back" {
+  var lab = staffed_lab()
+  lab.ask_all(:help, [1], 1)
+  lab.finish_visit(lab.send(ann, start + 10m).id, [], start)
+  expect lab.order(:help).is_empty() and lab.typical_lengths() == guesses
 }

@@ -21,6 +21,7 @@ pub data Visit {
   step: Step,
   // The students and their benches, in order of priority.
   requests: List<Request>,
+  started: Moment,
 } where requests.size > 0
 
 pub fn Visit.includes(self, student: Student) -> Bool {
@@ -57,16 +58,23 @@ pub fn Visits.of_student(self, student: Student) -> read Visit? {
 }
 
 // Records a visit by a free assistant to free students, and returns it.
-pub fn Visits.start(edit self, assistant: Assistant, kind: Kind, requests: [Request]) -> Visit {
+pub fn Visits.start(
+  edit self,
+  assistant: Assistant,
+  kind: Kind,
+  requests: [Request],
+  now: Moment,
+) -> Visit {
   proved require @of_assistant(assistant) is none
   proved require not requests.is_empty()
   proved require every request in requests { @of_student(request.student) is none }
   claim @under_way == old @under_way + [result]
-  claim result.assistant == assistant and result.kind == kind
+  claim result.assistant == assistant and result.kind == kind and result.started == now
   claim result.requests == requests and result.step == requests[0].step
 
   @started_count += 1
-  visit = Visit { id: VisitId(@started_count), assistant, kind, step: requests[0].step, requests }
+  id = VisitId(@started_count)
+  visit = Visit { id, assistant, kind, step: requests[0].step, requests, started: now }
   @under_way.push(visit)
   visit
 }

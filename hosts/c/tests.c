@@ -15,7 +15,12 @@
 enum { HELP = labqueue_Kind_help, CHECK = labqueue_Kind_check };
 enum { ANN = 101 };
 
-static const labqueue_Settings usual_settings = {.max_group_size = 3};
+#define MINUTE INT64_C(60000000)
+
+static const labqueue_Settings usual_settings = {
+    .max_group_size = 3,
+    .lengths = {.one_to_one = 5 * MINUTE, .group = 8 * MINUTE, .check = 4 * MINUTE},
+};
 static const labqueue_IntSlice every_step = {(const int64_t[]){1, 2, 3}, 3};
 static const labqueue_IntSlice empty = {NULL, 0};
 
@@ -53,8 +58,8 @@ static void test_an_edit_keeps_its_place(void) {
 }
 
 // Returns the assistant's next visit, where there has to be one. The caller frees it.
-static labqueue_Visit send(labqueue_Lab *lab, int64_t assistant) {
-  labqueue_VisitOrNoneOrRefusal next = labqueue_Lab_next_visit(lab, assistant);
+static labqueue_Visit send(labqueue_Lab *lab, int64_t assistant, labqueue_Moment now) {
+  labqueue_VisitOrNoneOrRefusal next = labqueue_Lab_next_visit(lab, assistant, now);
   EXPECT(next.kind == labqueue_VisitOrNoneOrRefusal_ok && next.ok.is_some);
   return next.ok.value;
 }
@@ -66,25 +71,35 @@ static void test_a_group_visit(void) {
   EXPECT(is_ok(labqueue_Lab_ask(&lab, HELP, 2, 20, 1)));
   EXPECT(is_ok(labqueue_Lab_ask(&lab, HELP, 3, 30, 2)));
 
-  labqueue_Visit group = send(&lab, ANN);
+  labqueue_Visit group = send(&lab, ANN, 0);
   EXPECT(group.assistant == ANN && group.kind == HELP && group.step == 2);
   EXPECT(group.requests.size == 2);
   EXPECT(group.requests.data[0].bench == 10 && group.requests.data[1].bench == 30);
 
   labqueue_IntSlice still_stuck = {(const int64_t[]){1}, 1};
-  EXPECT(is_ok(labqueue_Lab_finish_visit(&lab, group.id, still_stuck)));
-  EXPECT(is_refused(labqueue_Lab_finish_visit(&lab, group.id, empty),
+  EXPECT(is_ok(labqueue_Lab_finish_visit(&lab, group.id, still_stuck, 3 * MINUTE)));
+  EXPECT(labqueue_Lab_typical_lengths(&lab).group == 7 * MINUTE);
+  EXPECT(is_refused(labqueue_Lab_finish_visit(&lab, group.id, empty, 3 * MINUTE),
                     labqueue_Refusal_unknown_visit));
 
-  labqueue_Visit alone = send(&lab, ANN);
+  labqueue_Visit alone = send(&lab, ANN, 3 * MINUTE);
   EXPECT(alone.requests.size == 1 && alone.requests.data[0].student == 1);
   labqueue_drop_Visit(&group);
   labqueue_drop_Visit(&alone);
   labqueue_drop_Lab(&lab);
 }
 
+static void test_bad_settings_are_refused(void) {
+  labqueue_Settings settings = usual_settings;
+  settings.lengths.check = 0;
+  labqueue_LabOrBadSettings made = labqueue_Lab_new(&settings);
+  EXPECT(made.kind == labqueue_LabOrBadSettings_failed);
+  EXPECT(made.failed == labqueue_BadSettings_length_not_positive);
+}
+
 int main(void) {
   test_an_edit_keeps_its_place();
   test_a_group_visit();
+  test_bad_settings_are_refused();
   puts("The C tests passed.");
 }

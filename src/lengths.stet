@@ -1,0 +1,38 @@
+// Learns how long visits take.
+
+must only panic explicitly
+
+import ./visits { Kind }
+
+// The typical length of each sort of visit, with the walk to the bench, in microseconds.
+pub data Lengths { one_to_one: Duration, group: Duration, check: Duration }
+
+pub fn Lengths.are_positive(self) -> Bool { @one_to_one > 0s and @group > 0s and @check > 0s }
+
+pub fn Lengths.of_visit(self, kind: Kind, student_count: Int) -> edit Duration {
+  match kind {
+    :help if student_count > 1 => @group
+    :help => @one_to_one
+    :check => @check
+  }
+}
+
+// How many visits' worth of weight the typical length has, counting the newest visit.
+const memory = 5
+
+// A visit counts as at most this many typical ones, since an assistant may forget to report one.
+const max_ratio = 4
+
+// Returns the typical length after a visit that took `took`. It's a running mean and not a median,
+// because it's used to add up the time for many checks.
+pub fn learned(typical: Duration, took: Duration) -> Duration {
+  proved require typical > 0s
+  claim min(typical, took) <= result <= max(typical, took)
+
+  // No single report, however wrong, can double a typical length or halve it.
+  claim typical / 2 < result <= typical * 2
+
+  // The clock was set back or hasn't moved, so the visit's length isn't known.
+  if took <= 0s { return typical }
+  typical + (min(took, typical * max_ratio) - typical) / memory
+}
