@@ -1,7 +1,7 @@
 // Sends teaching assistants to benches during a programming lab. The lab's server keeps the
 // terminals and the clock, reports what happens, and asks for each assistant's next visit.
 
-part src/rules
+part src/forecast, src/rules
 
 // A panic would end the server, or lose it every student's place.
 must only panic explicitly
@@ -9,6 +9,7 @@ must only panic explicitly
 import ./src/groups { GroupSize, form_group }
 import ./src/lengths { Lengths, learned }
 import ./src/queue { Bench, Queue, Request, Step, Student, is_after_asking }
+import ./src/schedule { Check, Checker, all_fit }
 import ./src/visits { Assistant, Kind, Visit, VisitId, Visits }
 
 // Why a call was refused. A call that's refused changes nothing.
@@ -26,6 +27,9 @@ pub type Refusal =
 
 // How a lab is run.
 pub data Settings {
+  // When the checks have to be done by. This and every `now` are microseconds on the server's
+  // clock.
+  ends_at: Moment,
   // The most students in one help visit. With 1, there are no groups.
   max_group_size: Int,
   // First guesses, which finished visits then correct.
@@ -47,6 +51,7 @@ fn Skills.cover(self, kind: Kind, step: Step) -> Bool {
 
 // One lab session.
 pub type Lab {
+  ends_at: Moment,
   max_group_size: GroupSize,
   lengths: Lengths,
   present: Set<Student> = Set(),
@@ -59,11 +64,13 @@ pub type Lab {
 
 // Makes a lab with nobody in it.
 export fn Lab.new(settings: Settings) -> Lab fails BadSettings {
-  claim if succeeds { result.max_group_size == settings.max_group_size }
+  claim if succeeds {
+    result.ends_at == settings.ends_at and result.max_group_size == settings.max_group_size
+  }
 
   max_group_size = GroupSize.of(settings.max_group_size) else fail :group_size_below_one
   if not settings.lengths.are_positive() { fail :length_not_positive }
-  Lab { max_group_size, lengths: settings.lengths }
+  Lab { ends_at: settings.ends_at, max_group_size, lengths: settings.lengths }
 }
 
 fn Lab.queue(self, kind: Kind) -> edit Queue {
@@ -112,7 +119,7 @@ export fn Lab.remove_assistant(edit self, assistant: Assistant) fails Refusal {
 // stay as it is, or its assistant could arrive to work that they can't handle.
 fn Lab.refusal_to_change(self, kind: Kind, student: Student) -> Refusal? {
   if not @present.has(student) { return :unknown_student }
-  if @visits.of_student(student) is some(visit) and visit.kind == kind { return :being_visited }
+  if @visits.includes(kind, student) { return :being_visited }
   none
 }
 
@@ -143,6 +150,8 @@ export fn Lab.withdraw(edit self, kind: Kind, student: Student) fails Refusal {
 
 // Sends an assistant on their next visit, or returns none if nothing that they can handle is
 // waiting. If they're on a visit already, it returns that one, so it's safe to call again.
+//
+// Help goes before checks for as long as that leaves time to check everyone.
 export fn Lab.next_visit(edit self, assistant: Assistant, now: Moment) -> Visit? fails Refusal {
   spec was = old self
   spec is_free = was.visits.of_assistant(assistant) is none
@@ -167,17 +176,24 @@ export fn Lab.next_visit(edit self, assistant: Assistant, now: Moment) -> Visit?
       and was.puts_first_requests_first(visit)
   }
 
+  // Help only goes ahead of a check if the forecast has time for both.
+  claim if succeeds and is_free and result is some(visit) and was.passes_over_a_check(visit) {
+    was.has_time_to_help(assistant, visit.requests, now)
+  }
+
   skills = @assistants.get(assistant) else fail :unknown_assistant
   if @visits.of_assistant(assistant) is some(visit) { return visit }
 
   help = @open_requests(:help, skills)
+  checks = @open_requests(:check, skills)
   if not help.is_empty() {
-    return @visits.start(assistant, :help, form_group(help, @max_group_size), now)
+    group = form_group(help, @max_group_size)
+    if checks.is_empty() or @has_time_to_help(assistant, group, now) {
+      return @visits.start(assistant, :help, group, now)
+    }
   }
 
-  checks = @open_requests(:check, skills)
-  if not checks.is_empty() { return @visits.start(assistant, :check, checks[..1], now) }
-  none
+  if checks.is_empty() { none } else { @visits.start(assistant, :check, checks[..1], now) }
 }
 
 // Returns the requests that an assistant with these skills could take now, in order of priority.

@@ -1,6 +1,7 @@
 const start = Moment.epoch()
+const end = start + 3h
 const guesses = Lengths { one_to_one: 5m, group: 8m, check: 4m }
-const usual_settings = Settings { max_group_size: 3, lengths: guesses }
+const usual_settings = Settings { ends_at: end, max_group_size: 3, lengths: guesses }
 
 // Makes a lab with the students 1 to 9.
 fn small_lab() -> Lab {
@@ -259,4 +260,85 @@ test "a visit still finishes if the clock was set back" {
   lab.ask_all(:help, [1], 1)
   lab.finish_visit(lab.send(ann, start + 10m).id, [], start)
   expect lab.order(:help).is_empty() and lab.typical_lengths() == guesses
+}
+
+// Says what Ann would be sent to with this much time left. With their margins, a check counts as 5m
+// here and a one-to-one visit as 6m 15s.
+fn Lab.choice_with(self, left: Duration) -> Kind {
+  var draft = copy self
+  draft.send(ann, end - left).kind
+}
+
+// Makes a lab with only Ann, in which student 1 is stuck and student 2 is waiting for a check.
+fn contested_lab() -> Lab {
+  var lab = small_lab()
+  lab.set_assistant(ann, every_step, every_step)
+  lab.ask_all(:help, [1], 1)
+  lab.ask_all(:check, [2], 1)
+  lab
+}
+
+// Whether Ann would help with exactly this much time left, and would check with any less.
+fn Lab.switches_at(self, left: Duration) -> Bool {
+  @choice_with(left) == :help and @choice_with(left - 1us) == :check
+}
+
+test "time is kept for every student's check, even those who haven't asked yet" {
+  lab = contested_lab()
+  expect lab.switches_at(375s + 9 * 5m)
+  expect lab.choice_with(each(0s, -1h)) == :check
+}
+
+test "no time is kept for those who have been checked or have left" {
+  var lab = small_lab()
+  lab.set_assistant(ann, every_step, every_step)
+  lab.ask_all(:check, [8], 1)
+  expect lab.visit(ann) == [8]
+  lab.remove_student(9)
+  lab.ask_all(:help, [1], 1)
+  lab.ask_all(:check, [2], 1)
+  expect lab.switches_at(375s + 7 * 5m)
+}
+
+test "another assistant only puts off the switch if they can do the checks" {
+  var lab = contested_lab()
+  lab.set_assistant(bala, every_step, [2, 3])
+  expect lab.switches_at(375s + 9 * 5m)
+  lab.set_assistant(bala, [], [1])
+  expect lab.switches_at(375s + 4 * 5m)
+}
+
+test "an assistant whose visit is long overdue isn't counted on" {
+  var lab = contested_lab()
+  lab.set_assistant(bala, [], [1])
+  expect lab.send(bala, start).kind == :check
+  lab.ask_all(:check, [3], 1)
+  expect lab.switches_at(375s + 8 * 5m)
+}
+
+test "no time is kept for a check that nobody can do" {
+  var lab = contested_lab()
+  lab.ask_all(:check, [3], 99)
+  expect lab.switches_at(375s + 8 * 5m)
+}
+
+test "a group needs more time than one student" {
+  var lab = contested_lab()
+  lab.ask_all(:help, [3], 1)
+  expect lab.switches_at(10m + 9 * 5m)
+}
+
+test "slow checks bring the switch forward" {
+  var lab = contested_lab()
+  lab.withdraw(:help, 1)
+  lab.finish_visit(lab.send(ann, start).id, [], start + 14m)
+  lab.ask_all(:help, [1], 1)
+  lab.ask_all(:check, [3], 1)
+  expect lab.switches_at(375s + 8 * 450s)
+}
+
+test "help goes on when time is short, if no check is waiting" {
+  var lab = contested_lab()
+  lab.withdraw(:check, 2)
+  expect lab.choice_with(1m) == :help
 }

@@ -42,6 +42,11 @@ spec fn Lab.puts_first_requests_first(self, visit: Visit) -> Bool {
   }
 }
 
+spec fn Lab.passes_over_a_check(self, visit: Visit) -> Bool {
+  visit.kind == :help
+    and any request in @checks.requests { @could_take(visit.assistant, :check, request) }
+}
+
 spec fn is_group_help(visit: Visit) -> Bool { visit.kind == :help and visit.requests.size >= 2 }
 
 // The same students are in the same order, and the same ones are repeats.

@@ -57,6 +57,10 @@ pub fn Visits.of_student(self, student: Student) -> read Visit? {
   @under_way.first_where(visit => visit.includes(student))
 }
 
+pub fn Visits.includes(self, kind: Kind, student: Student) -> Bool {
+  @of_student(student) is some(visit) and visit.kind == kind
+}
+
 // Records a visit by a free assistant to free students, and returns it.
 pub fn Visits.start(
   edit self,

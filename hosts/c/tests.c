@@ -18,6 +18,7 @@ enum { ANN = 101 };
 #define MINUTE INT64_C(60000000)
 
 static const labqueue_Settings usual_settings = {
+    .ends_at = 180 * MINUTE,
     .max_group_size = 3,
     .lengths = {.one_to_one = 5 * MINUTE, .group = 8 * MINUTE, .check = 4 * MINUTE},
 };
@@ -89,6 +90,25 @@ static void test_a_group_visit(void) {
   labqueue_drop_Lab(&lab);
 }
 
+static void test_checks_go_first_when_time_is_short(void) {
+  labqueue_Lab lab = new_lab(2);
+  labqueue_Lab_set_assistant(&lab, ANN, every_step, every_step);
+  EXPECT(is_ok(labqueue_Lab_ask(&lab, HELP, 1, 10, 1)));
+  EXPECT(is_ok(labqueue_Lab_ask(&lab, CHECK, 2, 20, 1)));
+
+  labqueue_Visit early = send(&lab, ANN, 0);
+  EXPECT(early.kind == HELP && is_ok(labqueue_Lab_abandon_visit(&lab, early.id)));
+  labqueue_Visit late = send(&lab, ANN, 170 * MINUTE);
+  EXPECT(late.kind == CHECK && is_ok(labqueue_Lab_finish_visit(&lab, late.id, empty, 174 * MINUTE)));
+
+  labqueue_IntList unchecked = labqueue_Lab_unchecked_students(&lab);
+  EXPECT(unchecked.size == 1 && unchecked.data[0] == 1);
+  labqueue_drop_IntList(&unchecked);
+  labqueue_drop_Visit(&early);
+  labqueue_drop_Visit(&late);
+  labqueue_drop_Lab(&lab);
+}
+
 static void test_bad_settings_are_refused(void) {
   labqueue_Settings settings = usual_settings;
   settings.lengths.check = 0;
@@ -100,6 +120,7 @@ static void test_bad_settings_are_refused(void) {
 int main(void) {
   test_an_edit_keeps_its_place();
   test_a_group_visit();
+  test_checks_go_first_when_time_is_short();
   test_bad_settings_are_refused();
   puts("The C tests passed.");
 }
