@@ -179,6 +179,7 @@ export fn Lab.next_visit(edit self, assistant: Assistant, now: Moment) -> Visit?
   // Help only goes ahead of a check if the forecast has time for both.
   claim if succeeds and is_free and result is some(visit) and was.passes_over_a_check(visit) {
     was.has_time_to_help(assistant, visit.requests, now)
+      and was.leaves_time_for_own_checks(assistant, visit.requests.size, now)
   }
 
   skills = @assistants.get(assistant) else fail :unknown_assistant

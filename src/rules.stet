@@ -47,6 +47,21 @@ spec fn Lab.passes_over_a_check(self, visit: Visit) -> Bool {
     and any request in @checks.requests { @could_take(visit.assistant, :check, request) }
 }
 
+// If a check is waiting that only this assistant can do, there's time for it after typical help.
+spec fn Lab.leaves_time_for_own_checks(
+  self,
+  assistant: Assistant,
+  group_size: Int,
+  now: Moment,
+) -> Bool {
+  help_length = if group_size > 1 { @lengths.group } else { @lengths.one_to_one }
+  every request in @checks.requests {
+    not @could_take(assistant, :check, request)
+      or @ends_at - (now + help_length) >= @lengths.check
+      or any other, skills in @assistants { other != assistant and skills.checks.has(request.step) }
+  }
+}
+
 spec fn is_group_help(visit: Visit) -> Bool { visit.kind == :help and visit.requests.size >= 2 }
 
 // The same students are in the same order, and the same ones are repeats.

@@ -13,8 +13,22 @@ pub data Check { step: Step, ready_at: Moment }
 // Plays the checks out as the lab would, by giving each in turn to the first assistant who's free
 // and can do it. A cleverer plan might fit where this doesn't, but the lab wouldn't follow it.
 pub fn all_fit(checks: [Check], checkers: [Checker], length: Duration, deadline: Moment) -> Bool {
+  proved require length > 0s
+  claim if result {
+    every check in checks { someone_has_time(check.step, checkers, length, deadline) }
+  }
+
   var plan = copy checkers
-  for check in checks {
+  for done, check in checks {
+    invariant plan.size == checkers.size
+    invariant every i in 0..plan.size {
+      plan[i].steps == checkers[i].steps and plan[i].free_at >= checkers[i].free_at
+    }
+
+    invariant every earlier in checks[..done] {
+      someone_has_time(earlier.step, checkers, length, deadline)
+    }
+
     edit checker =
       plan.min_by(other => (not other.steps.has(check.step), other.free_at)) else return false
     start = max(checker.free_at, check.ready_at)
@@ -23,4 +37,15 @@ pub fn all_fit(checks: [Check], checkers: [Checker], length: Duration, deadline:
   }
 
   true
+}
+
+pub spec fn someone_has_time(
+  step: Step,
+  checkers: [Checker],
+  length: Duration,
+  deadline: Moment,
+) -> Bool {
+  any checker in checkers {
+    checker.steps.has(step) and deadline - checker.free_at >= length
+  }
 }
