@@ -151,56 +151,70 @@ export fn Lab.withdraw(edit self, kind: Kind, student: Student) fails Refusal {
 // Sends an assistant on their next visit, or returns none if nothing that they can handle is
 // waiting. If they're on a visit already, it returns that one, so it's safe to call again.
 //
-// Help goes before checks for as long as that leaves time to check everyone.
+// Help goes before checks for as long as that leaves time to check everyone. When it doesn't,
+// checks go first, and a student who's waiting for one is kept free for it. An assistant may then
+// also be left idle for a student who's about to be free for their check.
 export fn Lab.next_visit(edit self, assistant: Assistant, now: Moment) -> Visit? fails Refusal {
   spec was = old self
   spec is_free = was.visits.of_assistant(assistant) is none
+  spec is_short = was.is_time_short(assistant, now)
 
   claim succeeds == was.assistants.has(assistant)
   claim identical(self, Lab { ..was, visits: @visits })
   claim if fails or not is_free or result is none { identical(self, was) }
+  claim if succeeds and not is_free { result == was.visits.of_assistant(assistant) }
 
-  // A free assistant is only left idle if there's nothing that they could take.
+  // A free assistant is only left idle if there's nothing that they may take, or time is short and
+  // they're standing by for a check.
   claim if succeeds and is_free and result is none {
     every kind: Kind {
-      every request in was.requests(kind) { not was.could_take(assistant, kind, request) }
+      (kind == :help and is_short and was.has_check_behind_help(assistant))
+        or every request in was.requests(kind) {
+          not was.may_take(assistant, kind, request, is_short)
+        }
     }
   }
 
   claim if succeeds and is_free and result is some(visit) {
     visit.assistant == assistant
       and @visits.under_way == was.visits.under_way + [visit]
-      and was.is_within_skills(visit)
       and visit.requests.size <= if visit.kind == :help { was.max_group_size } else { 1 }
-      and was.is_in_turn(visit)
-      and was.puts_first_requests_first(visit)
+      and was.is_within_skills(visit)
+      and was.is_in_turn(visit, is_short)
+      and was.puts_first_requests_first(visit, is_short)
   }
 
-  // Help only goes ahead of a check if the forecast has time for both.
+  // Help only goes ahead of a check while there's time for both.
   claim if succeeds and is_free and result is some(visit) and was.passes_over_a_check(visit) {
-    was.has_time_to_help(assistant, visit.requests, now)
-      and was.leaves_time_for_own_checks(assistant, visit.requests.size, now)
+    not is_short and was.leaves_time_for_own_checks(assistant, visit.requests.size, now)
   }
 
   skills = @assistants.get(assistant) else fail :unknown_assistant
   if @visits.of_assistant(assistant) is some(visit) { return visit }
 
-  help = @open_requests(:help, skills)
-  checks = @open_requests(:check, skills)
-  if not help.is_empty() {
-    group = form_group(help, @max_group_size)
-    if checks.is_empty() or @has_time_to_help(assistant, group, now) {
-      return @visits.start(assistant, :help, group, now)
-    }
+  is_time_short = @is_time_short(assistant, now)
+  help = @open_requests(assistant, :help, is_time_short)
+  checks = @open_requests(assistant, :check, is_time_short)
+  if not checks.is_empty() and (is_time_short or help.is_empty()) {
+    return @visits.start(assistant, :check, checks[..1], now)
   }
 
-  if checks.is_empty() { none } else { @visits.start(assistant, :check, checks[..1], now) }
+  if help.is_empty() { return none }
+  group = form_group(help, @max_group_size)
+  if is_time_short and @should_stand_by(skills, @end_of_help(group, now), now) { return none }
+  @visits.start(assistant, :help, group, now)
 }
 
-// Returns the requests that an assistant with these skills could take now, in order of priority.
-fn Lab.open_requests(self, kind: Kind, skills: Skills) -> List<Request> {
+// Returns the requests that an assistant may take now, in order of priority.
+fn Lab.open_requests(self, assistant: Assistant, kind: Kind, is_short: Bool) -> List<Request> {
+  proved require @assistants.has(assistant)
+  claim result == @requests(kind).filter(request => @may_take(assistant, kind, request, is_short))
+
+  skills = @assistants[assistant]
   @requests(kind).filter(request => {
-    skills.cover(kind, request.step) and @visits.of_student(request.student) is none
+    skills.cover(kind, request.step)
+      and @visits.of_student(request.student) is none
+      and not (kind == :help and is_short and @awaits_check(request.student))
   })
 }
 

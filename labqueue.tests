@@ -263,7 +263,7 @@ test "a visit still finishes if the clock was set back" {
 }
 
 // Says what Ann would be sent to with this much time left. With their margins, a check counts as 5m
-// here and a one-to-one visit as 6m 15s.
+// here and a one-to-one visit as 6m 15s. One more check's time is kept spare.
 fn Lab.choice_with(self, left: Duration) -> Kind {
   var draft = copy self
   draft.send(ann, end - left).kind
@@ -285,7 +285,7 @@ fn Lab.switches_at(self, left: Duration) -> Bool {
 
 test "time is kept for every student's check, even those who haven't asked yet" {
   lab = contested_lab()
-  expect lab.switches_at(375s + 9 * 5m)
+  expect lab.switches_at(375s + 10 * 5m)
   expect lab.choice_with(each(0s, -1h)) == :check
 }
 
@@ -297,15 +297,15 @@ test "no time is kept for those who have been checked or have left" {
   lab.remove_student(9)
   lab.ask_all(:help, [1], 1)
   lab.ask_all(:check, [2], 1)
-  expect lab.switches_at(375s + 7 * 5m)
+  expect lab.switches_at(375s + 8 * 5m)
 }
 
 test "another assistant only puts off the switch if they can do the checks" {
   var lab = contested_lab()
   lab.set_assistant(bala, every_step, [2, 3])
-  expect lab.switches_at(375s + 9 * 5m)
+  expect lab.switches_at(375s + 10 * 5m)
   lab.set_assistant(bala, [], [1])
-  expect lab.switches_at(375s + 4 * 5m)
+  expect lab.switches_at(375s + 5 * 5m)
 }
 
 test "an assistant whose visit is long overdue isn't counted on" {
@@ -313,19 +313,19 @@ test "an assistant whose visit is long overdue isn't counted on" {
   lab.set_assistant(bala, [], [1])
   expect lab.send(bala, start).kind == :check
   lab.ask_all(:check, [3], 1)
-  expect lab.switches_at(375s + 8 * 5m)
+  expect lab.switches_at(375s + 9 * 5m)
 }
 
 test "no time is kept for a check that nobody can do" {
   var lab = contested_lab()
   lab.ask_all(:check, [3], 99)
-  expect lab.switches_at(375s + 8 * 5m)
+  expect lab.switches_at(375s + 9 * 5m)
 }
 
 test "a group needs more time than one student" {
   var lab = contested_lab()
   lab.ask_all(:help, [3], 1)
-  expect lab.switches_at(10m + 9 * 5m)
+  expect lab.switches_at(10m + 10 * 5m)
 }
 
 test "slow checks bring the switch forward" {
@@ -334,11 +334,100 @@ test "slow checks bring the switch forward" {
   lab.finish_visit(lab.send(ann, start).id, [], start + 14m)
   lab.ask_all(:help, [1], 1)
   lab.ask_all(:check, [3], 1)
-  expect lab.switches_at(375s + 8 * 450s)
+  expect lab.switches_at(375s + 9 * 450s)
 }
 
 test "help goes on when time is short, if no check is waiting" {
   var lab = contested_lab()
   lab.withdraw(:check, 2)
   expect lab.choice_with(1m) == :help
+}
+
+test "when time is short, a student who's waiting for a check is kept free for it" {
+  var lab = contested_lab()
+  lab.set_assistant(bala, every_step, [])
+  lab.withdraw(:help, 1)
+  lab.ask_all(:help, [2], 1)
+  lab.abandon_visit(lab.send(bala, start).id)
+  expect lab.next_visit(bala, end - 5m) is none
+
+  lab.ask_all(:help, [1], 1)
+  expect students_in(lab.send(bala, end - 5m)) == [1]
+  expect students_in(lab.send(ann, end - 5m)) == [2]
+}
+
+test "a student isn't kept for a check that nobody can do" {
+  var lab = contested_lab()
+  lab.set_assistant(bala, every_step, [])
+  lab.ask_all(:check, [1], 99)
+  expect students_in(lab.send(bala, end - 5m)) == [1]
+}
+
+test "when time is short, an assistant stands by for a check whose student is nearly free" {
+  var lab = small_lab()
+  lab.set_assistant(ann, every_step, every_step)
+  lab.set_assistant(bala, every_step, [])
+  lab.ask_all(:help, [2], 2)
+  expect students_in(lab.send(bala, end - 30m)) == [2]
+  lab.ask_all(:check, [2], 1)
+  lab.ask_all(:help, [1], 1)
+  expect lab.next_visit(ann, end - 26m) is none
+
+  // Bala's visit is long overdue by now, so Ann stops waiting for it.
+  expect students_in(lab.send(ann, end - 15m)) == [1]
+}
+
+// Runs a lab in which every student asks for a check at the start, and is for ever stuck too if
+// `is_help_wanted`. Each visit takes just as long as was guessed. Returns when the last check ends.
+fn end_of_checks(steps: [Step], skills: [Skills], ends_at: Moment, is_help_wanted: Bool) -> Moment {
+  var lab = Lab.new(Settings { ..usual_settings, ends_at })
+  for i, each_skills in skills {
+    lab.set_assistant(Assistant(i), each_skills.helps_with, each_skills.checks)
+  }
+
+  for i, step in steps {
+    lab.add_student(Student(i))
+    lab.ask_all(:check, [Student(i)], step)
+    if is_help_wanted { lab.ask_all(:help, [Student(i)], step) }
+  }
+
+  var now = start
+  while not lab.unchecked_students().is_empty() and now < ends_at + 1h {
+    for i in 0..skills.size { _ = lab.next_visit(Assistant(i), now) }
+    now += 1m
+    for visit in copy lab.visits_under_way() {
+      if now - visit.started < guesses.of_visit(visit.kind, visit.requests.size) { continue }
+      lab.finish_visit(visit.id, if visit.kind == :help { students_in(visit) } else { [] }, now)
+    }
+  }
+
+  now
+}
+
+type SheetStep = Int where 1 <= it <= 3
+type Class = List<SheetStep> where it.size <= 12
+
+test "endless calls for help never cost a check that there was time for" (
+  class: Class,
+  second: [Bool; 3],
+  third: [Bool; 3],
+  spare_minutes: u8,
+) {
+  skills = [[true; 3], second, third].map(can_check => {
+    Skills { helps_with: every_step, checks: every_step.filter(step => can_check[Int(step) - 1]) }
+  })
+
+  steps = class.map(step => Step(step))
+  ends_at = end_of_checks(steps, skills, end, false) + Int(spare_minutes) * 1m
+  expect end_of_checks(steps, skills, ends_at, true) <= ends_at
+}
+
+test "small labs in which help once cost a check" {
+  does_all = Skills { helps_with: every_step, checks: every_step }
+  only_helps = Skills { helps_with: every_step, checks: [] }
+  ends_at = start + each(8m, 246m)
+  expect end_of_checks([1, 1], [does_all, only_helps, only_helps], ends_at, true) <= ends_at
+
+  team = [does_all, only_helps, Skills { helps_with: every_step, checks: [2] }]
+  expect end_of_checks([2, 1, 2, 1], team, start + 33m, true) <= start + 33m
 }

@@ -8,6 +8,37 @@ type Booking { assistant: Assistant, students: List<Student>, until: Moment }
 // Visits vary in length, so the forecast allows a quarter more than is typical.
 fn with_margin(length: Duration) -> Duration { length + length / 4 }
 
+fn Lab.end_of_help(self, group: [Request], now: Moment) -> Moment {
+  now + with_margin(@lengths.of_visit(:help, group.size))
+}
+
+// Whether the help visit that's next for a free assistant would put any check at risk.
+fn Lab.is_time_short(self, assistant: Assistant, now: Moment) -> Bool {
+  if not @assistants.has(assistant) or @visits.of_assistant(assistant) is not none { return false }
+  help = @open_requests(assistant, :help, is_short: false)
+  not help.is_empty() and not @has_time_to_help(assistant, form_group(help, @max_group_size), now)
+}
+
+// Whether a student has asked for a check that one of the assistants can do.
+fn Lab.awaits_check(self, student: Student) -> Bool {
+  @checks.requests.any(request => request.student == student and @can_be_checked(request.step))
+}
+
+fn Lab.can_be_checked(self, step: Step) -> Bool {
+  @assistants.any((_, skills) => skills.cover(:check, step))
+}
+
+// Whether a check that an assistant can do is only waiting for its student's help to end, and
+// that's expected before the assistant would be back from a visit of their own.
+fn Lab.should_stand_by(self, skills: Skills, back_at: Moment, now: Moment) -> Bool {
+  @checks.requests.any(request => {
+    skills.cover(:check, request.step)
+      and @visits.of_student(request.student) is some(visit)
+      and visit.kind == :help
+      and @booking_of(visit, now).until < back_at
+  })
+}
+
 // Whether every check would still be done by the end of the lab, if the assistant first helped this
 // group.
 fn Lab.has_time_to_help(self, assistant: Assistant, group: [Request], now: Moment) -> Bool {
@@ -15,7 +46,7 @@ fn Lab.has_time_to_help(self, assistant: Assistant, group: [Request], now: Momen
   claim if result { @leaves_time_for_own_checks(assistant, group.size, now) }
 
   var bookings = @visits.under_way.map(visit => @booking_of(visit, now))
-  until = now + with_margin(@lengths.of_visit(:help, group.size))
+  until = @end_of_help(group, now)
   bookings.push(Booking { assistant, students: group.map(request => request.student), until })
 
   checkers = @assistants.map((id, skills) => {
@@ -44,7 +75,11 @@ fn Lab.has_time_to_help(self, assistant: Assistant, group: [Request], now: Momen
   spec unsorted = checks
   in_order = checks.sorted_by(check => check.ready_at)
   prove every check in unsorted { in_order.has(check) }
-  all_fit(in_order, checkers, with_margin(@lengths.check), @ends_at)
+
+  // One check's time is kept spare. The margins are small when few checks are left, and students
+  // may come free in another order than this, which can leave one assistant with an extra check.
+  length = with_margin(@lengths.check)
+  all_fit(in_order, checkers, length, @ends_at - length)
 }
 
 // A visit that's overdue is expected to run for as long again as it's late. So the forecast soon
@@ -66,14 +101,14 @@ fn Lab.owed_checks(self) -> List<(Student, Step)> {
   }
 
   waiting = @checks.requests.filter(request => {
-    not @visits.includes(:check, request.student)
-      and @assistants.any((_, skills) => skills.cover(:check, request.step))
+    not @visits.includes(:check, request.student) and @can_be_checked(request.step)
   })
 
   var owed = waiting.map(request => (request.student, request.step))
-  if waiting.is_empty() { return owed }
 
-  // Those who haven't asked are expected to bring the same mix of steps as those who have.
+  // Those who haven't asked are expected to bring the same mix of steps as those who have. With no
+  // check waiting there's no mix to go by, but there's nothing to put ahead of help either.
+  if waiting.is_empty() { return owed }
   have_asked = Set.of(@checks.requests.map(request => request.student))
   for i, student in @unchecked_students().filter(student => not have_asked.has(student)) {
     invariant every request in waiting { owed.has((request.student, request.step)) }

@@ -12,6 +12,22 @@ spec fn Lab.could_take(self, assistant: Assistant, kind: Kind, request: Request)
   }
 }
 
+// When time is short, a student who's waiting for a check that someone can do isn't given help.
+spec fn Lab.may_take(
+  self,
+  assistant: Assistant,
+  kind: Kind,
+  request: Request,
+  is_short: Bool,
+) -> Bool {
+  is_kept_for_check = any check in @checks.requests {
+    check.student == request.student
+      and any _, skills in @assistants { skills.checks.has(check.step) }
+  }
+
+  @could_take(assistant, kind, request) and not (kind == :help and is_short and is_kept_for_check)
+}
+
 // Everyone in the visit asked for its step, and its assistant can handle that.
 spec fn Lab.is_within_skills(self, visit: Visit) -> Bool {
   every request in visit.requests {
@@ -21,24 +37,33 @@ spec fn Lab.is_within_skills(self, visit: Visit) -> Bool {
   }
 }
 
-// The visit is led by the earliest request in its queue that its assistant could take.
-spec fn Lab.is_in_turn(self, visit: Visit) -> Bool {
+// The visit is led by the earliest request in its queue that its assistant may take.
+spec fn Lab.is_in_turn(self, visit: Visit, is_short: Bool) -> Bool {
   queue = @requests(visit.kind)
-  at = queue.find_where(request => @could_take(visit.assistant, visit.kind, request))
+  at = queue.find_where(request => @may_take(visit.assistant, visit.kind, request, is_short))
     else return false
   visit.requests.size > 0 and visit.requests[0] == queue[at]
 }
 
-// If the visit has a repeat request, it leaves behind no first one that its assistant could take.
-spec fn Lab.puts_first_requests_first(self, visit: Visit) -> Bool {
+// If the visit has a repeat request, it leaves behind no first one that its assistant may take.
+spec fn Lab.puts_first_requests_first(self, visit: Visit, is_short: Bool) -> Bool {
   every chosen in visit.requests {
     every other in @requests(visit.kind) {
       if chosen.is_repeat
           and not other.is_repeat
-          and @could_take(visit.assistant, visit.kind, other) {
+          and @may_take(visit.assistant, visit.kind, other, is_short) {
         visit.requests.has(other)
       }
     }
+  }
+}
+
+// A student who has asked for a check that this assistant can do is still being helped.
+spec fn Lab.has_check_behind_help(self, assistant: Assistant) -> Bool {
+  skills = @assistants.get(assistant) else return false
+  any request in @checks.requests {
+    skills.checks.has(request.step)
+      and any visit in @visits.under_way { visit.kind == :help and visit.includes(request.student) }
   }
 }
 
