@@ -252,7 +252,7 @@ test "each sort of visit has a typical length of its own" {
   lab.finish_visit(lab.send(ann, start + 10m).id, [], start + 13m)
   lab.ask_all(:check, [1], 1)
   lab.finish_visit(lab.send(ann, start + 13m).id, [1], start + 22m)
-  expect lab.typical_lengths() == Lengths { one_to_one: 6m, group: 7m, check: 5m }
+  expect lab.typical_lengths() == Lengths { one_to_one: 6m, group: 450s, check: 5m }
 }
 
 test "a visit still finishes if the clock was set back" {

@@ -17,8 +17,10 @@ pub fn Lengths.of_visit(self, kind: Kind, student_count: Int) -> edit Duration {
   }
 }
 
-// How many visits' worth of weight the typical length has, counting the newest visit.
-const memory = 5
+// A typical length moves by these parts of the way toward each visit's. It's slower to fall, or a
+// run of quick checks would give away time that the later ones need.
+const rise_divisor = 5
+const fall_divisor = 10
 
 // A visit counts as at most this many typical ones, since an assistant may forget to report one.
 const max_ratio = 4
@@ -34,5 +36,6 @@ pub fn learned(typical: Duration, took: Duration) -> Duration {
 
   // The clock was set back or hasn't moved, so the visit's length isn't known.
   if took <= 0s { return typical }
-  typical + (min(took, typical * max_ratio) - typical) / memory
+  if took < typical { return typical - (typical - took) / fall_divisor }
+  typical + (min(took, typical * max_ratio) - typical) / rise_divisor
 }

@@ -10,3 +10,9 @@ compile() {
 
 compile tests
 dist/tests
+
+# The server fails if a student is left unchecked.
+compile lab_server
+for seed in $(seq 100); do
+  dist/lab_server "$seed" > dist/lab.txt || { echo "With seed $seed: $(tail -n 1 dist/lab.txt)"; exit 1; }
+done

@@ -79,7 +79,7 @@ static void test_a_group_visit(void) {
 
   labqueue_IntSlice still_stuck = {(const int64_t[]){1}, 1};
   EXPECT(is_ok(labqueue_Lab_finish_visit(&lab, group.id, still_stuck, 3 * MINUTE)));
-  EXPECT(labqueue_Lab_typical_lengths(&lab).group == 7 * MINUTE);
+  EXPECT(labqueue_Lab_typical_lengths(&lab).group == 15 * MINUTE / 2);
   EXPECT(is_refused(labqueue_Lab_finish_visit(&lab, group.id, empty, 3 * MINUTE),
                     labqueue_Refusal_unknown_visit));
 

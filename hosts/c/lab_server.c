@@ -1,0 +1,189 @@
+// A small lab server, with simulated students in place of terminals. It runs a three-hour lab for
+// sixty students and three assistants, prints each visit, and fails if anyone is left unchecked.
+//
+// Usage: lab_server [SEED]
+#include <inttypes.h>
+#include <stdio.h>
+#include <stdlib.h>
+
+#include "labqueue.h"
+
+#define SECOND INT64_C(1000000)
+#define MINUTE (60 * SECOND)
+#define LAB_END (180 * MINUTE)
+
+enum { STUDENTS = 60, ASSISTANTS = 3, STEPS = 4, MAX_GROUP = 4 };
+
+// A student's number is their index, and they sit at the bench after it.
+typedef struct {
+  enum { WORKING, STUCK, AWAITING_CHECK, DONE } state;
+  int step;
+  // When they'll be through with this work, or get past their problem without help.
+  labqueue_Moment until;
+} Student;
+
+typedef struct {
+  const char *name;
+  labqueue_IntSlice helps_with, checks;
+  bool is_busy;
+  labqueue_Visit visit;
+  labqueue_Moment until;
+} Assistant;
+
+// The sheet's last step is the one that's checked. Chitra is new, and can't check yet.
+static const int64_t steps[STEPS] = {1, 2, 3, 4};
+static Assistant assistants[ASSISTANTS] = {
+    {.name = "Asha", .helps_with = {steps, 4}, .checks = {steps + 3, 1}},
+    {.name = "Bala", .helps_with = {steps, 4}, .checks = {steps + 3, 1}},
+    {.name = "Chitra", .helps_with = {steps, 3}},
+};
+static Student students[STUDENTS];
+static labqueue_Lab lab;
+static labqueue_Moment now;
+static uint64_t seed = 1;
+
+// ---- The simulated classroom ----
+
+static int64_t random_below(int64_t limit) {
+  seed = seed * 6364136223846793005u + 1442695040888963407u;
+  return (int64_t)(seed >> 33) % limit;
+}
+
+static labqueue_Moment minutes_from_now(int least, int most) {
+  return now + least * MINUTE + random_below((most - least) * 60) * SECOND;
+}
+
+static void require_ok(labqueue_NothingOrRefusal result) {
+  if (result.kind == labqueue_NothingOrRefusal_ok) return;
+  fprintf(stderr, "The library refused a call, with reason %d.\n", result.failed);
+  exit(2);
+}
+
+static void ask(labqueue_Kind kind, int64_t number) {
+  require_ok(labqueue_Lab_ask(&lab, kind, number, number + 1, students[number].step));
+  students[number].state = kind == labqueue_Kind_help ? STUCK : AWAITING_CHECK;
+}
+
+static void move_on(int64_t number) {
+  Student *student = &students[number];
+  if (student->step == STEPS) {
+    ask(labqueue_Kind_check, number);
+  } else {
+    *student = (Student){WORKING, student->step + 1, minutes_from_now(5, 25)};
+  }
+}
+
+static void run_student(int64_t number) {
+  Student *student = &students[number];
+  if (now < student->until) return;
+  if (student->state == WORKING && random_below(2) == 0) {
+    ask(labqueue_Kind_help, number);
+    student->until = minutes_from_now(10, 25);
+  } else if (student->state == WORKING) {
+    move_on(number);
+  } else if (student->state == STUCK) {
+    // This is refused if an assistant is already on the way, and then the student waits for them.
+    labqueue_NothingOrRefusal result = labqueue_Lab_withdraw(&lab, labqueue_Kind_help, number);
+    if (result.kind == labqueue_NothingOrRefusal_ok) move_on(number);
+  }
+}
+
+// ---- The assistants' visits ----
+
+static void print_visit(const Assistant *assistant) {
+  const labqueue_Visit *visit = &assistant->visit;
+  printf("%" PRId64 ":%02" PRId64 "  %-6s  %-5s  step %" PRId64 "  bench", now / MINUTE / 60,
+         now / MINUTE % 60, assistant->name, visit->kind == labqueue_Kind_help ? "help" : "check",
+         visit->step);
+  for (size_t i = 0; i < visit->requests.size; i++) {
+    const labqueue_Request *request = &visit->requests.data[i];
+    printf("%s %" PRId64 "%s", i ? "," : "", request->bench, request->is_repeat ? " (again)" : "");
+  }
+  putchar('\n');
+}
+
+static void start_visit(int64_t number) {
+  labqueue_VisitOrNoneOrRefusal next = labqueue_Lab_next_visit(&lab, number, now);
+  if (next.kind != labqueue_VisitOrNoneOrRefusal_ok) abort();  // main added every assistant.
+  if (!next.ok.is_some) return;
+
+  Assistant *assistant = &assistants[number];
+  assistant->is_busy = true;
+  assistant->visit = next.ok.value;
+  int size = (int)assistant->visit.requests.size;
+  bool is_help = assistant->visit.kind == labqueue_Kind_help;
+  assistant->until = is_help ? minutes_from_now(1 + size, 6 + size) : minutes_from_now(1, 3);
+  print_visit(assistant);
+}
+
+static void finish_visit(Assistant *assistant) {
+  labqueue_Visit *visit = &assistant->visit;
+  bool is_help = visit->kind == labqueue_Kind_help;
+  int64_t still_stuck[MAX_GROUP];
+  size_t stuck_count = 0;
+  for (size_t i = 0; i < visit->requests.size; i++) {
+    int64_t number = visit->requests.data[i].student;
+    if (!is_help) {
+      students[number].state = DONE;
+    } else if (random_below(4) == 0) {
+      still_stuck[stuck_count++] = number;
+    } else {
+      move_on(number);
+    }
+  }
+
+  labqueue_IntSlice unresolved = {still_stuck, stuck_count};
+  require_ok(labqueue_Lab_finish_visit(&lab, visit->id, unresolved, now));
+  labqueue_drop_Visit(visit);
+  assistant->is_busy = false;
+}
+
+// Returns how many students are unchecked.
+static size_t print_summary(void) {
+  labqueue_Lengths typical = labqueue_Lab_typical_lengths(&lab);
+  printf("Typical minutes: %.1f one-to-one, %.1f for a group, %.1f for a check.\n",
+         (double)typical.one_to_one / MINUTE, (double)typical.group / MINUTE,
+         (double)typical.check / MINUTE);
+
+  labqueue_IntList unchecked = labqueue_Lab_unchecked_students(&lab);
+  size_t count = unchecked.size;
+  labqueue_drop_IntList(&unchecked);
+  printf("%zu of %d students were checked before the end.\n", STUDENTS - count, STUDENTS);
+  return count;
+}
+
+int main(int argc, char **argv) {
+  if (argc > 1) seed = strtoull(argv[1], NULL, 10);
+
+  labqueue_Settings settings = {
+      .ends_at = LAB_END,
+      .max_group_size = MAX_GROUP,
+      .lengths = {.one_to_one = 3 * MINUTE, .group = 5 * MINUTE, .check = 3 * MINUTE},
+  };
+  labqueue_LabOrBadSettings made = labqueue_Lab_new(&settings);
+  if (made.kind != labqueue_LabOrBadSettings_ok) abort();
+  lab = made.ok;
+
+  for (int i = 0; i < ASSISTANTS; i++) {
+    labqueue_Lab_set_assistant(&lab, i, assistants[i].helps_with, assistants[i].checks);
+  }
+  for (int i = 0; i < STUDENTS; i++) {
+    labqueue_Lab_add_student(&lab, i);
+    move_on(i);
+  }
+
+  for (now = 0; now < LAB_END; now += 5 * SECOND) {
+    for (int i = 0; i < STUDENTS; i++) run_student(i);
+    for (int i = 0; i < ASSISTANTS; i++) {
+      if (assistants[i].is_busy && now >= assistants[i].until) finish_visit(&assistants[i]);
+      if (!assistants[i].is_busy) start_visit(i);
+    }
+  }
+
+  size_t unchecked_count = print_summary();
+  for (int i = 0; i < ASSISTANTS; i++) {
+    if (assistants[i].is_busy) labqueue_drop_Visit(&assistants[i].visit);
+  }
+  labqueue_drop_Lab(&lab);
+  return unchecked_count == 0 ? 0 : 1;
+}
