@@ -269,10 +269,22 @@ fn Lab.choice_with(self, left: Duration) -> Kind {
   draft.send(ann, end - left).kind
 }
 
+// Adds Ann, and has her check some more students in no time, which leaves the typical lengths
+// alone.
+fn Lab.warm_up(edit self, check_count: Int = 10) {
+  @set_assistant(ann, every_step, every_step)
+  for i in 0..check_count {
+    student = Student(1000 + i)
+    @add_student(student)
+    @ask_all(:check, [student], 1)
+    _ = @visit(ann)
+  }
+}
+
 // Makes a lab with only Ann, in which student 1 is stuck and student 2 is waiting for a check.
-fn contested_lab() -> Lab {
+fn contested_lab(earlier_checks: Int = 10) -> Lab {
   var lab = small_lab()
-  lab.set_assistant(ann, every_step, every_step)
+  lab.warm_up(earlier_checks)
   lab.ask_all(:help, [1], 1)
   lab.ask_all(:check, [2], 1)
   lab
@@ -289,9 +301,13 @@ test "time is kept for every student's check, even those who haven't asked yet" 
   expect lab.choice_with(each(0s, -1h)) == :check
 }
 
+test "checks are allowed three times their typical length until ten students have been checked" {
+  expect contested_lab(earlier_checks: each(0, 9)).switches_at(375s + 10 * 12m)
+}
+
 test "no time is kept for those who have been checked or have left" {
   var lab = small_lab()
-  lab.set_assistant(ann, every_step, every_step)
+  lab.warm_up()
   lab.ask_all(:check, [8], 1)
   expect lab.visit(ann) == [8]
   lab.remove_student(9)
@@ -381,6 +397,8 @@ test "when time is short, an assistant stands by for a check whose student is ne
 // `is_help_wanted`. Each visit takes just as long as was guessed. Returns when the last check ends.
 fn end_of_checks(steps: [Step], skills: [Skills], ends_at: Moment, is_help_wanted: Bool) -> Moment {
   var lab = Lab.new(Settings { ..usual_settings, ends_at })
+  lab.warm_up()  // The margins are tighter after this.
+  lab.remove_assistant(ann)
   for i, each_skills in skills {
     lab.set_assistant(Assistant(i), each_skills.helps_with, each_skills.checks)
   }

@@ -8,6 +8,18 @@ type Booking { assistant: Assistant, students: List<Student>, until: Moment }
 // Visits vary in length, so the forecast allows a quarter more than is typical.
 fn with_margin(length: Duration) -> Duration { length + length / 4 }
 
+// Help goes first early on, so a guess for checks that's too short wouldn't be found out in time.
+// It's tripled until this many students have been checked.
+const checks_to_trust_length = 10
+
+fn Lab.planned_check_length(self) -> Duration {
+  if @checks.served.size < checks_to_trust_length {
+    @lengths.check * 3
+  } else {
+    with_margin(@lengths.check)
+  }
+}
+
 fn Lab.end_of_help(self, group: [Request], now: Moment) -> Moment {
   now + with_margin(@lengths.of_visit(:help, group.size))
 }
@@ -78,7 +90,7 @@ fn Lab.has_time_to_help(self, assistant: Assistant, group: [Request], now: Momen
 
   // One check's time is kept spare. The margins are small when few checks are left, and students
   // may come free in another order than this, which can leave one assistant with an extra check.
-  length = with_margin(@lengths.check)
+  length = @planned_check_length()
   all_fit(in_order, checkers, length, @ends_at - length)
 }
 

@@ -11,8 +11,11 @@ compile() {
 compile tests
 dist/tests
 
-# The server fails if a student is left unchecked.
+# The server fails if a student is left unchecked. Its checks really take 2 minutes on average.
 compile lab_server
-for seed in $(seq 100); do
-  dist/lab_server "$seed" > dist/lab.txt || { echo "With seed $seed: $(tail -n 1 dist/lab.txt)"; exit 1; }
+for guess in 1 2 3; do
+  for seed in $(seq 100); do
+    dist/lab_server "$seed" "$guess" > dist/lab.txt ||
+      { echo "With seed $seed and guess $guess: $(tail -n 1 dist/lab.txt)"; exit 1; }
+  done
 done

@@ -1,7 +1,7 @@
 // A small lab server, with simulated students in place of terminals. It runs a three-hour lab for
 // sixty students and three assistants, prints each visit, and fails if anyone is left unchecked.
 //
-// Usage: lab_server [SEED]
+// Usage: lab_server [SEED [GUESSED_MINUTES_FOR_A_CHECK]]
 #include <inttypes.h>
 #include <stdio.h>
 #include <stdlib.h>
@@ -154,14 +154,18 @@ static size_t print_summary(void) {
 
 int main(int argc, char **argv) {
   if (argc > 1) seed = strtoull(argv[1], NULL, 10);
+  labqueue_Duration check_guess = (argc > 2 ? atoi(argv[2]) : 3) * MINUTE;
 
   labqueue_Settings settings = {
       .ends_at = LAB_END,
       .max_group_size = MAX_GROUP,
-      .lengths = {.one_to_one = 3 * MINUTE, .group = 5 * MINUTE, .check = 3 * MINUTE},
+      .lengths = {.one_to_one = 3 * MINUTE, .group = 5 * MINUTE, .check = check_guess},
   };
   labqueue_LabOrBadSettings made = labqueue_Lab_new(&settings);
-  if (made.kind != labqueue_LabOrBadSettings_ok) abort();
+  if (made.kind != labqueue_LabOrBadSettings_ok) {
+    fprintf(stderr, "The guess has to be at least a minute.\n");
+    return 2;
+  }
   lab = made.ok;
 
   for (int i = 0; i < ASSISTANTS; i++) {
