@@ -1,4 +1,5 @@
 // Tests the library as a C program sees it.
+#include <pthread.h>
 #include <stdio.h>
 #include <stdlib.h>
 
@@ -117,10 +118,82 @@ static void test_bad_settings_are_refused(void) {
   EXPECT(made.failed == labqueue_BadSettings_length_not_positive);
 }
 
+static void test_extreme_ids_and_times(void) {
+  labqueue_Lab lab = new_lab(0);
+  labqueue_Lab_add_student(&lab, INT64_MIN);
+  labqueue_IntSlice step = {(const int64_t[]){INT64_MAX}, 1};
+  labqueue_Lab_set_assistant(&lab, -1, step, step);
+  EXPECT(is_ok(labqueue_Lab_ask(&lab, HELP, INT64_MIN, -1, INT64_MAX)));
+  EXPECT(is_ok(labqueue_Lab_ask(&lab, CHECK, INT64_MIN, -1, INT64_MAX)));
+
+  labqueue_Moment latest = INT64_C(1) << 59;
+  labqueue_Visit help = send(&lab, -1, -latest);
+  EXPECT(help.kind == HELP && is_ok(labqueue_Lab_finish_visit(&lab, help.id, empty, latest)));
+  EXPECT(labqueue_Lab_typical_lengths(&lab).one_to_one == 8 * MINUTE);
+  labqueue_drop_Visit(&help);
+  labqueue_drop_Lab(&lab);
+}
+
+// A lab has no lock of its own, so threads that share one hold a mutex around each call.
+typedef struct {
+  labqueue_Lab lab;
+  pthread_mutex_t mutex;
+  int next_assistant;
+  // How many visits of each kind each student got.
+  int (*visit_counts)[2];
+} SharedLab;
+
+static void *run_assistant(void *argument) {
+  SharedLab *shared = argument;
+  pthread_mutex_lock(&shared->mutex);
+  int assistant = shared->next_assistant++;
+  labqueue_Lab_set_assistant(&shared->lab, assistant, every_step, every_step);
+  pthread_mutex_unlock(&shared->mutex);
+
+  for (labqueue_Moment now = 0;; now += MINUTE) {
+    pthread_mutex_lock(&shared->mutex);
+    labqueue_VisitOrNoneOrRefusal next = labqueue_Lab_next_visit(&shared->lab, assistant, now);
+    pthread_mutex_unlock(&shared->mutex);
+    EXPECT(next.kind == labqueue_VisitOrNoneOrRefusal_ok);
+    if (!next.ok.is_some) return NULL;  // Whoever is still on a visit will take what's left.
+
+    labqueue_Visit *visit = &next.ok.value;
+    pthread_mutex_lock(&shared->mutex);
+    for (size_t i = 0; i < visit->requests.size; i++) {
+      shared->visit_counts[visit->requests.data[i].student][visit->kind]++;
+    }
+    EXPECT(is_ok(labqueue_Lab_finish_visit(&shared->lab, visit->id, empty, now + MINUTE)));
+    pthread_mutex_unlock(&shared->mutex);
+    labqueue_drop_Visit(visit);
+  }
+}
+
+static void test_assistants_on_threads_serve_everyone_once(int students) {
+  SharedLab shared = {new_lab(students), PTHREAD_MUTEX_INITIALIZER, 0,
+                      calloc((size_t)students + 1, sizeof(int[2]))};
+  for (int student = 1; student <= students; student++) {
+    EXPECT(is_ok(labqueue_Lab_ask(&shared.lab, HELP, student, student, 1 + student % 3)));
+    EXPECT(is_ok(labqueue_Lab_ask(&shared.lab, CHECK, student, student, 3)));
+  }
+
+  pthread_t threads[3];
+  for (int i = 0; i < 3; i++) EXPECT(pthread_create(&threads[i], NULL, run_assistant, &shared) == 0);
+  for (int i = 0; i < 3; i++) pthread_join(threads[i], NULL);
+
+  for (int student = 1; student <= students; student++) {
+    EXPECT(shared.visit_counts[student][HELP] == 1 && shared.visit_counts[student][CHECK] == 1);
+  }
+  free(shared.visit_counts);
+  labqueue_drop_Lab(&shared.lab);
+}
+
 int main(void) {
   test_an_edit_keeps_its_place();
   test_a_group_visit();
   test_checks_go_first_when_time_is_short();
   test_bad_settings_are_refused();
+  test_extreme_ids_and_times();
+  test_assistants_on_threads_serve_everyone_once(60);
+  test_assistants_on_threads_serve_everyone_once(600);
   puts("The C tests passed.");
 }
