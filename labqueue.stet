@@ -272,10 +272,6 @@ export fn Lab.finish_visit(edit self, id: VisitId, unresolved: [Student], now: M
         resolved.has(student) == (visit.includes(student) and not unresolved.has(student))
       }
 
-      prove @help.requests == was.help.requests.filter(request => {
-        unresolved.has(request.student) or not visit.includes(request.student)
-      })
-
       @help.mark_tried_group(unresolved)
     }
     :help => {

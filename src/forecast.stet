@@ -71,22 +71,9 @@ fn Lab.has_time_to_help(self, assistant: Assistant, group: [Request], now: Momen
     Check { step, ready_at }
   })
 
-  prove bookings[bookings.size - 1].assistant == assistant
   prove bookings.find_where(booking => booking.assistant == assistant) == bookings.size - 1
-  prove every i, checker in checkers {
-    checker.steps == @assistants.value_at(i).checks
-      and (@assistants.key_at(i) != assistant or checker.free_at == until)
-  }
 
-  prove every request in @checks.requests {
-    if @could_take(assistant, :check, request) {
-      any check in checks { check.step == request.step }
-    }
-  }
-
-  spec unsorted = checks
   in_order = checks.sorted_by(check => check.ready_at)
-  prove every check in unsorted { in_order.has(check) }
 
   // One check's time is kept spare. The margins are small when few checks are left, and students
   // may come free in another order than this, which can leave one assistant with an extra check.

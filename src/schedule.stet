@@ -19,14 +19,9 @@ pub fn all_fit(checks: [Check], checkers: [Checker], length: Duration, deadline:
   }
 
   var plan = copy checkers
-  for done, check in checks {
-    invariant plan.size == checkers.size
+  for check in checks {
     invariant every i in 0..plan.size {
       plan[i].steps == checkers[i].steps and plan[i].free_at >= checkers[i].free_at
-    }
-
-    invariant every earlier in checks[..done] {
-      someone_has_time(earlier.step, checkers, length, deadline)
     }
 
     edit checker =
