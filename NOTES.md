@@ -24,3 +24,25 @@
 6. I'm never in two visits at once, as a student or as an assistant.
 7. No assistant is left idle while there's work waiting that they could take, unless that's to protect
    a check.
+
+## Other rules
+- A common problem means the same step. A help visit takes the earliest request, and then the next
+  ones on its step, up to the group size. Nobody waits for a group to fill.
+- A student whom a group didn't help is seen alone when their own turn comes. Until then they can
+  still join a group that someone ahead of them leads.
+- Help goes before checks until time is short. That's when, after the assistant's next help visit,
+  the checks wouldn't all fit before the end, with one check's time to spare. It's worked out afresh
+  for each visit, so help resumes when the checks have caught up.
+- That forecast counts every waiting check that someone can do, and one for each unchecked student who
+  hasn't asked. It adds a quarter to typical lengths, but triples a check's until ten students have
+  been checked. An overdue visit is expected to last as long again as it's late.
+- Help goes on while no check is waiting, even near the end or after it. The server decides when to stop.
+- One-to-one help, group help and checks each have a typical length. A finished visit moves it a fifth
+  of the way up or a tenth of the way down, and counts as at most four typical visits. Nothing is
+  learned from a visit that's abandoned, or that ends no later than it began.
+- A request can't be edited or withdrawn, and its student can't leave, while it's being visited.
+- An abandoned visit costs its students nothing, so withdraw one who has gone, or they'll be next again.
+- Withdrawing a request gives up its place, but doesn't make the next one a repeat. Leaving and coming
+  back doesn't make a repeat a first one.
+- A student whose work isn't accepted leaves the check queue, and time is still kept for them.
+- A request that no assistant can handle stays in its queue until one can.
