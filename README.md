@@ -96,11 +96,13 @@ The header, dist/c/labqueue.h, describes each call. Their names begin with `labq
 - A refused call changes nothing. No index or sum can fail, short of 2^56 visits.
 
 ## What's only tested
-- **That everyone is checked in time.** The forecast is an estimate, and it can't help a student who
-  asks too late. With visits of known length, generated labs never lose a check to endless calls for
-  help. In the simulated lab, whose lengths vary, 2 of 6,000 runs left someone unchecked.
-- Who else joins a group, which requests count as repeats, and what follows a one-to-one visit or a
-  check that wasn't accepted. These are compared with a plain model over random sessions.
+- **When time counts as short, and that everyone is checked in time.** The forecast is an estimate,
+  and it can't help a student who asks too late. With visits of known length, no generated lab has
+  lost a check to endless calls for help. In the simulated lab, whose lengths vary, 2 of 6,000 runs
+  left someone unchecked.
+- Who else joins a group, which requests count as repeats, which calls are refused, finding a visit
+  and its students, and what follows a one-to-one visit or a check that wasn't accepted. These are
+  compared with a plain model over random sessions.
 - How typical lengths are learned, and the calls from C, with three threads and up to 600 students.
 
 A whole simulated lab takes about 5 ms. With 5,000 students in both queues, `next_visit` takes about 4 ms.
