@@ -449,3 +449,59 @@ test "small labs in which help once cost a check" {
   team = [does_all, only_helps, Skills { helps_with: every_step, checks: [2] }]
   expect end_of_checks([2, 1, 2, 1], team, start + 33m, true) <= start + 33m
 }
+
+const chitra: Assistant = 103
+const minute_20 = start + 20m
+
+// Makes a lab of sixty, twenty minutes in. Students 1 to 20 have asked for checks, which Ann and
+// Bala have begun. Chitra can't check, is free, and has helped student 50.
+fn crowded_lab(ends_at: Moment = end) -> Lab {
+  lengths = Lengths { one_to_one: 4m, group: 6m, check: 3m }
+  var lab = Lab.new(Settings { ends_at, max_group_size: 4, lengths })
+  for number in 1..=60 { lab.add_student(Student(number)) }
+  for assistant in [ann, bala] { lab.set_assistant(assistant, [1, 2, 3, 4], [2]) }
+  lab.set_assistant(chitra, [1, 2, 3, 4], [])
+
+  lab.ask_all(:help, [50], 1)
+  lab.finish_visit(lab.send(chitra, start + 5m).id, [], start + 9m)
+  for number in 1..=20 { lab.ask_all(:check, [Student(number)], 2) }
+  expect students_in(lab.send(ann, minute_20)) == [1]
+  expect students_in(lab.send(bala, minute_20)) == [2]
+  lab
+}
+
+test "a repeat waits while a first request is kept free, and is served once that check begins" {
+  var lab = crowded_lab()
+  lab.ask_all(:help, [3], 3)
+  lab.ask_all(:help, [50], 4)
+  expect lab.next_visit(chitra, minute_20) is none
+
+  minute_23 = start + 23m
+  lab.finish_visit(lab.send(ann, minute_20).id, [], minute_23)
+  check = lab.send(ann, minute_23)
+  expect check.kind == :check and students_in(check) == [3]
+  expect students_in(lab.send(chitra, minute_23)) == [50]
+  expect lab.place(:help, 3) == 0 and not lab.requests(:help)[0].is_repeat
+}
+
+test "a repeat doesn't join a group while a first request is kept free" {
+  var lab = crowded_lab()
+  lab.ask_all(:help, [3], 3)
+  lab.ask_all(:help, [50, 40], 4)
+  expect students_in(lab.send(chitra, minute_20)) == [40]
+}
+
+test "a first request that an assistant can't handle holds up none of their repeats" {
+  var lab = crowded_lab()
+  lab.set_assistant(chitra, [4], [])
+  lab.ask_all(:help, [3], 3)
+  lab.ask_all(:help, [50], 4)
+  expect students_in(lab.send(chitra, minute_20)) == [50]
+}
+
+test "nobody is kept free while there's plenty of time" {
+  var lab = crowded_lab(ends_at: start + 600m)
+  lab.ask_all(:help, [3], 3)
+  lab.ask_all(:help, [50], 4)
+  expect students_in(lab.send(chitra, minute_20)) == [3]
+}
