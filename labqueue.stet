@@ -181,7 +181,7 @@ export fn Lab.next_visit(edit self, assistant: Assistant, now: Moment) -> Visit?
       and visit.requests.size <= if visit.kind == :help { was.max_group_size } else { 1 }
       and was.is_within_skills(visit)
       and was.is_in_turn(visit, is_short)
-      and was.puts_first_requests_first(visit, is_short)
+      and was.puts_first_requests_first(visit)
   }
 
   // Help only goes ahead of a check while there's time for both.

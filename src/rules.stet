@@ -45,13 +45,14 @@ spec fn Lab.is_in_turn(self, visit: Visit, is_short: Bool) -> Bool {
   visit.requests.size > 0 and visit.requests[0] == queue[at]
 }
 
-// If the visit has a repeat request, it leaves behind no first one that its assistant may take.
-spec fn Lab.puts_first_requests_first(self, visit: Visit, is_short: Bool) -> Bool {
+// If the visit has a repeat request, it leaves behind no first one that its assistant could take,
+// however short time is.
+spec fn Lab.puts_first_requests_first(self, visit: Visit) -> Bool {
   every chosen in visit.requests {
     every other in @requests(visit.kind) {
       if chosen.is_repeat
           and not other.is_repeat
-          and @may_take(visit.assistant, visit.kind, other, is_short) {
+          and @could_take(visit.assistant, visit.kind, other) {
         visit.requests.has(other)
       }
     }
