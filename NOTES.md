@@ -1,31 +1,26 @@
 # Notes
 
 ## Open questions about the spec
-- **What is a repeat request?** Here, any request for help from a student who has already been helped
-  in this lab, on whatever step.
-- **May a repeat request take a spare seat in a group?** Here, only if that leaves no first request
-  waiting that the same assistant could take. The rule on first requests wins over fuller groups.
-- **What if a student is still stuck after a one-to-one visit?** The spec only covers groups. Here they
-  go to the back as a repeat request, or one student could keep an assistant for the whole lab.
-- **What if a student is in both queues when time is short?** Here they're kept free for the check,
-  since it's graded, and get help after it. Meanwhile others may be helped, even repeat requests, and
-  an assistant who can't check may be idle. Otherwise help could keep them busy until the lab ends.
-  If they're being helped already, an assistant who can check them may stand by until that ends.
-- **How many checks does a student need?** Here, time is kept for one accepted check each. They may ask
-  for more, and those wait behind everyone who has yet to have work accepted.
+None.
 
 ## Rules that must always hold
 1. I hold at most one place in each queue, and editing my request doesn't cost me that place.
-2. If I haven't been helped yet, nobody who has is helped ahead of me by an assistant who could take me,
-   unless I'm being kept free for my check.
+2. While I wait for my first help and I'm in no visit, an assistant who can handle my step never serves
+   a repeat request for help ahead of mine, however short time is.
 3. As an assistant, I'm only sent to work that I can handle.
 4. If I'm still stuck after a group visit, I keep my priority.
 5. Help doesn't use up the time that's needed to check everyone's work.
 6. I'm never in two visits at once, as a student or as an assistant.
 7. No assistant is left idle while there's work waiting that they could take, unless that's to protect
-   a check.
+   a check, or to keep rule 2 for a student who's kept free for one.
 
 ## Other rules
+- A repeat request is any request for help from a student who has already been helped in this lab, on
+  whatever step. It only takes a spare seat in a group if that leaves no first request waiting that the
+  same assistant could take.
+- A student who is still stuck after a one-to-one visit goes to the back as a repeat request.
+- Time is kept for one accepted check each. A student may ask for more, and those wait behind everyone
+  who has yet to have work accepted.
 - A common problem means the same step. A help visit takes the earliest request, and then the next
   ones on its step, up to the group size. Nobody waits for a group to fill.
 - A student whom a group didn't help is seen alone when their own turn comes. Until then they can
@@ -36,6 +31,11 @@
 - That forecast counts every waiting check that someone can do, and one for each unchecked student who
   hasn't asked. It adds a quarter to typical lengths, but triples a check's until ten students have
   been checked. An overdue visit is expected to last as long again as it's late.
+- While time is short, a student who's waiting for a check is kept free for it. If they're being helped
+  already, an assistant who can check them may stand by until that ends.
+- While a student with a first request is kept free, an assistant who can handle that request serves no
+  repeat request for help, alone or in a group. They take a check or another first request, or wait.
+  A first request holds up no repeat if the assistant can't handle it, or its student is in a visit.
 - Help goes on while no check is waiting, even near the end or after it. The server decides when to stop.
 - One-to-one help, group help and checks each have a typical length. A finished visit moves it a fifth
   of the way up or a tenth of the way down, and counts as at most four typical visits. Nothing is

@@ -82,9 +82,11 @@ The header, dist/c/labqueue.h, describes each call. Their names begin with `labq
 - A student holds at most one place in each queue, and an edit moves nobody.
 - An assistant is only sent to requests on a step that they've been given, and nobody is in two
   visits at once. A group is on one step and within its size, and a check is for one student.
-- A visit is led by the earliest request in its queue that the assistant may take. It never has a
-  repeat request while leaving behind a first one that they may take. They may not take a student
-  who's in another visit, or help one who's being kept free for a check because time is short.
+- A visit never has a repeat request while leaving behind a first one that its assistant can handle,
+  however short time is, unless that student is in another visit.
+- A visit is led by the earliest request in its queue that the assistant may take. They may not take
+  a student who's in another visit, help one who's being kept free for a check because time is short,
+  or serve a repeat while such a student has a first request that they can handle.
 - After a group visit, those who are still stuck stay in the same order with everyone else who's
   waiting, and no first request becomes a repeat.
 - An assistant with work that they may take is sent, unless time is short and a student whom they

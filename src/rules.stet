@@ -12,7 +12,22 @@ spec fn Lab.could_take(self, assistant: Assistant, kind: Kind, request: Request)
   }
 }
 
-// When time is short, a student who's waiting for a check that someone can do isn't given help.
+spec fn Lab.is_kept_for_check(self, student: Student) -> Bool {
+  any check in @checks.requests {
+    check.student == student and any _, skills in @assistants { skills.checks.has(check.step) }
+  }
+}
+
+spec fn Lab.has_kept_first_request(self, assistant: Assistant) -> Bool {
+  any request in @requests(:help) {
+    not request.is_repeat
+      and @could_take(assistant, :help, request)
+      and @is_kept_for_check(request.student)
+  }
+}
+
+// When time is short, a student who's kept free for a check isn't given help. Nor is a repeat
+// request, while such a student has a first one that the assistant could take.
 spec fn Lab.may_take(
   self,
   assistant: Assistant,
@@ -20,12 +35,9 @@ spec fn Lab.may_take(
   request: Request,
   is_short: Bool,
 ) -> Bool {
-  is_kept_for_check = any check in @checks.requests {
-    check.student == request.student
-      and any _, skills in @assistants { skills.checks.has(check.step) }
-  }
-
-  @could_take(assistant, kind, request) and not (kind == :help and is_short and is_kept_for_check)
+  is_held = @is_kept_for_check(request.student)
+    or (request.is_repeat and @has_kept_first_request(assistant))
+  @could_take(assistant, kind, request) and not (kind == :help and is_short and is_held)
 }
 
 // Everyone in the visit asked for its step, and its assistant can handle that.
