@@ -505,3 +505,17 @@ test "nobody is kept free while there's plenty of time" {
   lab.ask_all(:help, [50], 4)
   expect students_in(lab.send(chitra, minute_20)) == [3]
 }
+
+test "a student whose check is far off is helped in their turn, and keeps their place for it" {
+  var lab = crowded_lab()
+  lab.ask_all(:help, [20], 3)
+  if each(true, false) { lab.ask_all(:help, [50], 4) }
+  expect students_in(lab.send(chitra, minute_20)) == [20]
+  expect lab.place(:check, 20) == 19
+}
+
+test "a student whose check is far off leads a group" {
+  var lab = crowded_lab()
+  lab.ask_all(:help, [20, 50], 3)
+  expect students_in(lab.send(chitra, minute_20)) == [20, 50]
+}
