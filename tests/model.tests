@@ -1,6 +1,7 @@
 // Runs random sessions on a Lab and on a plain model that's written from SPEC.md and NOTES.md. The
 // model hands out tickets and sorts by them, where the Lab keeps its queues in order. The lab's end
-// is far off, since the switch toward checks has tests of its own.
+// is either far off or already here, since the moment of the switch toward checks has tests of its
+// own. The clock stands still, so the typical lengths never change.
 
 import random
 import ../labqueue { Lab, Refusal, Settings }
@@ -23,6 +24,8 @@ data Ticket {
 
 type Model {
   group_size: Int,
+  lengths: Lengths,
+  is_time_short: Bool,
   present: List<Student> = [],
   skills: Map<Assistant, List<(Kind, Step)>> = Map(),
   tickets: List<Ticket> = [],
@@ -75,14 +78,56 @@ fn Model.remove_student(edit self, student: Student) fails Refusal {
   @present.retain(other => other != student)
 }
 
+fn Model.open_tickets(self, skills: [(Kind, Step)], kind: Kind) -> List<Ticket> {
+  @queue(kind).filter(ticket => skills.has((kind, ticket.step)) and not @is_visited(ticket.student))
+}
+
+fn Model.help_length(self, student_count: Int) -> Duration {
+  if student_count > 1 { @lengths.group } else { @lengths.one_to_one }
+}
+
+// Deals out each assistant's checks in rounds, for as long as a help visit could last, and sees
+// whether the student's is reached.
+fn Model.is_kept_free(self, student: Student) -> Bool {
+  if not @is_time_short { return false }
+  for _, skills in @skills {
+    var line = @open_tickets(skills, :check), elapsed = 0s
+    team = @skills.values().filter(other => line.any(ticket => other.has((:check, ticket.step))))
+    while elapsed < @help_length(1) or elapsed < @help_length(@group_size) {
+      for _ in team {
+        if not line.is_empty() and line.remove(0).student == student { return true }
+      }
+
+      elapsed += @lengths.check
+    }
+  }
+
+  false
+}
+
+// Whether a student whom these skills could check is on a help visit that's shorter than this one.
+fn Model.stands_by(self, skills: [(Kind, Step)], student_count: Int) -> Bool {
+  @is_time_short and @queue(:check).any(check => {
+    skills.has((:check, check.step)) and @queue(:help).any(help => {
+      help.student == check.student
+        and help.visited_by is some(helper)
+        and @help_length(@visit_of(helper).size) < @help_length(student_count)
+    })
+  })
+}
+
 fn Model.send(edit self, assistant: Assistant) fails Refusal {
   skills = copy @skills.get(assistant) else fail :unknown_assistant
   if not @visit_of(assistant).is_empty() { return }
 
-  open = (@queue(:help) + @queue(:check)).filter(ticket => {
-    skills.has((ticket.kind, ticket.step)) and not @is_visited(ticket.student)
-  })
+  var help = @open_tickets(skills, :help)
+  if help.any(ticket => not ticket.is_repeat and @is_kept_free(ticket.student)) {
+    help.retain(ticket => not ticket.is_repeat)
+  }
 
+  help.retain(ticket => not @is_kept_free(ticket.student))
+  checks = @open_tickets(skills, :check)
+  open = if @is_time_short { checks + help } else { help + checks }
   leader = open.first() else return
   seats = if leader.kind == :check or leader.has_tried_group { 1 } else { @group_size }
   var chosen = List<Int>(), has_skipped_first = false
@@ -94,6 +139,7 @@ fn Model.send(edit self, assistant: Assistant) fails Refusal {
     }
   }
 
+  if leader.kind == :help and @stands_by(skills, chosen.size) { return }
   for edit ticket in @tickets {
     if chosen.has(ticket.number) { ticket.visited_by = assistant }
   }
@@ -204,14 +250,25 @@ fn expect_agreement(lab: Lab, model: Model) {
   expect lab.unchecked_students().sorted() == unchecked.sorted()
 }
 
-test "a lab agrees with the plain model" (seed: u64) {
+fn run_session(seed: u64, lengths: Lengths, is_time_short: Bool) {
   var rng = random.new(seed)
   group_size = 1 + rng.below(4)
-  lengths = Lengths { one_to_one: 5m, group: 8m, check: 4m }
-  var lab = Lab.new(Settings { ends_at: now + 24h, max_group_size: group_size, lengths })
-  var model = Model { group_size }
+  ends_at = if is_time_short { now } else { now + 24h }
+  var lab = Lab.new(Settings { ends_at, max_group_size: group_size, lengths })
+  var model = Model { group_size, lengths, is_time_short }
   for _ in 0..300 {
     take_turn(edit lab, edit model, edit rng)
     expect_agreement(lab, model)
   }
+}
+
+test "a lab agrees with the plain model" (seed: u64) {
+  run_session(seed, Lengths { one_to_one: 5m, group: 8m, check: 4m }, is_time_short: false)
+}
+
+type Minutes = Int where 1 <= it <= 8
+
+test "a lab that's short of time agrees with the plain model" (seed: u64, minutes: [Minutes; 3]) {
+  lengths = Lengths { one_to_one: minutes[0] * 1m, group: minutes[1] * 1m, check: minutes[2] * 1m }
+  run_session(seed, lengths, is_time_short: true)
 }
