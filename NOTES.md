@@ -31,8 +31,10 @@ None.
 - That forecast counts every waiting check that someone can do, and one for each unchecked student who
   hasn't asked. It adds a quarter to typical lengths, but triples a check's until ten students have
   been checked. An overdue visit is expected to last as long again as it's late.
-- While time is short, a student who's waiting for a check is kept free for it. If they're being helped
-  already, an assistant who can check them may stand by until that ends.
+- A student is kept free for their check only while time is short and that check could come up before a
+  help visit would end, by the rule in README.md. Otherwise their help request is served in its turn,
+  and their place in the check queue stays.
+- While time is short, an assistant may stand by for a check whose student is still being helped.
 - While a student with a first request is kept free, an assistant who can handle that request serves no
   repeat request for help, alone or in a group. They take a check or another first request, or wait.
   A first request holds up no repeat if the assistant can't handle it, or its student is in a visit.

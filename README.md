@@ -78,6 +78,23 @@ The header, dist/c/labqueue.h, describes each call. Their names begin with `labq
 
 [NOTES.md](NOTES.md) has the choices that the spec left open, and the rule for the switch to checks.
 
+## Who's kept free for a check
+While time is short, a student isn't given help if their check could come up before the help would end.
+If theirs is a first request, an assistant who can handle it serves no repeat request meanwhile.
+
+**The rule.** Take the waiting checks that one assistant can do, and deal them out in rounds among
+everyone who can do any of them. The first round starts now, and each lasts one typical check. A student
+is kept free if, for any assistant, their round starts before a help visit would end. That visit counts
+as a quarter more than the longer typical length of help, one-to-one or (if groups are allowed) group.
+Students who are in a visit aren't counted. So with checks of 3 minutes, groups of 6 and two assistants
+who check, three rounds start within 7.5 minutes, and the next six students are kept free.
+
+**Its limit.** It's a guess that leans toward the check. It takes every assistant to be free now, and to
+share all of those checks, so a student may be kept free, and hold up repeats, when there was time to
+help them. That lasts for as long as their checker's visit drags on. And if checks go quickly, help runs
+long or those ahead withdraw, a student's turn may come while they're being helped. The next check then
+goes ahead, and they keep their place.
+
 ## What's proved
 - A student holds at most one place in each queue, and an edit moves nobody.
 - An assistant is only sent to requests on a step that they've been given, and nobody is in two
@@ -87,6 +104,8 @@ The header, dist/c/labqueue.h, describes each call. Their names begin with `labq
 - A visit is led by the earliest request in its queue that the assistant may take. They may not take
   a student who's in another visit, help one who's being kept free for a check because time is short,
   or serve a repeat while such a student has a first request that they can handle.
+- A student is only kept free if they have a waiting check that someone can do. While time is short,
+  the one who's next for any assistant always is.
 - After a group visit, those who are still stuck stay in the same order with everyone else who's
   waiting, and no first request becomes a repeat.
 - An assistant with work that they may take is sent, unless time is short and a student whom they
@@ -102,9 +121,9 @@ The header, dist/c/labqueue.h, describes each call. Their names begin with `labq
   and it can't help a student who asks too late. With visits of known length, no generated lab has
   lost a check to endless calls for help. In the simulated lab, whose lengths vary, 2 of 6,000 runs
   left someone unchecked.
-- Who else joins a group, which requests count as repeats, which calls are refused, finding a visit
-  and its students, and what follows a one-to-one visit or a check that wasn't accepted. These are
-  compared with a plain model over random sessions.
+- How far down the check queue students are kept free, who else joins a group, which requests count as
+  repeats, which calls are refused, finding a visit and its students, and what follows a one-to-one
+  visit or a check that wasn't accepted. These are compared with a plain model over random sessions.
 - How typical lengths are learned, and the calls from C, with three threads and up to 600 students.
 
 A whole simulated lab takes about 5 ms. With 5,000 students in both queues, `next_visit` takes about 4 ms.

@@ -152,9 +152,10 @@ export fn Lab.withdraw(edit self, kind: Kind, student: Student) fails Refusal {
 // waiting. If they're on a visit already, it returns that one, so it's safe to call again.
 //
 // Help goes before checks for as long as that leaves time to check everyone. When it doesn't,
-// checks go first, and a student who's waiting for one is kept free for it. If that student's
-// request for help is a first one, an assistant who can handle it serves no repeat meanwhile. An
-// assistant may also be left idle for a student who's about to be free for their check.
+// checks go first, and a student whose check could come up during a help visit is kept free for it.
+// If that student's request for help is a first one, an assistant who can handle it serves no
+// repeat meanwhile. An assistant may also be left idle for a student who's about to be free for
+// their check.
 export fn Lab.next_visit(edit self, assistant: Assistant, now: Moment) -> Visit? fails Refusal {
   spec was = old self
   spec is_free = was.visits.of_assistant(assistant) is none
@@ -212,23 +213,22 @@ fn Lab.open_requests(self, assistant: Assistant, kind: Kind, is_short: Bool) -> 
   claim result == @requests(kind).filter(request => @may_take(assistant, kind, request, is_short))
 
   skills = @assistants[assistant]
-  is_keeping = kind == :help and is_short
+  kept_free = if kind == :help and is_short { @students_near_check() } else { Set<Student>() }
 
   // A first request doesn't lose its turn to a repeat while its student is kept free.
-  are_repeats_held = is_keeping and @help.requests.any(request => {
-    not request.is_repeat and @awaits_check(request.student) and @can_visit(skills, :help, request)
+  are_repeats_held = @requests(kind).any(request => {
+    not request.is_repeat and kept_free.has(request.student) and @can_visit(skills, kind, request)
   })
 
   prove every request: Request {
     @can_visit(skills, kind, request) == @could_take(assistant, kind, request)
   }
 
-  prove every student: Student { @awaits_check(student) == @is_kept_for_check(student) }
-  prove are_repeats_held == (is_keeping and @has_kept_first_request(assistant))
+  prove are_repeats_held == (kind == :help and is_short and @has_kept_first_request(assistant))
 
   @requests(kind).filter(request => {
     @can_visit(skills, kind, request)
-      and not (is_keeping and @awaits_check(request.student))
+      and not kept_free.has(request.student)
       and not (request.is_repeat and are_repeats_held)
   })
 }

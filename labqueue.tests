@@ -519,3 +519,39 @@ test "a student whose check is far off leads a group" {
   lab.ask_all(:help, [20, 50], 3)
   expect students_in(lab.send(chitra, minute_20)) == [20, 50]
 }
+
+// Whether Chitra would be left waiting, if this student alone asked for help.
+fn Lab.keeps_free(self, student: Student) -> Bool {
+  var draft = copy self
+  draft.ask_all(:help, [student], 3)
+  draft.next_visit(chitra, minute_20) is none
+}
+
+test "students are kept free for as many rounds of checks as could begin during a help visit" {
+  // A group's 6m count as 7m 30s, in which two assistants can each begin three checks of 3m.
+  var lab = crowded_lab()
+  expect lab.keeps_free(8) and not lab.keeps_free(9)
+
+  // An assistant who can't do any of these checks doesn't bring them nearer.
+  lab.set_assistant(bala, [], [4])
+  expect lab.keeps_free(5) and not lab.keeps_free(6)
+}
+
+test "a check at the back of the queue is near if an assistant can do none of those ahead" {
+  var lab = crowded_lab()
+  lab.ask_all(:check, [20], 4)
+  lab.set_assistant(ann, [], [2, 4])
+  expect not lab.keeps_free(20)
+  lab.set_assistant(bala, [], [4])
+  expect lab.keeps_free(20)
+}
+
+test "students who are being helped don't count as ahead in the queue for checks" {
+  var lab = crowded_lab()
+  lab.set_assistant(104, [1], [])
+  lab.ask_all(:help, [9, 10], 1)
+  expect students_in(lab.send(104, minute_20)) == [9, 10]
+  expect not lab.keeps_free(11)
+  lab.withdraw(:check, 3)
+  expect lab.keeps_free(11) and not lab.keeps_free(12)
+}

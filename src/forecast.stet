@@ -31,9 +31,53 @@ fn Lab.is_time_short(self, assistant: Assistant, now: Moment) -> Bool {
   not help.is_empty() and not @has_time_to_help(assistant, form_group(help, @max_group_size), now)
 }
 
-// Whether a student has asked for a check that one of the assistants can do.
-fn Lab.awaits_check(self, student: Student) -> Bool {
-  @checks.requests.any(request => request.student == student and @can_be_checked(request.step))
+// Returns the students whose checks could come up before a help visit would end.
+fn Lab.students_near_check(self) -> Set<Student> {
+  claim every student in result { @has_check_that_can_start(student) }
+  claim every assistant, _ in @assistants {
+    if @next_check_of(assistant) is some(request) { result.has(request.student) }
+  }
+
+  waiting = @checks.requests.filter(request => @visits.of_student(request.student) is none)
+  var near = Set<Student>()
+  for assistant, skills in @assistants {
+    invariant every student in near { @has_check_that_can_start(student) }
+    invariant every done, _ in @assistants {
+      if not _rest.has(done) and @next_check_of(done) is some(request) { near.has(request.student) }
+    }
+
+    line = waiting.filter(request => skills.cover(:check, request.step))
+    prove every request: Request {
+      @can_visit(skills, :check, request) == @could_take(assistant, :check, request)
+    }
+
+    proof filter_twice(
+      @checks.requests,
+      request => @visits.of_student(request.student) is none,
+      request => skills.cover(:check, request.step),
+      request => @could_take(assistant, :check, request),
+    )
+
+    near.extend(@near_checks(line).map(request => request.student))
+  }
+
+  near
+}
+
+// Returns the checks in one assistant's line that could start before a help visit would end.
+// They're taken in rounds, by everyone who can do any of them. The first round starts now, since a
+// visit that's under way may end at any moment.
+fn Lab.near_checks(self, line: [Request]) -> [Request] {
+  proved require every request in line { @can_be_checked(request.step) }
+  claim result.size <= line.size
+    and result == line[..result.size]
+    and result.is_empty() == line.is_empty()
+
+  sharers = @assistants.count((_, other) => line.any(request => other.cover(:check, request.step)))
+  help_length = with_margin(max(@lengths.one_to_one, @lengths.of_visit(:help, @max_group_size)))
+  var ahead = 0
+  while ahead < line.size and (ahead / sharers) * @lengths.check < help_length { ahead += 1 }
+  line[..ahead]
 }
 
 fn Lab.can_be_checked(self, step: Step) -> Bool {

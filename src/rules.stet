@@ -12,10 +12,20 @@ spec fn Lab.could_take(self, assistant: Assistant, kind: Kind, request: Request)
   }
 }
 
-spec fn Lab.is_kept_for_check(self, student: Student) -> Bool {
-  any check in @checks.requests {
-    check.student == student and any _, skills in @assistants { skills.checks.has(check.step) }
+spec fn Lab.has_check_that_can_start(self, student: Student) -> Bool {
+  any request in @checks.requests {
+    request.student == student
+      and any assistant, _ in @assistants { @could_take(assistant, :check, request) }
   }
+}
+
+spec fn Lab.next_check_of(self, assistant: Assistant) -> Request? {
+  @checks.requests.filter(request => @could_take(assistant, :check, request)).first()
+}
+
+// Whose check is near is a guess, so this takes the code's word for it. That has claims of its own.
+spec fn Lab.is_kept_for_check(self, student: Student) -> Bool {
+  @students_near_check().has(student)
 }
 
 spec fn Lab.has_kept_first_request(self, assistant: Assistant) -> Bool {
@@ -107,4 +117,14 @@ spec fn have_same_priorities(a: [Request], b: [Request]) -> Bool {
   a.size == b.size and every i in 0..a.size {
     a[i].student == b[i].student and a[i].is_repeat == b[i].is_repeat
   }
+}
+
+proof fn filter_twice(
+  requests: [Request],
+  f: fn(Request) -> Bool,
+  g: fn(Request) -> Bool,
+  both: fn(Request) -> Bool,
+) {
+  require every request: Request { both(request) == (f(request) and g(request)) }
+  claim requests.filter(f).filter(g) == requests.filter(both)
 }

@@ -86,14 +86,14 @@ fn Model.help_length(self, student_count: Int) -> Duration {
   if student_count > 1 { @lengths.group } else { @lengths.one_to_one }
 }
 
-// Deals out each assistant's checks in rounds, for as long as a help visit could last, and sees
-// whether the student's is reached.
+// Deals out each assistant's checks in rounds, for a quarter longer than the longer sort of help
+// visit, and sees whether the student's is reached.
 fn Model.is_kept_free(self, student: Student) -> Bool {
   if not @is_time_short { return false }
   for _, skills in @skills {
     var line = @open_tickets(skills, :check), elapsed = 0s
     team = @skills.values().filter(other => line.any(ticket => other.has((:check, ticket.step))))
-    while elapsed < @help_length(1) or elapsed < @help_length(@group_size) {
+    while [1, @group_size].any(size => elapsed * 4 < @help_length(size) * 5) {
       for _ in team {
         if not line.is_empty() and line.remove(0).student == student { return true }
       }
