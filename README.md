@@ -105,7 +105,7 @@ goes ahead, and they keep their place.
   a student who's in another visit, help one who's being kept free for a check because time is short,
   or serve a repeat while such a student has a first request that they can handle.
 - A student is only kept free if they have a waiting check that someone can do. While time is short,
-  the one who's next for any assistant always is.
+  nobody is given help, alone or in a group, if theirs is the next check for any assistant.
 - After a group visit, those who are still stuck stay in the same order with everyone else who's
   waiting, and no first request becomes a repeat.
 - An assistant with work that they may take is sent, unless time is short and a student whom they

@@ -186,6 +186,13 @@ export fn Lab.next_visit(edit self, assistant: Assistant, now: Moment) -> Visit?
       and was.puts_first_requests_first(visit)
   }
 
+  // When time is short, nobody is tied up in help, even in a group, if they're next for a check.
+  claim if succeeds and is_free and is_short and result is some(visit) and visit.kind == :help {
+    every checker, _ in was.assistants {
+      if was.next_check_of(checker) is some(request) { not visit.includes(request.student) }
+    }
+  }
+
   // Help only goes ahead of a check while there's time for both.
   claim if succeeds and is_free and result is some(visit) and was.passes_over_a_check(visit) {
     not is_short and was.leaves_time_for_own_checks(assistant, visit.requests.size, now)

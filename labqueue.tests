@@ -440,6 +440,16 @@ test "endless calls for help never cost a check that there was time for" (
   expect end_of_checks(steps, skills, ends_at, true) <= ends_at
 }
 
+test "endless calls for help cost a class of sixty no check, though most aren't kept free" {
+  steps = List.filled_by(60, i => every_step[i % 3])
+  skills = [every_step[..], every_step[..each(0..=3)], every_step[..0]].map(checks => {
+    Skills { helps_with: every_step, checks }
+  })
+
+  ends_at = end_of_checks(steps, skills, start + 24h, false) + each(0m, 3m, 40m)
+  expect end_of_checks(steps, skills, ends_at, true) <= ends_at
+}
+
 test "small labs in which help once cost a check" {
   does_all = Skills { helps_with: every_step, checks: every_step }
   only_helps = Skills { helps_with: every_step, checks: [] }
