@@ -120,10 +120,11 @@ goes ahead, and they keep their place.
 - **When time counts as short, and that everyone is checked in time.** The forecast is an estimate,
   and it can't help a student who asks too late. With visits of known length, no generated lab has
   lost a check to endless calls for help. In the simulated lab, whose lengths vary, 2 of 6,000 runs
-  left someone unchecked.
+  left someone unchecked. Its students are never in both queues, so it doesn't try keeping them free.
 - How far down the check queue students are kept free, who else joins a group, which requests count as
   repeats, which calls are refused, finding a visit and its students, and what follows a one-to-one
   visit or a check that wasn't accepted. These are compared with a plain model over random sessions.
 - How typical lengths are learned, and the calls from C, with three threads and up to 600 students.
 
-A whole simulated lab takes about 5 ms. With 5,000 students in both queues, `next_visit` takes about 4 ms.
+A whole simulated lab takes about 5 ms. With 5,000 students in both queues and three assistants,
+`next_visit` takes under 1 ms.
