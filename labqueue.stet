@@ -64,8 +64,15 @@ pub type Lab {
 
 // Makes a lab with nobody in it.
 export fn Lab.new(settings: Settings) -> Lab fails BadSettings {
+  spec lengths = settings.lengths
+
+  claim succeeds
+    == (settings.max_group_size >= 1
+      and min(lengths.one_to_one, min(lengths.group, lengths.check)) > 0s)
   claim if succeeds {
-    result.ends_at == settings.ends_at and result.max_group_size == settings.max_group_size
+    result.ends_at == settings.ends_at
+      and result.max_group_size == settings.max_group_size
+      and result.lengths == lengths
   }
 
   max_group_size = GroupSize.of(settings.max_group_size) else fail :group_size_below_one
@@ -81,12 +88,30 @@ fn Lab.queue(self, kind: Kind) -> edit Queue {
 }
 
 // Reports that a student is in the lab. It does nothing if they already are.
-export fn Lab.add_student(edit self, student: Student) { @present.add(student) }
+export fn Lab.add_student(edit self, student: Student) {
+  claim identical(self, Lab { ..old self, present: @present })
+  claim every other: Student {
+    @present.has(other) == (other == student or (old @present).has(other))
+  }
+
+  @present.add(student)
+}
 
 // Reports that a student has left, and drops their requests. If they come back, the lab still knows
 // whether they've been helped and checked.
 export fn Lab.remove_student(edit self, student: Student) fails Refusal {
-  claim if fails { identical(self, old self) }
+  spec was = old self
+
+  claim succeeds == (was.may_change(:help, student) and was.may_change(:check, student))
+  claim if fails { identical(self, was) }
+  claim identical(self, Lab { ..was, present: @present, help: @help, checks: @checks })
+  claim if succeeds {
+    is_after_withdrawing(was.help, @help, student)
+      and is_after_withdrawing(was.checks, @checks, student)
+      and every other: Student {
+        @present.has(other) == (other != student and was.present.has(other))
+      }
+  }
 
   if not @present.has(student) { fail :unknown_student }
   if @visits.of_student(student) is not none { fail :being_visited }
@@ -101,14 +126,29 @@ export fn Lab.set_assistant(edit self, assistant: Assistant, helps_with: [Step],
   claim @assistants.get(assistant) is some(skills)
     and skills.helps_with == helps_with
     and skills.checks == checks
+  claim identical(self, Lab { ..old self, assistants: @assistants })
+  claim every other: Assistant {
+    other == assistant or @assistants.get(other) == (old @assistants).get(other)
+  }
 
   @assistants[assistant] = Skills { helps_with, checks }
 }
 
 // Reports that an assistant has left. If they were on a visit, it's abandoned.
 export fn Lab.remove_assistant(edit self, assistant: Assistant) fails Refusal {
-  claim if fails { identical(self, old self) }
-  claim every kind: Kind { @requests(kind) == (old self).requests(kind) }
+  spec was = old self
+
+  claim succeeds == was.assistants.has(assistant)
+  claim if fails { identical(self, was) }
+  claim identical(self, Lab { ..was, assistants: @assistants, visits: @visits })
+  claim not @assistants.has(assistant)
+  claim every other: Assistant {
+    other == assistant or @assistants.get(other) == was.assistants.get(other)
+  }
+
+  claim if succeeds {
+    @visits.under_way == was.visits.under_way.filter(visit => visit.assistant != assistant)
+  }
 
   if not @assistants.has(assistant) { fail :unknown_assistant }
   if @visits.of_assistant(assistant) is some(visit) { @visits.end(visit.id) }
@@ -126,15 +166,13 @@ fn Lab.refusal_to_change(self, kind: Kind, student: Student) -> Refusal? {
 // Puts a student in a queue. If they're already in it, this edits their request and keeps its
 // place.
 export fn Lab.ask(edit self, kind: Kind, student: Student, bench: Bench, step: Step) fails Refusal {
-  claim succeeds == ((old self).refusal_to_change(kind, student) is none)
+  claim succeeds == (old self).may_change(kind, student)
   claim if fails { identical(self, old self) }
   claim if succeeds {
     is_after_asking((old self).requests(kind), @requests(kind), student, bench, step)
   }
 
-  claim every other: Kind {
-    other == kind or @requests(other) == (old self).requests(other)
-  }
+  claim @differs_only_in_requests(old self, kind)
 
   if @refusal_to_change(kind, student) is some(reason) { fail reason }
   @queue(kind).ask(student, bench, step)
@@ -142,7 +180,13 @@ export fn Lab.ask(edit self, kind: Kind, student: Student, bench: Bench, step: S
 
 // Takes a student out of a queue. It does nothing if they aren't in it.
 export fn Lab.withdraw(edit self, kind: Kind, student: Student) fails Refusal {
+  claim succeeds == (old self).may_change(kind, student)
   claim if fails { identical(self, old self) }
+  claim if succeeds {
+    is_after_withdrawing((old self).queue(kind), @queue(kind), student)
+  }
+
+  claim @differs_only_in_requests(old self, kind)
 
   if @refusal_to_change(kind, student) is some(reason) { fail reason }
   @queue(kind).withdraw(student)
@@ -311,8 +355,12 @@ export fn Lab.finish_visit(edit self, id: VisitId, unresolved: [Student], now: M
 // Calls off a visit, as when its assistant is called away or finds the bench empty. Its students
 // keep their places, and nothing is learned from its length.
 export fn Lab.abandon_visit(edit self, id: VisitId) fails Refusal {
-  claim if fails { identical(self, old self) }
-  claim every kind: Kind { @requests(kind) == (old self).requests(kind) }
+  spec was = old self
+
+  claim succeeds == was.visits.under_way.any(visit => visit.id == id)
+  claim if fails { identical(self, was) }
+  claim identical(self, Lab { ..was, visits: @visits })
+  claim @visits.under_way == was.visits.under_way.filter(visit => visit.id != id)
 
   if @visits.with_id(id) is none { fail :unknown_visit }
   @visits.end(id)

@@ -3,6 +3,31 @@
 
 part of labqueue
 
+// Whether the student is in the lab, and no assistant has been sent for this request of theirs.
+spec fn Lab.may_change(self, kind: Kind, student: Student) -> Bool {
+  @present.has(student) and every visit in @visits.under_way {
+    visit.kind != kind or every request in visit.requests { request.student != student }
+  }
+}
+
+// The student's request is gone, and the rest are as they were. Nobody's history has changed.
+spec fn is_after_withdrawing(before: Queue, after: Queue, student: Student) -> Bool {
+  after.requests == before.requests.filter(request => request.student != student)
+    and identical(after.served, before.served)
+}
+
+// Nothing has changed but the requests in one queue.
+spec fn Lab.differs_only_in_requests(self, was: Lab, kind: Kind) -> Bool {
+  identical(self, Lab { ..was, help: @help, checks: @checks })
+    and identical(@help.served, was.help.served)
+    and identical(@checks.served, was.checks.served)
+    and if kind == :help {
+      @checks.requests == was.checks.requests
+    } else {
+      @help.requests == was.help.requests
+    }
+}
+
 // Whether the assistant has the skill for a request, and its student is free.
 spec fn Lab.could_take(self, assistant: Assistant, kind: Kind, request: Request) -> Bool {
   skills = @assistants.get(assistant) else return false
