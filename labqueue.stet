@@ -302,7 +302,28 @@ export fn Lab.finish_visit(edit self, id: VisitId, unresolved: [Student], now: M
     == (was.visits.with_id(id) is some(visit)
       and unresolved.all(student => visit.includes(student)))
   claim if fails { identical(self, was) }
-  claim if succeeds { @visits.with_id(id) is none }
+  claim @has_same_people_and_settings(was)
+  claim if succeeds {
+    @visits.under_way == was.visits.under_way.filter(visit => visit.id != id)
+  }
+
+  // Help leaves the queue for checks alone, and a check leaves the queue for help.
+  claim if succeeds and was.visits.with_id(id) is some(visit) {
+    if visit.kind == :help { identical(@checks, was.checks) } else { identical(@help, was.help) }
+  }
+
+  // After a check, its student is out of the queue, accepted or not, and nobody else moves.
+  claim if succeeds and was.visits.with_id(id) is some(visit) and visit.kind == :check {
+    @checks.requests == was.checks.requests.filter(request => not visit.includes(request.student))
+  }
+
+  // After a one-to-one visit, nobody else moves. Its student leaves, or goes last as a repeat.
+  claim if succeeds and was.visits.with_id(id) is some(visit) and is_one_to_one(visit) {
+    seen = visit.requests[0]
+    others = was.help.requests.filter(request => request.student != seen.student)
+    again = Request { ..seen, is_repeat: true, has_tried_group: false }
+    @help.requests == if unresolved.has(seen.student) { others + [again] } else { others }
+  }
 
   // After a group visit, only those who were helped leave the queue. Everyone else stays in the
   // same order, and no first request becomes a repeat.
@@ -312,6 +333,16 @@ export fn Lab.finish_visit(edit self, id: VisitId, unresolved: [Student], now: M
     })
 
     have_same_priorities(@help.requests, staying)
+      and are_only_marked(staying, @help.requests, unresolved)
+  }
+
+  // A student counts as helped once they've been seen alone or a group has got them unstuck. By
+  // Queue's claim, that's just when their requests are repeats.
+  claim if succeeds and was.visits.with_id(id) is some(visit) and visit.kind == :help {
+    every student: Student {
+      is_helped = visit.includes(student) and (is_one_to_one(visit) or not unresolved.has(student))
+      @help.served.has(student) == (is_helped or was.help.served.has(student))
+    }
   }
 
   // A student only counts as checked if a check of theirs was accepted.
@@ -320,6 +351,11 @@ export fn Lab.finish_visit(edit self, id: VisitId, unresolved: [Student], now: M
       is_accepted = visit.kind == :check and visit.includes(student) and not unresolved.has(student)
       @checks.served.has(student) == (is_accepted or was.checks.served.has(student))
     }
+  }
+
+  // The visit only corrects the typical length of its own sort.
+  claim if succeeds and was.visits.with_id(id) is some(visit) {
+    @lengths == lengths_after(was.lengths, visit, now - visit.started)
   }
 
   visit = copy @visits.with_id(id) else fail :unknown_visit
@@ -331,22 +367,29 @@ export fn Lab.finish_visit(edit self, id: VisitId, unresolved: [Student], now: M
 
   students = visit.requests.map(request => request.student)
   resolved = students.filter(student => not unresolved.has(student))
+  prove every student: Student {
+    resolved.has(student) == (visit.includes(student) and not unresolved.has(student))
+  }
+
   match visit.kind {
     :check => {
       @checks.serve(resolved)
-      for student in unresolved { @checks.withdraw(student) }
+      @checks.withdraw_all(unresolved)
+      proof filter_twice(
+        was.checks.requests,
+        request => not resolved.has(request.student),
+        request => not unresolved.has(request.student),
+        request => not visit.includes(request.student),
+      )
     }
     :help if visit.is_group() => {
       @help.serve(resolved)
-      prove every student: Student {
-        resolved.has(student) == (visit.includes(student) and not unresolved.has(student))
-      }
-
       @help.mark_tried_group(unresolved)
     }
     :help => {
       @help.serve(students)
       request = visit.requests[0]
+      prove @help.requests == was.help.requests.filter(other => other.student != request.student)
       if resolved.is_empty() { @help.ask(request.student, request.bench, request.step) }
     }
   }

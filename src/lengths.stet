@@ -34,6 +34,16 @@ pub fn learned(typical: Duration, took: Duration) -> Duration {
   // No single report, however wrong, can double a typical length or halve it.
   claim typical / 2 < result <= typical * 2
 
+  // It moves a fifth of the way up, or a tenth of the way down, to the microsecond.
+  claim if took <= 0s { result == typical }
+  claim if 0s < took <= typical {
+    (typical - result).micros() == (typical - took).micros() / 10
+  }
+
+  claim if took > typical {
+    (result - typical).micros() == min((took - typical).micros(), 3 * typical.micros()) / 5
+  }
+
   // The clock was set back or hasn't moved, so the visit's length isn't known.
   if took <= 0s { return typical }
   if took < typical { return typical - (typical - took) / fall_divisor }

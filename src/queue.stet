@@ -53,6 +53,9 @@ pub fn Queue.place(self, student: Student) -> Int? {
 pub fn Queue.ask(edit self, student: Student, bench: Bench, step: Step) {
   claim identical(@served, old @served)
   claim is_after_asking(old @requests, @requests, student, bench, step)
+  claim if (old @requests).all(request => request.student != student) {
+    @requests.has(Request { student, bench, step, is_repeat: @served.has(student) })
+  }
 
   if @place(student) is some(at) {
     @requests[at] = Request { ..@requests[at], bench, step }
@@ -93,6 +96,14 @@ pub fn Queue.withdraw(edit self, student: Student) {
   @requests.retain(request => request.student != student)
 }
 
+// Does the same for several students.
+pub fn Queue.withdraw_all(edit self, students: [Student]) {
+  claim @requests == (old @requests).filter(request => not students.has(request.student))
+  claim identical(@served, old @served)
+
+  @requests.retain(request => not students.has(request.student))
+}
+
 // Drops the students' requests, and makes their later ones repeats.
 pub fn Queue.serve(edit self, students: [Student]) {
   claim @requests == (old @requests).filter(request => not students.has(request.student))
@@ -100,7 +111,7 @@ pub fn Queue.serve(edit self, students: [Student]) {
     @served.has(student) == (students.has(student) or (old @served).has(student))
   }
 
-  @requests.retain(request => not students.has(request.student))
+  @withdraw_all(students)
   @served.extend(students)
 }
 

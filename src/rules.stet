@@ -28,6 +28,13 @@ spec fn Lab.differs_only_in_requests(self, was: Lab, kind: Kind) -> Bool {
     }
 }
 
+spec fn Lab.has_same_people_and_settings(self, was: Lab) -> Bool {
+  identical(@present, was.present)
+    and identical(@assistants, was.assistants)
+    and @ends_at == was.ends_at
+    and @max_group_size == was.max_group_size
+}
+
 // Whether the assistant has the skill for a request, and its student is free.
 spec fn Lab.could_take(self, assistant: Assistant, kind: Kind, request: Request) -> Bool {
   skills = @assistants.get(assistant) else return false
@@ -135,12 +142,36 @@ spec fn Lab.leaves_time_for_own_checks(
   }
 }
 
+spec fn is_one_to_one(visit: Visit) -> Bool { visit.kind == :help and visit.requests.size == 1 }
+
 spec fn is_group_help(visit: Visit) -> Bool { visit.kind == :help and visit.requests.size >= 2 }
+
+spec fn lengths_after(before: Lengths, visit: Visit, took: Duration) -> Lengths {
+  require before.are_positive()
+
+  if visit.kind == :check {
+    return Lengths { ..before, check: learned(before.check, took) }
+  }
+
+  if is_group_help(visit) {
+    return Lengths { ..before, group: learned(before.group, took) }
+  }
+
+  Lengths { ..before, one_to_one: learned(before.one_to_one, took) }
+}
 
 // The same students are in the same order, and the same ones are repeats.
 spec fn have_same_priorities(a: [Request], b: [Request]) -> Bool {
   a.size == b.size and every i in 0..a.size {
     a[i].student == b[i].student and a[i].is_repeat == b[i].is_repeat
+  }
+}
+
+// Those who are still stuck are noted as having tried a group, and no request changes otherwise.
+spec fn are_only_marked(before: [Request], after: [Request], still_stuck: [Student]) -> Bool {
+  before.size == after.size and every i, request in before {
+    has_tried_group = request.has_tried_group or still_stuck.has(request.student)
+    after[i] == Request { ..request, has_tried_group }
   }
 }
 
