@@ -1,7 +1,7 @@
 // Sends teaching assistants to benches during a programming lab. The lab's server keeps the
 // terminals and the clock, reports what happens, and asks for each assistant's next visit.
 
-part src/forecast, src/rules
+part src/forecast, src/lemmas, src/rules
 
 // A panic would end the server, or lose it every student's place.
 must only panic explicitly
@@ -265,6 +265,10 @@ fn Lab.open_requests(self, assistant: Assistant, kind: Kind, is_short: Bool) -> 
 
   skills = @assistants[assistant]
   kept_free = if kind == :help and is_short { @students_near_check() } else { Set<Student>() }
+
+  prove every student: Student {
+    kept_free.has(student) == (kind == :help and is_short and @is_kept_for_check(student))
+  }
 
   // A first request doesn't lose its turn to a repeat while its student is kept free.
   are_repeats_held = @requests(kind).any(request => {

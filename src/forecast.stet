@@ -33,6 +33,7 @@ fn Lab.is_time_short(self, assistant: Assistant, now: Moment) -> Bool {
 
 // Returns the students whose checks could come up before a help visit would end.
 fn Lab.students_near_check(self) -> Set<Student> {
+  claim every student: Student { result.has(student) == @is_kept_for_check(student) }
   claim every student in result { @has_check_that_can_start(student) }
   claim every assistant, _ in @assistants {
     if @next_check_of(assistant) is some(request) { result.has(request.student) }
@@ -41,6 +42,13 @@ fn Lab.students_near_check(self) -> Set<Student> {
   waiting = @checks.requests.filter(request => @visits.of_student(request.student) is none)
   var near = Set<Student>()
   for assistant, skills in @assistants {
+    invariant every student in near { @is_kept_for_check(student) }
+    invariant every done, _ in @assistants {
+      every student: Student {
+        if not _rest.has(done) and @is_near_in(@line_of(done), student) { near.has(student) }
+      }
+    }
+
     invariant every student in near { @has_check_that_can_start(student) }
     invariant every done, _ in @assistants {
       if not _rest.has(done) and @next_check_of(done) is some(request) { near.has(request.student) }
@@ -58,7 +66,10 @@ fn Lab.students_near_check(self) -> Set<Student> {
       request => @could_take(assistant, :check, request),
     )
 
-    near.extend(@near_checks(line).map(request => request.student))
+    prove line == @line_of(assistant)
+    students = @near_checks(line).map(request => request.student)
+    prove every student: Student { students.has(student) == @is_near_in(line, student) }
+    near.extend(students)
   }
 
   near
@@ -72,11 +83,24 @@ fn Lab.near_checks(self, line: [Request]) -> [Request] {
   claim result.size <= line.size
     and result == line[..result.size]
     and result.is_empty() == line.is_empty()
+  claim every at in 0..line.size { (at < result.size) == @is_near(line, at) }
 
   sharers = @assistants.count((_, other) => line.any(request => other.cover(:check, request.step)))
   help_length = with_margin(max(@lengths.one_to_one, @lengths.of_visit(:help, @max_group_size)))
+  prove sharers == @team_size(line)
+  prove help_length == @longest_help()
   var ahead = 0
-  while ahead < line.size and (ahead / sharers) * @lengths.check < help_length { ahead += 1 }
+  while ahead < line.size and (ahead / sharers) * @lengths.check < help_length {
+    invariant every at in 0..ahead { @is_near(line, at) }
+
+    ahead += 1
+  }
+
+  prove ahead == line.size or not @is_near(line, ahead)
+  prove every at in ahead..line.size { not @is_near(line, at) } by {
+    later_rounds_start_later(ahead, at, sharers, @lengths.check.micros())
+  }
+
   line[..ahead]
 }
 

@@ -51,13 +51,42 @@ spec fn Lab.has_check_that_can_start(self, student: Student) -> Bool {
   }
 }
 
-spec fn Lab.next_check_of(self, assistant: Assistant) -> Request? {
-  @checks.requests.filter(request => @could_take(assistant, :check, request)).first()
+// The waiting checks that an assistant could take, in order.
+spec fn Lab.line_of(self, assistant: Assistant) -> [Request] {
+  @checks.requests.filter(request => @could_take(assistant, :check, request))
 }
 
-// Whose check is near is a guess, so this takes the code's word for it. That has claims of its own.
+spec fn Lab.next_check_of(self, assistant: Assistant) -> Request? { @line_of(assistant).first() }
+
+// How many assistants can do any of these checks.
+spec fn Lab.team_size(self, line: [Request]) -> Int {
+  @assistants.count((_, skills) => line.any(request => skills.checks.has(request.step)))
+}
+
+// The time that's allowed for helping this many students, which is a quarter more than is typical.
+spec fn Lab.allowed_for_help(self, student_count: Int) -> Duration {
+  typical = if student_count >= 2 { @lengths.group } else { @lengths.one_to_one }
+  typical + typical / 4
+}
+
+spec fn Lab.longest_help(self) -> Duration {
+  max(@allowed_for_help(1), @allowed_for_help(@max_group_size))
+}
+
+// The rule in README.md: a line is dealt out in rounds of one typical check, and a place in it is
+// near if its round starts before help would end.
+spec fn Lab.is_near(self, line: [Request], at: Int) -> Bool {
+  team_size = @team_size(line)
+  team_size > 0 and (at / team_size) * @lengths.check.micros() < @longest_help().micros()
+}
+
+spec fn Lab.is_near_in(self, line: [Request], student: Student) -> Bool {
+  any at, request in line { request.student == student and @is_near(line, at) }
+}
+
 spec fn Lab.is_kept_for_check(self, student: Student) -> Bool {
-  @students_near_check().has(student)
+  opaque
+  any assistant, _ in @assistants { @is_near_in(@line_of(assistant), student) }
 }
 
 spec fn Lab.has_kept_first_request(self, assistant: Assistant) -> Bool {
@@ -173,14 +202,4 @@ spec fn are_only_marked(before: [Request], after: [Request], still_stuck: [Stude
     has_tried_group = request.has_tried_group or still_stuck.has(request.student)
     after[i] == Request { ..request, has_tried_group }
   }
-}
-
-proof fn filter_twice(
-  requests: [Request],
-  f: fn(Request) -> Bool,
-  g: fn(Request) -> Bool,
-  both: fn(Request) -> Bool,
-) {
-  require every request: Request { both(request) == (f(request) and g(request)) }
-  claim requests.filter(f).filter(g) == requests.filter(both)
 }
