@@ -9,7 +9,7 @@ must only panic explicitly
 import ./src/groups { GroupSize, form_group }
 import ./src/lengths { Lengths, learned }
 import ./src/queue { Bench, Queue, Request, Step, Student, is_after_asking }
-import ./src/schedule { Check, Checker, all_fit }
+import ./src/schedule { Check, Checker, all_fit, capacity }
 import ./src/visits { Assistant, Kind, Visit, VisitId, Visits }
 
 // Why a call was refused. A call that's refused changes nothing.
@@ -242,6 +242,14 @@ export fn Lab.next_visit(edit self, assistant: Assistant, now: Moment) -> Visit?
     not is_short and was.leaves_time_for_own_checks(assistant, visit.requests.size, now)
   }
 
+  // Help that doesn't leave room for everyone's check takes nothing from the checks: its assistant
+  // had none to do, and none of its students is near theirs.
+  claim if succeeds and is_free and result is some(visit) and visit.kind == :help {
+    was.leaves_room_for_every_check(assistant, visit.requests.size, now)
+      or (not was.passes_over_a_check(visit)
+        and every request in visit.requests { not was.is_kept_for_check(request.student) })
+  }
+
   skills = @assistants.get(assistant) else fail :unknown_assistant
   if @visits.of_assistant(assistant) is some(visit) { return visit }
 
@@ -416,6 +424,10 @@ export fn Lab.abandon_visit(edit self, id: VisitId) fails Refusal {
 // Returns the students in the lab who have yet to have work accepted, whether or not they've asked
 // for a check.
 export fn Lab.unchecked_students(self) -> List<Student> {
+  claim every student: Student {
+    result.has(student) == (@present.has(student) and not @checks.served.has(student))
+  }
+
   @present.keys().filter(student => not @checks.served.has(student))
 }
 

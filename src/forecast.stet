@@ -124,6 +124,7 @@ fn Lab.should_stand_by(self, skills: Skills, back_at: Moment, now: Moment) -> Bo
 fn Lab.has_time_to_help(self, assistant: Assistant, group: [Request], now: Moment) -> Bool {
   proved require @visits.of_assistant(assistant) is none
   claim if result { @leaves_time_for_own_checks(assistant, group.size, now) }
+  claim if result { @leaves_room_for_every_check(assistant, group.size, now) }
 
   var bookings = @visits.under_way.map(visit => @booking_of(visit, now))
   until = @end_of_help(group, now)
@@ -141,17 +142,36 @@ fn Lab.has_time_to_help(self, assistant: Assistant, group: [Request], now: Momen
 
   prove bookings.find_where(booking => booking.assistant == assistant) == bookings.size - 1
 
+  prove every id, _ in @assistants {
+    (bookings.first_where(booking => booking.assistant == id)?.until else now)
+      == if id == assistant { now + @allowed_for_help(group.size) } else { @free_at(id, now) }
+  }
+
+  prove checkers == @checkers_after_help(assistant, group.size, now)
+
+  spec unsorted = checks
   in_order = checks.sorted_by(check => check.ready_at)
+  prove every steps: List<Step> {
+    @owed_on(steps) <= in_order.count(check => steps.has(check.step))
+  } by {
+    prove unsorted.count(check => steps.has(check.step))
+      == @owed_checks().count(each => steps.has(each.1))
+    prove in_order.count(check => steps.has(check.step))
+      == unsorted.count(check => steps.has(check.step))
+  }
 
   // One check's time is kept spare. The margins are small when few checks are left, and students
   // may come free in another order than this, which can leave one assistant with an extra check.
   length = @planned_check_length()
+  prove length == @allowed_for_check()
   all_fit(in_order, checkers, length, @ends_at - length)
 }
 
 // A visit that's overdue is expected to run for as long again as it's late. So the forecast soon
 // stops counting on an assistant who has gone quiet.
 fn Lab.booking_of(self, visit: Visit, now: Moment) -> Booking {
+  claim result.assistant == visit.assistant and result.until == @expected_end(visit, now)
+
   due = visit.started + with_margin(@lengths.of_visit(visit.kind, visit.requests.size))
   students = visit.requests.map(request => request.student)
   Booking { assistant: visit.assistant, students, until: now + (due - now).abs() }
@@ -167,21 +187,60 @@ fn Lab.owed_checks(self) -> List<(Student, Step)> {
     }
   }
 
+  claim every steps: List<Step> { @owed_on(steps) <= result.count(each => steps.has(each.1)) }
+
   waiting = @checks.requests.filter(request => {
     not @visits.includes(:check, request.student) and @can_be_checked(request.step)
   })
+
+  prove every step: Step {
+    @can_be_checked(step) == any _, skills in @assistants { skills.checks.has(step) }
+  }
+
+  prove every student: Student {
+    @visits.includes(:check, student) == @is_being_visited(:check, student)
+  }
+
+  prove waiting == @waiting_checks()
 
   var owed = waiting.map(request => (request.student, request.step))
 
   // Those who haven't asked are expected to bring the same mix of steps as those who have. With no
   // check waiting there's no mix to go by, but there's nothing to put ahead of help either.
   if waiting.is_empty() { return owed }
-  have_asked = Set.of(@checks.requests.map(request => request.student))
-  for i, student in @unchecked_students().filter(student => not have_asked.has(student)) {
+  for i, student in @students_yet_to_ask() {
+    invariant owed.size == waiting.size + i
+    invariant every each in owed {
+      any request in waiting { request.step == each.1 }
+    }
+
+    invariant every steps: List<Step> {
+      waiting.count(request => steps.has(request.step)) <= owed.count(each => steps.has(each.1))
+    }
+
     invariant every request in waiting { owed.has((request.student, request.step)) }
 
     owed.push((student, waiting[i % waiting.size].step))
   }
 
+  prove every steps: List<Step> {
+    if waiting.all(request => steps.has(request.step)) {
+      owed.count(each => steps.has(each.1)) == owed.size
+    }
+  }
+
   owed
+}
+
+fn Lab.students_yet_to_ask(self) -> List<Student> {
+  claim result == @present.keys().filter(student => @is_yet_to_ask(student))
+
+  have_asked = Set.of(@checks.requests.map(request => request.student))
+  proof filter_twice(
+    @present.keys(),
+    student => not @checks.served.has(student),
+    student => not have_asked.has(student),
+    student => @is_yet_to_ask(student),
+  )
+  @unchecked_students().filter(student => not have_asked.has(student))
 }

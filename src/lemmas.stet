@@ -2,14 +2,14 @@
 
 part of labqueue
 
-proof fn filter_twice(
-  requests: [Request],
-  f: fn(Request) -> Bool,
-  g: fn(Request) -> Bool,
-  both: fn(Request) -> Bool,
+proof fn filter_twice<T: Exact>(
+  items: [T],
+  f: fn(T) -> Bool,
+  g: fn(T) -> Bool,
+  both: fn(T) -> Bool,
 ) {
-  require every request: Request { both(request) == (f(request) and g(request)) }
-  claim requests.filter(f).filter(g) == requests.filter(both)
+  require every item in items { both(item) == (f(item) and g(item)) }
+  claim identical(items.filter(f).filter(g), items.filter(both))
 }
 
 proof fn later_rounds_start_later(a: Int, b: Int, team_size: Int, length: Int) {

@@ -3,11 +3,14 @@
 
 part of labqueue
 
-// Whether the student is in the lab, and no assistant has been sent for this request of theirs.
-spec fn Lab.may_change(self, kind: Kind, student: Student) -> Bool {
-  @present.has(student) and every visit in @visits.under_way {
-    visit.kind != kind or every request in visit.requests { request.student != student }
+spec fn Lab.is_being_visited(self, kind: Kind, student: Student) -> Bool {
+  any visit in @visits.under_way {
+    visit.kind == kind and any request in visit.requests { request.student == student }
   }
+}
+
+spec fn Lab.may_change(self, kind: Kind, student: Student) -> Bool {
+  @present.has(student) and not @is_being_visited(kind, student)
 }
 
 // The student's request is gone, and the rest are as they were. Nobody's history has changed.
@@ -168,6 +171,89 @@ spec fn Lab.leaves_time_for_own_checks(
     not @could_take(assistant, :check, request)
       or @ends_at - (now + help_length) >= @lengths.check
       or any other, skills in @assistants { other != assistant and skills.checks.has(request.step) }
+  }
+}
+
+// The time that's allowed for a check. Its length isn't trusted until ten students are checked.
+spec fn Lab.allowed_for_check(self) -> Duration {
+  typical = @lengths.check
+  if @checks.served.size >= 10 { typical + typical / 4 } else { typical * 3 }
+}
+
+// An overdue visit is expected to last as long again as it's late.
+spec fn Lab.expected_end(self, visit: Visit, now: Moment) -> Moment {
+  due = visit.started
+    + if visit.kind == :help {
+      @allowed_for_help(visit.requests.size)
+    } else {
+      @lengths.check + @lengths.check / 4
+    }
+
+  if now <= due { due } else { now + (now - due) }
+}
+
+spec fn Lab.free_at(self, assistant: Assistant, now: Moment) -> Moment {
+  at = @visits.under_way.find_where(visit => visit.assistant == assistant) else return now
+  @expected_end(@visits.under_way[at], now)
+}
+
+// The checks that haven't begun, and that someone can do.
+spec fn Lab.waiting_checks(self) -> [Request] {
+  @checks.requests.filter(request => {
+    not @is_being_visited(:check, request.student)
+      and any _, skills in @assistants { skills.checks.has(request.step) }
+  })
+}
+
+// Whether a student has neither had work accepted nor asked for a check.
+spec fn Lab.is_yet_to_ask(self, student: Student) -> Bool {
+  not @checks.served.has(student)
+    and every request in @checks.requests { request.student != student }
+}
+
+spec fn Lab.yet_to_ask_count(self) -> Int {
+  @present.keys().filter(student => @is_yet_to_ask(student)).size
+}
+
+// How many checks are owed on some steps. Those who have yet to ask count if these steps take in
+// every waiting check.
+spec fn Lab.owed_on(self, steps: [Step]) -> Int {
+  waiting = @waiting_checks()
+  count = waiting.count(request => steps.has(request.step))
+  if count > 0 and count == waiting.size { count + @yet_to_ask_count() } else { count }
+}
+
+// What each assistant can check, and from when, if one of them first helps some students.
+spec fn Lab.checkers_after_help(
+  self,
+  helper: Assistant,
+  student_count: Int,
+  now: Moment,
+) -> [Checker] {
+  @assistants.map((assistant, skills) => {
+    free_at = if assistant == helper {
+      now + @allowed_for_help(student_count)
+    } else {
+      @free_at(assistant, now)
+    }
+
+    Checker { steps: skills.checks, free_at }
+  })
+}
+
+// After this help, the checks owed on any choice of steps fit in the time of those who can check
+// them, with one check's time to spare.
+spec fn Lab.leaves_room_for_every_check(
+  self,
+  helper: Assistant,
+  student_count: Int,
+  now: Moment,
+) -> Bool {
+  opaque
+  checkers = @checkers_after_help(helper, student_count, now)
+  length = @allowed_for_check()
+  every steps: List<Step> {
+    @owed_on(steps) <= capacity(checkers, steps, length, @ends_at - length)
   }
 }
 
