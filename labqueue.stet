@@ -9,7 +9,7 @@ must only panic explicitly
 import ./src/groups { GroupSize, form_group }
 import ./src/lengths { Lengths, learned }
 import ./src/queue { Bench, Queue, Request, Step, Student, is_after_asking }
-import ./src/schedule { Check, Checker, all_fit, capacity }
+import ./src/schedule { Check, Checker, all_fit, capacity, has_ample_room, room_between }
 import ./src/visits { Assistant, Kind, Visit, VisitId, Visits }
 
 // Why a call was refused. A call that's refused changes nothing.
@@ -240,6 +240,13 @@ export fn Lab.next_visit(edit self, assistant: Assistant, now: Moment) -> Visit?
   // Help only goes ahead of a check while there's time for both.
   claim if succeeds and is_free and result is some(visit) and was.passes_over_a_check(visit) {
     not is_short and was.leaves_time_for_own_checks(assistant, visit.requests.size, now)
+  }
+
+  // With time to spare, nothing is held back for the checks: the earliest request for help that the
+  // assistant could take is served.
+  claim if was.has_time_to_spare(now) { not is_short }
+  claim if is_free and was.has_time_to_spare(now) and was.next_help_of(assistant) is some(request) {
+    succeeds and result is some(visit) and visit.kind == :help and visit.requests[0] == request
   }
 
   // Help that doesn't leave room for everyone's check takes nothing from the checks: its assistant

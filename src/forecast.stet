@@ -26,6 +26,8 @@ fn Lab.end_of_help(self, group: [Request], now: Moment) -> Moment {
 
 // Whether the help visit that's next for a free assistant would put any check at risk.
 fn Lab.is_time_short(self, assistant: Assistant, now: Moment) -> Bool {
+  claim if @has_time_to_spare(now) { not result }
+
   if not @assistants.has(assistant) or @visits.of_assistant(assistant) is not none { return false }
   help = @open_requests(assistant, :help, is_short: false)
   not help.is_empty() and not @has_time_to_help(assistant, form_group(help, @max_group_size), now)
@@ -125,6 +127,7 @@ fn Lab.has_time_to_help(self, assistant: Assistant, group: [Request], now: Momen
   proved require @visits.of_assistant(assistant) is none
   claim if result { @leaves_time_for_own_checks(assistant, group.size, now) }
   claim if result { @leaves_room_for_every_check(assistant, group.size, now) }
+  claim if group.size <= @max_group_size and @has_time_to_spare(now) { result }
 
   var bookings = @visits.under_way.map(visit => @booking_of(visit, now))
   until = @end_of_help(group, now)
@@ -164,6 +167,27 @@ fn Lab.has_time_to_help(self, assistant: Assistant, group: [Request], now: Momen
   // may come free in another order than this, which can leave one assistant with an extra check.
   length = @planned_check_length()
   prove length == @allowed_for_check()
+  spec from = @all_free_at(now)
+  prove if group.size <= @max_group_size and @has_time_to_spare(now) {
+    has_ample_room(in_order, checkers, from, length, @ends_at - length)
+  } by {
+    prove every booking in bookings { booking.until <= from }
+    prove every checker in checkers { checker.free_at <= from }
+    prove every step: Step {
+      checkers.count(checker => checker.steps.has(step)) == @checker_count(step)
+    }
+
+    prove every check in unsorted {
+      check.ready_at <= from and @has_time_to_spare_on(check.step, now)
+    }
+
+    prove every check in in_order {
+      check.ready_at <= from and @has_time_to_spare_on(check.step, now)
+    }
+
+    prove in_order.size <= @owed_count()
+  }
+
   all_fit(in_order, checkers, length, @ends_at - length)
 }
 
@@ -188,6 +212,10 @@ fn Lab.owed_checks(self) -> List<(Student, Step)> {
   }
 
   claim every steps: List<Step> { @owed_on(steps) <= result.count(each => steps.has(each.1)) }
+  claim result.size <= @owed_count()
+  claim every each in result {
+    any request in @waiting_checks() { request.step == each.1 }
+  }
 
   waiting = @checks.requests.filter(request => {
     not @visits.includes(:check, request.student) and @can_be_checked(request.step)

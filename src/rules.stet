@@ -257,6 +257,38 @@ spec fn Lab.leaves_room_for_every_check(
   }
 }
 
+// When every visit is expected to be over, even one for help that starts now.
+spec fn Lab.all_free_at(self, now: Moment) -> Moment {
+  claim result >= now + @longest_help()
+  claim every visit in @visits.under_way { result >= @expected_end(visit, now) }
+
+  last_end = @visits.under_way.map(visit => @expected_end(visit, now)).max() else now
+  max(last_end, now + @longest_help())
+}
+
+spec fn Lab.owed_count(self) -> Int { @waiting_checks().size + @yet_to_ask_count() }
+
+spec fn Lab.checker_count(self, step: Step) -> Int {
+  @assistants.count((_, skills) => skills.checks.has(step))
+}
+
+// Once every visit is over, those who can check this step would have time between them for all the
+// owed checks, and for one more each.
+spec fn Lab.has_time_to_spare_on(self, step: Step, now: Moment) -> Bool {
+  length = @allowed_for_check()
+  @owed_count() <= @checker_count(step) * room_between(@all_free_at(now), @ends_at - length, length)
+}
+
+// This always holds while no check is waiting.
+spec fn Lab.has_time_to_spare(self, now: Moment) -> Bool {
+  opaque
+  every request in @waiting_checks() { @has_time_to_spare_on(request.step, now) }
+}
+
+spec fn Lab.next_help_of(self, assistant: Assistant) -> Request? {
+  @help.requests.filter(request => @could_take(assistant, :help, request)).first()
+}
+
 spec fn is_one_to_one(visit: Visit) -> Bool { visit.kind == :help and visit.requests.size == 1 }
 
 spec fn is_group_help(visit: Visit) -> Bool { visit.kind == :help and visit.requests.size >= 2 }

@@ -1,5 +1,7 @@
 // Works out whether some checks can all be done by a deadline.
 
+part schedule_lemmas
+
 must only panic explicitly
 
 import ./queue { Step }
@@ -25,8 +27,22 @@ pub fn all_fit(checks: [Check], checkers: [Checker], length: Duration, deadline:
     }
   }
 
+  claim every from: Moment {
+    if has_ample_room(checks, checkers, from, length, deadline) { result }
+  }
+
   var plan = copy checkers
   for done, check in checks {
+    // Once every student is free, a check takes up no more than its own length.
+    invariant every from: Moment {
+      every step: Step {
+        if checks.all(each => each.ready_at <= from) {
+          room_for(plan, step, from, length, deadline) + done
+            >= room_for(checkers, step, from, length, deadline)
+        }
+      }
+    }
+
     invariant every steps: List<Step> {
       checks[..done].count(each => steps.has(each.step)) + capacity(plan, steps, length, deadline)
         <= capacity(checkers, steps, length, deadline)
@@ -38,21 +54,19 @@ pub fn all_fit(checks: [Check], checkers: [Checker], length: Duration, deadline:
 
     at = plan.find_min_by(other => (not other.steps.has(check.step), other.free_at))
       else return false
-    checker = plan[at]
-    start = max(checker.free_at, check.ready_at)
-    if not checker.steps.has(check.step) or deadline - start < length { return false }
-    prove every steps: List<Step> {
-      capacity(
-        plan.with_item_at(at, Checker { ..checker, free_at: start + length }),
-        steps,
-        length,
-        deadline,
-      ) + Int(steps.has(check.step)) <= capacity(plan, steps, length, deadline)
-    } by {
-      booking_takes_room(plan, at, check.step, start, steps, length, deadline)
+    start = max(plan[at].free_at, check.ready_at)
+    if not plan[at].steps.has(check.step) or deadline - start < length {
+      prove every from: Moment { not has_ample_room(checks, checkers, from, length, deadline) } by {
+        room_when_all_are_free(checkers, check.step, from, length, deadline)
+        room_when_all_are_full(plan, check.step, from, length, deadline)
+      }
+
+      return false
     }
 
+    spec before = plan
     plan[at].free_at = start + length
+    proof booking_takes_room(before, plan, at, check, length, deadline)
   }
 
   true
@@ -94,28 +108,17 @@ pub spec fn capacity(
   })
 }
 
-proof fn check_takes_room(free_at: Moment, start: Moment, length: Duration, deadline: Moment) {
-  require length > 0s, free_at <= start, deadline - start >= length
-  claim room_between(start + length, deadline, length) < room_between(free_at, deadline, length)
-}
-
-proof fn booking_takes_room(
-  plan: [Checker],
-  at: Int,
-  step: Step,
-  start: Moment,
-  steps: [Step],
+// Everyone is free by `from`, and after that, those who can do any one of the checks have room
+// between them for all the checks.
+pub spec fn has_ample_room(
+  checks: [Check],
+  checkers: [Checker],
+  from: Moment,
   length: Duration,
   deadline: Moment,
-) {
-  require 0 <= at < plan.size, plan[at].steps.has(step)
-  require length > 0s, plan[at].free_at <= start, deadline - start >= length
-  claim capacity(
-    plan.with_item_at(at, Checker { ..plan[at], free_at: start + length }),
-    steps,
-    length,
-    deadline,
-  ) + Int(steps.has(step)) <= capacity(plan, steps, length, deadline)
-
-  check_takes_room(plan[at].free_at, start, length, deadline)
+) -> Bool {
+  checkers.all(checker => checker.free_at <= from) and every check in checks {
+    team_size = checkers.count(checker => checker.steps.has(check.step))
+    check.ready_at <= from and checks.size <= team_size * room_between(from, deadline, length)
+  }
 }
