@@ -6,7 +6,7 @@ part src/forecast, src/lemmas, src/rules
 // A panic would end the server, or lose it every student's place.
 must only panic explicitly
 
-import ./src/groups { GroupSize, form_group }
+import ./src/groups { GroupSize, form_group, is_whole_group }
 import ./src/lengths { Lengths, learned }
 import ./src/queue { Bench, Queue, Request, Step, Student, is_after_asking }
 import ./src/schedule { Check, Checker, all_fit, capacity, has_ample_room, room_between }
@@ -214,7 +214,9 @@ export fn Lab.next_visit(edit self, assistant: Assistant, now: Moment) -> Visit?
   // they're standing by for a check.
   claim if succeeds and is_free and result is none {
     every kind: Kind {
-      (kind == :help and is_short and was.has_check_behind_help(assistant))
+      (kind == :help
+          and is_short
+          and was.has_check_behind_help(assistant, now + was.longest_help(), now))
         or every request in was.requests(kind) {
           not was.may_take(assistant, kind, request, is_short)
         }
@@ -223,6 +225,7 @@ export fn Lab.next_visit(edit self, assistant: Assistant, now: Moment) -> Visit?
 
   claim if succeeds and is_free and result is some(visit) {
     visit.assistant == assistant
+      and visit.started == now
       and @visits.under_way == was.visits.under_way + [visit]
       and visit.requests.size <= if visit.kind == :help { was.max_group_size } else { 1 }
       and was.is_within_skills(visit)
@@ -230,11 +233,22 @@ export fn Lab.next_visit(edit self, assistant: Assistant, now: Moment) -> Visit?
       and was.puts_first_requests_first(visit)
   }
 
+  // Those who are stuck on the same step share the visit, in their turn.
+  claim if succeeds and is_free and result is some(visit) and visit.kind == :help {
+    open = was.help.requests.filter(request => was.may_take(assistant, :help, request, is_short))
+    is_whole_group(visit.requests, open, was.max_group_size)
+  }
+
   // When time is short, nobody is tied up in help, even in a group, if they're next for a check.
   claim if succeeds and is_free and is_short and result is some(visit) and visit.kind == :help {
     every checker, _ in was.assistants {
       if was.next_check_of(checker) is some(request) { not visit.includes(request.student) }
     }
+  }
+
+  // Nor does an assistant leave to help if a check of theirs should be free before they'd be back.
+  claim if succeeds and is_free and is_short and result is some(visit) and visit.kind == :help {
+    not was.has_check_behind_help(assistant, now + was.allowed_for_help(visit.requests.size), now)
   }
 
   // Help only goes ahead of a check while there's time for both.

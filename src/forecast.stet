@@ -113,6 +113,10 @@ fn Lab.can_be_checked(self, step: Step) -> Bool {
 // Whether a check that an assistant can do is only waiting for its student's help to end, and
 // that's expected before the assistant would be back from a visit of their own.
 fn Lab.should_stand_by(self, skills: Skills, back_at: Moment, now: Moment) -> Bool {
+  claim every assistant, own_skills in @assistants {
+    if own_skills == skills { result == @has_check_behind_help(assistant, back_at, now) }
+  }
+
   @checks.requests.any(request => {
     skills.cover(:check, request.step)
       and @visits.of_student(request.student) is some(visit)

@@ -2,7 +2,7 @@
 
 must only panic explicitly
 
-import ./queue { Request, firsts_are_ahead }
+import ./queue { Request, Step, firsts_are_ahead }
 
 pub type GroupSize = Int where it >= 1
 
@@ -15,6 +15,8 @@ pub fn form_group(waiting: [Request], max_size: GroupSize) -> List<Request> {
     every request in waiting { request.is_repeat or result.has(request) }
   }
 
+  claim is_whole_group(result, waiting, max_size)
+
   // Without this, the same group could be formed again and again, and hold up everyone behind it.
   leader = waiting[0]
   if leader.has_tried_group { return [leader] }
@@ -26,6 +28,29 @@ pub fn form_group(waiting: [Request], max_size: GroupSize) -> List<Request> {
     request.step == leader.step and not (request.is_repeat and leaves_first_request)
   })
 
+  proof firsts_on_step_lead(waiting, leader.step)
   group.truncate(max_size)
   group
+}
+
+// The group is the first few requests on its step. Someone who has tried a group is seen alone.
+// Otherwise it only leaves out the next request if it's full, or that's a repeat and a first
+// request is waiting on another step.
+pub spec fn is_whole_group(group: [Request], waiting: [Request], max_size: Int) -> Bool {
+  leader = waiting.first() else return false
+  if leader.has_tried_group { return group == [leader] }
+
+  on_step = waiting.filter(request => request.step == leader.step)
+  group.is_prefix_of(on_step)
+    and (group.size == min(max_size, on_step.size)
+      or (on_step.get(group.size) is some(next)
+        and next.is_repeat
+        and any other in waiting { not other.is_repeat and other.step != leader.step }))
+}
+
+proof fn firsts_on_step_lead(waiting: [Request], step: Step) {
+  require firsts_are_ahead(waiting)
+  claim waiting.filter(request => request.step == step)
+    == waiting.filter(request => request.step == step and not request.is_repeat)
+      + waiting.filter(request => request.step == step and request.is_repeat)
 }

@@ -145,12 +145,14 @@ spec fn Lab.puts_first_requests_first(self, visit: Visit) -> Bool {
   }
 }
 
-// A student who has asked for a check that this assistant can do is still being helped.
-spec fn Lab.has_check_behind_help(self, assistant: Assistant) -> Bool {
+// A student who has asked for a check that this assistant can do is still being helped, and that's
+// expected to end before `limit`.
+spec fn Lab.has_check_behind_help(self, assistant: Assistant, limit: Moment, now: Moment) -> Bool {
   skills = @assistants.get(assistant) else return false
   any request in @checks.requests {
-    skills.checks.has(request.step)
-      and any visit in @visits.under_way { visit.kind == :help and visit.includes(request.student) }
+    skills.checks.has(request.step) and any visit in @visits.under_way {
+      visit.kind == :help and visit.includes(request.student) and @expected_end(visit, now) < limit
+    }
   }
 }
 
