@@ -61,6 +61,16 @@ pub type Lab {
   visits: Visits = Visits.new(),
 }
   claim @lengths.are_positive()
+  // Nobody who has left holds a place.
+  claim every request in @help.requests { @present.has(request.student) }
+  claim every request in @checks.requests { @present.has(request.student) }
+  // A visit's assistant is in the lab, and its requests stay in their queue as they were when it
+  // began.
+  claim every visit in @visits.under_way {
+    @assistants.has(visit.assistant) and every request in visit.requests {
+      if visit.kind == :help { @help.requests.has(request) } else { @checks.requests.has(request) }
+    }
+  }
 
 // Makes a lab with nobody in it.
 export fn Lab.new(settings: Settings) -> Lab fails BadSettings {
@@ -398,6 +408,13 @@ export fn Lab.finish_visit(edit self, id: VisitId, unresolved: [Student], now: M
   edit typical = @lengths.of_visit(visit.kind, visit.requests.size)
   typical = learned(typical, now - visit.started)
 
+  prove every other in @visits.under_way {
+    every request in other.requests {
+      not visit.includes(request.student)
+        and (other.kind != :help or was.help.requests.has(request))
+    }
+  }
+
   students = visit.requests.map(request => request.student)
   resolved = students.filter(student => not unresolved.has(student))
   prove every student: Student {
@@ -417,7 +434,14 @@ export fn Lab.finish_visit(edit self, id: VisitId, unresolved: [Student], now: M
     }
     :help if visit.is_group() => {
       @help.serve(resolved)
+      prove every request in was.help.requests {
+        visit.includes(request.student) or @help.requests.has(request)
+      }
+
       @help.mark_tried_group(unresolved)
+      prove every request in was.help.requests {
+        visit.includes(request.student) or @help.requests.has(request)
+      }
     }
     :help => {
       @help.serve(students)
@@ -460,7 +484,18 @@ export fn Lab.visits_under_way(self) -> [Visit] { @visits.under_way }
 
 // Returns a queue's requests in order of priority, including those that are being visited. They're
 // borrowed until the lab next changes.
-export fn Lab.requests(self, kind: Kind) -> [Request] { @queue(kind).requests }
+export fn Lab.requests(self, kind: Kind) -> [Request] {
+  claim result == if kind == :help { @help.requests } else { @checks.requests }
+
+  @queue(kind).requests
+}
 
 // Returns how many requests are ahead of a student's, or none if they aren't in that queue.
-export fn Lab.place(self, kind: Kind, student: Student) -> Int? { @queue(kind).place(student) }
+export fn Lab.place(self, kind: Kind, student: Student) -> Int? {
+  spec queue = @requests(kind)
+
+  claim (result is none) == every request in queue { request.student != student }
+  claim if result is some(at) { 0 <= at < queue.size and queue[at].student == student }
+
+  @queue(kind).place(student)
+}

@@ -118,6 +118,7 @@ pub fn Queue.serve(edit self, students: [Student]) {
 // Notes that a group visit didn't help these students. Nobody moves.
 pub fn Queue.mark_tried_group(edit self, students: [Student]) {
   claim @requests == (old @requests).map(request => marked(request, students))
+  claim every request in old @requests { students.has(request.student) or @requests.has(request) }
   claim identical(@served, old @served)
 
   @requests = @requests.map(request => marked(request, students))

@@ -25,6 +25,8 @@ pub data Visit {
 } where requests.size > 0
 
 pub fn Visit.includes(self, student: Student) -> Bool {
+  claim result == @requests.map(request => request.student).has(student)
+
   @requests.any(request => request.student == student)
 }
 
@@ -32,6 +34,8 @@ pub fn Visit.is_group(self) -> Bool { @requests.size > 1 }
 
 pub type Visits { pub readonly under_way: List<Visit> = [], started_count: Size = 0 }
   claim every visit in @under_way { Int(visit.id) <= @started_count }
+  // The count never goes back, so a late report can't be taken for a later visit's.
+  claim every method { @started_count >= old @started_count }
   // Nobody is in two visits at once.
   claim every i, a in @under_way {
     every j, b in @under_way { i == j or are_apart(a, b) }
@@ -46,10 +50,16 @@ spec fn are_apart(a: Visit, b: Visit) -> Bool {
 pub fn Visits.new() -> Visits { Visits {} }
 
 pub fn Visits.with_id(self, id: VisitId) -> read Visit? {
+  claim if result is some(found) { @under_way.has(found) and found.id == id }
+  claim every visit in @under_way { visit.id != id or result == visit }
+
   @under_way.first_where(visit => visit.id == id)
 }
 
 pub fn Visits.of_assistant(self, assistant: Assistant) -> read Visit? {
+  claim if result is some(found) { @under_way.has(found) and found.assistant == assistant }
+  claim every visit in @under_way { visit.assistant != assistant or result == visit }
+
   @under_way.first_where(visit => visit.assistant == assistant)
 }
 
@@ -74,6 +84,7 @@ pub fn Visits.start(
   proved require every request in requests { @of_student(request.student) is none }
   claim @under_way == old @under_way + [result]
   claim result.assistant == assistant and result.kind == kind and result.started == now
+  claim old @started_count < Int(result.id)
   claim result.requests == requests and result.step == requests[0].step
 
   @started_count += 1
