@@ -1,7 +1,6 @@
 // Runs random sessions on a Lab and on a plain model that's written from SPEC.md and NOTES.md. The
-// model hands out tickets and sorts by them, where the Lab keeps its queues in order. The lab's end
-// is either far off or already here, since the moment of the switch toward checks has tests of its
-// own. The clock stands still, so the typical lengths never change.
+// model hands out tickets and sorts by them, where the Lab keeps its queues in order. NOTES.md
+// doesn't say how the forecast breaks ties, so the model lists its people in the same order.
 
 import random
 import ../labqueue { Lab, Refusal, Settings }
@@ -9,7 +8,7 @@ import ../src/lengths { Lengths }
 import ../src/queue { Bench, Step, Student }
 import ../src/visits { Assistant, Kind, VisitId }
 
-const now = Moment.epoch()
+const start = Moment.epoch()
 
 data Ticket {
   kind: Kind,
@@ -23,14 +22,16 @@ data Ticket {
 }
 
 type Model {
+  ends_at: Moment,
   group_size: Int,
   lengths: Lengths,
-  is_time_short: Bool,
-  present: List<Student> = [],
+  now: Moment = start,
+  present: Set<Student> = Set(),
   skills: Map<Assistant, List<(Kind, Step)>> = Map(),
   tickets: List<Ticket> = [],
   served: List<(Kind, Student)> = [],
   issued: Int = 0,
+  sent_at: Map<Assistant, Moment> = Map(),
 }
 
 fn Model.queue(self, kind: Kind) -> List<Ticket> {
@@ -75,7 +76,7 @@ fn Model.withdraw(edit self, kind: Kind, student: Student) fails Refusal {
 fn Model.remove_student(edit self, student: Student) fails Refusal {
   for kind in Kind.all { @check_can_change(kind, student) }
   @tickets.retain(ticket => ticket.student != student)
-  @present.retain(other => other != student)
+  @present.swap_remove(student)
 }
 
 fn Model.open_tickets(self, skills: [(Kind, Step)], kind: Kind) -> List<Ticket> {
@@ -86,14 +87,80 @@ fn Model.help_length(self, student_count: Int) -> Duration {
   if student_count > 1 { @lengths.group } else { @lengths.one_to_one }
 }
 
+fn Model.allowed_for(self, visit: [Ticket]) -> Duration {
+  typical = if visit[0].kind == :check { @lengths.check } else { @help_length(visit.size) }
+  typical * 5 / 4
+}
+
+fn Model.due(self, assistant: Assistant) -> Moment {
+  @sent_at[assistant] + @allowed_for(@visit_of(assistant))
+}
+
+fn Model.assistant_free_at(self, assistant: Assistant) -> Moment {
+  if @visit_of(assistant).is_empty() { return @now }
+  due = @due(assistant)
+  due + max(@now - due, 0s) * 2
+}
+
+fn Model.student_free_at(self, student: Student) -> Moment {
+  for ticket in @tickets {
+    if ticket.student == student and ticket.visited_by is some(assistant) {
+      return @assistant_free_at(assistant)
+    }
+  }
+
+  @now
+}
+
+fn Model.unchecked(self) -> List<Student> {
+  @present.keys().filter(student => not @served.has((:check, student)))
+}
+
+fn Model.checked_count(self) -> Int { Set.of(@served).count(((kind, _)) => kind == :check) }
+
+fn Model.owed_checks(self) -> List<(Student, Step)> {
+  asked = @queue(:check)
+  waiting = asked.filter(ticket => {
+    ticket.visited_by is none and @skills.any((_, skills) => skills.has((:check, ticket.step)))
+  })
+
+  var owed = waiting.map(ticket => (ticket.student, ticket.step))
+  for student in @unchecked() {
+    if waiting.is_empty() or asked.any(ticket => ticket.student == student) { continue }
+    owed.push((student, owed[owed.size - waiting.size].1))
+  }
+
+  owed
+}
+
+// Plays out the owed checks, and sees whether there's time for another after each.
+fn Model.do_checks_fit(self) -> Bool {
+  length = if @checked_count() < 10 { @lengths.check * 3 } else { @lengths.check * 5 / 4 }
+  var free_at = Map.of(@skills.keys(), assistant => (assistant, @assistant_free_at(assistant)))
+  for (student, step) in @owed_checks().sorted_by(((student, _)) => @student_free_at(student)) {
+    able = @skills.keys().filter(assistant => @skills[assistant].has((:check, step)))
+    checker = able.sorted_by(assistant => free_at[assistant])[0]
+    free_at[checker] = max(free_at[checker], @student_free_at(student)) + length
+    if free_at[checker] + length > @ends_at { return false }
+  }
+
+  true
+}
+
+// Sends a free assistant to help in a copy of the model, and sees whether the checks still fit.
+fn Model.is_time_short(self, assistant: Assistant) -> Bool {
+  var draft = copy self
+  draft.begin(assistant, @seat(@open_tickets(@skills[assistant], :help)))
+  not draft.visit_of(assistant).is_empty() and not draft.do_checks_fit()
+}
+
 // Deals out each assistant's checks in rounds, for a quarter longer than the longer sort of help
 // visit, and sees whether the student's is reached.
-fn Model.is_kept_free(self, student: Student) -> Bool {
-  if not @is_time_short { return false }
+fn Model.is_near_check(self, student: Student) -> Bool {
   for _, skills in @skills {
     var line = @open_tickets(skills, :check), elapsed = 0s
     team = @skills.values().filter(other => line.any(ticket => other.has((:check, ticket.step))))
-    while [1, @group_size].any(size => elapsed * 4 < @help_length(size) * 5) {
+    while [1, @group_size].any(size => elapsed < @help_length(size) * 5 / 4) {
       for _ in team {
         if not line.is_empty() and line.remove(0).student == student { return true }
       }
@@ -105,15 +172,38 @@ fn Model.is_kept_free(self, student: Student) -> Bool {
   false
 }
 
-// Whether a student whom these skills could check is on a help visit that's shorter than this one.
-fn Model.stands_by(self, skills: [(Kind, Step)], student_count: Int) -> Bool {
-  @is_time_short and @queue(:check).any(check => {
+// Whether a student whom these skills could check should be out of help before this visit is over.
+fn Model.stands_by(self, skills: [(Kind, Step)], visit: [Ticket]) -> Bool {
+  @queue(:check).any(check => {
     skills.has((:check, check.step)) and @queue(:help).any(help => {
       help.student == check.student
         and help.visited_by is some(helper)
-        and @help_length(@visit_of(helper).size) < @help_length(student_count)
+        and @assistant_free_at(helper) < @now + @allowed_for(visit)
     })
   })
+}
+
+// Returns the tickets that go with the first of these.
+fn Model.seat(self, open: [Ticket]) -> List<Ticket> {
+  leader = open.first() else return []
+  seats = if leader.kind == :check or leader.has_tried_group { 1 } else { @group_size }
+  var chosen = List<Ticket>(), has_skipped_first = false
+  for ticket in open.filter(other => other.kind == leader.kind) {
+    if ticket.step == leader.step and chosen.size < seats {
+      if not (ticket.is_repeat and has_skipped_first) { chosen.push(ticket) }
+    } else if not ticket.is_repeat {
+      has_skipped_first = true
+    }
+  }
+
+  chosen
+}
+
+fn Model.begin(edit self, assistant: Assistant, visit: [Ticket]) {
+  @sent_at[assistant] = @now
+  for edit ticket in @tickets {
+    if visit.has(ticket) { ticket.visited_by = assistant }
+  }
 }
 
 fn Model.send(edit self, assistant: Assistant) fails Refusal {
@@ -121,28 +211,18 @@ fn Model.send(edit self, assistant: Assistant) fails Refusal {
   if not @visit_of(assistant).is_empty() { return }
 
   var help = @open_tickets(skills, :help)
-  if help.any(ticket => not ticket.is_repeat and @is_kept_free(ticket.student)) {
-    help.retain(ticket => not ticket.is_repeat)
-  }
-
-  help.retain(ticket => not @is_kept_free(ticket.student))
   checks = @open_tickets(skills, :check)
-  open = if @is_time_short { checks + help } else { help + checks }
-  leader = open.first() else return
-  seats = if leader.kind == :check or leader.has_tried_group { 1 } else { @group_size }
-  var chosen = List<Int>(), has_skipped_first = false
-  for ticket in open.filter(other => other.kind == leader.kind) {
-    if ticket.step == leader.step and chosen.size < seats {
-      if not (ticket.is_repeat and has_skipped_first) { chosen.push(ticket.number) }
-    } else if not ticket.is_repeat {
-      has_skipped_first = true
-    }
+  if not @is_time_short(assistant) {
+    @begin(assistant, @seat(help + checks))
+    return
   }
 
-  if leader.kind == :help and @stands_by(skills, chosen.size) { return }
-  for edit ticket in @tickets {
-    if chosen.has(ticket.number) { ticket.visited_by = assistant }
-  }
+  kept_free = help.filter(ticket => @is_near_check(ticket.student))
+  if kept_free.any(ticket => not ticket.is_repeat) { help.retain(ticket => not ticket.is_repeat) }
+  help.retain(ticket => not kept_free.has(ticket))
+  visit = @seat(checks + help)
+  if checks.is_empty() and not visit.is_empty() and @stands_by(skills, visit) { return }
+  @begin(assistant, visit)
 }
 
 fn Model.abandon(edit self, assistant: Assistant) {
@@ -151,8 +231,23 @@ fn Model.abandon(edit self, assistant: Assistant) {
   }
 }
 
+fn corrected(typical: Duration, took: Duration) -> Duration {
+  if took <= 0s { return typical }
+  gap = took.clamp(0s, typical * 4) - typical
+  typical + gap / if gap > 0s { 5 } else { 10 }
+}
+
 fn Model.finish(edit self, assistant: Assistant, unresolved: [Student]) {
   visit = @visit_of(assistant)
+  took = @now - @sent_at[assistant]
+  if visit[0].kind == :check {
+    @lengths.check = corrected(@lengths.check, took)
+  } else if visit.size == 1 {
+    @lengths.one_to_one = corrected(@lengths.one_to_one, took)
+  } else {
+    @lengths.group = corrected(@lengths.group, took)
+  }
+
   for ticket in visit {
     @tickets.retain(other => other.number != ticket.number)
     if not unresolved.has(ticket.student) {
@@ -186,7 +281,7 @@ fn take_turn(edit lab: Lab, edit model: Model, edit rng: random.Rng) {
   match rng.below(30) {
     0..=2 => {
       lab.add_student(student)
-      model.present.push_unique(student)
+      model.present.add(student)
     }
     3 => {
       expected = refusal_of(() => model.remove_student(student))
@@ -215,12 +310,12 @@ fn take_turn(edit lab: Lab, edit model: Model, edit rng: random.Rng) {
     9..=13 => if visit_id(lab, assistant) is some(id) {
       unresolved =
         model.visit_of(assistant).map(ticket => ticket.student).filter(_ => rng.below(2) == 0)
-      lab.finish_visit(id, unresolved, now)
+      lab.finish_visit(id, unresolved, model.now)
       model.finish(assistant, unresolved)
     }
     14..=18 => {
       expected = refusal_of(() => model.send(assistant))
-      expect refusal_of(() => { _ = lab.next_visit(assistant, now) }) == expected
+      expect refusal_of(() => { _ = lab.next_visit(assistant, model.now) }) == expected
     }
     else => {
       expected = refusal_of(() => model.ask(kind, student, bench, step))
@@ -246,16 +341,20 @@ fn expect_agreement(lab: Lab, model: Model) {
       == model.visit_of(assistant).map(each => (each.kind, each.student, each.bench, each.step))
   }
 
-  unchecked = model.present.filter(student => not model.served.has((:check, student)))
-  expect lab.unchecked_students().sorted() == unchecked.sorted()
+  expect lab.unchecked_students().sorted() == model.unchecked().sorted()
+  expect lab.typical_lengths() == model.lengths
 }
 
-fn run_session(seed: u64, lengths: Lengths, is_time_short: Bool) {
-  var rng = random.new(seed)
+fn new_session(edit rng: random.Rng, lengths: Lengths, ends_at: Moment) -> (Lab, Model) {
   group_size = 1 + rng.below(4)
-  ends_at = if is_time_short { now } else { now + 24h }
-  var lab = Lab.new(Settings { ends_at, max_group_size: group_size, lengths })
-  var model = Model { group_size, lengths, is_time_short }
+  lab = Lab.new(Settings { ends_at, max_group_size: group_size, lengths })
+  (lab, Model { ends_at, group_size, lengths })
+}
+
+// The clock stands still here, so the typical lengths never change.
+fn run_session(seed: u64, lengths: Lengths, ends_at: Moment) {
+  var rng = random.new(seed)
+  var (lab, model) = new_session(edit rng, lengths, ends_at)
   for _ in 0..300 {
     take_turn(edit lab, edit model, edit rng)
     expect_agreement(lab, model)
@@ -263,12 +362,91 @@ fn run_session(seed: u64, lengths: Lengths, is_time_short: Bool) {
 }
 
 test "a lab agrees with the plain model" (seed: u64) {
-  run_session(seed, Lengths { one_to_one: 5m, group: 8m, check: 4m }, is_time_short: false)
+  run_session(seed, Lengths { one_to_one: 5m, group: 8m, check: 4m }, ends_at: start + 24h)
 }
 
 type Minutes = Int where 1 <= it <= 8
 
+fn lengths_of(minutes: [Minutes; 3]) -> Lengths {
+  Lengths { one_to_one: minutes[0] * 1m, group: minutes[1] * 1m, check: minutes[2] * 1m }
+}
+
 test "a lab that's short of time agrees with the plain model" (seed: u64, minutes: [Minutes; 3]) {
-  lengths = Lengths { one_to_one: minutes[0] * 1m, group: minutes[1] * 1m, check: minutes[2] * 1m }
-  run_session(seed, lengths, is_time_short: true)
+  run_session(seed, lengths_of(minutes), ends_at: start)
+}
+
+// Has some students checked who then take no further part, so that a session can pass its tenth.
+fn check_earlier_students(edit lab: Lab, edit model: Model, count: Int) {
+  lab.set_assistant(0, [], [0])
+  model.skills[0] = [(:check, 0)]
+  for number in 100..100 + count {
+    student = Student(number)
+    lab.add_student(student)
+    lab.ask(:check, student, 0, 0)
+    visit = lab.next_visit(0, start) else panic("a check is waiting")
+    lab.finish_visit(visit.id, [], start)
+    model.present.add(student)
+    model.served.push((:check, student))
+  }
+}
+
+// Finds a microsecond at which time becomes short for a free assistant, and compares what they're
+// sent to on each side of it. Returns whether there was one.
+fn expect_same_switch(lab: Lab, model: Model, assistant: Assistant) -> Bool {
+  var before = copy model, after = Model { ..model, now: model.ends_at }
+  if before.is_time_short(assistant) or not after.is_time_short(assistant) { return false }
+  while (after.now - before.now).abs() > 1us {
+    middle = Model { ..model, now: before.now + (after.now - before.now) / 2 }
+    if middle.is_time_short(assistant) { after = middle } else { before = middle }
+  }
+
+  for now in [before.now, after.now] {
+    var lab_draft = copy lab, model_draft = Model { ..model, now }
+    _ = lab_draft.next_visit(assistant, now)
+    model_draft.send(assistant)
+    expect_agreement(lab_draft, model_draft)
+  }
+
+  true
+}
+
+// What a session has to come across, if it's to try the forecast.
+type Sight = switch_ahead | short_of_time | overdue_visit | new_length | tenth_check
+
+// The clock runs for some two hours, and is now and then set back. The lab ends at any time in
+// three.
+fn run_timed_session(seed: u64, lengths: Lengths) -> Set<Sight> {
+  var rng = random.new(seed), seen = Set<Sight>()
+  var (lab, model) = new_session(edit rng, lengths, start + rng.below(180) * 1m)
+  check_earlier_students(edit lab, edit model, rng.below(12))
+  for _ in 0..300 {
+    checked_before = model.checked_count()
+    model.now += if rng.below(50) == 0 { -3m } else { rng.below(5) * 15s }
+    take_turn(edit lab, edit model, edit rng)
+    expect_agreement(lab, model)
+
+    if model.lengths != lengths { seen.add(:new_length) }
+    if checked_before == 9 and model.checked_count() == 10 { seen.add(:tenth_check) }
+    assistant = Assistant(rng.below(3))
+    if rng.below(8) > 0 or not model.skills.has(assistant) { continue }
+    if not model.visit_of(assistant).is_empty() {
+      if model.now > model.due(assistant) { seen.add(:overdue_visit) }
+    } else if model.is_time_short(assistant) {
+      seen.add(:short_of_time)
+    } else if expect_same_switch(lab, model, assistant) {
+      seen.add(:switch_ahead)
+    }
+  }
+
+  seen
+}
+
+test "a lab whose clock runs agrees with the plain model" (seed: u64, minutes: [Minutes; 3]) {
+  _ = run_timed_session(seed, lengths_of(minutes))
+}
+
+test "sessions whose clock runs often cross the switch, run late and learn lengths" {
+  sessions = List.filled_by(40, seed => run_timed_session(u64(seed), lengths_of([5, 8, 2])))
+  expect sessions.count(seen => seen.has(:switch_ahead) and seen.has(:short_of_time)) >= 5
+  for sight in Sight.all { expect sessions.count(seen => seen.has(sight)) >= 5 }
 }
