@@ -13,9 +13,11 @@ dist/tests
 
 # The server fails if a student is left unchecked. Its checks really take 2 minutes on average.
 compile lab_server
-for guess in 1 2 3; do
-  for seed in $(seq 100); do
-    dist/lab_server "$seed" "$guess" > dist/lab.txt ||
-      { echo "With seed $seed and guess $guess: $(tail -n 1 dist/lab.txt)"; exit 1; }
+for habit in wait revise; do
+  for guess in 1 2 3; do
+    for seed in $(seq 100); do
+      dist/lab_server "$seed" "$guess" "$habit" > dist/lab.txt ||
+        { echo "lab_server $seed $guess $habit: $(tail -n 1 dist/lab.txt)"; exit 1; }
+    done
   done
 done

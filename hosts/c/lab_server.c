@@ -1,10 +1,13 @@
 // A small lab server, with simulated students in place of terminals. It runs a three-hour lab for
 // sixty students and three assistants, prints each visit, and fails if anyone is left unchecked.
 //
-// Usage: lab_server [SEED [GUESSED_MINUTES_FOR_A_CHECK]]
+// Usage: lab_server [SEED [GUESSED_MINUTES_FOR_A_CHECK [revise | wait]]]
+//
+// Students revise while they wait for their check, and so ask for more help, unless told to wait.
 #include <inttypes.h>
 #include <stdio.h>
 #include <stdlib.h>
+#include <string.h>
 
 #include "labqueue.h"
 
@@ -16,7 +19,8 @@ enum { STUDENTS = 60, ASSISTANTS = 3, STEPS = 4, MAX_GROUP = 4 };
 
 // A student's number is their index, and they sit at the bench after it.
 typedef struct {
-  enum { WORKING, STUCK, AWAITING_CHECK, DONE } state;
+  // One who is REVISING has asked for a check, and is looking back over an earlier step meanwhile.
+  enum { WORKING, STUCK, REVISING, AWAITING_CHECK, DONE } state;
   int step;
   // When they'll be through with this work, or get past their problem without help.
   labqueue_Moment until;
@@ -41,6 +45,7 @@ static Student students[STUDENTS];
 static labqueue_Lab lab;
 static labqueue_Moment now;
 static uint64_t seed = 1;
+static bool do_students_revise = true;
 
 // ---- The simulated classroom ----
 
@@ -61,13 +66,18 @@ static void require_ok(labqueue_NothingOrRefusal result) {
 
 static void ask(labqueue_Kind kind, int64_t number) {
   require_ok(labqueue_Lab_ask(&lab, kind, number, number + 1, students[number].step));
-  students[number].state = kind == labqueue_Kind_help ? STUCK : AWAITING_CHECK;
+}
+
+static void revise(int64_t number) {
+  students[number] = (Student){REVISING, 1 + (int)random_below(STEPS - 1), minutes_from_now(2, 40)};
 }
 
 static void move_on(int64_t number) {
   Student *student = &students[number];
   if (student->step == STEPS) {
     ask(labqueue_Kind_check, number);
+    student->state = AWAITING_CHECK;
+    if (do_students_revise) revise(number);
   } else {
     *student = (Student){WORKING, student->step + 1, minutes_from_now(5, 25)};
   }
@@ -78,9 +88,14 @@ static void run_student(int64_t number) {
   if (now < student->until) return;
   if (student->state == WORKING && random_below(2) == 0) {
     ask(labqueue_Kind_help, number);
+    student->state = STUCK;
     student->until = minutes_from_now(10, 25);
   } else if (student->state == WORKING) {
     move_on(number);
+  } else if (student->state == REVISING) {
+    // They're now in both queues.
+    ask(labqueue_Kind_help, number);
+    student->state = AWAITING_CHECK;
   } else if (student->state == STUCK) {
     // This is refused if an assistant is already on the way, and then the student waits for them.
     labqueue_NothingOrRefusal result = labqueue_Lab_withdraw(&lab, labqueue_Kind_help, number);
@@ -127,8 +142,10 @@ static void finish_visit(Assistant *assistant) {
       students[number].state = DONE;
     } else if (random_below(4) == 0) {
       still_stuck[stuck_count++] = number;
-    } else {
+    } else if (students[number].state == STUCK) {
       move_on(number);
+    } else if (students[number].state == AWAITING_CHECK) {
+      revise(number);
     }
   }
 
@@ -155,6 +172,7 @@ static size_t print_summary(void) {
 int main(int argc, char **argv) {
   if (argc > 1) seed = strtoull(argv[1], NULL, 10);
   labqueue_Duration check_guess = (argc > 2 ? atoi(argv[2]) : 3) * MINUTE;
+  if (argc > 3) do_students_revise = strcmp(argv[3], "wait") != 0;
 
   labqueue_Settings settings = {
       .ends_at = LAB_END,
