@@ -9,7 +9,9 @@ must only panic explicitly
 import ./src/groups { GroupSize, form_group, is_whole_group }
 import ./src/lengths { Lengths, learned }
 import ./src/queue { Bench, Queue, Request, Step, Student, is_after_asking }
-import ./src/schedule { Check, Checker, all_fit, capacity, has_ample_room, room_between }
+import ./src/schedule {
+  Check, Checker, all_fit, capacity, has_ample_room, room_between, someone_has_time,
+}
 import ./src/visits { Assistant, Kind, Visit, VisitId, Visits }
 
 // Why a call was refused. A call that's refused changes nothing.

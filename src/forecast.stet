@@ -192,6 +192,11 @@ fn Lab.has_time_to_help(self, assistant: Assistant, group: [Request], now: Momen
     prove in_order.size <= @owed_count()
   }
 
+  prove every request in @checks.requests {
+    if @could_take(assistant, :check, request) { in_order.any(check => check.step == request.step) }
+  }
+
+  proof own_check_has_time(self, assistant, group.size, now)
   all_fit(in_order, checkers, length, @ends_at - length)
 }
 

@@ -16,3 +16,15 @@ proof fn later_rounds_start_later(a: Int, b: Int, team_size: Int, length: Int) {
   require 0 <= a <= b, team_size > 0, length > 0
   claim (a / team_size) * length <= (b / team_size) * length
 }
+
+// If someone has time for each check that a helper could take, the helper has time for any that
+// nobody else can do.
+proof fn own_check_has_time(lab: Lab, helper: Assistant, student_count: Int, now: Moment) {
+  spec checkers = lab.checkers_after_help(helper, student_count, now)
+  spec length = lab.allowed_for_check()
+
+  claim if lab.line_of(helper)
+      .all(request => someone_has_time(request.step, checkers, length, lab.ends_at - length)) {
+    lab.leaves_time_for_own_checks(helper, student_count, now)
+  }
+}

@@ -168,6 +168,7 @@ spec fn Lab.leaves_time_for_own_checks(
   group_size: Int,
   now: Moment,
 ) -> Bool {
+  opaque
   help_length = if group_size > 1 { @lengths.group } else { @lengths.one_to_one }
   every request in @checks.requests {
     not @could_take(assistant, :check, request)
