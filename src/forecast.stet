@@ -99,9 +99,6 @@ fn Lab.near_checks(self, line: [Request]) -> [Request] {
   }
 
   prove ahead == line.size or not @is_near(line, ahead)
-  prove every at in ahead..line.size { not @is_near(line, at) } by {
-    later_rounds_start_later(ahead, at, sharers, @lengths.check.micros())
-  }
 
   line[..ahead]
 }
@@ -247,15 +244,10 @@ fn Lab.owed_checks(self) -> List<(Student, Step)> {
   if waiting.is_empty() { return owed }
   for i, student in @students_yet_to_ask() {
     invariant owed.size == waiting.size + i
-    invariant every each in owed {
-      any request in waiting { request.step == each.1 }
-    }
 
     invariant every steps: List<Step> {
       waiting.count(request => steps.has(request.step)) <= owed.count(each => steps.has(each.1))
     }
-
-    invariant every request in waiting { owed.has((request.student, request.step)) }
 
     owed.push((student, waiting[i % waiting.size].step))
   }

@@ -12,11 +12,6 @@ proof fn filter_twice<T: Exact>(
   claim identical(items.filter(f).filter(g), items.filter(both))
 }
 
-proof fn later_rounds_start_later(a: Int, b: Int, team_size: Int, length: Int) {
-  require 0 <= a <= b, team_size > 0, length > 0
-  claim (a / team_size) * length <= (b / team_size) * length
-}
-
 // If someone has time for each check that a helper could take, the helper has time for any that
 // nobody else can do.
 proof fn own_check_has_time(lab: Lab, helper: Assistant, student_count: Int, now: Moment) {

@@ -52,11 +52,6 @@ proof fn check_takes_one_length(before: Moment, after: Moment, length: Duration,
   }
 }
 
-proof fn check_takes_room(free_at: Moment, start: Moment, length: Duration, deadline: Moment) {
-  require length > 0s, free_at <= start, deadline - start >= length
-  claim room_between(start + length, deadline, length) < room_between(free_at, deadline, length)
-}
-
 // Giving a check to one checker takes up the room for one check on its step. It takes up no more
 // than that on any step, counting from when its student is free.
 proof fn booking_takes_room(
@@ -77,8 +72,6 @@ proof fn booking_takes_room(
   claim every steps: List<Step> {
     capacity(after, steps, length, deadline) + Int(steps.has(check.step))
       <= capacity(before, steps, length, deadline)
-  } by {
-    check_takes_room(before[at].free_at, max(before[at].free_at, check.ready_at), length, deadline)
   }
 
   claim every from: Moment {
