@@ -268,6 +268,11 @@ export fn Lab.next_visit(edit self, assistant: Assistant, now: Moment) -> Visit?
     not is_short and was.leaves_time_for_own_checks(assistant, visit.requests.size, now)
   }
 
+  // And a check only goes ahead of help when time is short.
+  claim if succeeds and is_free and result is some(visit) and visit.kind == :check {
+    is_short or was.next_help_of(assistant) is none
+  }
+
   // With time to spare, nothing is held back for the checks: the earliest request for help that the
   // assistant could take is served.
   claim if was.has_time_to_spare(now) { not is_short }
