@@ -1,7 +1,10 @@
 # Notes
 
 ## Open questions about the spec
-None.
+- **Should an assistant who can check stay free near the end, for students who haven't asked yet?** Today
+  help goes on while no check is waiting. So a student who asks in the last few minutes can find every
+  checker on a help visit, and miss their check. Keeping one free would cost help that may be needed
+  before those students can ask at all.
 
 ## Rules that must always hold
 1. I hold at most one place in each queue, and editing my request doesn't cost me that place.
@@ -29,8 +32,9 @@ None.
   the checks wouldn't all fit before the end, with one check's time to spare. It's worked out afresh
   for each visit, so help resumes when the checks have caught up.
 - That forecast counts every waiting check that someone can do, and one for each unchecked student who
-  hasn't asked. It adds a quarter to typical lengths, but triples a check's until ten students have
-  been checked. An overdue visit is expected to last as long again as it's late.
+  hasn't asked, on the same mix of steps. It adds a quarter to typical lengths, but triples that of a
+  check that hasn't begun until ten students have been checked. An overdue visit is expected to last as
+  long again as it's late.
 - A student is kept free for their check only while time is short and that check could come up before a
   help visit would end, by the rule in README.md. Otherwise their help request is served in its turn,
   and their place in the check queue stays.

@@ -96,7 +96,19 @@ long or those ahead withdraw, a student's turn may come while they're being help
 goes ahead, and they keep their place.
 
 ## What's proved
+Each of these is about one call, on any lab. They cover the library, and not the C that calls it.
+
+**Queues and people**
 - A student holds at most one place in each queue, and an edit moves nobody.
+- `withdraw`, `remove_student`, `abandon_visit` and `remove_assistant` drop just the requests, visit or
+  person that they should. They, `ask`, `add_student` and `set_assistant` change nothing else, so leaving
+  and coming back doesn't make a repeat a first request.
+- Nobody who has left holds a place or is on a visit. A request stays in its queue, unchanged, for as
+  long as it's being visited.
+- A call is only refused in the cases that `Refusal` and `BadSettings` list, and then it changes nothing.
+  No index or sum can fail, short of 2^56 visits.
+
+**Who's visited**
 - An assistant is only sent to requests on a step that they've been given, and nobody is in two
   visits at once. A group is on one step and within its size, and a check is for one student.
 - A visit never has a repeat request while leaving behind a first one that its assistant can handle,
@@ -104,27 +116,53 @@ goes ahead, and they keep their place.
 - A visit is led by the earliest request in its queue that the assistant may take. They may not take
   a student who's in another visit, help one who's being kept free for a check because time is short,
   or serve a repeat while such a student has a first request that they can handle.
-- A student is only kept free if they have a waiting check that someone can do. While time is short,
-  nobody is given help, alone or in a group, if theirs is the next check for any assistant.
+- A help visit also takes the next such requests on its step, in order, until it's full. It only stops
+  sooner if its leader has tried a group, or at a repeat while a first request waits on another step.
+- While time is short, exactly those students are kept free whom the rule above names. So nobody is
+  then given help, alone or in a group, if theirs is the next check for any assistant.
+- An assistant with work that they may take is sent, unless time is short and a student whom they
+  could check is expected out of help before the longer sort of help visit would end.
+
+**The switch to checks**
+
+Of the requests that an assistant may take, help goes first unless time is short, and then checks do.
+When that is, is proved to lie between two bounds. Both use the allowances for visits in NOTES.md, with
+one check's time to spare for each assistant, and both count the unchecked students who haven't asked.
+- **Not too early.** Time isn't short while no check is waiting that someone can do. Nor is it if,
+  for each waiting check, those who can do it have time between them for all the owed checks, counting
+  from when the visits under way and one more help visit would all be over.
+- **Not too late.** Help only goes ahead of a check, or to a student whose check is near, if the owed
+  checks still fit in the time that's left to those who can do them. That holds for all the waiting
+  checks together with those yet to be asked for, and for the waiting ones on any choice of steps.
+- An assistant doesn't pass over a check that only they can do, unless typical help and a typical
+  check both fit before the end.
+
+**Finishing a visit**
 - After a group visit, those who are still stuck stay in the same order with everyone else who's
   waiting, and no first request becomes a repeat.
-- An assistant with work that they may take is sent, unless time is short and a student whom they
-  could check is still being helped.
-- Once the forecast says that time is short, help doesn't go ahead of a check that the assistant could
-  take. Whatever it says, an assistant doesn't pass over a check that only they can do, unless typical
-  help and a typical check both fit before the end.
-- Finishing a visit only marks a student as checked if it was their check, and it was accepted.
-- A refused call changes nothing. No index or sum can fail, short of 2^56 visits.
+- After a check or a one-to-one visit, nobody else moves. Its student leaves that queue, or goes last as
+  a repeat if they're still stuck. The other queue and the other visits are left alone.
+- A student's requests for help are repeats just when they've been seen alone or a group has got them
+  unstuck. They only count as checked if it was their check, and it was accepted.
+- A visit only changes the typical length of its own sort, by the fifth or tenth in NOTES.md.
 
 ## What's only tested
-- **When time counts as short, and that everyone is checked in time.** The forecast is an estimate,
-  and it can't help a student who asks too late. With visits of known length, no generated lab has
-  lost a check to endless calls for help. In the simulated lab, whose lengths vary, 2 of 6,000 runs
-  left someone unchecked. Its students are never in both queues, so it doesn't try keeping them free.
-- How far down the check queue students are kept free, who else joins a group, which requests count as
-  repeats, which calls are refused, finding a visit and its students, and what follows a one-to-one
-  visit or a check that wasn't accepted. These are compared with a plain model over random sessions.
-- How typical lengths are learned, and the calls from C, with three threads and up to 600 students.
+- **The exact moment of the switch,** between those bounds. It depends on the order in which the
+  forecast plays the checks out. It's compared with a plain model to the microsecond, in random sessions
+  whose clock runs, so that visits fall overdue and lengths are learned.
+- **That everyone is checked in time.** The proofs are about the time that's allowed for a visit, and a
+  real one may take longer. Nor can the forecast help a student who asks too late. The tests run a fixed
+  sample of the last two sorts of lab below, and the counts are from longer runs.
+  - With visits of known length, no generated lab has lost a check to endless calls for help.
+  - tests/whole_lab.tests has sixty students in both queues, and as little as no time beyond what their
+    checks take alone. With lengths that vary by a tenth, none of 6,000 labs ended late. With lengths
+    that vary by half, 4 of 6,000 did, by under three minutes.
+  - In the simulated lab in C, 22 of 6,000 runs left someone unchecked. In 17, a student asked in the
+    last seven minutes or never, and in 5 the checks ran past the forecast's margin. If its students ask
+    for no help while they wait for a check, it's 2 of 6,000.
+- Which reason a refusal gives, and the calls from C, with three threads and up to 600 students.
+
+The range of a `Kind` or a time that comes from C is checked at run time, on each call.
 
 A whole simulated lab takes about 5 ms. With 5,000 students in both queues and three assistants,
 `next_visit` takes under 1 ms.

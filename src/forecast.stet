@@ -144,6 +144,7 @@ fn Lab.has_time_to_help(self, assistant: Assistant, group: [Request], now: Momen
     Check { step, ready_at }
   })
 
+  // The rest of the steps tie these lists to the claims' terms. First, the checkers are the same.
   prove bookings.find_where(booking => booking.assistant == assistant) == bookings.size - 1
 
   prove every id, _ in @assistants {
@@ -155,6 +156,8 @@ fn Lab.has_time_to_help(self, assistant: Assistant, group: [Request], now: Momen
 
   spec unsorted = checks
   in_order = checks.sorted_by(check => check.ready_at)
+
+  // No owed check is left out, so if these fit, there's room for every one.
   prove every steps: List<Step> {
     @owed_on(steps) <= in_order.count(check => steps.has(check.step))
   } by {
@@ -168,6 +171,8 @@ fn Lab.has_time_to_help(self, assistant: Assistant, group: [Request], now: Momen
   // may come free in another order than this, which can leave one assistant with an extra check.
   length = @planned_check_length()
   prove length == @allowed_for_check()
+
+  // None is made up either, and nobody is busy after `from`, so with time to spare they do fit.
   spec from = @all_free_at(now)
   prove if group.size <= @max_group_size and @has_time_to_spare(now) {
     has_ample_room(in_order, checkers, from, length, @ends_at - length)
