@@ -126,14 +126,15 @@ Each of these is about one call, on any lab. They cover the library, and not the
 **The switch to checks**
 
 Of the requests that an assistant may take, help goes first unless time is short, and then checks do.
-When that is, is proved to lie between two bounds. Both use the allowances for visits in NOTES.md, with
-one check's time to spare for each assistant, and both count the unchecked students who haven't asked.
+The moment of the switch is proved to lie between two bounds. Both use the allowances for visits in
+NOTES.md, keep one check's time spare for each assistant, and count unchecked students who haven't asked.
 - **Not too early.** Time isn't short while no check is waiting that someone can do. Nor is it if,
   for each waiting check, those who can do it have time between them for all the owed checks, counting
-  from when the visits under way and one more help visit would all be over.
-- **Not too late.** Help only goes ahead of a check, or to a student whose check is near, if the owed
-  checks still fit in the time that's left to those who can do them. That holds for all the waiting
-  checks together with those yet to be asked for, and for the waiting ones on any choice of steps.
+  from when the visits under way and one more help visit, of the longer sort, would all be over.
+- **Not too late.** Help only goes ahead of a check that the assistant could take, or to a student whose
+  check is near, if the owed checks still fit in the time that's left to those who can do them. That
+  holds for all the waiting checks together with those yet to be asked for, and for the waiting ones on
+  any choice of steps. With no check waiting, no time is kept.
 - An assistant doesn't pass over a check that only they can do, unless typical help and a typical
   check both fit before the end.
 
@@ -160,7 +161,8 @@ one check's time to spare for each assistant, and both count the unchecked stude
   - In the simulated lab in C, 22 of 6,000 runs left someone unchecked. In 17, a student asked in the
     last seven minutes or never, and in 5 the checks ran past the forecast's margin. If its students ask
     for no help while they wait for a check, it's 2 of 6,000.
-- Which reason a refusal gives, and the calls from C, with three threads and up to 600 students.
+- Which reason a refusal gives, and what `visits_under_way` and `typical_lengths` hand back.
+- The calls from C, with three threads and up to 600 students.
 
 The range of a `Kind` or a time that comes from C is checked at run time, on each call.
 

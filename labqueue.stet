@@ -87,6 +87,13 @@ export fn Lab.new(settings: Settings) -> Lab fails BadSettings {
       and result.lengths == lengths
   }
 
+  claim if succeeds {
+    result.present.is_empty()
+      and result.assistants.is_empty()
+      and result.help.served.is_empty()
+      and result.checks.served.is_empty()
+  }
+
   max_group_size = GroupSize.of(settings.max_group_size) else fail :group_size_below_one
   if not settings.lengths.are_positive() { fail :length_not_positive }
   Lab { ends_at: settings.ends_at, max_group_size, lengths: settings.lengths }
