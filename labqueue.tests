@@ -565,3 +565,47 @@ test "students who are being helped don't count as ahead in the queue for checks
   lab.withdraw(:check, 3)
   expect lab.keeps_free(11) and not lab.keeps_free(12)
 }
+
+// Makes a lab with Ann, and Bala who can't check. Only student 1 has yet to have work accepted.
+fn nearly_checked_lab() -> Lab {
+  var lab = Lab.new(usual_settings)
+  lab.warm_up()
+  lab.set_assistant(bala, every_step, [])
+  lab.add_student(1)
+  lab
+}
+
+test "no time is kept for further checks, so they don't shut out help" {
+  var lab = nearly_checked_lab()
+  lab.ask_all(:check, [1000, 1001, 1002, 1003, 1004], 1)
+  lab.ask_all(:help, [1], 1)
+  expect students_in(lab.send(ann, end - 20m)) == [1]
+}
+
+// Makes a lab that's short of time, for the sake of student 1's check, which only Bala can do.
+fn lab_that_waits_for_bala() -> Lab {
+  var lab = nearly_checked_lab()
+  lab.set_assistant(bala, every_step, [4])
+  lab.ask_all(:check, [1], 4)
+  lab.ask_all(:check, [1000], 1)
+  lab
+}
+
+test "help goes before a further check, and nobody is kept free for one, though time is short" {
+  var lab = lab_that_waits_for_bala()
+  stuck: Student = each(1000, 1001)
+  lab.ask_all(:help, [stuck], 1)
+  visit = lab.send(ann, end - 5m)
+  expect visit.kind == :help and students_in(visit) == [stuck]
+}
+
+test "nobody stands by for a further check" {
+  var lab = lab_that_waits_for_bala()
+  lab.set_assistant(chitra, every_step, [])
+  lab.ask_all(:help, [1001], 1)
+  expect students_in(lab.send(chitra, end - 9m)) == [1001]
+  lab.withdraw(:check, 1000)
+  lab.ask_all(:check, [1001], 1)
+  lab.ask_all(:help, [1002], 1)
+  expect students_in(lab.send(ann, end - 5m)) == [1002]
+}
