@@ -270,7 +270,7 @@ export fn Lab.next_visit(edit self, assistant: Assistant, now: Moment) -> Visit?
     not was.has_check_behind_help(assistant, now + was.allowed_for_help(visit.requests.size), now)
   }
 
-  // Help only goes ahead of a check while there's time for both.
+  // Help only goes ahead of a first check while there's time for both.
   claim if succeeds and is_free and result is some(visit) and was.passes_over_a_check(visit) {
     not is_short and was.leaves_time_for_own_checks(assistant, visit.requests.size, now)
   }
@@ -278,6 +278,11 @@ export fn Lab.next_visit(edit self, assistant: Assistant, now: Moment) -> Visit?
   // And a check only goes ahead of help when time is short.
   claim if succeeds and is_free and result is some(visit) and visit.kind == :check {
     is_short or was.next_help_of(assistant) is none
+  }
+
+  // A further check never goes ahead of help that the assistant may give, however short time is.
+  claim if succeeds and is_free and result is some(visit) and is_further_check(visit) {
+    every request in was.help.requests { not was.may_take(assistant, :help, request, is_short) }
   }
 
   // With time to spare, nothing is held back for the checks: the earliest request for help that the

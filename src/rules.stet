@@ -54,9 +54,14 @@ spec fn Lab.has_check_that_can_start(self, student: Student) -> Bool {
   }
 }
 
-// The waiting checks that an assistant could take, in order.
+// A first check is for a student who has yet to have work accepted. Time is kept for no others.
+spec fn Lab.could_take_first_check(self, assistant: Assistant, request: Request) -> Bool {
+  not request.is_repeat and @could_take(assistant, :check, request)
+}
+
+// The first checks that an assistant could take, in order.
 spec fn Lab.line_of(self, assistant: Assistant) -> [Request] {
-  @checks.requests.filter(request => @could_take(assistant, :check, request))
+  @checks.requests.filter(request => @could_take_first_check(assistant, request))
 }
 
 spec fn Lab.next_check_of(self, assistant: Assistant) -> Request? { @line_of(assistant).first() }
@@ -145,12 +150,12 @@ spec fn Lab.puts_first_requests_first(self, visit: Visit) -> Bool {
   }
 }
 
-// A student who has asked for a check that this assistant can do is still being helped, and that's
+// A student whose first check this assistant can do is still being helped, and that's
 // expected to end before `limit`.
 spec fn Lab.has_check_behind_help(self, assistant: Assistant, limit: Moment, now: Moment) -> Bool {
   skills = @assistants.get(assistant) else return false
   any request in @checks.requests {
-    skills.checks.has(request.step) and any visit in @visits.under_way {
+    not request.is_repeat and skills.checks.has(request.step) and any visit in @visits.under_way {
       visit.kind == :help and visit.includes(request.student) and @expected_end(visit, now) < limit
     }
   }
@@ -158,10 +163,11 @@ spec fn Lab.has_check_behind_help(self, assistant: Assistant, limit: Moment, now
 
 spec fn Lab.passes_over_a_check(self, visit: Visit) -> Bool {
   visit.kind == :help
-    and any request in @checks.requests { @could_take(visit.assistant, :check, request) }
+    and any request in @checks.requests { @could_take_first_check(visit.assistant, request) }
 }
 
-// If a check is waiting that only this assistant can do, there's time for it after typical help.
+// If a first check is waiting that only this assistant can do, there's time for it after typical
+// help.
 spec fn Lab.leaves_time_for_own_checks(
   self,
   assistant: Assistant,
@@ -171,7 +177,7 @@ spec fn Lab.leaves_time_for_own_checks(
   opaque
   help_length = if group_size > 1 { @lengths.group } else { @lengths.one_to_one }
   every request in @checks.requests {
-    not @could_take(assistant, :check, request)
+    not @could_take_first_check(assistant, request)
       or @ends_at - (now + help_length) >= @lengths.check
       or any other, skills in @assistants { other != assistant and skills.checks.has(request.step) }
   }
@@ -200,10 +206,11 @@ spec fn Lab.free_at(self, assistant: Assistant, now: Moment) -> Moment {
   @expected_end(@visits.under_way[at], now)
 }
 
-// The checks that haven't begun, and that someone can do.
+// The first checks that haven't begun, and that someone can do.
 spec fn Lab.waiting_checks(self) -> [Request] {
   @checks.requests.filter(request => {
-    not @is_being_visited(:check, request.student)
+    not request.is_repeat
+      and not @is_being_visited(:check, request.student)
       and any _, skills in @assistants { skills.checks.has(request.step) }
   })
 }
@@ -282,7 +289,7 @@ spec fn Lab.has_time_to_spare_on(self, step: Step, now: Moment) -> Bool {
   @owed_count() <= @checker_count(step) * room_between(@all_free_at(now), @ends_at - length, length)
 }
 
-// This always holds while no check is waiting.
+// This always holds while no first check is waiting.
 spec fn Lab.has_time_to_spare(self, now: Moment) -> Bool {
   opaque
   every request in @waiting_checks() { @has_time_to_spare_on(request.step, now) }
@@ -295,6 +302,10 @@ spec fn Lab.next_help_of(self, assistant: Assistant) -> Request? {
 spec fn is_one_to_one(visit: Visit) -> Bool { visit.kind == :help and visit.requests.size == 1 }
 
 spec fn is_group_help(visit: Visit) -> Bool { visit.kind == :help and visit.requests.size >= 2 }
+
+spec fn is_further_check(visit: Visit) -> Bool {
+  visit.kind == :check and any request in visit.requests { request.is_repeat }
+}
 
 spec fn lengths_after(before: Lengths, visit: Visit, took: Duration) -> Lengths {
   require before.are_positive()

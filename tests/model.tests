@@ -83,6 +83,10 @@ fn Model.open_tickets(self, skills: [(Kind, Step)], kind: Kind) -> List<Ticket> 
   @queue(kind).filter(ticket => skills.has((kind, ticket.step)) and not @is_visited(ticket.student))
 }
 
+fn Model.open_first_checks(self, skills: [(Kind, Step)]) -> List<Ticket> {
+  @open_tickets(skills, :check).filter(ticket => not ticket.is_repeat)
+}
+
 fn Model.help_length(self, student_count: Int) -> Duration {
   if student_count > 1 { @lengths.group } else { @lengths.one_to_one }
 }
@@ -118,8 +122,12 @@ fn Model.unchecked(self) -> List<Student> {
 
 fn Model.checked_count(self) -> Int { Set.of(@served).count(((kind, _)) => kind == :check) }
 
+fn Model.first_checks(self) -> List<Ticket> {
+  @queue(:check).filter(ticket => not @served.has((:check, ticket.student)))
+}
+
 fn Model.owed_checks(self) -> List<(Student, Step)> {
-  asked = @queue(:check)
+  asked = @first_checks()
   waiting = asked.filter(ticket => {
     ticket.visited_by is none and @skills.any((_, skills) => skills.has((:check, ticket.step)))
   })
@@ -158,7 +166,7 @@ fn Model.is_time_short(self, assistant: Assistant) -> Bool {
 // visit, and sees whether the student's is reached.
 fn Model.is_near_check(self, student: Student) -> Bool {
   for _, skills in @skills {
-    var line = @open_tickets(skills, :check), elapsed = 0s
+    var line = @open_first_checks(skills), elapsed = 0s
     team = @skills.values().filter(other => line.any(ticket => other.has((:check, ticket.step))))
     while [1, @group_size].any(size => elapsed < @help_length(size) * 5 / 4) {
       for _ in team {
@@ -174,7 +182,7 @@ fn Model.is_near_check(self, student: Student) -> Bool {
 
 // Whether a student whom these skills could check should be out of help before this visit is over.
 fn Model.stands_by(self, skills: [(Kind, Step)], visit: [Ticket]) -> Bool {
-  @queue(:check).any(check => {
+  @first_checks().any(check => {
     skills.has((:check, check.step)) and @queue(:help).any(help => {
       help.student == check.student
         and help.visited_by is some(helper)
@@ -220,8 +228,8 @@ fn Model.send(edit self, assistant: Assistant) fails Refusal {
   kept_free = help.filter(ticket => @is_near_check(ticket.student))
   if kept_free.any(ticket => not ticket.is_repeat) { help.retain(ticket => not ticket.is_repeat) }
   help.retain(ticket => not kept_free.has(ticket))
-  visit = @seat(checks + help)
-  if checks.is_empty() and not visit.is_empty() and @stands_by(skills, visit) { return }
+  visit = @seat(@open_first_checks(skills) + help + checks)
+  if visit.first()?.kind == :help and @stands_by(skills, visit) { return }
   @begin(assistant, visit)
 }
 
@@ -449,4 +457,35 @@ test "sessions whose clock runs often cross the switch, run late and learn lengt
   sessions = List.filled_by(40, seed => run_timed_session(u64(seed), lengths_of([5, 8, 2])))
   expect sessions.count(seen => seen.has(:switch_ahead) and seen.has(:short_of_time)) >= 5
   for sight in Sight.all { expect sessions.count(seen => seen.has(sight)) >= 5 }
+}
+
+// Returns the lab as it would be if nobody who's waiting for a further check had asked for it.
+fn without_further_checks(lab: Lab) -> Lab {
+  var draft = copy lab
+  for request in lab.requests(:check) {
+    is_under_way =
+      lab.visits_under_way().any(visit => visit.kind == :check and visit.includes(request.student))
+    if request.is_repeat and not is_under_way { draft.withdraw(:check, request.student) }
+  }
+
+  draft
+}
+
+// This compares the lab with itself, so it holds whatever rules the model shares with the code.
+test "asking for a further check changes no visit that an assistant would have been sent on" (
+  seed: u64,
+  minutes: [Minutes; 3],
+) {
+  var rng = random.new(seed)
+  var (lab, model) = new_session(edit rng, lengths_of(minutes), start + rng.below(90) * 1m)
+  for _ in 0..300 {
+    model.now += rng.below(5) * 15s
+    take_turn(edit lab, edit model, edit rng)
+    for assistant in model.skills.keys() {
+      var with_them = copy lab, without_them = without_further_checks(lab)
+      if without_them.next_visit(assistant, model.now) is some(visit) {
+        expect with_them.next_visit(assistant, model.now) == visit
+      }
+    }
+  }
 }
