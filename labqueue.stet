@@ -219,6 +219,9 @@ export fn Lab.withdraw(edit self, kind: Kind, student: Student) fails Refusal {
 // If that student's request for help is a first one, an assistant who can handle it serves no
 // repeat meanwhile. An assistant may also be left idle for a student who's about to be free for
 // their check.
+//
+// All of that is for a student's first check. No time is kept for a further one, which they ask for
+// after their work has been accepted, so help goes before it.
 export fn Lab.next_visit(edit self, assistant: Assistant, now: Moment) -> Visit? fails Refusal {
   spec was = old self
   spec is_free = was.visits.of_assistant(assistant) is none
@@ -229,13 +232,14 @@ export fn Lab.next_visit(edit self, assistant: Assistant, now: Moment) -> Visit?
   claim if fails or not is_free or result is none { identical(self, was) }
   claim if succeeds and not is_free { result == was.visits.of_assistant(assistant) }
 
-  // A free assistant is only left idle if there's nothing that they may take, or time is short and
-  // they're standing by for a check.
+  // A free assistant is never left idle while there's a first check that they could take.
+  claim if succeeds and is_free and result is none { was.next_check_of(assistant) is none }
+
+  // Nor while there's other work that they may take, unless time is short and they're standing by
+  // for a check.
   claim if succeeds and is_free and result is none {
     every kind: Kind {
-      (kind == :help
-          and is_short
-          and was.has_check_behind_help(assistant, now + was.longest_help(), now))
+      (is_short and was.has_check_behind_help(assistant, now + was.longest_help(), now))
         or every request in was.requests(kind) {
           not was.may_take(assistant, kind, request, is_short)
         }
@@ -306,7 +310,12 @@ export fn Lab.next_visit(edit self, assistant: Assistant, now: Moment) -> Visit?
   is_time_short = @is_time_short(assistant, now)
   help = @open_requests(assistant, :help, is_time_short)
   checks = @open_requests(assistant, :check, is_time_short)
-  if not checks.is_empty() and (is_time_short or help.is_empty()) {
+  prove if checks.is_empty() or checks[0].is_repeat {
+    every request in @checks.requests { not @could_take_first_check(assistant, request) }
+  }
+
+  if checks.first() is some(check)
+      and (help.is_empty() or (is_time_short and not check.is_repeat)) {
     return @visits.start(assistant, :check, checks[..1], now)
   }
 

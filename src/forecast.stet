@@ -1,4 +1,5 @@
-// Decides whether there's time for a help visit, given the checks that are still to be done.
+// Decides whether there's time for a help visit, given the checks that are still to be done. Time
+// is only kept for first checks, and not for repeat requests in their queue.
 
 part of labqueue
 
@@ -33,7 +34,7 @@ fn Lab.is_time_short(self, assistant: Assistant, now: Moment) -> Bool {
   not help.is_empty() and not @has_time_to_help(assistant, form_group(help, @max_group_size), now)
 }
 
-// Returns the students whose checks could come up before a help visit would end.
+// Returns the students whose first checks could come up before a help visit would end.
 fn Lab.students_near_check(self) -> Set<Student> {
   claim every student: Student { result.has(student) == @is_kept_for_check(student) }
   claim every student in result { @has_check_that_can_start(student) }
@@ -41,7 +42,10 @@ fn Lab.students_near_check(self) -> Set<Student> {
     if @next_check_of(assistant) is some(request) { result.has(request.student) }
   }
 
-  waiting = @checks.requests.filter(request => @visits.of_student(request.student) is none)
+  waiting = @checks.requests.filter(request => {
+    not request.is_repeat and @visits.of_student(request.student) is none
+  })
+
   var near = Set<Student>()
   for assistant, skills in @assistants {
     invariant every student in near { @is_kept_for_check(student) }
@@ -63,9 +67,9 @@ fn Lab.students_near_check(self) -> Set<Student> {
 
     proof filter_twice(
       @checks.requests,
-      request => @visits.of_student(request.student) is none,
+      request => not request.is_repeat and @visits.of_student(request.student) is none,
       request => skills.cover(:check, request.step),
-      request => @could_take(assistant, :check, request),
+      request => @could_take_first_check(assistant, request),
     )
 
     prove line == @line_of(assistant)
@@ -107,7 +111,7 @@ fn Lab.can_be_checked(self, step: Step) -> Bool {
   @assistants.any((_, skills) => skills.cover(:check, step))
 }
 
-// Whether a check that an assistant can do is only waiting for its student's help to end, and
+// Whether a first check that an assistant can do is only waiting for its student's help to end, and
 // that's expected before the assistant would be back from a visit of their own.
 fn Lab.should_stand_by(self, skills: Skills, back_at: Moment, now: Moment) -> Bool {
   claim every assistant, own_skills in @assistants {
@@ -115,7 +119,8 @@ fn Lab.should_stand_by(self, skills: Skills, back_at: Moment, now: Moment) -> Bo
   }
 
   @checks.requests.any(request => {
-    skills.cover(:check, request.step)
+    not request.is_repeat
+      and skills.cover(:check, request.step)
       and @visits.of_student(request.student) is some(visit)
       and visit.kind == :help
       and @booking_of(visit, now).until < back_at
@@ -195,7 +200,9 @@ fn Lab.has_time_to_help(self, assistant: Assistant, group: [Request], now: Momen
   }
 
   prove every request in @checks.requests {
-    if @could_take(assistant, :check, request) { in_order.any(check => check.step == request.step) }
+    if @could_take_first_check(assistant, request) {
+      in_order.any(check => check.step == request.step)
+    }
   }
 
   proof own_check_has_time(self, assistant, group.size, now)
@@ -212,13 +219,13 @@ fn Lab.booking_of(self, visit: Visit, now: Moment) -> Booking {
   Booking { assistant: visit.assistant, students, until: now + (due - now).abs() }
 }
 
-// Returns the checks that are waiting, and then one for each unchecked student who hasn't asked
-// yet. It leaves out a request that no assistant can handle, since keeping time for it wouldn't
-// help.
+// Returns the first checks that are waiting, and then one for each unchecked student who hasn't
+// asked yet. It leaves out a request that no assistant can handle, since keeping time for it
+// wouldn't help.
 fn Lab.owed_checks(self) -> List<(Student, Step)> {
   claim every assistant: Assistant {
     every request in @checks.requests {
-      if @could_take(assistant, :check, request) { result.has((request.student, request.step)) }
+      if @could_take_first_check(assistant, request) { result.has((request.student, request.step)) }
     }
   }
 
@@ -229,7 +236,9 @@ fn Lab.owed_checks(self) -> List<(Student, Step)> {
   }
 
   waiting = @checks.requests.filter(request => {
-    not @visits.includes(:check, request.student) and @can_be_checked(request.step)
+    not request.is_repeat
+      and not @visits.includes(:check, request.student)
+      and @can_be_checked(request.step)
   })
 
   prove every step: Step {
