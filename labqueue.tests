@@ -609,3 +609,34 @@ test "nobody stands by for a further check" {
   lab.ask_all(:help, [1002], 1)
   expect students_in(lab.send(ann, end - 5m)) == [1002]
 }
+
+// Student 1 is being helped by Bala, and has asked for their first check. Then student 1000 asks
+// for a further one.
+fn lab_with_first_check_behind_help(help_started: Moment) -> (Lab, Visit) {
+  var lab = nearly_checked_lab()
+  lab.ask_all(:help, [1], 1)
+  help = lab.send(bala, help_started)
+  lab.ask_all(:check, [1, 1000], 1)
+  (lab, help)
+}
+
+test "a further check doesn't take the last slot from a student who's still being helped" {
+  var (lab, help) = lab_with_first_check_behind_help(end - each(9m, 6m))
+  expect lab.next_visit(ann, end - 5m) is none
+
+  lab.finish_visit(help.id, [], end - 4m)
+  expect students_in(lab.send(ann, end - 4m)) == [1]
+}
+
+test "a further check goes ahead of that student's if there's time for both" {
+  var (lab, _) = lab_with_first_check_behind_help(end - 19m)
+  expect lab.next_visit(ann, end - 15m + 1us) is none
+  expect students_in(lab.send(ann, end - 15m)) == [1000]
+}
+
+test "a further check doesn't wait for a first one that its assistant can't do" {
+  var (lab, _) = lab_with_first_check_behind_help(end - 9m)
+  lab.set_assistant(bala, every_step, [4])
+  lab.ask_all(:check, [1], 4)
+  expect students_in(lab.send(ann, end - 5m)) == [1000]
+}
