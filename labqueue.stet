@@ -276,7 +276,8 @@ export fn Lab.next_visit(edit self, assistant: Assistant, now: Moment) -> Visit?
 
   // Help only goes ahead of a first check while there's time for both.
   claim if succeeds and is_free and result is some(visit) and was.passes_over_a_check(visit) {
-    not is_short and was.leaves_time_for_own_checks(assistant, visit.requests.size, now)
+    away = was.allowed_for_help(visit.requests.size)
+    not is_short and was.leaves_time_for_own_checks(assistant, away, now)
   }
 
   // And a check only goes ahead of help when time is short.
@@ -299,9 +300,16 @@ export fn Lab.next_visit(edit self, assistant: Assistant, now: Moment) -> Visit?
   // Help that doesn't leave room for everyone's check takes nothing from the checks: its assistant
   // had none to do, and none of its students is near theirs.
   claim if succeeds and is_free and result is some(visit) and visit.kind == :help {
-    was.leaves_room_for_every_check(assistant, visit.requests.size, now)
+    was.leaves_room_for_every_check(assistant, was.allowed_for_help(visit.requests.size), now)
       or (not was.passes_over_a_check(visit)
         and every request in visit.requests { not was.is_kept_for_check(request.student) })
+  }
+
+  // A further check never takes time that's needed for a first one that's waiting, even if that
+  // student isn't free yet.
+  claim if succeeds and is_free and result is some(visit) and is_further_check(visit) {
+    not was.has_check_waiting_for(assistant)
+      or was.leaves_room_for_every_check(assistant, was.allowed_for_check(), now)
   }
 
   skills = @assistants.get(assistant) else fail :unknown_assistant

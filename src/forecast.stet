@@ -131,8 +131,14 @@ fn Lab.should_stand_by(self, skills: Skills, back_at: Moment, now: Moment) -> Bo
 // group.
 fn Lab.has_time_to_help(self, assistant: Assistant, group: [Request], now: Moment) -> Bool {
   proved require @visits.of_assistant(assistant) is none
-  claim if result { @leaves_time_for_own_checks(assistant, group.size, now) }
-  claim if result { @leaves_room_for_every_check(assistant, group.size, now) }
+  claim if result {
+    @leaves_time_for_own_checks(assistant, @allowed_for_help(group.size), now)
+  }
+
+  claim if result {
+    @leaves_room_for_every_check(assistant, @allowed_for_help(group.size), now)
+  }
+
   claim if group.size <= @max_group_size and @has_time_to_spare(now) { result }
 
   var bookings = @visits.under_way.map(visit => @booking_of(visit, now))
@@ -157,7 +163,7 @@ fn Lab.has_time_to_help(self, assistant: Assistant, group: [Request], now: Momen
       == if id == assistant { now + @allowed_for_help(group.size) } else { @free_at(id, now) }
   }
 
-  prove checkers == @checkers_after_help(assistant, group.size, now)
+  prove checkers == @checkers_after_visit(assistant, @allowed_for_help(group.size), now)
 
   spec unsorted = checks
   in_order = checks.sorted_by(check => check.ready_at)
@@ -205,7 +211,7 @@ fn Lab.has_time_to_help(self, assistant: Assistant, group: [Request], now: Momen
     }
   }
 
-  proof own_check_has_time(self, assistant, group.size, now)
+  proof own_check_has_time(self, assistant, @allowed_for_help(group.size), now)
   all_fit(in_order, checkers, length, @ends_at - length)
 }
 

@@ -166,19 +166,18 @@ spec fn Lab.passes_over_a_check(self, visit: Visit) -> Bool {
     and any request in @checks.requests { @could_take_first_check(visit.assistant, request) }
 }
 
-// If a first check is waiting that only this assistant can do, there's time for it after typical
-// help.
+// If a first check is waiting that only this assistant can do, there's time for it after they've
+// been away for this long.
 spec fn Lab.leaves_time_for_own_checks(
   self,
   assistant: Assistant,
-  group_size: Int,
+  away: Duration,
   now: Moment,
 ) -> Bool {
   opaque
-  help_length = if group_size > 1 { @lengths.group } else { @lengths.one_to_one }
   every request in @checks.requests {
     not @could_take_first_check(assistant, request)
-      or @ends_at - (now + help_length) >= @lengths.check
+      or @ends_at - (now + away) >= @lengths.check
       or any other, skills in @assistants { other != assistant and skills.checks.has(request.step) }
   }
 }
@@ -215,6 +214,12 @@ spec fn Lab.waiting_checks(self) -> [Request] {
   })
 }
 
+// Whether any of those is one that this assistant can do, even if its student is being helped.
+spec fn Lab.has_check_waiting_for(self, assistant: Assistant) -> Bool {
+  skills = @assistants.get(assistant) else return false
+  any request in @waiting_checks() { skills.checks.has(request.step) }
+}
+
 // Whether a student has neither had work accepted nor asked for a check.
 spec fn Lab.is_yet_to_ask(self, student: Student) -> Bool {
   not @checks.served.has(student)
@@ -233,34 +238,29 @@ spec fn Lab.owed_on(self, steps: [Step]) -> Int {
   if count > 0 and count == waiting.size { count + @yet_to_ask_count() } else { count }
 }
 
-// What each assistant can check, and from when, if one of them first helps some students.
-spec fn Lab.checkers_after_help(
+// What each assistant can check, and from when, if one of them is first away on another visit.
+spec fn Lab.checkers_after_visit(
   self,
-  helper: Assistant,
-  student_count: Int,
+  visitor: Assistant,
+  away: Duration,
   now: Moment,
 ) -> [Checker] {
   @assistants.map((assistant, skills) => {
-    free_at = if assistant == helper {
-      now + @allowed_for_help(student_count)
-    } else {
-      @free_at(assistant, now)
-    }
-
+    free_at = if assistant == visitor { now + away } else { @free_at(assistant, now) }
     Checker { steps: skills.checks, free_at }
   })
 }
 
-// After this help, the checks owed on any choice of steps fit in the time of those who can check
+// After that visit, the checks owed on any choice of steps fit in the time of those who can check
 // them, with one check's time to spare.
 spec fn Lab.leaves_room_for_every_check(
   self,
-  helper: Assistant,
-  student_count: Int,
+  visitor: Assistant,
+  away: Duration,
   now: Moment,
 ) -> Bool {
   opaque
-  checkers = @checkers_after_help(helper, student_count, now)
+  checkers = @checkers_after_visit(visitor, away, now)
   length = @allowed_for_check()
   every steps: List<Step> {
     @owed_on(steps) <= capacity(checkers, steps, length, @ends_at - length)

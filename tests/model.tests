@@ -141,10 +141,12 @@ fn Model.owed_checks(self) -> List<(Student, Step)> {
   owed
 }
 
-// Plays out the owed checks, and sees whether there's time for another after each.
-fn Model.do_checks_fit(self) -> Bool {
+// Plays out the owed checks, and sees whether there's time for another after each. One assistant
+// may be given a further check first.
+fn Model.do_checks_fit(self, further_by: Assistant? = none) -> Bool {
   length = if @checked_count() < 10 { @lengths.check * 3 } else { @lengths.check * 5 / 4 }
   var free_at = Map.of(@skills.keys(), assistant => (assistant, @assistant_free_at(assistant)))
+  if further_by is some(assistant) { free_at[assistant] += length }
   for (student, step) in @owed_checks().sorted_by(((student, _)) => @student_free_at(student)) {
     able = @skills.keys().filter(assistant => @skills[assistant].has((:check, step)))
     checker = able.sorted_by(assistant => free_at[assistant])[0]
@@ -219,7 +221,9 @@ fn Model.send(edit self, assistant: Assistant) fails Refusal {
   if not @visit_of(assistant).is_empty() { return }
 
   var help = @open_tickets(skills, :help)
-  checks = @open_tickets(skills, :check)
+  is_needed = @owed_checks().any(((_, step)) => skills.has((:check, step)))
+    and not @do_checks_fit(further_by: assistant)
+  checks = @open_tickets(skills, :check).filter(ticket => not (ticket.is_repeat and is_needed))
   if not @is_time_short(assistant) {
     @begin(assistant, @seat(help + checks))
     return
