@@ -24,7 +24,8 @@
 - A student who is still stuck after a one-to-one visit goes to the back as a repeat request.
 - Time is kept for one accepted check each. A student may ask for more, and those wait behind everyone
   who has yet to have work accepted. Help goes before such a further check, however short time is, and
-  nobody is kept free or stands by for one. In the rules below, a check means a first check.
+  nobody is kept free or stands by for one. It only goes ahead of a first check that its assistant can do
+  if that student is being helped, and the forecast has time for it. Below, a check means a first check.
 - A common problem means the same step. A help visit takes the earliest request, and then the next
   ones on its step, up to the group size. Nobody waits for a group to fill.
 - A student whom a group didn't help is seen alone when their own turn comes. Until then they can

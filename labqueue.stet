@@ -221,11 +221,13 @@ export fn Lab.withdraw(edit self, kind: Kind, student: Student) fails Refusal {
 // their check.
 //
 // All of that is for a student's first check. No time is kept for a further one, which they ask for
-// after their work has been accepted, so help goes before it.
+// after their work has been accepted, so help goes before it. It also waits if it would leave too
+// little time for a first check that the assistant can do, whose student is still being helped.
 export fn Lab.next_visit(edit self, assistant: Assistant, now: Moment) -> Visit? fails Refusal {
   spec was = old self
   spec is_free = was.visits.of_assistant(assistant) is none
   spec is_short = was.is_time_short(assistant, now)
+  spec has_time_to_spare = was.has_time_to_spare(was.longest_help(), now)
 
   claim succeeds == was.assistants.has(assistant)
   claim identical(self, Lab { ..was, visits: @visits })
@@ -236,10 +238,11 @@ export fn Lab.next_visit(edit self, assistant: Assistant, now: Moment) -> Visit?
   claim if succeeds and is_free and result is none { was.next_check_of(assistant) is none }
 
   // Nor while there's other work that they may take, unless time is short and they're standing by
-  // for a check.
+  // for a check, or it's a further check that's held back.
   claim if succeeds and is_free and result is none {
     every kind: Kind {
       (is_short and was.has_check_behind_help(assistant, now + was.longest_help(), now))
+        or (kind == :check and was.may_hold_further_checks(assistant, now))
         or every request in was.requests(kind) {
           not was.may_take(assistant, kind, request, is_short)
         }
@@ -292,8 +295,8 @@ export fn Lab.next_visit(edit self, assistant: Assistant, now: Moment) -> Visit?
 
   // With time to spare, nothing is held back for the checks: the earliest request for help that the
   // assistant could take is served.
-  claim if was.has_time_to_spare(now) { not is_short }
-  claim if is_free and was.has_time_to_spare(now) and was.next_help_of(assistant) is some(request) {
+  claim if has_time_to_spare { not is_short }
+  claim if is_free and has_time_to_spare and was.next_help_of(assistant) is some(request) {
     succeeds and result is some(visit) and visit.kind == :help and visit.requests[0] == request
   }
 
@@ -324,12 +327,14 @@ export fn Lab.next_visit(edit self, assistant: Assistant, now: Moment) -> Visit?
 
   if checks.first() is some(check)
       and (help.is_empty() or (is_time_short and not check.is_repeat)) {
+    if check.is_repeat and @should_hold_further_check(assistant, check, now) { return none }
     return @visits.start(assistant, :check, checks[..1], now)
   }
 
   if help.is_empty() { return none }
   group = form_group(help, @max_group_size)
-  if is_time_short and @should_stand_by(skills, @end_of_help(group, now), now) { return none }
+  back_at = now + @planned_help_length(group)
+  if is_time_short and @should_stand_by(skills, back_at, now) { return none }
   @visits.start(assistant, :help, group, now)
 }
 

@@ -1,5 +1,5 @@
-// Decides whether there's time for a help visit, given the checks that are still to be done. Time
-// is only kept for first checks, and not for repeat requests in their queue.
+// Decides whether there's time for help or a further check, given the first checks that are still
+// to be done. A further check is a repeat request in the queue for checks.
 
 part of labqueue
 
@@ -21,17 +21,37 @@ fn Lab.planned_check_length(self) -> Duration {
   }
 }
 
-fn Lab.end_of_help(self, group: [Request], now: Moment) -> Moment {
-  now + with_margin(@lengths.of_visit(:help, group.size))
+fn Lab.planned_help_length(self, group: [Request]) -> Duration {
+  with_margin(@lengths.of_visit(:help, group.size))
 }
 
 // Whether the help visit that's next for a free assistant would put any check at risk.
 fn Lab.is_time_short(self, assistant: Assistant, now: Moment) -> Bool {
-  claim if @has_time_to_spare(now) { not result }
+  claim if @has_time_to_spare(@longest_help(), now) { not result }
 
   if not @assistants.has(assistant) or @visits.of_assistant(assistant) is not none { return false }
   help = @open_requests(assistant, :help, is_short: false)
-  not help.is_empty() and not @has_time_to_help(assistant, form_group(help, @max_group_size), now)
+  if help.is_empty() { return false }
+  group = form_group(help, @max_group_size)
+  not @has_time_for(assistant, group, @planned_help_length(group), now)
+}
+
+// Whether a free assistant is needed for a first check, and a further one would put that at risk.
+fn Lab.should_hold_further_check(
+  self,
+  assistant: Assistant,
+  further: Request,
+  now: Moment,
+) -> Bool {
+  proved require @assistants.has(assistant) and @visits.of_assistant(assistant) is none
+  claim if result { @may_hold_further_checks(assistant, now) }
+  claim result
+    or not @has_check_waiting_for(assistant)
+    or @leaves_room_for_every_check(assistant, @allowed_for_check(), now)
+
+  skills = @assistants[assistant]
+  @owed_checks().any(((_, step)) => skills.cover(:check, step))
+    and not @has_time_for(assistant, [further], @planned_check_length(), now)
 }
 
 // Returns the students whose first checks could come up before a help visit would end.
@@ -127,23 +147,27 @@ fn Lab.should_stand_by(self, skills: Skills, back_at: Moment, now: Moment) -> Bo
   })
 }
 
-// Whether every check would still be done by the end of the lab, if the assistant first helped this
-// group.
-fn Lab.has_time_to_help(self, assistant: Assistant, group: [Request], now: Moment) -> Bool {
+// Whether every owed check would still be done by the end of the lab, if the assistant first spent
+// this long on some other requests.
+fn Lab.has_time_for(
+  self,
+  assistant: Assistant,
+  requests: [Request],
+  away: Duration,
+  now: Moment,
+) -> Bool {
+  spec longest = max(away, @longest_help())
+
   proved require @visits.of_assistant(assistant) is none
-  claim if result {
-    @leaves_time_for_own_checks(assistant, @allowed_for_help(group.size), now)
-  }
+  claim if result { @leaves_time_for_own_checks(assistant, away, now) }
 
-  claim if result {
-    @leaves_room_for_every_check(assistant, @allowed_for_help(group.size), now)
-  }
+  claim if result { @leaves_room_for_every_check(assistant, away, now) }
 
-  claim if group.size <= @max_group_size and @has_time_to_spare(now) { result }
+  claim if @has_time_to_spare(longest, now) { result }
 
   var bookings = @visits.under_way.map(visit => @booking_of(visit, now))
-  until = @end_of_help(group, now)
-  bookings.push(Booking { assistant, students: group.map(request => request.student), until })
+  students = requests.map(request => request.student)
+  bookings.push(Booking { assistant, students, until: now + away })
 
   checkers = @assistants.map((id, skills) => {
     free_at = bookings.first_where(booking => booking.assistant == id)?.until else now
@@ -160,10 +184,10 @@ fn Lab.has_time_to_help(self, assistant: Assistant, group: [Request], now: Momen
 
   prove every id, _ in @assistants {
     (bookings.first_where(booking => booking.assistant == id)?.until else now)
-      == if id == assistant { now + @allowed_for_help(group.size) } else { @free_at(id, now) }
+      == if id == assistant { now + away } else { @free_at(id, now) }
   }
 
-  prove checkers == @checkers_after_visit(assistant, @allowed_for_help(group.size), now)
+  prove checkers == @checkers_after_visit(assistant, away, now)
 
   spec unsorted = checks
   in_order = checks.sorted_by(check => check.ready_at)
@@ -184,8 +208,8 @@ fn Lab.has_time_to_help(self, assistant: Assistant, group: [Request], now: Momen
   prove length == @allowed_for_check()
 
   // None is made up either, and nobody is busy after `from`, so with time to spare they do fit.
-  spec from = @all_free_at(now)
-  prove if group.size <= @max_group_size and @has_time_to_spare(now) {
+  spec from = @all_free_at(longest, now)
+  prove if @has_time_to_spare(longest, now) {
     has_ample_room(in_order, checkers, from, length, @ends_at - length)
   } by {
     prove every booking in bookings { booking.until <= from }
@@ -195,11 +219,11 @@ fn Lab.has_time_to_help(self, assistant: Assistant, group: [Request], now: Momen
     }
 
     prove every check in unsorted {
-      check.ready_at <= from and @has_time_to_spare_on(check.step, now)
+      check.ready_at <= from and @has_time_to_spare_on(check.step, longest, now)
     }
 
     prove every check in in_order {
-      check.ready_at <= from and @has_time_to_spare_on(check.step, now)
+      check.ready_at <= from and @has_time_to_spare_on(check.step, longest, now)
     }
 
     prove in_order.size <= @owed_count()
@@ -211,7 +235,7 @@ fn Lab.has_time_to_help(self, assistant: Assistant, group: [Request], now: Momen
     }
   }
 
-  proof own_check_has_time(self, assistant, @allowed_for_help(group.size), now)
+  proof own_check_has_time(self, assistant, away, now)
   all_fit(in_order, checkers, length, @ends_at - length)
 }
 
@@ -237,6 +261,7 @@ fn Lab.owed_checks(self) -> List<(Student, Step)> {
 
   claim every steps: List<Step> { @owed_on(steps) <= result.count(each => steps.has(each.1)) }
   claim result.size <= @owed_count()
+  claim every request in @waiting_checks() { result.has((request.student, request.step)) }
   claim every each in result {
     any request in @waiting_checks() { request.step == each.1 }
   }

@@ -267,13 +267,13 @@ spec fn Lab.leaves_room_for_every_check(
   }
 }
 
-// When every visit is expected to be over, even one for help that starts now.
-spec fn Lab.all_free_at(self, now: Moment) -> Moment {
-  claim result >= now + @longest_help()
+// When every visit is expected to be over, even one that starts now and takes this long.
+spec fn Lab.all_free_at(self, away: Duration, now: Moment) -> Moment {
+  claim result >= now + away
   claim every visit in @visits.under_way { result >= @expected_end(visit, now) }
 
   last_end = @visits.under_way.map(visit => @expected_end(visit, now)).max() else now
-  max(last_end, now + @longest_help())
+  max(last_end, now + away)
 }
 
 spec fn Lab.owed_count(self) -> Int { @waiting_checks().size + @yet_to_ask_count() }
@@ -284,15 +284,23 @@ spec fn Lab.checker_count(self, step: Step) -> Int {
 
 // Once every visit is over, those who can check this step would have time between them for all the
 // owed checks, and for one more each.
-spec fn Lab.has_time_to_spare_on(self, step: Step, now: Moment) -> Bool {
+spec fn Lab.has_time_to_spare_on(self, step: Step, away: Duration, now: Moment) -> Bool {
   length = @allowed_for_check()
-  @owed_count() <= @checker_count(step) * room_between(@all_free_at(now), @ends_at - length, length)
+  @owed_count()
+    <= @checker_count(step) * room_between(@all_free_at(away, now), @ends_at - length, length)
 }
 
 // This always holds while no first check is waiting.
-spec fn Lab.has_time_to_spare(self, now: Moment) -> Bool {
+spec fn Lab.has_time_to_spare(self, away: Duration, now: Moment) -> Bool {
   opaque
-  every request in @waiting_checks() { @has_time_to_spare_on(request.step, now) }
+  every request in @waiting_checks() { @has_time_to_spare_on(request.step, away, now) }
+}
+
+// A further check is only held back for a first one that its assistant can do, and never if there
+// would be time to spare after the longest sort of visit.
+spec fn Lab.may_hold_further_checks(self, assistant: Assistant, now: Moment) -> Bool {
+  @has_check_waiting_for(assistant)
+    and not @has_time_to_spare(max(@allowed_for_check(), @longest_help()), now)
 }
 
 spec fn Lab.next_help_of(self, assistant: Assistant) -> Request? {
