@@ -308,6 +308,11 @@ export fn Lab.next_visit(edit self, assistant: Assistant, now: Moment) -> Visit?
         and every request in visit.requests { not was.is_kept_for_check(request.student) })
   }
 
+  // Until time is short, and students are kept free, help never runs into its own students' checks.
+  claim if succeeds and is_free and not is_short and result is some(visit) and visit.kind == :help {
+    was.leaves_time_to_be_checked(visit.requests, was.allowed_for_help(visit.requests.size), now)
+  }
+
   // A further check never takes time that's needed for a first one that's waiting, even if that
   // student isn't free yet.
   claim if succeeds and is_free and result is some(visit) and is_further_check(visit) {

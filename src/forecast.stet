@@ -164,9 +164,13 @@ fn Lab.has_time_for(
   claim if result { @leaves_room_for_every_check(assistant, away, now) }
 
   claim if @has_time_to_spare(longest, now) { result }
+  claim if result and requests.all(request => @visits.of_student(request.student) is none) {
+    @leaves_time_to_be_checked(requests, away, now)
+  }
 
   var bookings = @visits.under_way.map(visit => @booking_of(visit, now))
   students = requests.map(request => request.student)
+  spec visited = students
   bookings.push(Booking { assistant, students, until: now + away })
 
   checkers = @assistants.map((id, skills) => {
@@ -232,6 +236,22 @@ fn Lab.has_time_for(
   prove every request in @checks.requests {
     if @could_take_first_check(assistant, request) {
       in_order.any(check => check.step == request.step)
+    }
+  }
+
+  prove if requests.all(request => @visits.of_student(request.student) is none) {
+    every request in @waiting_checks() {
+      if visited.has(request.student) { in_order.any(check => check.ready_at == now + away) }
+    }
+  } by {
+    prove every student in visited {
+      bookings.find_where(booking => booking.students.has(student)) == bookings.size - 1
+    }
+
+    prove every request in @waiting_checks() {
+      if visited.has(request.student) {
+        unsorted.has(Check { step: request.step, ready_at: now + away })
+      }
     }
   }
 

@@ -182,6 +182,22 @@ spec fn Lab.leaves_time_for_own_checks(
   }
 }
 
+// If any of these students is waiting for a first check, there's time for it after a visit this
+// long, with one check's time to spare.
+spec fn Lab.leaves_time_to_be_checked(
+  self,
+  requests: [Request],
+  away: Duration,
+  now: Moment,
+) -> Bool {
+  opaque
+  length = @allowed_for_check()
+  every check in @waiting_checks() {
+    (@ends_at - length) - (now + away) >= length
+      or every request in requests { request.student != check.student }
+  }
+}
+
 // The time that's allowed for a check. Its length isn't trusted until ten students are checked.
 spec fn Lab.allowed_for_check(self) -> Duration {
   typical = @lengths.check

@@ -20,6 +20,10 @@ pub fn all_fit(checks: [Check], checkers: [Checker], length: Duration, deadline:
     every check in checks { someone_has_time(check.step, checkers, length, deadline) }
   }
 
+  claim if result {
+    every check in checks { deadline - check.ready_at >= length }
+  }
+
   // However the steps are chosen, those who can check any of them have room for all their checks.
   claim if result {
     every steps: List<Step> {
