@@ -308,7 +308,7 @@ export fn Lab.next_visit(edit self, assistant: Assistant, now: Moment) -> Visit?
         and every request in visit.requests { not was.is_kept_for_check(request.student) })
   }
 
-  // Until time is short, and students are kept free, help never runs into its own students' checks.
+  // While nobody is kept free, help still leaves time for its own students' checks.
   claim if succeeds and is_free and not is_short and result is some(visit) and visit.kind == :help {
     was.leaves_time_to_be_checked(visit.requests, was.allowed_for_help(visit.requests.size), now)
   }

@@ -160,9 +160,7 @@ fn Lab.has_time_for(
 
   proved require @visits.of_assistant(assistant) is none
   claim if result { @leaves_time_for_own_checks(assistant, away, now) }
-
   claim if result { @leaves_room_for_every_check(assistant, away, now) }
-
   claim if @has_time_to_spare(longest, now) { result }
   claim if result and requests.all(request => @visits.of_student(request.student) is none) {
     @leaves_time_to_be_checked(requests, away, now)

@@ -150,8 +150,8 @@ spec fn Lab.puts_first_requests_first(self, visit: Visit) -> Bool {
   }
 }
 
-// A student whose first check this assistant can do is still being helped, and that's
-// expected to end before `limit`.
+// A student whose first check this assistant can do is still being helped, and that's expected to
+// end before `limit`.
 spec fn Lab.has_check_behind_help(self, assistant: Assistant, limit: Moment, now: Moment) -> Bool {
   skills = @assistants.get(assistant) else return false
   any request in @checks.requests {
