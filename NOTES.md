@@ -2,9 +2,23 @@
 
 ## Open questions about the spec
 - **Should an assistant who can check stay free near the end, for students who haven't asked yet?** Today
-  help goes on while no check is waiting. So a student who asks in the last few minutes can find every
-  checker on a help visit, and miss their check. Keeping one free would cost help that may be needed
-  before those students can ask at all.
+  help and further checks go on while no first check is waiting. So a student who asks in the last few
+  minutes can find every checker on a visit, and miss their check. Keeping one free would cost help that
+  may be needed before those students can ask at all.
+- **Should time be kept for work that will be turned down and checked again?** Today the forecast allows
+  one visit for each unchecked student, and adds another only once their work has been turned down. Its
+  margin covers a few. Of 1,000 labs of sixty with endless calls for help and half an hour to spare, none
+  ended late with a tenth turned down once, 22 did with a fifth, and 249 with three tenths. Learning that
+  share would protect those checks, and would bring the switch forward.
+- **Should a student stay kept free for a checker who has gone quiet?** Today they do, for as long as the
+  visit isn't reported. If their request for help is a first one, repeats wait too, so an assistant who
+  can't check may be idle for the rest of the lab. The server can end that by removing the checker. The
+  library could instead stop counting on a checker whose visit is long overdue.
+- **Does any lab sheet have two graded steps?** Today only a student's first accepted check is protected,
+  so steady calls for help can keep a second one from ever happening. Protecting both would need the
+  server to say which steps are graded.
+- **Should editing a request to another step let it lead a group again?** Today a student whom a group
+  didn't help is still seen alone, even if others are stuck on their new step.
 
 ## Rules that must always hold
 1. I hold at most one place in each queue, and editing my request doesn't cost me that place.
@@ -25,18 +39,18 @@
 - Time is kept for one accepted check each. A student may ask for more, and those wait behind everyone
   who has yet to have work accepted. Help goes before such a further check, however short time is, and
   nobody is kept free or stands by for one. It only goes ahead of a first check that its assistant can do
-  if that student is being helped, and the forecast has time for it. Below, a check means a first check.
+  if that student is being helped, and the forecast has time for it.
 - A common problem means the same step. A help visit takes the earliest request, and then the next
   ones on its step, up to the group size. Nobody waits for a group to fill.
 - A student whom a group didn't help is seen alone when their own turn comes. Until then they can
   still join a group that someone ahead of them leads.
-- Help goes before checks until time is short. That's when, after the assistant's next help visit,
+- Help goes before first checks until time is short. That's when, after the assistant's next help visit,
   the checks wouldn't all fit before the end, with one check's time to spare. It's worked out afresh
   for each visit, so help resumes when the checks have caught up.
-- That forecast counts every waiting check that someone can do, and one for each unchecked student who
-  hasn't asked, on the same mix of steps. It adds a quarter to typical lengths, but triples that of a
-  check that hasn't begun until ten students have been checked. An overdue visit is expected to last as
-  long again as it's late.
+- That forecast counts every waiting first check that someone can do, and one for each unchecked student
+  who hasn't asked, on the same mix of steps. It adds a quarter to typical lengths, but triples that of
+  a check that hasn't begun until ten students have been checked. An overdue visit is expected to last
+  as long again as it's late.
 - A student is kept free for their check only while time is short and that check could come up before a
   help visit would end, by the rule in README.md. Otherwise their help request is served in its turn,
   and their place in the check queue stays.
@@ -44,7 +58,8 @@
 - While a student with a first request is kept free, an assistant who can handle that request serves no
   repeat request for help, alone or in a group. They take a check or another first request, or wait.
   A first request holds up no repeat if the assistant can't handle it, or its student is in a visit.
-- Help goes on while no check is waiting, even near the end or after it. The server decides when to stop.
+- Help goes on while no first check is waiting, even near the end or after it. The server decides when
+  to stop.
 - One-to-one help, group help and checks each have a typical length. A finished visit moves it a fifth
   of the way up or a tenth of the way down, and counts as at most four typical visits. Nothing is
   learned from a visit that's abandoned, or that ends no later than it began.

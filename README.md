@@ -70,11 +70,16 @@ The header, dist/c/labqueue.h, describes each call. Their names begin with `labq
   assistant who takes a break, or the lab will count on them for checks.
 - **Times are microseconds** on one clock of your choice, preferably a monotonic one. Students,
   assistants, benches and steps are any 64-bit numbers.
-- **Free** a visit with `labqueue_drop_Visit`, and the unchecked students with `labqueue_drop_IntList`.
+- **Free** each visit from `next_visit` with `labqueue_drop_Visit`, and the unchecked students with
+  `labqueue_drop_IntList`. `requests` and `visits_under_way` only lend theirs, until the lab next changes.
 - **A lab has no lock.** If threads share one, hold a mutex around each call, and for as long as you
   read what it lent you. It's kept in memory only.
 - **The process aborts** if memory runs out, or on a value that its type doesn't allow, such as a
-  `Kind` that doesn't exist or a time beyond 18,000 years. `labqueue_TRY`, in labqueue_rt.h, catches that.
+  `Kind` that doesn't exist or a time beyond 18,000 years. `labqueue_TRY`, in labqueue_rt.h, catches that,
+  but don't use the lab afterward.
+- **Time is kept for each student's first check,** which they're owed until their work is accepted. One
+  that they ask for after that is a *further check*, and gets what time is left over. Where time or a
+  student is kept for a check below, or an assistant stands by for one, that's a first check.
 
 [NOTES.md](NOTES.md) has the choices that the spec left open, and the rule for the switch to checks.
 
@@ -112,7 +117,7 @@ Each of these is about one call, on any lab. They cover the library, and not the
 - An assistant is only sent to requests on a step that they've been given, and nobody is in two
   visits at once. A group is on one step and within its size, and a check is for one student.
 - A visit never has a repeat request while leaving behind a first one that its assistant can handle,
-  however short time is, unless that student is in another visit.
+  however short time is, unless that student is in another visit. That holds in both queues.
 - A visit is led by the earliest request in its queue that the assistant may take. They may not take
   a student who's in another visit, help one who's being kept free for a check because time is short,
   or serve a repeat while such a student has a first request that they can handle.
@@ -121,9 +126,10 @@ Each of these is about one call, on any lab. They cover the library, and not the
 - While time is short, exactly those students are kept free whom the rule above names. So nobody is
   then given help, alone or in a group, if theirs is the next check for any assistant.
 - An assistant with work that they may take is sent, unless time is short and a student whom they
-  could check is expected out of help before the longer sort of help visit would end.
+  could check is expected out of help before the longer sort of help visit would end, or the work is a
+  further check that has to wait (below). One who could start a first check is always sent on a visit.
 
-**The switch to checks**
+**The switch to first checks**
 
 Of the requests that an assistant may take, help goes first unless time is short, and then checks do.
 The moment of the switch is proved to lie between two bounds. Both use the allowances for visits in
@@ -135,8 +141,16 @@ NOTES.md, keep one check's time spare for each assistant, and count unchecked st
   check is near, if the owed checks still fit in the time that's left to those who can do them. That
   holds for all the waiting checks together with those yet to be asked for, and for the waiting ones on
   any choice of steps. With no check waiting, no time is kept.
-- An assistant doesn't pass over a check that only they can do, unless typical help and a typical
-  check both fit before the end.
+- Until time is short, a student who's waiting for a check is only helped if it would still fit afterward.
+- An assistant doesn't pass over a check that only they can do, unless the help and a typical check both
+  fit before the end.
+
+**Further checks**
+- One never goes ahead of help that its assistant may give, and no student is kept free for one.
+- If its assistant can do a first check whose student is being helped, it only starts if the owed checks
+  would still fit, as in "Not too late".
+- It's only held back for such a check, and never if there's time to spare, as in "Not too early" but
+  counting from the longest of the three sorts of visit.
 
 **Finishing a visit**
 - After a group visit, those who are still stuck stay in the same order with everyone else who's
@@ -150,11 +164,14 @@ NOTES.md, keep one check's time spare for each assistant, and count unchecked st
 ## What's only tested
 - **The exact moment of the switch,** between those bounds. It depends on the order in which the
   forecast plays the checks out. It's compared with a plain model to the microsecond, in random sessions
-  whose clock runs, so that visits fall overdue and lengths are learned.
+  whose clock runs, so that visits fall overdue and lengths are learned. Such sessions also test just
+  when a further check is held back, and that asking for one changes no visit that would have been made.
 - **That everyone is checked in time.** The proofs are about the time that's allowed for a visit, and a
-  real one may take longer. Nor can the forecast help a student who asks too late. The tests run a fixed
-  sample of the last two sorts of lab below, and the counts are from longer runs.
-  - With visits of known length, no generated lab has lost a check to endless calls for help.
+  real one may take longer. Nor can the forecast help a student who asks too late, and it doesn't allow
+  for work being turned down (see NOTES.md). In the labs below, every check is accepted. The tests run a
+  fixed sample of the last two sorts, and the counts are from longer runs.
+  - With visits of known length, and every check asked for at the start, no generated lab has lost a
+    check to endless calls for help.
   - tests/whole_lab.tests has sixty students in both queues, and as little as no time beyond what their
     checks take alone. With lengths that vary by a tenth, none of 6,000 labs ended late. With lengths
     that vary by half, 4 of 6,000 did, by under three minutes.
