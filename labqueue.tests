@@ -462,15 +462,22 @@ test "small labs in which help once cost a check" {
 
 const chitra: Assistant = 103
 const minute_20 = start + 20m
+const four_steps: [Step; 4] = [1, 2, 3, 4]
+
+// Makes a lab with no assistants, whose students are numbered from 1.
+fn class_of(size: Int, ends_at: Moment = end) -> Lab {
+  lengths = Lengths { one_to_one: 4m, group: 6m, check: 3m }
+  var lab = Lab.new(Settings { ends_at, max_group_size: 4, lengths })
+  for number in 1..=size { lab.add_student(Student(number)) }
+  lab
+}
 
 // Makes a lab of sixty, twenty minutes in. Students 1 to 20 have asked for checks, which Ann and
 // Bala have begun. Chitra can't check, is free, and has helped student 50.
 fn crowded_lab(ends_at: Moment = end) -> Lab {
-  lengths = Lengths { one_to_one: 4m, group: 6m, check: 3m }
-  var lab = Lab.new(Settings { ends_at, max_group_size: 4, lengths })
-  for number in 1..=60 { lab.add_student(Student(number)) }
-  for assistant in [ann, bala] { lab.set_assistant(assistant, [1, 2, 3, 4], [2]) }
-  lab.set_assistant(chitra, [1, 2, 3, 4], [])
+  var lab = class_of(60, ends_at)
+  for assistant in [ann, bala] { lab.set_assistant(assistant, four_steps, [2]) }
+  lab.set_assistant(chitra, four_steps, [])
 
   lab.ask_all(:help, [50], 1)
   lab.finish_visit(lab.send(chitra, start + 5m).id, [], start + 9m)
@@ -639,4 +646,88 @@ test "a further check doesn't wait for a first one that its assistant can't do" 
   lab.set_assistant(bala, every_step, [4])
   lab.ask_all(:check, [1], 4)
   expect students_in(lab.send(ann, end - 5m)) == [1000]
+}
+
+// Has Ann check a student's work on step 4, which takes just as long as is typical.
+fn Lab.check_work(edit self, student: Student, edit now: Moment, unresolved: [Student] = []) {
+  @ask_all(:check, [student], 4)
+  visit = @send(ann, now)
+  now += @typical_lengths().check
+  @finish_visit(visit.id, unresolved, now)
+}
+
+// Makes a lab of fifteen with only Ann, in which students 1 to 10 have had work accepted. Student
+// 1's was turned down so many times before that, and so many times in further checks. Now they're
+// stuck, and students 11 to 15 are waiting for checks.
+fn lab_after_turning_down(first_checks: Int, further_checks: Int = 0) -> Lab {
+  var lab = class_of(15), now = start
+  lab.set_assistant(ann, four_steps, [4])
+  for _ in 0..first_checks { lab.check_work(1, edit now, unresolved: [1]) }
+  for number in 1..=10 { lab.check_work(Student(number), edit now) }
+  for _ in 0..further_checks { lab.check_work(1, edit now, unresolved: [1]) }
+  lab.ask_all(:check, [11, 12, 13, 14, 15], 4)
+  lab.ask_all(:help, [1], 1)
+  lab
+}
+
+// Says what an assistant would be sent to, if they asked at this minute.
+fn Lab.choice_at(self, assistant: Assistant, minute: Int) -> (Kind, List<Student>)? {
+  var draft = copy self
+  draft.next_visit(assistant, start + minute * 1m).map(visit => (visit.kind, students_in(visit)))
+}
+
+test "checks are allowed more time by the share of work that's been turned down" {
+  lab = lab_after_turning_down(5)
+  expect lab.choice_at(ann, 141) == (:help, [1])
+  expect lab.choice_at(ann, 142) == (:check, [11])
+  expect lab.switches_at(5m + 6 * 337.5s)
+}
+
+test "a further check that's turned down doesn't bring the switch forward" {
+  lab = lab_after_turning_down(0, further_checks: 5)
+  expect lab.choice_at(ann, 152) == (:help, [1])
+  expect lab.choice_at(ann, 153) == (:check, [11])
+}
+
+test "a check is never allowed more than three typical ones" {
+  lab = lab_after_turning_down(20)
+  expect lab.choice_at(ann, 121) == (:help, [1])
+  expect lab.choice_at(ann, 122) == (:check, [11])
+  expect lab.switches_at(5m + 6 * 9m)
+}
+
+test "students who have left still count, whether their work was accepted or turned down" {
+  var lab = lab_after_turning_down(5)
+  for student in [Student(1), 2, 3] { lab.remove_student(student) }
+  lab.ask_all(:help, [4], 1)
+  expect lab.switches_at(5m + 6 * 337.5s)
+}
+
+test "a check that's turned down counts once, however short it was, and an abandoned one doesn't" {
+  var lab = lab_after_turning_down(4)
+  now = end - 10m
+  lab.abandon_visit(lab.send(ann, now).id)
+  lab.finish_visit(lab.send(ann, now).id, [11, 11], now - each(0m, 1m))
+  expect lab.switches_at(5m + 6 * 337.5s)
+}
+
+test "the allowance for a check is rounded down to the microsecond" {
+  var lab = lab_after_turning_down(1)
+  now = end - 10m
+  lab.finish_visit(lab.send(ann, now).id, [], now + 3m)
+
+  // That's 225s, times twelve tries, for eleven students.
+  expect lab.switches_at(5m + 5 * 245_454_545us)
+}
+
+test "a further check leaves time for a first one to be turned down" {
+  var lab = lab_after_turning_down(5)
+  lab.withdraw(:help, 1)
+  for student in [Student(12), 13, 14, 15] { lab.remove_student(student) }
+  lab.set_assistant(chitra, four_steps, [])
+  lab.ask_all(:help, [11], 1)
+  expect students_in(lab.send(chitra, end - 20m)) == [11]
+  lab.ask_all(:check, [1], 4)
+  expect lab.next_visit(ann, end - 3 * 337.5s + 1us) is none
+  expect students_in(lab.send(ann, end - 3 * 337.5s)) == [1]
 }
