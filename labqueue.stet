@@ -61,6 +61,8 @@ pub type Lab {
   checks: Queue = Queue.new(),
   assistants: Map<Assistant, Skills> = Map(),
   visits: Visits = Visits.new(),
+  // How many first checks have finished without being accepted.
+  turned_down_count: Size = 0,
 }
   claim @lengths.are_positive()
   // Nobody who has left holds a place.
@@ -92,6 +94,7 @@ export fn Lab.new(settings: Settings) -> Lab fails BadSettings {
       and result.assistants.is_empty()
       and result.help.served.is_empty()
       and result.checks.served.is_empty()
+      and result.turned_down_count == 0
   }
 
   max_group_size = GroupSize.of(settings.max_group_size) else fail :group_size_below_one
@@ -440,6 +443,11 @@ export fn Lab.finish_visit(edit self, id: VisitId, unresolved: [Student], now: M
       is_accepted = visit.kind == :check and visit.includes(student) and not unresolved.has(student)
       @checks.served.has(student) == (is_accepted or was.checks.served.has(student))
     }
+  }
+
+  // Work is only counted as turned down if it was a first check, and then just once.
+  claim if succeeds and was.visits.with_id(id) is some(visit) {
+    @turned_down_count == was.turned_down_count + Int(was.turns_down_first_check(visit, unresolved))
   }
 
   // The visit only corrects the typical length of its own sort.

@@ -14,6 +14,11 @@ fn with_margin(length: Duration) -> Duration { length + length / 4 }
 const checks_to_trust_length = 10
 
 fn Lab.planned_check_length(self) -> Duration {
+  claim result == @allowed_for_check()
+
+  // Work that's turned down never gives time away to help, and can't take all of it either.
+  claim with_margin(@lengths.check) <= result <= @lengths.check * 3
+
   if @checks.served.size < checks_to_trust_length {
     @lengths.check * 3
   } else {

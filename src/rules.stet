@@ -199,9 +199,14 @@ spec fn Lab.leaves_time_to_be_checked(
 }
 
 // The time that's allowed for a check. Its length isn't trusted until ten students are checked.
+// From then on, it allows for as many tries as each acceptance has taken so far.
 spec fn Lab.allowed_for_check(self) -> Duration {
   typical = @lengths.check
-  if @checks.served.size >= 10 { typical + typical / 4 } else { typical * 3 }
+  accepted = @checks.served.size
+  if accepted < 10 { return typical * 3 }
+
+  micros = (typical + typical / 4).micros() * (accepted + @turned_down_count) / accepted
+  min(micros, (typical * 3).micros()) * 1us
 }
 
 // An overdue visit is expected to last as long again as it's late.
@@ -329,6 +334,11 @@ spec fn is_group_help(visit: Visit) -> Bool { visit.kind == :help and visit.requ
 
 spec fn is_further_check(visit: Visit) -> Bool {
   visit.kind == :check and any request in visit.requests { request.is_repeat }
+}
+
+// The visit was to check a student who has yet to have work accepted, and it wasn't accepted now.
+spec fn Lab.turns_down_first_check(self, visit: Visit, unresolved: [Student]) -> Bool {
+  visit.kind == :check and any student in unresolved { not @checks.served.has(student) }
 }
 
 spec fn lengths_after(before: Lengths, visit: Visit, took: Duration) -> Lengths {

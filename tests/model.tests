@@ -30,6 +30,8 @@ type Model {
   skills: Map<Assistant, List<(Kind, Step)>> = Map(),
   tickets: List<Ticket> = [],
   served: List<(Kind, Student)> = [],
+  // The student of each first check that wasn't accepted.
+  turned_down: List<Student> = [],
   issued: Int = 0,
   sent_at: Map<Assistant, Moment> = Map(),
 }
@@ -141,10 +143,16 @@ fn Model.owed_checks(self) -> List<(Student, Step)> {
   owed
 }
 
+fn Model.check_allowance(self) -> Duration {
+  (accepted, most) = (@checked_count(), @lengths.check * 3)
+  if accepted < 10 { return most }
+  min(@lengths.check * 5 / 4 * (accepted + @turned_down.size) / accepted, most)
+}
+
 // Plays out the owed checks, and sees whether there's time for another after each. One assistant
 // may be given a further check first.
 fn Model.do_checks_fit(self, further_by: Assistant? = none) -> Bool {
-  length = if @checked_count() < 10 { @lengths.check * 3 } else { @lengths.check * 5 / 4 }
+  length = @check_allowance()
   var free_at = Map.of(@skills.keys(), assistant => (assistant, @assistant_free_at(assistant)))
   if further_by is some(assistant) { free_at[assistant] += length }
   for (student, step) in @owed_checks().sorted_by(((student, _)) => @student_free_at(student)) {
@@ -271,6 +279,8 @@ fn Model.finish(edit self, assistant: Assistant, unresolved: [Student]) {
       @ask(:help, ticket.student, ticket.bench, ticket.step) catch _ {
         panic("it was in the queue")
       }
+    } else if not @served.has((:check, ticket.student)) {
+      @turned_down.push(ticket.student)
     }
   }
 }
@@ -387,16 +397,27 @@ test "a lab that's short of time agrees with the plain model" (seed: u64, minute
   run_session(seed, lengths_of(minutes), ends_at: start)
 }
 
+fn check_at_once(edit lab: Lab, student: Student, unresolved: [Student]) {
+  lab.ask(:check, student, 0, 0)
+  visit = lab.next_visit(0, start) else panic("a check is waiting")
+  lab.finish_visit(visit.id, unresolved, start)
+}
+
 // Has some students checked who then take no further part, so that a session can pass its tenth.
-fn check_earlier_students(edit lab: Lab, edit model: Model, count: Int) {
+// Their work is turned down anywhere from never to more often than the allowance has room for.
+fn check_earlier_students(edit lab: Lab, edit model: Model, edit rng: random.Rng) {
   lab.set_assistant(0, [], [0])
   model.skills[0] = [(:check, 0)]
+  (count, most_tries) = (rng.below(12), 1 + rng.below(5))
   for number in 100..100 + count {
     student = Student(number)
     lab.add_student(student)
-    lab.ask(:check, student, 0, 0)
-    visit = lab.next_visit(0, start) else panic("a check is waiting")
-    lab.finish_visit(visit.id, [], start)
+    for _ in 0..rng.below(most_tries) {
+      check_at_once(edit lab, student, [student])
+      model.turned_down.push(student)
+    }
+
+    check_at_once(edit lab, student, [])
     model.present.add(student)
     model.served.push((:check, student))
   }
@@ -423,14 +444,20 @@ fn expect_same_switch(lab: Lab, model: Model, assistant: Assistant) -> Bool {
 }
 
 // What a session has to come across, if it's to try the forecast.
-type Sight = switch_ahead | short_of_time | overdue_visit | new_length | tenth_check
+type Sight =
+  | switch_ahead
+  | short_of_time
+  | overdue_visit
+  | new_length
+  | tenth_check
+  | longer_allowance
 
 // The clock runs for some two hours, and is now and then set back. The lab ends at any time in
 // three.
 fn run_timed_session(seed: u64, lengths: Lengths) -> Set<Sight> {
   var rng = random.new(seed), seen = Set<Sight>()
   var (lab, model) = new_session(edit rng, lengths, start + rng.below(180) * 1m)
-  check_earlier_students(edit lab, edit model, rng.below(12))
+  check_earlier_students(edit lab, edit model, edit rng)
   for _ in 0..300 {
     checked_before = model.checked_count()
     model.now += if rng.below(50) == 0 { -3m } else { rng.below(5) * 15s }
@@ -447,6 +474,9 @@ fn run_timed_session(seed: u64, lengths: Lengths) -> Set<Sight> {
       seen.add(:short_of_time)
     } else if expect_same_switch(lab, model, assistant) {
       seen.add(:switch_ahead)
+      if model.checked_count() >= 10 and not model.turned_down.is_empty() {
+        seen.add(:longer_allowance)
+      }
     }
   }
 

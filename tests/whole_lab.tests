@@ -26,6 +26,8 @@ type Session {
   spread: Int,
   // These are drawn first, so that a lab has the same checks with help as without.
   check_lengths: List<Duration> = [],
+  // How many more times each student's work will be turned down.
+  turn_downs: List<Int> = [],
   now: Moment = start,
   ends: Map<VisitId, Moment> = Map(),
   helped: Set<Student> = Set(),
@@ -33,15 +35,18 @@ type Session {
   kept_free_count: Int = 0,
 }
 
-fn Session.new(seed: u64, spread: Int, ends_at: Moment) -> Session {
+fn Session.new(seed: u64, spread: Int, percent_turned_down: Int, ends_at: Moment) -> Session {
   lab = Lab.new(Settings { ends_at, max_group_size: 4, lengths: guesses })
   var session = Session { lab, rng: random.new(seed), spread }
   for each in staff {
     session.lab.set_assistant(each.assistant, each.helps_with, each.checks)
   }
 
+  var grades = random.new(~seed)
   for number in 0..class_size {
     session.check_lengths.push(session.varied(guesses.check))
+    session.turn_downs.push(0)
+    while grades.below(100) < percent_turned_down { session.turn_downs[number] += 1 }
     session.lab.add_student(Student(number))
     session.lab.ask(:check, Student(number), Bench(number), if number % 6 == 0 { 3 } else { 4 })
   }
@@ -107,14 +112,26 @@ fn Session.send(edit self, helper: Helper) {
   @ends[visit.id] = @now + length
 }
 
-// Every check is accepted, and help works half of the time.
-fn Session.finish(edit self, visit: Visit) {
+// Help works half of the time.
+fn Session.finish_help(edit self, visit: Visit) {
   students = visit.requests.map(request => request.student)
-  still_stuck = students.filter(_ => visit.kind == :help and @rng.below(2) == 0)
+  still_stuck = students.filter(_ => @rng.below(2) == 0)
   @lab.finish_visit(visit.id, still_stuck, @now)
-  if visit.kind == :help {
-    @helped.extend(students.filter(student => students.size == 1 or not still_stuck.has(student)))
+  @helped.extend(students.filter(student => students.size == 1 or not still_stuck.has(student)))
+}
+
+// A student whose work is turned down asks again at once.
+fn Session.finish_check(edit self, visit: Visit) {
+  request = visit.requests[0]
+  edit turn_downs = @turn_downs[Int(request.student)]
+  if turn_downs == 0 {
+    @lab.finish_visit(visit.id, [], @now)
+    return
   }
+
+  turn_downs -= 1
+  @lab.finish_visit(visit.id, [request.student], @now)
+  @lab.ask(:check, request.student, request.bench, request.step)
 }
 
 fn Session.ask_for_help(edit self, number: Int) {
@@ -144,18 +161,24 @@ fn Session.run(edit self, is_help_wanted: Bool) {
     @now =
       min(@now + 1m, @lab.visits_under_way().map(visit => @ends[visit.id]).min() else @now + 1m)
     for visit in copy @lab.visits_under_way() {
-      if @ends[visit.id] <= @now { @finish(visit) }
+      if @ends[visit.id] > @now { continue }
+      if visit.kind == :help { @finish_help(visit) } else { @finish_check(visit) }
     }
   }
 }
 
 // Runs a lab with endless calls for help, which has just this much longer than its checks would
 // take alone. Returns it, and the time that was left after the last check.
-fn run_tight_lab(seed: u64, spread: Int, spare: Duration) -> (Session, Duration) {
-  var quiet = Session.new(seed, spread, start + 24h)
+fn run_tight_lab(
+  seed: u64,
+  spread: Int,
+  spare: Duration,
+  percent_turned_down: Int = 0,
+) -> (Session, Duration) {
+  var quiet = Session.new(seed, spread, percent_turned_down, start + 24h)
   quiet.run(is_help_wanted: false)
   ends_at = quiet.now + spare
-  var busy = Session.new(seed, spread, ends_at)
+  var busy = Session.new(seed, spread, percent_turned_down, ends_at)
   busy.run(is_help_wanted: true)
   left = ends_at - busy.now
   (busy, left)
@@ -186,4 +209,17 @@ test "keeping students free gets a tight lab checked on time, though its lengths
   }
 
   expect labs_that_kept_free >= 10
+}
+
+// The allowance is an average of the checks so far, so a lab whose later ones go worse can still
+// end late. With no allowance for second tries, nine in ten of these do.
+test "help leaves time for second tries, in most labs where three checks in ten are turned down" {
+  var late_count = 0
+  for seed in 0..30 {
+    (session, left) = run_tight_lab(u64(seed), 10, 30m, percent_turned_down: 30)
+    if left < 0s { late_count += 1 }
+    expect session.helped.size >= 10
+  }
+
+  expect late_count <= 7
 }
