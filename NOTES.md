@@ -5,11 +5,6 @@
   help and further checks go on while no first check is waiting. So a student who asks in the last few
   minutes can find every checker on a visit, and miss their check. Keeping one free would cost help that
   may be needed before those students can ask at all.
-- **Should time be kept for work that will be turned down and checked again?** Today the forecast allows
-  one visit for each unchecked student, and adds another only once their work has been turned down. Its
-  margin covers a few. Of 1,000 labs of sixty with endless calls for help and half an hour to spare, none
-  ended late with a tenth turned down once, 22 did with a fifth, and 249 with three tenths. Learning that
-  share would protect those checks, and would bring the switch forward.
 - **Should a student stay kept free for a checker who has gone quiet?** Today they do, for as long as the
   visit isn't reported. If their request for help is a first one, repeats wait too, so an assistant who
   can't check may be idle for the rest of the lab. The server can end that by removing the checker. The
@@ -48,9 +43,13 @@
   the checks wouldn't all fit before the end, with one check's time to spare. It's worked out afresh
   for each visit, so help resumes when the checks have caught up.
 - That forecast counts every waiting first check that someone can do, and one for each unchecked student
-  who hasn't asked, on the same mix of steps. It adds a quarter to typical lengths, but triples that of
-  a check that hasn't begun until ten students have been checked. An overdue visit is expected to last
-  as long again as it's late.
+  who hasn't asked, on the same mix of steps. It adds a quarter to typical lengths. An overdue visit is
+  expected to last as long again as it's late.
+- A check that hasn't begun, whether it's a first, a further or the spare one, is allowed three typical
+  checks until ten students have had work accepted. From then on it's allowed typical plus a quarter,
+  times (accepted + turned down) / accepted, rounded down to the microsecond, and at most three typical
+  checks. "Accepted" counts students, even those who have left. "Turned down" counts each first check
+  since the lab began that finished without being accepted, however long it took.
 - A student is kept free for their check only while time is short and that check could come up before a
   help visit would end, by the rule in README.md. Otherwise their help request is served in its turn,
   and their place in the check queue stays.

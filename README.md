@@ -80,6 +80,9 @@ The header, dist/c/labqueue.h, describes each call. Their names begin with `labq
 - **Time is kept for each student's first check,** which they're owed until their work is accepted. One
   that they ask for after that is a *further check*, and gets what time is left over. Where time or a
   student is kept for a check below, or an assistant stands by for one, that's a first check.
+- **The time kept for second tries is an estimate.** Once ten students have had work accepted, each check
+  is allowed more time by how often first checks have been turned down so far, up to three typical checks.
+  That leaves out the time that a student takes to mend their work.
 
 [NOTES.md](NOTES.md) has the choices that the spec left open, and the rule for the switch to checks.
 
@@ -141,6 +144,8 @@ NOTES.md, keep one check's time spare for each assistant, and count unchecked st
   check is near, if the owed checks still fit in the time that's left to those who can do them. That
   holds for all the waiting checks together with those yet to be asked for, and for the waiting ones on
   any choice of steps. With no check waiting, no time is kept.
+- A check is allowed exactly the time that NOTES.md gives for the work that's been turned down. That's
+  never less than typical plus a quarter, or more than three typical checks.
 - Until time is short, a student who's waiting for a check is only helped if it would still fit afterward.
 - An assistant doesn't pass over a check that only they can do, unless the help and a typical check both
   fit before the end.
@@ -159,6 +164,8 @@ NOTES.md, keep one check's time spare for each assistant, and count unchecked st
   a repeat if they're still stuck. The other queue and the other visits are left alone.
 - A student's requests for help are repeats just when they've been seen alone or a group has got them
   unstuck. They only count as checked if it was their check, and it was accepted.
+- The count of work that's been turned down goes up by one for a first check that isn't accepted. No
+  other visit or call changes it.
 - A visit only changes the typical length of its own sort, by the fifth or tenth in NOTES.md.
 
 ## What's only tested
@@ -167,14 +174,16 @@ NOTES.md, keep one check's time spare for each assistant, and count unchecked st
   whose clock runs, so that visits fall overdue and lengths are learned. Such sessions also test just
   when a further check is held back, and that asking for one changes no visit that would have been made.
 - **That everyone is checked in time.** The proofs are about the time that's allowed for a visit, and a
-  real one may take longer. Nor can the forecast help a student who asks too late, and it doesn't allow
-  for work being turned down (see NOTES.md). In the labs below, every check is accepted. The tests run a
-  fixed sample of the last two sorts, and the counts are from longer runs.
+  real one may take longer. Nor can the forecast help a student who asks too late, and later work may be
+  turned down more often than it expects. In the labs below, every check is accepted unless it says so.
+  The tests run a fixed sample of all but the first sort, and the counts are from longer runs.
   - With visits of known length, and every check asked for at the start, no generated lab has lost a
     check to endless calls for help.
   - tests/whole_lab.tests has sixty students in both queues, and as little as no time beyond what their
     checks take alone. With lengths that vary by a tenth, none of 6,000 labs ended late. With lengths
     that vary by half, 4 of 6,000 did, by under three minutes.
+  - In such labs with half an hour to spare, and students who ask again at once, 6 of 1,000 ended late
+    with a tenth of checks turned down, 54 with a fifth and 152 with three tenths, by up to 25 minutes.
   - In the simulated lab in C, 22 of 6,000 runs left someone unchecked. In 17, a student asked in the
     last seven minutes or never, and in 5 the checks ran past the forecast's margin. If its students ask
     for no help while they wait for a check, it's 2 of 6,000.

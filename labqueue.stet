@@ -477,6 +477,7 @@ export fn Lab.finish_visit(edit self, id: VisitId, unresolved: [Student], now: M
 
   match visit.kind {
     :check => {
+      if unresolved.any(student => not @checks.served.has(student)) { @turned_down_count += 1 }
       @checks.serve(resolved)
       @checks.withdraw_all(unresolved)
       proof filter_twice(

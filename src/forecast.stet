@@ -10,20 +10,28 @@ type Booking { assistant: Assistant, students: List<Student>, until: Moment }
 fn with_margin(length: Duration) -> Duration { length + length / 4 }
 
 // Help goes first early on, so a guess for checks that's too short wouldn't be found out in time.
-// It's tripled until this many students have been checked.
+// It's allowed the most until this many students have been checked.
 const checks_to_trust_length = 10
 
+// A check that hasn't begun is never allowed more than this many typical ones.
+const max_check_ratio = 3
+
+// Returns the time to allow for a check that hasn't begun. Work may be turned down and checked
+// again, so that's for as many tries as an acceptance has taken on average.
 fn Lab.planned_check_length(self) -> Duration {
   claim result == @allowed_for_check()
 
-  // Work that's turned down never gives time away to help, and can't take all of it either.
+  // However much work is turned down, that never gives time away to help, or shuts it out sooner
+  // than an untrusted length would.
   claim with_margin(@lengths.check) <= result <= @lengths.check * 3
 
-  if @checks.served.size < checks_to_trust_length {
-    @lengths.check * 3
-  } else {
-    with_margin(@lengths.check)
-  }
+  accepted = @checks.served.size
+  most = @lengths.check * max_check_ratio
+  if accepted < checks_to_trust_length { return most }
+
+  // The product may not fit in a Duration.
+  micros = i128(with_margin(@lengths.check).micros()) * (accepted + @turned_down_count) / accepted
+  if micros < most.micros() { Int(micros) * 1us } else { most }
 }
 
 fn Lab.planned_help_length(self, group: [Request]) -> Duration {

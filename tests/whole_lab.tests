@@ -212,7 +212,7 @@ test "keeping students free gets a tight lab checked on time, though its lengths
 }
 
 // The allowance is an average of the checks so far, so a lab whose later ones go worse can still
-// end late. With no allowance for second tries, nine in ten of these do.
+// end late. With no allowance for second tries, 26 of these 30 do.
 test "help leaves time for second tries, in most labs where three checks in ten are turned down" {
   var late_count = 0
   for seed in 0..30 {
