@@ -731,3 +731,91 @@ test "a further check leaves time for a first one to be turned down" {
   expect lab.next_visit(ann, end - 3 * 337.5s + 1us) is none
   expect students_in(lab.send(ann, end - 3 * 337.5s)) == [1]
 }
+
+// Makes a lab of sixty with Ann, and Chitra who can't check and has helped student 50. Students 1
+// to 20 have asked for checks, and Ann left for the first at minute 20. She's quiet after 29.
+fn lab_with_unreported_check() -> (Lab, Visit) {
+  var lab = class_of(60)
+  lab.set_assistant(ann, four_steps, [4])
+  lab.set_assistant(chitra, four_steps, [])
+  lab.ask_all(:help, [50], 1)
+  lab.finish_visit(lab.send(chitra, start).id, [], start + 4m)
+  for number in 1..=20 { lab.ask_all(:check, [Student(number)], 4) }
+  check = lab.send(ann, minute_20)
+  expect check.kind == :check and students_in(check) == [1]
+  (lab, check)
+}
+
+test "nobody is kept free for a checker who has gone quiet, though her visit goes on" {
+  var (lab, check) = lab_with_unreported_check()
+  lab.ask_all(:help, [2], 2)
+  lab.ask_all(:help, [50], 3)
+  expect lab.choice_at(chitra, 29) is none
+
+  now = start + each(29m + 1us, 30m)
+  help = lab.send(chitra, now)
+  expect students_in(help) == [2] and lab.order(:check)[..2] == [1, 2]
+  expect lab.send(ann, now) == check
+
+  lab.finish_visit(help.id, [], now + 4m)
+  expect students_in(lab.send(chitra, now + 4m)) == [50]
+}
+
+test "a quiet checker counts again once she reports" {
+  var (lab, check) = lab_with_unreported_check()
+  lab.ask_all(:help, [2], 2)
+  lab.ask_all(:help, [50], 3)
+  lab.finish_visit(check.id, [], start + 30m)
+  expect lab.choice_at(chitra, 30) is none
+  expect lab.choice_at(ann, 30) == (:check, [2])
+}
+
+test "a quiet checker counts again once her visit is abandoned" {
+  var (lab, check) = lab_with_unreported_check()
+  lab.ask_all(:help, [2], 2)
+  lab.abandon_visit(check.id)
+  expect lab.choice_at(chitra, 30) is none
+}
+
+test "a quiet checker takes no share of another's rounds" {
+  var (lab, _) = lab_with_unreported_check()
+  lab.set_assistant(bala, four_steps, [4])
+  expect students_in(lab.send(bala, start + 28m)) == [2]
+
+  stuck = Student(each(3..=9))
+  lab.ask_all(:help, [stuck], 2)
+  lab.ask_all(:help, [50], 3)
+  expect lab.choice_at(chitra, 29) == if stuck <= 8 { none } else { (:help, [stuck]) }
+  expect lab.choice_at(chitra, 30) == if stuck <= 5 { none } else { (:help, [stuck]) }
+}
+
+test "a quiet checker's student stays in her visit" {
+  var (lab, _) = lab_with_unreported_check()
+  lab.ask_all(:help, [1], 2)
+  expect lab.choice_at(chitra, 30) is none
+}
+
+test "a checker who left to help goes quiet after three typical visits of that sort" {
+  var lab = class_of(60)
+  lab.set_assistant(ann, four_steps, [4])
+  lab.set_assistant(chitra, four_steps, [])
+  (helped_count, quiet_after) = each((1, 12m), (2, 18m))
+  lab.ask_all(:help, [Student(59), 60][..helped_count], 1)
+  expect lab.send(ann, start).requests.size == helped_count
+
+  for kind in Kind.all { lab.ask_all(kind, [1], 4) }
+  expect lab.next_visit(chitra, start + quiet_after) is none
+  expect students_in(lab.send(chitra, start + quiet_after + 1us)) == [1]
+}
+
+test "being quiet goes by the typical length as it is now" {
+  var (lab, _) = lab_with_unreported_check()
+
+  // Bala's check of 8m makes the typical one 4m.
+  lab.set_assistant(bala, four_steps, [4])
+  lab.finish_visit(lab.send(bala, minute_20).id, [], start + 28m)
+  lab.remove_assistant(bala)
+  lab.ask_all(:help, [3], 2)
+  expect lab.choice_at(chitra, 32) is none
+  expect lab.choice_at(chitra, 33) == (:help, [3])
+}
