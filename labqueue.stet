@@ -247,7 +247,7 @@ export fn Lab.next_visit(edit self, assistant: Assistant, now: Moment) -> Visit?
       (is_short and was.has_check_behind_help(assistant, now + was.longest_help(), now))
         or (kind == :check and was.may_hold_further_checks(assistant, now))
         or every request in was.requests(kind) {
-          not was.may_take(assistant, kind, request, is_short)
+          not was.may_take(assistant, kind, request, is_short, now)
         }
     }
   }
@@ -258,20 +258,37 @@ export fn Lab.next_visit(edit self, assistant: Assistant, now: Moment) -> Visit?
       and @visits.under_way == was.visits.under_way + [visit]
       and visit.requests.size <= if visit.kind == :help { was.max_group_size } else { 1 }
       and was.is_within_skills(visit)
-      and was.is_in_turn(visit, is_short)
+      and was.is_in_turn(visit, is_short, now)
       and was.puts_first_requests_first(visit)
   }
 
   // Those who are stuck on the same step share the visit, in their turn.
   claim if succeeds and is_free and result is some(visit) and visit.kind == :help {
-    open = was.help.requests.filter(request => was.may_take(assistant, :help, request, is_short))
+    open =
+      was.help.requests.filter(request => was.may_take(assistant, :help, request, is_short, now))
     is_whole_group(visit.requests, open, was.max_group_size)
   }
 
-  // When time is short, nobody is tied up in help, even in a group, if they're next for a check.
+  // When time is short, nobody is tied up in help, even in a group, if they're next for a check by
+  // someone who isn't quiet.
   claim if succeeds and is_free and is_short and result is some(visit) and visit.kind == :help {
     every checker, _ in was.assistants {
-      if was.next_check_of(checker) is some(request) { not visit.includes(request.student) }
+      if not was.has_gone_quiet(checker, now) and was.next_check_of(checker) is some(request) {
+        not visit.includes(request.student)
+      }
+    }
+  }
+
+  // Nobody loses their turn for help to wait for a check that only a quiet assistant could do. They
+  // only wait if this assistant does a check, or stands by for one.
+  claim if succeeds
+      and is_free
+      and was.next_help_of(assistant) is some(request)
+      and not was.has_checker_to_wait_for(request.student, now) {
+    if result is some(visit) {
+      visit.kind == :check or visit.requests[0] == request
+    } else {
+      was.has_check_behind_help(assistant, now + was.longest_help(), now)
     }
   }
 
@@ -293,7 +310,9 @@ export fn Lab.next_visit(edit self, assistant: Assistant, now: Moment) -> Visit?
 
   // A further check never goes ahead of help that the assistant may give, however short time is.
   claim if succeeds and is_free and result is some(visit) and is_further_check(visit) {
-    every request in was.help.requests { not was.may_take(assistant, :help, request, is_short) }
+    every request in was.help.requests {
+      not was.may_take(assistant, :help, request, is_short, now)
+    }
   }
 
   // With time to spare, nothing is held back for the checks: the earliest request for help that the
@@ -308,7 +327,7 @@ export fn Lab.next_visit(edit self, assistant: Assistant, now: Moment) -> Visit?
   claim if succeeds and is_free and result is some(visit) and visit.kind == :help {
     was.leaves_room_for_every_check(assistant, was.allowed_for_help(visit.requests.size), now)
       or (not was.passes_over_a_check(visit)
-        and every request in visit.requests { not was.is_kept_for_check(request.student) })
+        and every request in visit.requests { not was.is_kept_for_check(request.student, now) })
   }
 
   // While nobody is kept free, help still leaves time for its own students' checks.
@@ -327,8 +346,8 @@ export fn Lab.next_visit(edit self, assistant: Assistant, now: Moment) -> Visit?
   if @visits.of_assistant(assistant) is some(visit) { return visit }
 
   is_time_short = @is_time_short(assistant, now)
-  help = @open_requests(assistant, :help, is_time_short)
-  checks = @open_requests(assistant, :check, is_time_short)
+  help = @open_requests(assistant, :help, is_time_short, now)
+  checks = @open_requests(assistant, :check, is_time_short, now)
   prove if checks.is_empty() or checks[0].is_repeat {
     every request in @checks.requests { not @could_take_first_check(assistant, request) }
   }
@@ -347,15 +366,22 @@ export fn Lab.next_visit(edit self, assistant: Assistant, now: Moment) -> Visit?
 }
 
 // Returns the requests that an assistant may take now, in order of priority.
-fn Lab.open_requests(self, assistant: Assistant, kind: Kind, is_short: Bool) -> List<Request> {
+fn Lab.open_requests(
+  self,
+  assistant: Assistant,
+  kind: Kind,
+  is_short: Bool,
+  now: Moment,
+) -> List<Request> {
   proved require @assistants.has(assistant)
-  claim result == @requests(kind).filter(request => @may_take(assistant, kind, request, is_short))
+  claim result
+    == @requests(kind).filter(request => @may_take(assistant, kind, request, is_short, now))
 
   skills = @assistants[assistant]
-  kept_free = if kind == :help and is_short { @students_near_check() } else { Set<Student>() }
+  kept_free = if kind == :help and is_short { @students_near_check(now) } else { Set<Student>() }
 
   prove every student: Student {
-    kept_free.has(student) == (kind == :help and is_short and @is_kept_for_check(student))
+    kept_free.has(student) == (kind == :help and is_short and @is_kept_for_check(student, now))
   }
 
   // A first request doesn't lose its turn to a repeat while its student is kept free.
@@ -367,7 +393,7 @@ fn Lab.open_requests(self, assistant: Assistant, kind: Kind, is_short: Bool) -> 
     @can_visit(skills, kind, request) == @could_take(assistant, kind, request)
   }
 
-  prove are_repeats_held == (kind == :help and is_short and @has_kept_first_request(assistant))
+  prove are_repeats_held == (kind == :help and is_short and @has_kept_first_request(assistant, now))
 
   @requests(kind).filter(request => {
     @can_visit(skills, kind, request)

@@ -43,7 +43,7 @@ fn Lab.is_time_short(self, assistant: Assistant, now: Moment) -> Bool {
   claim if @has_time_to_spare(@longest_help(), now) { not result }
 
   if not @assistants.has(assistant) or @visits.of_assistant(assistant) is not none { return false }
-  help = @open_requests(assistant, :help, is_short: false)
+  help = @open_requests(assistant, :help, is_short: false, now)
   if help.is_empty() { return false }
   group = form_group(help, @max_group_size)
   not @has_time_for(assistant, group, @planned_help_length(group), now)
@@ -68,11 +68,13 @@ fn Lab.should_hold_further_check(
 }
 
 // Returns the students whose first checks could come up before a help visit would end.
-fn Lab.students_near_check(self) -> Set<Student> {
-  claim every student: Student { result.has(student) == @is_kept_for_check(student) }
-  claim every student in result { @has_check_that_can_start(student) }
+fn Lab.students_near_check(self, now: Moment) -> Set<Student> {
+  claim every student: Student { result.has(student) == @is_kept_for_check(student, now) }
+  claim every student in result { @has_checker_to_wait_for(student, now) }
   claim every assistant, _ in @assistants {
-    if @next_check_of(assistant) is some(request) { result.has(request.student) }
+    if not @has_gone_quiet(assistant, now) and @next_check_of(assistant) is some(request) {
+      result.has(request.student)
+    }
   }
 
   waiting = @checks.requests.filter(request => {
@@ -81,16 +83,24 @@ fn Lab.students_near_check(self) -> Set<Student> {
 
   var near = Set<Student>()
   for assistant, skills in @assistants {
-    invariant every student in near { @is_kept_for_check(student) }
+    invariant every student in near { @is_kept_for_check(student, now) }
     invariant every done, _ in @assistants {
       every student: Student {
-        if not _rest.has(done) and @is_near_in(@line_of(done), student) { near.has(student) }
+        if not _rest.has(done)
+            and not @has_gone_quiet(done, now)
+            and @is_near_in(@line_of(done), student, now) {
+          near.has(student)
+        }
       }
     }
 
-    invariant every student in near { @has_check_that_can_start(student) }
+    invariant every student in near { @has_checker_to_wait_for(student, now) }
     invariant every done, _ in @assistants {
-      if not _rest.has(done) and @next_check_of(done) is some(request) { near.has(request.student) }
+      if not _rest.has(done)
+          and not @has_gone_quiet(done, now)
+          and @next_check_of(done) is some(request) {
+        near.has(request.student)
+      }
     }
 
     line = waiting.filter(request => skills.cover(:check, request.step))
@@ -106,8 +116,8 @@ fn Lab.students_near_check(self) -> Set<Student> {
     )
 
     prove line == @line_of(assistant)
-    students = @near_checks(line).map(request => request.student)
-    prove every student: Student { students.has(student) == @is_near_in(line, student) }
+    students = @near_checks(line, now).map(request => request.student)
+    prove every student: Student { students.has(student) == @is_near_in(line, student, now) }
     near.extend(students)
   }
 
@@ -117,25 +127,25 @@ fn Lab.students_near_check(self) -> Set<Student> {
 // Returns the checks in one assistant's line that could start before a help visit would end.
 // They're taken in rounds, by everyone who can do any of them. The first round starts now, since a
 // visit that's under way may end at any moment.
-fn Lab.near_checks(self, line: [Request]) -> [Request] {
+fn Lab.near_checks(self, line: [Request], now: Moment) -> [Request] {
   proved require every request in line { @can_be_checked(request.step) }
   claim result.size <= line.size
     and result == line[..result.size]
     and result.is_empty() == line.is_empty()
-  claim every at in 0..line.size { (at < result.size) == @is_near(line, at) }
+  claim every at in 0..line.size { (at < result.size) == @is_near(line, at, now) }
 
   sharers = @assistants.count((_, other) => line.any(request => other.cover(:check, request.step)))
   help_length = with_margin(max(@lengths.one_to_one, @lengths.of_visit(:help, @max_group_size)))
-  prove sharers == @team_size(line)
+  prove sharers == @team_size(line, now)
   prove help_length == @longest_help()
   var ahead = 0
   while ahead < line.size and (ahead / sharers) * @lengths.check < help_length {
-    invariant every at in 0..ahead { @is_near(line, at) }
+    invariant every at in 0..ahead { @is_near(line, at, now) }
 
     ahead += 1
   }
 
-  prove ahead == line.size or not @is_near(line, ahead)
+  prove ahead == line.size or not @is_near(line, ahead, now)
 
   line[..ahead]
 }

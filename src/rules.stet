@@ -47,10 +47,27 @@ spec fn Lab.could_take(self, assistant: Assistant, kind: Kind, request: Request)
   }
 }
 
-spec fn Lab.has_check_that_can_start(self, student: Student) -> Bool {
+// An assistant is quiet while their visit has lasted more than three typical ones of its sort.
+spec fn Lab.has_gone_quiet(self, assistant: Assistant, now: Moment) -> Bool {
+  any visit in @visits.under_way {
+    typical = if visit.kind == :check {
+      @lengths.check
+    } else if is_group_help(visit) {
+      @lengths.group
+    } else {
+      @lengths.one_to_one
+    }
+
+    visit.assistant == assistant and (now - visit.started).micros() > 3 * typical.micros()
+  }
+}
+
+// The student is waiting for a first check, which someone who isn't quiet could take.
+spec fn Lab.has_checker_to_wait_for(self, student: Student, now: Moment) -> Bool {
   any request in @checks.requests {
-    request.student == student
-      and any assistant, _ in @assistants { @could_take(assistant, :check, request) }
+    request.student == student and any assistant, _ in @assistants {
+      @could_take_first_check(assistant, request) and not @has_gone_quiet(assistant, now)
+    }
   }
 }
 
@@ -66,9 +83,11 @@ spec fn Lab.line_of(self, assistant: Assistant) -> [Request] {
 
 spec fn Lab.next_check_of(self, assistant: Assistant) -> Request? { @line_of(assistant).first() }
 
-// How many assistants can do any of these checks.
-spec fn Lab.team_size(self, line: [Request]) -> Int {
-  @assistants.count((_, skills) => line.any(request => skills.checks.has(request.step)))
+// How many assistants can do any of these checks, and aren't quiet.
+spec fn Lab.team_size(self, line: [Request], now: Moment) -> Int {
+  @assistants.count((assistant, skills) => {
+    not @has_gone_quiet(assistant, now) and line.any(request => skills.checks.has(request.step))
+  })
 }
 
 // The time that's allowed for helping this many students, which is a quarter more than is typical.
@@ -83,25 +102,27 @@ spec fn Lab.longest_help(self) -> Duration {
 
 // The rule in README.md: a line is dealt out in rounds of one typical check, and a place in it is
 // near if its round starts before help would end.
-spec fn Lab.is_near(self, line: [Request], at: Int) -> Bool {
-  team_size = @team_size(line)
+spec fn Lab.is_near(self, line: [Request], at: Int, now: Moment) -> Bool {
+  team_size = @team_size(line, now)
   team_size > 0 and (at / team_size) * @lengths.check.micros() < @longest_help().micros()
 }
 
-spec fn Lab.is_near_in(self, line: [Request], student: Student) -> Bool {
-  any at, request in line { request.student == student and @is_near(line, at) }
+spec fn Lab.is_near_in(self, line: [Request], student: Student, now: Moment) -> Bool {
+  any at, request in line { request.student == student and @is_near(line, at, now) }
 }
 
-spec fn Lab.is_kept_for_check(self, student: Student) -> Bool {
+spec fn Lab.is_kept_for_check(self, student: Student, now: Moment) -> Bool {
   opaque
-  any assistant, _ in @assistants { @is_near_in(@line_of(assistant), student) }
+  any assistant, _ in @assistants {
+    not @has_gone_quiet(assistant, now) and @is_near_in(@line_of(assistant), student, now)
+  }
 }
 
-spec fn Lab.has_kept_first_request(self, assistant: Assistant) -> Bool {
+spec fn Lab.has_kept_first_request(self, assistant: Assistant, now: Moment) -> Bool {
   any request in @requests(:help) {
     not request.is_repeat
       and @could_take(assistant, :help, request)
-      and @is_kept_for_check(request.student)
+      and @is_kept_for_check(request.student, now)
   }
 }
 
@@ -113,9 +134,10 @@ spec fn Lab.may_take(
   kind: Kind,
   request: Request,
   is_short: Bool,
+  now: Moment,
 ) -> Bool {
-  is_held = @is_kept_for_check(request.student)
-    or (request.is_repeat and @has_kept_first_request(assistant))
+  is_held = @is_kept_for_check(request.student, now)
+    or (request.is_repeat and @has_kept_first_request(assistant, now))
   @could_take(assistant, kind, request) and not (kind == :help and is_short and is_held)
 }
 
@@ -129,9 +151,9 @@ spec fn Lab.is_within_skills(self, visit: Visit) -> Bool {
 }
 
 // The visit is led by the earliest request in its queue that its assistant may take.
-spec fn Lab.is_in_turn(self, visit: Visit, is_short: Bool) -> Bool {
+spec fn Lab.is_in_turn(self, visit: Visit, is_short: Bool, now: Moment) -> Bool {
   queue = @requests(visit.kind)
-  at = queue.find_where(request => @may_take(visit.assistant, visit.kind, request, is_short))
+  at = queue.find_where(request => @may_take(visit.assistant, visit.kind, request, is_short, now))
     else return false
   visit.requests.size > 0 and visit.requests[0] == queue[at]
 }

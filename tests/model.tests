@@ -93,9 +93,15 @@ fn Model.help_length(self, student_count: Int) -> Duration {
   if student_count > 1 { @lengths.group } else { @lengths.one_to_one }
 }
 
-fn Model.allowed_for(self, visit: [Ticket]) -> Duration {
-  typical = if visit[0].kind == :check { @lengths.check } else { @help_length(visit.size) }
-  typical * 5 / 4
+fn Model.typical_for(self, visit: [Ticket]) -> Duration {
+  if visit[0].kind == :check { @lengths.check } else { @help_length(visit.size) }
+}
+
+fn Model.allowed_for(self, visit: [Ticket]) -> Duration { @typical_for(visit) * 5 / 4 }
+
+fn Model.is_quiet(self, assistant: Assistant) -> Bool {
+  visit = @visit_of(assistant)
+  not visit.is_empty() and @now > @sent_at[assistant] + @typical_for(visit) * 3
 }
 
 fn Model.due(self, assistant: Assistant) -> Moment {
@@ -173,11 +179,12 @@ fn Model.is_time_short(self, assistant: Assistant) -> Bool {
 }
 
 // Deals out each assistant's checks in rounds, for a quarter longer than the longer sort of help
-// visit, and sees whether the student's is reached.
+// visit, and sees whether the student's is reached. Quiet assistants are left out.
 fn Model.is_near_check(self, student: Student) -> Bool {
-  for _, skills in @skills {
+  staff = @skills.keys().filter(each => not @is_quiet(each)).map(each => @skills[each])
+  for skills in staff {
     var line = @open_first_checks(skills), elapsed = 0s
-    team = @skills.values().filter(other => line.any(ticket => other.has((:check, ticket.step))))
+    team = staff.filter(other => line.any(ticket => other.has((:check, ticket.step))))
     while [1, @group_size].any(size => elapsed < @help_length(size) * 5 / 4) {
       for _ in team {
         if not line.is_empty() and line.remove(0).student == student { return true }
@@ -448,6 +455,7 @@ type Sight =
   | switch_ahead
   | short_of_time
   | overdue_visit
+  | quiet_assistant
   | new_length
   | tenth_check
   | longer_allowance
@@ -470,6 +478,7 @@ fn run_timed_session(seed: u64, lengths: Lengths) -> Set<Sight> {
     if rng.below(8) > 0 or not model.skills.has(assistant) { continue }
     if not model.visit_of(assistant).is_empty() {
       if model.now > model.due(assistant) { seen.add(:overdue_visit) }
+      if model.is_quiet(assistant) { seen.add(:quiet_assistant) }
     } else if model.is_time_short(assistant) {
       seen.add(:short_of_time)
     } else if expect_same_switch(lab, model, assistant) {
