@@ -5,10 +5,6 @@
   help and further checks go on while no first check is waiting. So a student who asks in the last few
   minutes can find every checker on a visit, and miss their check. Keeping one free would cost help that
   may be needed before those students can ask at all.
-- **Should a student stay kept free for a checker who has gone quiet?** Today they do, for as long as the
-  visit isn't reported. If their request for help is a first one, repeats wait too, so an assistant who
-  can't check may be idle for the rest of the lab. The server can end that by removing the checker. The
-  library could instead stop counting on a checker whose visit is long overdue.
 - **Does any lab sheet have two graded steps?** Today only a student's first accepted check is protected,
   so steady calls for help can keep a second one from ever happening. Protecting both would need the
   server to say which steps are graded.
@@ -25,6 +21,7 @@
 6. I'm never in two visits at once, as a student or as an assistant.
 7. No assistant is left idle while there's work waiting that they could take, unless that's to protect
    a check, or to keep rule 2 for a student who's kept free for one.
+8. I'm never kept free for a check that only a quiet assistant could do, as README.md defines one.
 
 ## Other rules
 - A repeat request is any request for help from a student who has already been helped in this lab, on

@@ -97,11 +97,17 @@ as a quarter more than the longer typical length of help, one-to-one or (if grou
 Students who are in a visit aren't counted. So with checks of 3 minutes, groups of 6 and two assistants
 who check, three rounds start within 7.5 minutes, and the next six students are kept free.
 
-**Its limit.** It's a guess that leans toward the check. It takes every assistant to be free now, and to
-share all of those checks, so a student may be kept free, and hold up repeats, when there was time to
-help them. That lasts for as long as their checker's visit drags on. And if checks go quickly, help runs
-long or those ahead withdraw, a student's turn may come while they're being helped. The next check then
-goes ahead, and they keep their place.
+**A quiet assistant counts as absent** in that rule, so nobody is kept free for them, and they take no
+share of anyone's rounds. They're *quiet* while their visit, of any sort, has lasted more than three times
+the current typical length of that sort. A student who's no longer kept free is helped in their turn, and
+keeps their place for a check. The visit itself stays under way, with its students in it, and the forecast
+takes it as any overdue visit. Once it's finished or abandoned, its assistant counts again.
+
+**Its limit.** It's a guess that leans toward the check. It takes everyone who isn't quiet to be free
+now, and to share all of those checks, so a student may be kept free, and hold up repeats, when there was
+time to help them. And if checks go quickly, help runs long, those ahead withdraw or a quiet assistant
+comes back, a student's turn may come while they're being helped. The next check then goes ahead, and
+they keep their place.
 
 ## What's proved
 Each of these is about one call, on any lab. They cover the library, and not the C that calls it.
@@ -127,7 +133,10 @@ Each of these is about one call, on any lab. They cover the library, and not the
 - A help visit also takes the next such requests on its step, in order, until it's full. It only stops
   sooner if its leader has tried a group, or at a repeat while a first request waits on another step.
 - While time is short, exactly those students are kept free whom the rule above names. So nobody is
-  then given help, alone or in a group, if theirs is the next check for any assistant.
+  then given help, alone or in a group, if theirs is the next check for an assistant who isn't quiet.
+- Nobody is kept free for a check that only quiet assistants could do. If such a student's request is the
+  earliest for help that a free assistant can handle, that assistant goes to them, or else does a check or
+  stands by for one.
 - An assistant with work that they may take is sent, unless time is short and a student whom they
   could check is expected out of help before the longer sort of help visit would end, or the work is a
   further check that has to wait (below). One who could start a first check is always sent on a visit.

@@ -221,7 +221,8 @@ export fn Lab.withdraw(edit self, kind: Kind, student: Student) fails Refusal {
 // checks go first, and a student whose check could come up during a help visit is kept free for it.
 // If that student's request for help is a first one, an assistant who can handle it serves no
 // repeat meanwhile. An assistant may also be left idle for a student who's about to be free for
-// their check.
+// their check. Nobody is kept free for a quiet assistant, whose visit has lasted more than three
+// typical ones of its sort.
 //
 // All of that is for a student's first check. No time is kept for a further one, which they ask for
 // after their work has been accepted, so help goes before it. It also waits if it would leave too
@@ -376,6 +377,12 @@ fn Lab.open_requests(
   proved require @assistants.has(assistant)
   claim result
     == @requests(kind).filter(request => @may_take(assistant, kind, request, is_short, now))
+
+  claim if kind == :help
+      and @next_help_of(assistant) is some(request)
+      and not @has_checker_to_wait_for(request.student, now) {
+    result.first() == request
+  }
 
   skills = @assistants[assistant]
   kept_free = if kind == :help and is_short { @students_near_check(now) } else { Set<Student>() }

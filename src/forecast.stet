@@ -67,7 +67,18 @@ fn Lab.should_hold_further_check(
     and not @has_time_for(assistant, [further], @planned_check_length(), now)
 }
 
-// Returns the students whose first checks could come up before a help visit would end.
+// An assistant is quiet while their visit has lasted more than this many typical ones.
+const quiet_ratio = 3
+
+fn Lab.is_quiet(self, assistant: Assistant, now: Moment) -> Bool {
+  claim result == @has_gone_quiet(assistant, now)
+
+  @visits.of_assistant(assistant) is some(visit)
+    and now - visit.started > @lengths.of_visit(visit.kind, visit.requests.size) * quiet_ratio
+}
+
+// Returns the students whose first checks could come up before a help visit would end. A quiet
+// assistant may never come back, so they count as absent.
 fn Lab.students_near_check(self, now: Moment) -> Set<Student> {
   claim every student: Student { result.has(student) == @is_kept_for_check(student, now) }
   claim every student in result { @has_checker_to_wait_for(student, now) }
@@ -103,6 +114,7 @@ fn Lab.students_near_check(self, now: Moment) -> Set<Student> {
       }
     }
 
+    if @is_quiet(assistant, now) { continue }
     line = waiting.filter(request => skills.cover(:check, request.step))
     prove every request: Request {
       @can_visit(skills, :check, request) == @could_take(assistant, :check, request)
@@ -125,16 +137,19 @@ fn Lab.students_near_check(self, now: Moment) -> Set<Student> {
 }
 
 // Returns the checks in one assistant's line that could start before a help visit would end.
-// They're taken in rounds, by everyone who can do any of them. The first round starts now, since a
-// visit that's under way may end at any moment.
+// They're taken in rounds, by everyone who can do any of them and isn't quiet. The first round
+// starts now, since a visit that's under way may end at any moment.
 fn Lab.near_checks(self, line: [Request], now: Moment) -> [Request] {
-  proved require every request in line { @can_be_checked(request.step) }
+  proved require line.is_empty() or @team_size(line, now) > 0
   claim result.size <= line.size
     and result == line[..result.size]
     and result.is_empty() == line.is_empty()
   claim every at in 0..line.size { (at < result.size) == @is_near(line, at, now) }
 
-  sharers = @assistants.count((_, other) => line.any(request => other.cover(:check, request.step)))
+  sharers = @assistants.count((assistant, skills) => {
+    not @is_quiet(assistant, now) and line.any(request => skills.cover(:check, request.step))
+  })
+
   help_length = with_margin(max(@lengths.one_to_one, @lengths.of_visit(:help, @max_group_size)))
   prove sharers == @team_size(line, now)
   prove help_length == @longest_help()
@@ -281,7 +296,7 @@ fn Lab.has_time_for(
 }
 
 // A visit that's overdue is expected to run for as long again as it's late. So the forecast soon
-// stops counting on an assistant who has gone quiet.
+// stops counting on an assistant who doesn't report.
 fn Lab.booking_of(self, visit: Visit, now: Moment) -> Booking {
   claim result.assistant == visit.assistant and result.until == @expected_end(visit, now)
 

@@ -49,6 +49,7 @@ spec fn Lab.could_take(self, assistant: Assistant, kind: Kind, request: Request)
 
 // An assistant is quiet while their visit has lasted more than three typical ones of its sort.
 spec fn Lab.has_gone_quiet(self, assistant: Assistant, now: Moment) -> Bool {
+  opaque
   any visit in @visits.under_way {
     typical = if visit.kind == :check {
       @lengths.check
@@ -64,6 +65,7 @@ spec fn Lab.has_gone_quiet(self, assistant: Assistant, now: Moment) -> Bool {
 
 // The student is waiting for a first check, which someone who isn't quiet could take.
 spec fn Lab.has_checker_to_wait_for(self, student: Student, now: Moment) -> Bool {
+  opaque
   any request in @checks.requests {
     request.student == student and any assistant, _ in @assistants {
       @could_take_first_check(assistant, request) and not @has_gone_quiet(assistant, now)
