@@ -819,3 +819,47 @@ test "being quiet goes by the typical length as it is now" {
   expect lab.choice_at(chitra, 32) is none
   expect lab.choice_at(chitra, 33) == (:help, [3])
 }
+
+// Makes a lab of four with only Ann. Student 1 is still stuck after a group on step 2, which ended
+// at minute 6, and students 3 and 4 have asked for help since.
+fn lab_after_group(others_step: Step) -> Lab {
+  var lab = class_of(4)
+  lab.set_assistant(ann, four_steps, [4])
+  lab.ask_all(:help, [1, 2], 2)
+  group = lab.send(ann, start)
+  expect students_in(group) == [1, 2]
+  lab.finish_visit(group.id, [1], start + 6m)
+  lab.ask_all(:help, [3, 4], others_step)
+  lab
+}
+
+test "a student who has moved to another step leads a group again, and keeps their priority" {
+  var lab = lab_after_group(others_step: 3)
+  lab.ask(:help, 1, 30, 3)
+  expect lab.place(:help, 1) == 0 and not lab.requests(:help)[0].is_repeat
+  expect lab.choice_at(ann, 6) == (:help, [1, 3, 4])
+}
+
+test "a student who has only moved to another bench is still seen alone" {
+  var lab = lab_after_group(others_step: 2)
+  lab.ask(:help, 1, 30, 2)
+  expect lab.choice_at(ann, 6) == (:help, [1])
+}
+
+test "a student who moves to another step and back leads a group again" {
+  var lab = lab_after_group(others_step: 2)
+  for step in [Step(3), 2] { lab.ask_all(:help, [1], step) }
+  expect lab.choice_at(ann, 6) == (:help, [1, 3, 4])
+}
+
+test "a repeat request that's moved to another step leads a group, and is still a repeat" {
+  var lab = staffed_lab()
+  lab.ask_all(:help, [1, 2], 1)
+  expect lab.visit(ann) == [1, 2]
+  lab.ask_all(:help, [1, 2], 1)
+  expect lab.visit(ann, unresolved: [1, 2]) == [1, 2]
+
+  lab.ask_all(:help, [2, 1], 2)
+  expect lab.requests(:help).all(request => request.is_repeat)
+  expect lab.visit(ann) == [1, 2]
+}
