@@ -194,6 +194,11 @@ export fn Lab.ask(edit self, kind: Kind, student: Student, bench: Bench, step: S
     is_after_asking((old self).requests(kind), @requests(kind), student, bench, step)
   }
 
+  // An edit costs nobody their place, and makes nobody a repeat.
+  claim if (old self).requests(kind).any(request => request.student == student) {
+    have_same_priorities((old self).requests(kind), @requests(kind))
+  }
+
   claim @differs_only_in_requests(old self, kind)
 
   if @refusal_to_change(kind, student) is some(reason) { fail reason }

@@ -32,6 +32,16 @@ pub type Queue {
   }
   claim firsts_are_ahead(@requests)
   claim every request in @requests { request.is_repeat == @served.has(request.student) }
+  // A request only counts as having tried a group on the step where it did.
+  claim every method except [mark_tried_group] { has_no_new_marks(old @requests, @requests) }
+
+spec fn has_no_new_marks(before: [Request], after: [Request]) -> Bool {
+  every request in after {
+    not request.has_tried_group or any was in before {
+      was.has_tried_group and was.student == request.student and was.step == request.step
+    }
+  }
+}
 
 // First requests are ahead of repeat requests.
 pub spec fn firsts_are_ahead(requests: [Request]) -> Bool {
@@ -68,8 +78,9 @@ pub fn Queue.ask(edit self, student: Student, bench: Bench, step: Step) {
   @requests.insert(at, Request { student, bench, step, is_repeat })
 }
 
-// An edit changes the bench and the step, and moves nobody. A new request leaves the others in
-// their order, and is only ahead of any if it's a first request and they are repeats.
+// An edit changes the bench and the step, and moves nobody. It keeps the mark of having tried a
+// group just if it keeps the step. A new request leaves the others in their order, and is only
+// ahead of any if it's a first request and they are repeats.
 pub spec fn is_after_asking(
   before: [Request],
   after: [Request],
@@ -78,7 +89,8 @@ pub spec fn is_after_asking(
   step: Step,
 ) -> Bool {
   if before.find_where(request => request.student == student) is some(at) {
-    return after == before.with_item_at(at, Request { ..before[at], bench, step })
+    has_tried_group = if step == before[at].step { before[at].has_tried_group } else { false }
+    return after == before.with_item_at(at, Request { ..before[at], bench, step, has_tried_group })
   }
 
   at = after.find_where(request => request.student == student) else return false

@@ -61,6 +61,7 @@ fn Model.ask(edit self, kind: Kind, student: Student, bench: Bench, step: Step) 
   @check_can_change(kind, student)
   for edit ticket in @tickets {
     if ticket.kind != kind or ticket.student != student { continue }
+    if step != ticket.step { ticket.has_tried_group = false }
     (ticket.bench, ticket.step) = (bench, step)
     return
   }
@@ -357,6 +358,8 @@ fn expect_agreement(lab: Lab, model: Model) {
   for kind in Kind.all {
     expect lab.requests(kind).map(each => (each.student, each.bench, each.step, each.is_repeat))
       == model.queue(kind).map(each => (each.student, each.bench, each.step, each.is_repeat))
+    expect lab.requests(kind).map(each => each.has_tried_group)
+      == model.queue(kind).map(each => each.has_tried_group)
   }
 
   for assistant in [Assistant(0), 1, 2] {
