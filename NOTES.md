@@ -8,11 +8,10 @@
 - **Does any lab sheet have two graded steps?** Today only a student's first accepted check is protected,
   so steady calls for help can keep a second one from ever happening. Protecting both would need the
   server to say which steps are graded.
-- **Should editing a request to another step let it lead a group again?** Today a student whom a group
-  didn't help is still seen alone, even if others are stuck on their new step.
 
 ## Rules that must always hold
-1. I hold at most one place in each queue, and editing my request doesn't cost me that place.
+1. I hold at most one place in each queue, and editing my request doesn't cost me that place or make me
+   a repeat.
 2. While I wait for my first help and I'm in no visit, an assistant who can handle my step never serves
    a repeat request for help ahead of mine, however short time is.
 3. As an assistant, I'm only sent to work that I can handle.
@@ -35,7 +34,8 @@
 - A common problem means the same step. A help visit takes the earliest request, and then the next
   ones on its step, up to the group size. Nobody waits for a group to fill.
 - A student whom a group didn't help is seen alone when their own turn comes. Until then they can
-  still join a group that someone ahead of them leads.
+  still join a group that someone ahead of them leads. If they edit their request to another step, it
+  leads a group like any other, even if it's later edited back. An edit that keeps the step doesn't do that.
 - Help goes before first checks until time is short. That's when, after the assistant's next help visit,
   the checks wouldn't all fit before the end, with one check's time to spare. It's worked out afresh
   for each visit, so help resumes when the checks have caught up.

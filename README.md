@@ -113,7 +113,8 @@ they keep their place.
 Each of these is about one call, on any lab. They cover the library, and not the C that calls it.
 
 **Queues and people**
-- A student holds at most one place in each queue, and an edit moves nobody.
+- A student holds at most one place in each queue, and an edit moves nobody and makes nobody a repeat.
+  It clears the request's mark of having tried a group just if it changes the step.
 - `withdraw`, `remove_student`, `abandon_visit` and `remove_assistant` drop just the requests, visit or
   person that they should. They, `ask`, `add_student` and `set_assistant` change nothing else, so leaving
   and coming back doesn't make a repeat a first request.

@@ -186,7 +186,7 @@ fn Lab.refusal_to_change(self, kind: Kind, student: Student) -> Refusal? {
 }
 
 // Puts a student in a queue. If they're already in it, this edits their request and keeps its
-// place.
+// place. If a group didn't help them, an edit to another step lets them lead a group again.
 export fn Lab.ask(edit self, kind: Kind, student: Student, bench: Bench, step: Step) fails Refusal {
   claim succeeds == (old self).may_change(kind, student)
   claim if fails { identical(self, old self) }

@@ -18,7 +18,8 @@ pub data Request {
   step: Step,
   // Whether this queue has already served the student.
   is_repeat: Bool,
-  // Whether the student was still stuck after a group visit for this request.
+  // Whether the student was still stuck after a group visit for this request, and hasn't changed
+  // its step since.
   has_tried_group: Bool = false,
 }
 
@@ -68,7 +69,8 @@ pub fn Queue.ask(edit self, student: Student, bench: Bench, step: Step) {
   }
 
   if @place(student) is some(at) {
-    @requests[at] = Request { ..@requests[at], bench, step }
+    has_tried_group = @requests[at].has_tried_group and @requests[at].step == step
+    @requests[at] = Request { ..@requests[at], bench, step, has_tried_group }
     return
   }
 
