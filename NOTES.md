@@ -1,13 +1,14 @@
 # Notes
 
 ## Open questions about the spec
-- **Should an assistant who can check stay free near the end, for students who haven't asked yet?** Today
-  help and further checks go on while no first check is waiting. So a student who asks in the last few
-  minutes can find every checker on a visit, and miss their check. Keeping one free would cost help that
-  may be needed before those students can ask at all.
-- **Does any lab sheet have two graded steps?** Today only a student's first accepted check is protected,
-  so steady calls for help can keep a second one from ever happening. Protecting both would need the
-  server to say which steps are graded.
+- **Should one request be able to lead groups without limit?** Today a student who's still stuck can edit
+  their request to another step and back after each group, and so keep the head of the queue. While someone
+  else is stuck on their step, that group forms again and again, and those behind wait for another
+  assistant. Keeping the mark for each step that was tried would end that.
+- **Should the forecast give up on a student who's in a quiet assistant's visit?** Today they can't be
+  checked until that visit is finished or abandoned, but time is still kept for their check. So if a helper
+  leaves at minute 20 and never reports, time is short from about minute 100, and a checker holds back
+  further checks to the end. The server can end that by abandoning the visit.
 
 ## Rules that must always hold
 1. I hold at most one place in each queue, and editing my request doesn't cost me that place or make me
@@ -54,8 +55,8 @@
 - While a student with a first request is kept free, an assistant who can handle that request serves no
   repeat request for help, alone or in a group. They take a check or another first request, or wait.
   A first request holds up no repeat if the assistant can't handle it, or its student is in a visit.
-- Help goes on while no first check is waiting, even near the end or after it. The server decides when
-  to stop.
+- Help goes on while no first check is waiting, even near the end or after it. No checker stays free for
+  students who haven't asked yet. The server decides when to stop.
 - One-to-one help, group help and checks each have a typical length. A finished visit moves it a fifth
   of the way up or a tenth of the way down, and counts as at most four typical visits. Nothing is
   learned from a visit that's abandoned, or that ends no later than it began.

@@ -66,6 +66,8 @@ The header, dist/c/labqueue.h, describes each call. Their names begin with `labq
 | Fill a display | `requests`, `place`, `visits_under_way`, `unchecked_students`, `typical_lengths` |
 
 - **Add every student at the start.** Time is only kept for the checks of those who've been added.
+- **Have students ask for their checks well before the end.** No checker stays free for those who haven't
+  asked yet, so one who asks in the last few minutes may find every checker on a visit.
 - **Call `next_visit` for each idle assistant** after each event, and every few seconds. Remove an
   assistant who takes a break, or the lab will count on them for checks.
 - **Times are microseconds** on one clock of your choice, preferably a monotonic one. Students,
@@ -77,9 +79,10 @@ The header, dist/c/labqueue.h, describes each call. Their names begin with `labq
 - **The process aborts** if memory runs out, or on a value that its type doesn't allow, such as a
   `Kind` that doesn't exist or a time beyond 18,000 years. `labqueue_TRY`, in labqueue_rt.h, catches that,
   but don't use the lab afterward.
-- **Time is kept for each student's first check,** which they're owed until their work is accepted. One
-  that they ask for after that is a *further check*, and gets what time is left over. Where time or a
-  student is kept for a check below, or an assistant stands by for one, that's a first check.
+- **Only one accepted check each is protected,** even if the sheet has several graded steps. That's a
+  student's *first check*, which they're owed until their work is accepted. One that they ask for after
+  that is a *further check*, and gets what time is left over. Where time or a student is kept for a check
+  below, or an assistant stands by for one, that's a first check.
 - **The time kept for second tries is an estimate.** Once ten students have had work accepted, each check
   is allowed more time by how often first checks have been turned down so far, up to three typical checks.
   That leaves out the time that a student takes to mend their work.
