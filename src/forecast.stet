@@ -9,12 +9,12 @@ type Booking { assistant: Assistant, students: List<Student>, until: Moment }
 // Visits vary in length, so the forecast allows a quarter more than is typical.
 fn with_margin(length: Duration) -> Duration { length + length / 4 }
 
-// Help goes first early on, so a guess for checks that's too short wouldn't be found out in time.
-// It's allowed the most until this many students have been checked.
-const checks_to_trust_length = 10
-
 // A check that hasn't begun is never allowed more than this many typical ones.
 const max_check_ratio = 3
+
+// Help goes first early on, so a guess for checks that's too short wouldn't be found out in time.
+// A check is allowed that full ratio until this many students have had work accepted.
+const checks_to_trust_length = 10
 
 // Returns the time to allow for a check that hasn't begun. Work may be turned down and checked
 // again, so that's for as many tries as an acceptance has taken on average.

@@ -175,9 +175,9 @@ fn run_tight_lab(
   spare: Duration,
   percent_turned_down: Int = 0,
 ) -> (Session, Duration) {
-  var quiet = Session.new(seed, spread, percent_turned_down, start + 24h)
-  quiet.run(is_help_wanted: false)
-  ends_at = quiet.now + spare
+  var calm = Session.new(seed, spread, percent_turned_down, start + 24h)
+  calm.run(is_help_wanted: false)
+  ends_at = calm.now + spare
   var busy = Session.new(seed, spread, percent_turned_down, ends_at)
   busy.run(is_help_wanted: true)
   left = ends_at - busy.now
