@@ -1,14 +1,7 @@
 # Notes
 
 ## Open questions about the spec
-- **Should one request be able to lead groups without limit?** Today a student who's still stuck can edit
-  their request to another step and back after each group, and so keep the head of the queue. While someone
-  else is stuck on their step, that group forms again and again, and those behind wait for another
-  assistant. Keeping the mark for each step that was tried would end that.
-- **Should the forecast give up on a student who's in a quiet assistant's visit?** Today they can't be
-  checked until that visit is finished or abandoned, but time is still kept for their check. So if a helper
-  leaves at minute 20 and never reports, time is short from about minute 100, and a checker holds back
-  further checks to the end. The server can end that by abandoning the visit.
+None.
 
 ## Rules that must always hold
 1. I hold at most one place in each queue, and editing my request doesn't cost me that place or make me
@@ -17,37 +10,53 @@
    a repeat request for help ahead of mine, however short time is.
 3. As an assistant, I'm only sent to work that I can handle.
 4. If I'm still stuck after a group visit, I keep my priority.
-5. Help doesn't use up the time that's needed to check everyone's work.
+5. Help doesn't use up the time that's needed to check everyone's work. With graded steps, that's every
+   step that anyone owes.
 6. I'm never in two visits at once, as a student or as an assistant.
 7. No assistant is left idle while there's work waiting that they could take, unless that's to protect
    a check, or to keep rule 2 for a student who's kept free for one.
 8. I'm never kept free for a check that only a quiet assistant could do, as README.md defines one.
+9. With graded steps, I count as checked just when every one of them has been accepted, and I never owe
+   an accepted step again.
 
 ## Other rules
 - A repeat request is any request for help from a student who has already been helped in this lab, on
   whatever step. It only takes a spare seat in a group if that leaves no first request waiting that the
   same assistant could take.
 - A student who is still stuck after a one-to-one visit goes to the back as a repeat request.
-- Time is kept for one accepted check each. A student may ask for more, and those wait behind everyone
-  who has yet to have work accepted. Help goes before such a further check, however short time is, and
-  nobody is kept free or stands by for one. It only goes ahead of a first check that its assistant can do
-  if that student is being helped, and the forecast has time for it.
+- The server can list the graded steps, in any order, until a request has entered the queue for checks.
+  A student owes each one until their check on that very step is accepted, even if they leave and come
+  back. With no list, or an empty one, a student owes one accepted check, on any step.
+- A request for a check that its student owes is a first check, and those go in the order asked. Any other
+  is a further check, which waits behind them, and whose result changes nothing that's owed.
+- An edit that turns a further check into a first one puts it behind the other first checks. An edit that
+  would turn a first check into a further one is refused. No other edit moves anyone.
+- Help goes before a further check, however short time is, and nobody is kept free or stands by for one.
+  It only goes ahead of a waiting first check that its assistant can do if that student is being helped,
+  and the forecast has time for it.
 - A common problem means the same step. A help visit takes the earliest request, and then the next
   ones on its step, up to the group size. Nobody waits for a group to fill.
 - A student whom a group didn't help is seen alone when their own turn comes. Until then they can
-  still join a group that someone ahead of them leads. If they edit their request to another step, it
-  leads a group like any other, even if it's later edited back. An edit that keeps the step doesn't do that.
+  still join a group that someone ahead of them leads. Their request remembers each step on which a group
+  failed it, and on any other step it leads a group as usual. A new request remembers nothing, even if
+  it's the repeat after a one-to-one visit.
 - Help goes before first checks until time is short. That's when, after the assistant's next help visit,
   the checks wouldn't all fit before the end, with one check's time to spare. It's worked out afresh
   for each visit, so help resumes when the checks have caught up.
-- That forecast counts every waiting first check that someone can do, and one for each unchecked student
-  who hasn't asked, on the same mix of steps. It adds a quarter to typical lengths. An overdue visit is
-  expected to last as long again as it's late.
+- With graded steps, that forecast counts every owed step of every student present, asked for or not,
+  unless its check is under way or no assistant can check it. With none, it counts every waiting first
+  check that someone can do, and one for each unchecked student who hasn't asked, on the same mix of steps.
+- It plays the checks out in the order in which their students are free, and each goes to the first
+  assistant who's free and can do it. Of those who are free together, the ones who have asked go first.
+  A student takes the step that they've asked for, and then the rest in rising order, and joins the back
+  of the queue after each. So one student's checks never overlap each other, or a visit to that student.
+- It adds a quarter to typical lengths. An overdue visit is expected to last as long again as it's late.
+  Time is still kept for a student who's in a quiet assistant's visit.
 - A check that hasn't begun, whether it's a first, a further or the spare one, is allowed three typical
-  checks until ten students have had work accepted. From then on it's allowed typical plus a quarter,
+  checks until ten first checks have been accepted. From then on it's allowed typical plus a quarter,
   times (accepted + turned down) / accepted, rounded down to the microsecond, and at most three typical
-  checks. "Accepted" counts students, even those who have left. "Turned down" counts each first check
-  since the lab began that finished without being accepted, however long it took.
+  checks. Both counts are of first checks since the lab began, however long they took, and even if their
+  students have left. So with graded steps, one student may count as accepted several times.
 - A student is kept free for their check only while time is short and that check could come up before a
   help visit would end, by the rule in README.md. Otherwise their help request is served in its turn,
   and their place in the check queue stays.
@@ -55,8 +64,8 @@
 - While a student with a first request is kept free, an assistant who can handle that request serves no
   repeat request for help, alone or in a group. They take a check or another first request, or wait.
   A first request holds up no repeat if the assistant can't handle it, or its student is in a visit.
-- Help goes on while no first check is waiting, even near the end or after it. No checker stays free for
-  students who haven't asked yet. The server decides when to stop.
+- Help goes on while no first check that someone can do is waiting, even near the end or after it. No
+  checker or student stays free for a check that hasn't been asked for. The server decides when to stop.
 - One-to-one help, group help and checks each have a typical length. A finished visit moves it a fifth
   of the way up or a tenth of the way down, and counts as at most four typical visits. Nothing is
   learned from a visit that's abandoned, or that ends no later than it began.
