@@ -186,12 +186,12 @@ fn Lab.refusal_to_change(self, kind: Kind, student: Student) -> Refusal? {
 }
 
 // Puts a student in a queue. If they're already in it, this edits their request and keeps its
-// place. If a group didn't help them, an edit to another step lets them lead a group again.
+// place. The request leads a group on any step but those where a group has already failed it.
 export fn Lab.ask(edit self, kind: Kind, student: Student, bench: Bench, step: Step) fails Refusal {
   claim succeeds == (old self).may_change(kind, student)
   claim if fails { identical(self, old self) }
   claim if succeeds {
-    is_after_asking((old self).requests(kind), @requests(kind), student, bench, step)
+    is_after_asking((old self).queue(kind), @queue(kind), student, bench, step)
   }
 
   // An edit costs nobody their place, and makes nobody a repeat.

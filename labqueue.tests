@@ -846,10 +846,54 @@ test "a student who has only moved to another bench is still seen alone" {
   expect lab.choice_at(ann, 6) == (:help, [1])
 }
 
-test "a student who moves to another step and back leads a group again" {
+test "a student who moves to another step and back is seen alone again" {
   var lab = lab_after_group(others_step: 2)
   for step in [Step(3), 2] { lab.ask_all(:help, [1], step) }
-  expect lab.choice_at(ann, 6) == (:help, [1, 3, 4])
+  expect lab.choice_at(ann, 6) == (:help, [1])
+}
+
+test "editing to another step and back doesn't form the same group again" {
+  var lab = class_of(2)
+  lab.set_assistant(ann, four_steps, [4])
+  lab.ask_all(:help, [1, 2], 2)
+  lab.finish_visit(lab.send(ann, start).id, [1, 2], start + 6m)
+  for step in [Step(3), 2] { lab.ask_all(:help, [1], step) }
+  expect lab.choice_at(ann, 6) == (:help, [1])
+}
+
+// Makes a lab in which groups have failed student 1's request on steps 2 and 3.
+fn lab_after_two_groups() -> Lab {
+  var lab = lab_after_group(others_step: 3)
+  lab.ask_all(:help, [1], 3)
+  expect lab.visit(ann, unresolved: [1]) == [1, 3, 4]
+  lab
+}
+
+// Returns the steps on which student 1's request for help would be marked as having tried a group.
+fn Lab.marked_steps(edit self) -> List<Step> {
+  four_steps.filter(step => {
+    @ask_all(:help, [1], step)
+    @requests(:help)[0].has_tried_group
+  })
+}
+
+test "a request remembers each step on which a group failed it" {
+  var lab = lab_after_two_groups()
+  if each(true, false) { lab.abandon_visit(lab.send(ann).id) }
+  expect lab.marked_steps() == [2, 3]
+}
+
+test "a new request remembers no group, even if it's the repeat after a one-to-one visit" {
+  var lab = lab_after_two_groups()
+  match each(0..4) {
+    0 => lab.withdraw(:help, 1)
+    1 => lab.remove_student(1)
+    2 => expect lab.visit(ann) == [1]
+    else => expect lab.visit(ann, unresolved: [1]) == [1]
+  }
+
+  lab.add_student(1)
+  expect lab.marked_steps().is_empty()
 }
 
 test "a repeat request that's moved to another step leads a group, and is still a repeat" {

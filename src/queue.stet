@@ -18,14 +18,15 @@ pub data Request {
   step: Step,
   // Whether this queue has already served the student.
   is_repeat: Bool,
-  // Whether the student was still stuck after a group visit for this request, and hasn't changed
-  // its step since.
+  // Whether the student was still stuck after a group visit for this request, on its present step.
   has_tried_group: Bool = false,
 }
 
 pub type Queue {
   pub readonly requests: List<Request> = [],
   pub readonly served: Set<Student> = Set(),
+  // The student and the step, for each step on which a group failed a request that's still here.
+  pub readonly failed_groups: List<(Student, Step)> = [],
 }
   // A student holds at most one place.
   claim every i, a in @requests {
@@ -33,15 +34,23 @@ pub type Queue {
   }
   claim firsts_are_ahead(@requests)
   claim every request in @requests { request.is_repeat == @served.has(request.student) }
-  // A request only counts as having tried a group on the step where it did.
-  claim every method except [mark_tried_group] { has_no_new_marks(old @requests, @requests) }
-
-spec fn has_no_new_marks(before: [Request], after: [Request]) -> Bool {
-  every request in after {
-    not request.has_tried_group or any was in before {
-      was.has_tried_group and was.student == request.student and was.step == request.step
+  // A request counts as having tried a group on just the steps where it did.
+  claim every request in @requests {
+    request.has_tried_group == @failed_groups.has((request.student, request.step))
+  }
+  claim every method except [mark_tried_group] {
+    every failure in @failed_groups { (old @failed_groups).has(failure) }
+  }
+  // It remembers those steps for just as long as it's in the queue.
+  claim every failure in @failed_groups { has_request(@requests, failure.0) }
+  claim every method {
+    every failure in old @failed_groups {
+      @failed_groups.has(failure) == has_request(@requests, failure.0)
     }
   }
+
+spec fn has_request(requests: [Request], student: Student) -> Bool {
+  any request in requests { request.student == student }
 }
 
 // First requests are ahead of repeat requests.
@@ -63,13 +72,13 @@ pub fn Queue.place(self, student: Student) -> Int? {
 // Adds a request behind the others of its kind, or edits the one that the student already has.
 pub fn Queue.ask(edit self, student: Student, bench: Bench, step: Step) {
   claim identical(@served, old @served)
-  claim is_after_asking(old @requests, @requests, student, bench, step)
+  claim is_after_asking(old self, self, student, bench, step)
   claim if (old @requests).all(request => request.student != student) {
     @requests.has(Request { student, bench, step, is_repeat: @served.has(student) })
   }
 
   if @place(student) is some(at) {
-    has_tried_group = @requests[at].has_tried_group and @requests[at].step == step
+    has_tried_group = @failed_groups.has((student, step))
     @requests[at] = Request { ..@requests[at], bench, step, has_tried_group }
     return
   }
@@ -80,18 +89,20 @@ pub fn Queue.ask(edit self, student: Student, bench: Bench, step: Step) {
   @requests.insert(at, Request { student, bench, step, is_repeat })
 }
 
-// An edit changes the bench and the step, and moves nobody. It keeps the mark of having tried a
-// group just if it keeps the step. A new request leaves the others in their order, and is only
-// ahead of any if it's a first request and they are repeats.
+// An edit changes the bench and the step, and moves nobody. It has the mark of having tried a group
+// just if one has failed it on that step. A new request has no mark, leaves the others in their
+// order, and is only ahead of any if it's a first request and they are repeats.
 pub spec fn is_after_asking(
-  before: [Request],
-  after: [Request],
+  was: Queue,
+  queue: Queue,
   student: Student,
   bench: Bench,
   step: Step,
 ) -> Bool {
+  (before, after) = (was.requests, queue.requests)
+  if queue.failed_groups != was.failed_groups { return false }
   if before.find_where(request => request.student == student) is some(at) {
-    has_tried_group = if step == before[at].step { before[at].has_tried_group } else { false }
+    has_tried_group = was.failed_groups.has((student, step))
     return after == before.with_item_at(at, Request { ..before[at], bench, step, has_tried_group })
   }
 
@@ -99,6 +110,7 @@ pub spec fn is_after_asking(
   after.without(at) == before
     and after[at].bench == bench
     and after[at].step == step
+    and not after[at].has_tried_group
     and every i in at + 1..after.size { after[i].is_repeat and not after[at].is_repeat }
 }
 
@@ -108,6 +120,7 @@ pub fn Queue.withdraw(edit self, student: Student) {
   claim identical(@served, old @served)
 
   @requests.retain(request => request.student != student)
+  @failed_groups.retain(failure => failure.0 != student)
 }
 
 // Does the same for several students.
@@ -116,6 +129,7 @@ pub fn Queue.withdraw_all(edit self, students: [Student]) {
   claim identical(@served, old @served)
 
   @requests.retain(request => not students.has(request.student))
+  @failed_groups.retain(failure => not students.has(failure.0))
 }
 
 // Drops the students' requests, and makes their later ones repeats.
@@ -134,7 +148,15 @@ pub fn Queue.mark_tried_group(edit self, students: [Student]) {
   claim @requests == (old @requests).map(request => marked(request, students))
   claim every request in old @requests { students.has(request.student) or @requests.has(request) }
   claim identical(@served, old @served)
+  claim every failure in @failed_groups {
+    (old @failed_groups).has(failure) or any request in @requests {
+      students.has(request.student) and failure == (request.student, request.step)
+    }
+  }
 
+  newly_failed =
+    @requests.filter(request => students.has(request.student) and not request.has_tried_group)
+  @failed_groups += newly_failed.map(request => (request.student, request.step))
   @requests = @requests.map(request => marked(request, students))
 }
 

@@ -17,9 +17,11 @@ data Ticket {
   step: Step,
   number: Int,
   is_repeat: Bool,
-  has_tried_group: Bool = false,
+  failed_steps: List<Step> = [],
   visited_by: Assistant? = none,
 }
+
+fn Ticket.has_tried_group(self) -> Bool { @failed_steps.has(@step) }
 
 type Model {
   ends_at: Moment,
@@ -61,7 +63,6 @@ fn Model.ask(edit self, kind: Kind, student: Student, bench: Bench, step: Step) 
   @check_can_change(kind, student)
   for edit ticket in @tickets {
     if ticket.kind != kind or ticket.student != student { continue }
-    if step != ticket.step { ticket.has_tried_group = false }
     (ticket.bench, ticket.step) = (bench, step)
     return
   }
@@ -212,7 +213,7 @@ fn Model.stands_by(self, skills: [(Kind, Step)], visit: [Ticket]) -> Bool {
 // Returns the tickets that go with the first of these.
 fn Model.seat(self, open: [Ticket]) -> List<Ticket> {
   leader = open.first() else return []
-  seats = if leader.kind == :check or leader.has_tried_group { 1 } else { @group_size }
+  seats = if leader.kind == :check or leader.has_tried_group() { 1 } else { @group_size }
   var chosen = List<Ticket>(), has_skipped_first = false
   for ticket in open.filter(other => other.kind == leader.kind) {
     if ticket.step == leader.step and chosen.size < seats {
@@ -281,7 +282,8 @@ fn Model.finish(edit self, assistant: Assistant, unresolved: [Student]) {
     if not unresolved.has(ticket.student) {
       @served.push((ticket.kind, ticket.student))
     } else if visit.size > 1 {
-      @tickets.push(Ticket { ..ticket, has_tried_group: true, visited_by: none })
+      failed_steps = ticket.failed_steps + [ticket.step]
+      @tickets.push(Ticket { ..ticket, failed_steps, visited_by: none })
     } else if ticket.kind == :help {
       @served.push((:help, ticket.student))
       @ask(:help, ticket.student, ticket.bench, ticket.step) catch _ {
@@ -359,7 +361,7 @@ fn expect_agreement(lab: Lab, model: Model) {
     expect lab.requests(kind).map(each => (each.student, each.bench, each.step, each.is_repeat))
       == model.queue(kind).map(each => (each.student, each.bench, each.step, each.is_repeat))
     expect lab.requests(kind).map(each => each.has_tried_group)
-      == model.queue(kind).map(each => each.has_tried_group)
+      == model.queue(kind).map(each => each.has_tried_group())
   }
 
   for assistant in [Assistant(0), 1, 2] {
