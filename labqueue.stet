@@ -6,6 +6,7 @@ part src/forecast, src/lemmas, src/rules
 // A panic would end the server, or lose it every student's place.
 must only panic explicitly
 
+import ./src/grades { Grades }
 import ./src/groups { GroupSize, form_group, is_whole_group }
 import ./src/lengths { Lengths, learned }
 import ./src/queue { Bench, Queue, Request, Step, Student, is_after_asking }
@@ -61,13 +62,17 @@ pub type Lab {
   checks: Queue = Queue.new(),
   assistants: Map<Assistant, Skills> = Map(),
   visits: Visits = Visits.new(),
-  // How many first checks have finished without being accepted.
-  turned_down_count: Size = 0,
+  // Everyone who has been seen alone, or whom a group has got unstuck.
+  helped: Set<Student> = Set(),
+  grades: Grades = Grades.new(),
 }
   claim @lengths.are_positive()
   // Nobody who has left holds a place.
   claim every request in @help.requests { @present.has(request.student) }
   claim every request in @checks.requests { @present.has(request.student) }
+  // A request is a repeat just if its student has been helped, or doesn't owe that check.
+  claim every request in @help.requests { request.is_repeat == @helped.has(request.student) }
+  claim every request in @checks.requests { request.is_repeat != @grades.owes(request.student) }
   // A visit's assistant is in the lab, and its requests stay in their queue as they were when it
   // began.
   claim every visit in @visits.under_way {
@@ -75,6 +80,8 @@ pub type Lab {
       if visit.kind == :help { @help.requests.has(request) } else { @checks.requests.has(request) }
     }
   }
+  // A check is for one student.
+  claim every visit in @visits.under_way { visit.kind == :help or visit.requests.size == 1 }
 
 // Makes a lab with nobody in it.
 export fn Lab.new(settings: Settings) -> Lab fails BadSettings {
@@ -92,9 +99,9 @@ export fn Lab.new(settings: Settings) -> Lab fails BadSettings {
   claim if succeeds {
     result.present.is_empty()
       and result.assistants.is_empty()
-      and result.help.served.is_empty()
-      and result.checks.served.is_empty()
-      and result.turned_down_count == 0
+      and result.helped.is_empty()
+      and result.grades.accepted.is_empty()
+      and result.grades.turned_down_count == 0
   }
 
   max_group_size = GroupSize.of(settings.max_group_size) else fail :group_size_below_one
@@ -202,7 +209,12 @@ export fn Lab.ask(edit self, kind: Kind, student: Student, bench: Bench, step: S
   claim @differs_only_in_requests(old self, kind)
 
   if @refusal_to_change(kind, student) is some(reason) { fail reason }
-  @queue(kind).ask(student, bench, step)
+  is_repeat = match kind {
+    :help => @helped.has(student)
+    :check => not @grades.owes(student)
+  }
+
+  @queue(kind).ask(student, bench, step, is_repeat)
 }
 
 // Takes a student out of a queue. It does nothing if they aren't in it.
@@ -439,7 +451,11 @@ export fn Lab.finish_visit(edit self, id: VisitId, unresolved: [Student], now: M
 
   // Help leaves the queue for checks alone, and a check leaves the queue for help.
   claim if succeeds and was.visits.with_id(id) is some(visit) {
-    if visit.kind == :help { identical(@checks, was.checks) } else { identical(@help, was.help) }
+    if visit.kind == :help {
+      identical(@checks, was.checks) and identical(@grades, was.grades)
+    } else {
+      identical(@help, was.help) and identical(@helped, was.helped)
+    }
   }
 
   // After a check, its student is out of the queue, accepted or not, and nobody else moves.
@@ -467,11 +483,11 @@ export fn Lab.finish_visit(edit self, id: VisitId, unresolved: [Student], now: M
   }
 
   // A student counts as helped once they've been seen alone or a group has got them unstuck. By
-  // Queue's claim, that's just when their requests are repeats.
+  // Lab's claim, that's just when their requests are repeats.
   claim if succeeds and was.visits.with_id(id) is some(visit) and visit.kind == :help {
     every student: Student {
       is_helped = visit.includes(student) and (is_one_to_one(visit) or not unresolved.has(student))
-      @help.served.has(student) == (is_helped or was.help.served.has(student))
+      @helped.has(student) == (is_helped or was.helped.has(student))
     }
   }
 
@@ -479,13 +495,14 @@ export fn Lab.finish_visit(edit self, id: VisitId, unresolved: [Student], now: M
   claim if succeeds and was.visits.with_id(id) is some(visit) {
     every student: Student {
       is_accepted = visit.kind == :check and visit.includes(student) and not unresolved.has(student)
-      @checks.served.has(student) == (is_accepted or was.checks.served.has(student))
+      @grades.accepted.has(student) == (is_accepted or was.grades.accepted.has(student))
     }
   }
 
   // Work is only counted as turned down if it was a first check, and then just once.
   claim if succeeds and was.visits.with_id(id) is some(visit) {
-    @turned_down_count == was.turned_down_count + Int(was.turns_down_first_check(visit, unresolved))
+    @grades.turned_down_count
+      == was.grades.turned_down_count + Int(was.turns_down_first_check(visit, unresolved))
   }
 
   // The visit only corrects the typical length of its own sort.
@@ -515,18 +532,13 @@ export fn Lab.finish_visit(edit self, id: VisitId, unresolved: [Student], now: M
 
   match visit.kind {
     :check => {
-      if unresolved.any(student => not @checks.served.has(student)) { @turned_down_count += 1 }
-      @checks.serve(resolved)
-      @checks.withdraw_all(unresolved)
-      proof filter_twice(
-        was.checks.requests,
-        request => not resolved.has(request.student),
-        request => not unresolved.has(request.student),
-        request => not visit.includes(request.student),
-      )
+      student = visit.requests[0].student
+      @checks.withdraw(student)
+      @grades.record(student, is_accepted: unresolved.is_empty())
     }
     :help if visit.is_group() => {
-      @help.serve(resolved)
+      @help.withdraw_all(resolved)
+      @helped.extend(resolved)
       prove every request in was.help.requests {
         visit.includes(request.student) or @help.requests.has(request)
       }
@@ -537,10 +549,13 @@ export fn Lab.finish_visit(edit self, id: VisitId, unresolved: [Student], now: M
       }
     }
     :help => {
-      @help.serve(students)
       request = visit.requests[0]
+      @help.withdraw(request.student)
+      @helped.add(request.student)
       prove @help.requests == was.help.requests.filter(other => other.student != request.student)
-      if resolved.is_empty() { @help.ask(request.student, request.bench, request.step) }
+      if resolved.is_empty() {
+        @help.ask(request.student, request.bench, request.step, is_repeat: true)
+      }
     }
   }
 }
@@ -563,10 +578,10 @@ export fn Lab.abandon_visit(edit self, id: VisitId) fails Refusal {
 // for a check.
 export fn Lab.unchecked_students(self) -> List<Student> {
   claim every student: Student {
-    result.has(student) == (@present.has(student) and not @checks.served.has(student))
+    result.has(student) == (@present.has(student) and not @grades.accepted.has(student))
   }
 
-  @present.keys().filter(student => not @checks.served.has(student))
+  @present.keys().filter(student => @grades.owes(student))
 }
 
 // Returns what the lab has learned so far about how long visits take.

@@ -133,6 +133,18 @@ test "a first request goes before an earlier repeat, even if that student left a
   expect lab.visit(ann) == [1]
 }
 
+test "withdrawing loses the place, but the next request is still a first one" {
+  var lab = staffed_lab()
+  kind = each(Kind.all)
+  lab.ask_all(kind, [3], 1)
+  expect lab.visit(ann) == [3]
+  lab.ask_all(kind, [1, 2, 3], 1)
+  lab.withdraw(kind, 1)
+  expect lab.place(kind, 1) is none
+  lab.ask_all(kind, [1], 1)
+  expect lab.order(kind) == [2, 1, 3]
+}
+
 test "a student who is still stuck after a one-to-one visit goes to the back as a repeat" {
   var lab = staffed_lab()
   lab.ask_all(:help, [1], 1)

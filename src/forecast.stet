@@ -25,12 +25,13 @@ fn Lab.planned_check_length(self) -> Duration {
   // than an untrusted length would.
   claim with_margin(@lengths.check) <= result <= @lengths.check * 3
 
-  accepted = @checks.served.size
+  accepted = @grades.accepted.size
   most = @lengths.check * max_check_ratio
   if accepted < checks_to_trust_length { return most }
 
   // The product may not fit in a Duration.
-  micros = i128(with_margin(@lengths.check).micros()) * (accepted + @turned_down_count) / accepted
+  micros =
+    i128(with_margin(@lengths.check).micros()) * (accepted + @grades.turned_down_count) / accepted
   if micros < most.micros() { Int(micros) * 1us } else { most }
 }
 
@@ -368,7 +369,7 @@ fn Lab.students_yet_to_ask(self) -> List<Student> {
   have_asked = Set.of(@checks.requests.map(request => request.student))
   proof filter_twice(
     @present.keys(),
-    student => not @checks.served.has(student),
+    student => not @grades.accepted.has(student),
     student => not have_asked.has(student),
     student => @is_yet_to_ask(student),
   )

@@ -16,7 +16,7 @@ pub data Request {
   student: Student,
   bench: Bench,
   step: Step,
-  // Whether this queue has already served the student.
+  // Whether the student has been helped before, or for a check, whether it's a further one.
   is_repeat: Bool,
   // Whether the student was still stuck after a group visit for this request, on its present step.
   has_tried_group: Bool = false,
@@ -24,7 +24,6 @@ pub data Request {
 
 pub type Queue {
   pub readonly requests: List<Request> = [],
-  pub readonly served: Set<Student> = Set(),
   // The student and the step, for each step on which a group failed a request that's still here.
   pub readonly failed_groups: List<(Student, Step)> = [],
 }
@@ -33,7 +32,6 @@ pub type Queue {
     every j, b in @requests { i == j or a.student != b.student }
   }
   claim firsts_are_ahead(@requests)
-  claim every request in @requests { request.is_repeat == @served.has(request.student) }
   // A request counts as having tried a group on just the steps where it did.
   claim every request in @requests {
     request.has_tried_group == @failed_groups.has((request.student, request.step))
@@ -70,11 +68,10 @@ pub fn Queue.place(self, student: Student) -> Int? {
 }
 
 // Adds a request behind the others of its kind, or edits the one that the student already has.
-pub fn Queue.ask(edit self, student: Student, bench: Bench, step: Step) {
-  claim identical(@served, old @served)
+pub fn Queue.ask(edit self, student: Student, bench: Bench, step: Step, is_repeat: Bool) {
   claim is_after_asking(old self, self, student, bench, step)
   claim if (old @requests).all(request => request.student != student) {
-    @requests.has(Request { student, bench, step, is_repeat: @served.has(student) })
+    @requests.has(Request { student, bench, step, is_repeat })
   }
 
   if @place(student) is some(at) {
@@ -83,7 +80,6 @@ pub fn Queue.ask(edit self, student: Student, bench: Bench, step: Step) {
     return
   }
 
-  is_repeat = @served.has(student)
   first_repeat = @requests.find_where(request => request.is_repeat) else @requests.size
   at = if is_repeat { @requests.size } else { first_repeat }
   @requests.insert(at, Request { student, bench, step, is_repeat })
@@ -114,10 +110,9 @@ pub spec fn is_after_asking(
     and every i in at + 1..after.size { after[i].is_repeat and not after[at].is_repeat }
 }
 
-// Drops the student's request, if there is one. That doesn't count as being served.
+// Drops the student's request, if there is one.
 pub fn Queue.withdraw(edit self, student: Student) {
   claim @requests == (old @requests).filter(request => request.student != student)
-  claim identical(@served, old @served)
 
   @requests.retain(request => request.student != student)
   @failed_groups.retain(failure => failure.0 != student)
@@ -126,28 +121,15 @@ pub fn Queue.withdraw(edit self, student: Student) {
 // Does the same for several students.
 pub fn Queue.withdraw_all(edit self, students: [Student]) {
   claim @requests == (old @requests).filter(request => not students.has(request.student))
-  claim identical(@served, old @served)
 
   @requests.retain(request => not students.has(request.student))
   @failed_groups.retain(failure => not students.has(failure.0))
-}
-
-// Drops the students' requests, and makes their later ones repeats.
-pub fn Queue.serve(edit self, students: [Student]) {
-  claim @requests == (old @requests).filter(request => not students.has(request.student))
-  claim every student: Student {
-    @served.has(student) == (students.has(student) or (old @served).has(student))
-  }
-
-  @withdraw_all(students)
-  @served.extend(students)
 }
 
 // Notes that a group visit didn't help these students. Nobody moves.
 pub fn Queue.mark_tried_group(edit self, students: [Student]) {
   claim @requests == (old @requests).map(request => marked(request, students))
   claim every request in old @requests { students.has(request.student) or @requests.has(request) }
-  claim identical(@served, old @served)
   claim every failure in @failed_groups {
     (old @failed_groups).has(failure) or any request in @requests {
       students.has(request.student) and failure == (request.student, request.step)

@@ -13,17 +13,14 @@ spec fn Lab.may_change(self, kind: Kind, student: Student) -> Bool {
   @present.has(student) and not @is_being_visited(kind, student)
 }
 
-// The student's request is gone, and the rest are as they were. Nobody's history has changed.
+// The student's request is gone, and the rest are as they were.
 spec fn is_after_withdrawing(before: Queue, after: Queue, student: Student) -> Bool {
   after.requests == before.requests.filter(request => request.student != student)
-    and identical(after.served, before.served)
 }
 
 // Nothing has changed but the requests in one queue.
 spec fn Lab.differs_only_in_requests(self, was: Lab, kind: Kind) -> Bool {
   identical(self, Lab { ..was, help: @help, checks: @checks })
-    and identical(@help.served, was.help.served)
-    and identical(@checks.served, was.checks.served)
     and if kind == :help {
       @checks.requests == was.checks.requests
     } else {
@@ -226,10 +223,10 @@ spec fn Lab.leaves_time_to_be_checked(
 // From then on, it allows for as many tries as each acceptance has taken so far.
 spec fn Lab.allowed_for_check(self) -> Duration {
   typical = @lengths.check
-  accepted = @checks.served.size
+  accepted = @grades.accepted.size
   if accepted < 10 { return typical * 3 }
 
-  micros = (typical + typical / 4).micros() * (accepted + @turned_down_count) / accepted
+  micros = (typical + typical / 4).micros() * (accepted + @grades.turned_down_count) / accepted
   min(micros, (typical * 3).micros()) * 1us
 }
 
@@ -267,7 +264,7 @@ spec fn Lab.has_check_waiting_for(self, assistant: Assistant) -> Bool {
 
 // Whether a student has neither had work accepted nor asked for a check.
 spec fn Lab.is_yet_to_ask(self, student: Student) -> Bool {
-  not @checks.served.has(student)
+  not @grades.accepted.has(student)
     and every request in @checks.requests { request.student != student }
 }
 
@@ -362,7 +359,7 @@ spec fn is_further_check(visit: Visit) -> Bool {
 
 // The visit was to check a student who has yet to have work accepted, and it wasn't accepted now.
 spec fn Lab.turns_down_first_check(self, visit: Visit, unresolved: [Student]) -> Bool {
-  visit.kind == :check and any student in unresolved { not @checks.served.has(student) }
+  visit.kind == :check and any student in unresolved { not @grades.accepted.has(student) }
 }
 
 spec fn lengths_after(before: Lengths, visit: Visit, took: Duration) -> Lengths {
