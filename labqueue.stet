@@ -6,7 +6,7 @@ part src/forecast, src/lemmas, src/rules
 // A panic would end the server, or lose it every student's place.
 must only panic explicitly
 
-import ./src/grades { Grades }
+import ./src/grades { Grades, are_rising }
 import ./src/groups { GroupSize, form_group, is_whole_group }
 import ./src/lengths { Lengths, learned }
 import ./src/queue { Bench, Queue, Request, Step, Student, is_after_asking }
@@ -27,6 +27,10 @@ pub type Refusal =
   | being_visited
   // A student who was listed as unresolved wasn't in the visit.
   | not_in_visit
+  // It's too late to list the graded steps, since a request has entered the queue for checks.
+  | checks_have_begun
+  // A request for a check on a step that its student owes can't be edited to one that they don't.
+  | step_not_owed
 
 // How a lab is run.
 pub data Settings {
@@ -64,7 +68,9 @@ pub type Lab {
   visits: Visits = Visits.new(),
   // Everyone who has been seen alone, or whom a group has got unstuck.
   helped: Set<Student> = Set(),
-  grades: Grades = Grades.new(),
+  grades: Grades = Grades.new([]),
+  // Whether any request has ever entered the queue for checks.
+  have_checks_begun: Bool = false,
 }
   claim @lengths.are_positive()
   // Nobody who has left holds a place.
@@ -72,7 +78,19 @@ pub type Lab {
   claim every request in @checks.requests { @present.has(request.student) }
   // A request is a repeat just if its student has been helped, or doesn't owe that check.
   claim every request in @help.requests { request.is_repeat == @helped.has(request.student) }
-  claim every request in @checks.requests { request.is_repeat != @grades.owes(request.student) }
+  claim every request in @checks.requests {
+    request.is_repeat != is_owed(@grades, request.student, request.step)
+  }
+  claim @have_checks_begun or (@checks.requests.is_empty() and is_blank(@grades))
+  // No call takes back an acceptance, or changes the graded steps once checks have begun. So nobody
+  // ever owes an accepted step again.
+  claim every pub method {
+    if old @have_checks_begun {
+      @have_checks_begun
+        and @grades.steps == old @grades.steps
+        and every check in old @grades.accepted { @grades.accepted.has(check) }
+    }
+  }
   // A visit's assistant is in the lab, and its requests stay in their queue as they were when it
   // began.
   claim every visit in @visits.under_way {
@@ -100,8 +118,8 @@ export fn Lab.new(settings: Settings) -> Lab fails BadSettings {
     result.present.is_empty()
       and result.assistants.is_empty()
       and result.helped.is_empty()
-      and result.grades.accepted.is_empty()
-      and result.grades.turned_down_count == 0
+      and result.grades.steps.is_empty()
+      and not result.have_checks_begun
   }
 
   max_group_size = GroupSize.of(settings.max_group_size) else fail :group_size_below_one
@@ -114,6 +132,21 @@ fn Lab.queue(self, kind: Kind) -> edit Queue {
     :help => @help
     :check => @checks
   }
+}
+
+// Lists the steps that every student has to have accepted, in place of any earlier list. Order and
+// duplicates don't matter. With none, a student owes one accepted check, on any step. It's refused
+// once any request has entered the queue for checks, even one that has since been withdrawn.
+export fn Lab.set_graded_steps(edit self, steps: [Step]) fails Refusal {
+  claim if old @have_checks_begun { fails :checks_have_begun } else { succeeds }
+  claim if fails { identical(self, old self) }
+  claim identical(self, Lab { ..old self, grades: @grades })
+  claim if succeeds {
+    every step: Step { @grades.steps.has(step) == steps.has(step) }
+  }
+
+  if @have_checks_begun { fail :checks_have_begun }
+  @grades = Grades.new(steps)
 }
 
 // Reports that a student is in the lab. It does nothing if they already are.
@@ -194,24 +227,54 @@ fn Lab.refusal_to_change(self, kind: Kind, student: Student) -> Refusal? {
 
 // Puts a student in a queue. If they're already in it, this edits their request and keeps its
 // place. The request leads a group on any step but those where a group has already failed it.
+//
+// An edit that makes a further check a first one puts it behind the other first checks. One that
+// would make a first check a further one is refused.
 export fn Lab.ask(edit self, kind: Kind, student: Student, bench: Bench, step: Step) fails Refusal {
-  claim succeeds == (old self).may_change(kind, student)
-  claim if fails { identical(self, old self) }
+  spec was = old self
+  spec will_be_repeat = if kind == :help {
+    was.helped.has(student)
+  } else {
+    not is_owed(was.grades, student, step)
+  }
+
+  claim succeeds == (was.may_change(kind, student) and not was.gives_up_check(kind, student, step))
+  claim if fails { identical(self, was) }
   claim if succeeds {
-    is_after_asking((old self).queue(kind), @queue(kind), student, bench, step)
+    is_after_asking(was.queue(kind), @queue(kind), student, bench, step, will_be_repeat)
+      and @have_checks_begun == (was.have_checks_begun or kind == :check)
   }
 
-  // An edit costs nobody their place, and makes nobody a repeat.
-  claim if (old self).requests(kind).any(request => request.student == student) {
-    have_same_priorities((old self).requests(kind), @requests(kind))
+  // An edit never puts its student further back, or makes them a repeat.
+  claim if was.requests(kind).find_where(request => request.student == student) is some(place) {
+    any at, request in @requests(kind) {
+      request.student == student
+        and at <= place
+        and (was.requests(kind)[place].is_repeat or not request.is_repeat)
+    }
   }
 
-  claim @differs_only_in_requests(old self, kind)
+  // It moves nobody at all, unless it's from a step that isn't owed to one that is.
+  claim if any request in was.requests(kind) {
+    request.student == student
+      and (kind == :help
+        or is_owed(was.grades, student, request.step)
+        or not is_owed(was.grades, student, step))
+  } {
+    have_same_priorities(was.requests(kind), @requests(kind))
+  }
+
+  claim @differs_only_in_requests(Lab { ..was, have_checks_begun: @have_checks_begun }, kind)
 
   if @refusal_to_change(kind, student) is some(reason) { fail reason }
   is_repeat = match kind {
     :help => @helped.has(student)
-    :check => not @grades.owes(student)
+    :check => not @grades.owes(student, step)
+  }
+
+  if kind == :check {
+    if is_repeat and @checks.has_first_request(student) { fail :step_not_owed }
+    @have_checks_begun = true
   }
 
   @queue(kind).ask(student, bench, step, is_repeat)
@@ -241,9 +304,9 @@ export fn Lab.withdraw(edit self, kind: Kind, student: Student) fails Refusal {
 // their check. Nobody is kept free for a quiet assistant, whose visit has lasted more than three
 // typical ones of its sort.
 //
-// All of that is for a student's first check. No time is kept for a further one, which they ask for
-// after their work has been accepted, so help goes before it. It also waits if it would leave too
-// little time for a first check that the assistant can do, whose student is still being helped.
+// All of that is for a first check, which is one that its student owes. No time is kept for any
+// further one, so help goes before it. It also waits if it would leave too little time for a first
+// check that the assistant can do, whose student is still being helped.
 export fn Lab.next_visit(edit self, assistant: Assistant, now: Moment) -> Visit? fails Refusal {
   spec was = old self
   spec is_free = was.visits.of_assistant(assistant) is none
@@ -491,18 +554,28 @@ export fn Lab.finish_visit(edit self, id: VisitId, unresolved: [Student], now: M
     }
   }
 
-  // A student only counts as checked if a check of theirs was accepted.
+  // A student only stops owing a step if their check was accepted, and with graded steps, only if
+  // it was on that very step.
   claim if succeeds and was.visits.with_id(id) is some(visit) {
     every student: Student {
       is_accepted = visit.kind == :check and visit.includes(student) and not unresolved.has(student)
-      @grades.accepted.has(student) == (is_accepted or was.grades.accepted.has(student))
+      every step: Step {
+        is_settled = is_accepted and (step == visit.step or was.grades.steps.is_empty())
+        is_owed(@grades, student, step) == (is_owed(was.grades, student, step) and not is_settled)
+      }
     }
   }
 
-  // Work is only counted as turned down if it was a first check, and then just once.
+  // Work is only counted as accepted if it was a first check, and then just once.
+  claim if succeeds and was.visits.with_id(id) is some(visit) {
+    @grades.accepted.size
+      == was.grades.accepted.size + Int(was.is_first_check(visit) and unresolved.is_empty())
+  }
+
+  // So is work that's turned down.
   claim if succeeds and was.visits.with_id(id) is some(visit) {
     @grades.turned_down_count
-      == was.grades.turned_down_count + Int(was.turns_down_first_check(visit, unresolved))
+      == was.grades.turned_down_count + Int(was.is_first_check(visit) and not unresolved.is_empty())
   }
 
   // The visit only corrects the typical length of its own sort.
@@ -534,7 +607,7 @@ export fn Lab.finish_visit(edit self, id: VisitId, unresolved: [Student], now: M
     :check => {
       student = visit.requests[0].student
       @checks.withdraw(student)
-      @grades.record(student, is_accepted: unresolved.is_empty())
+      @grades.record(student, visit.step, is_accepted: unresolved.is_empty())
     }
     :help if visit.is_group() => {
       @help.withdraw_all(resolved)
@@ -574,14 +647,27 @@ export fn Lab.abandon_visit(edit self, id: VisitId) fails Refusal {
   @visits.end(id)
 }
 
-// Returns the students in the lab who have yet to have work accepted, whether or not they've asked
-// for a check.
+// Returns the students in the lab who owe a check, whether or not they've asked for it.
 export fn Lab.unchecked_students(self) -> List<Student> {
   claim every student: Student {
-    result.has(student) == (@present.has(student) and not @grades.accepted.has(student))
+    result.has(student) == (@present.has(student) and not is_checked(@grades, student))
   }
 
-  @present.keys().filter(student => @grades.owes(student))
+  @present.keys().filter(student => @grades.is_unchecked(student))
+}
+
+// Returns the graded steps that a student has yet to have accepted, in rising order. There are none
+// if no steps are graded.
+export fn Lab.owed_steps(self, student: Student) -> List<Step> fails Refusal {
+  claim succeeds == @present.has(student)
+  claim if succeeds {
+    are_rising(result) and every step: Step {
+      result.has(step) == (@grades.steps.has(step) and is_owed(@grades, student, step))
+    }
+  }
+
+  if not @present.has(student) { fail :unknown_student }
+  @grades.owed_steps(student)
 }
 
 // Returns what the lab has learned so far about how long visits take.

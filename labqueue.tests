@@ -919,3 +919,114 @@ test "a repeat request that's moved to another step leads a group, and is still 
   expect lab.requests(:help).all(request => request.is_repeat)
   expect lab.visit(ann) == [1, 2]
 }
+
+// Makes a lab with graded steps, in which Ann is the only assistant and can check every step.
+fn graded_lab(size: Int, graded_steps: [Step] = [2, 4]) -> Lab {
+  var lab = class_of(size)
+  lab.set_graded_steps(graded_steps)
+  lab.set_assistant(ann, four_steps, four_steps)
+  lab
+}
+
+// Has Ann check a student's work on a step, which takes just as long as is typical.
+fn Lab.grade(edit self, student: Student, step: Step, is_accepted: Bool = true) {
+  @ask_all(:check, [student], step)
+  visit = @send(ann)
+  expect visit.kind == :check and students_in(visit) == [student]
+  @finish_visit(visit.id, if is_accepted { [] } else { [student] }, start + 3m)
+}
+
+fn Lab.further_checks(self) -> List<Student> {
+  @requests(:check).filter(request => request.is_repeat).map(request => request.student)
+}
+
+test "a student owes each graded step until that very step is accepted" {
+  var lab = graded_lab(3, [4, 2, 4])
+  expect lab.owed_steps(1) == [2, 4]
+  lab.grade(1, 4)
+  lab.grade(1, 2, is_accepted: false)
+  lab.grade(1, 4, is_accepted: false)
+  expect lab.owed_steps(1) == [2] and lab.unchecked_students() == [1, 2, 3]
+
+  lab.remove_student(1)
+  expect lab.owed_steps(1) fails :unknown_student
+  lab.add_student(1)
+  expect lab.owed_steps(1) == [2]
+  lab.grade(1, 2)
+  expect lab.owed_steps(1).is_empty() and lab.unchecked_students().sorted() == [2, 3]
+  expect lab.set_graded_steps([1]) fails :checks_have_begun
+}
+
+test "a new list replaces the old, and applies to students who are added later" {
+  var lab = graded_lab(1)
+  lab.set_graded_steps([3, -1])
+  lab.add_student(2)
+  expect lab.owed_steps(each(1, 2)) == [-1, 3]
+}
+
+test "with an empty list, no step is owed, and one accepted check on any step is enough" {
+  var lab = graded_lab(2)
+  lab.set_graded_steps([])
+  expect lab.owed_steps(1).is_empty() and lab.unchecked_students() == [1, 2]
+  expect lab.owed_steps(3) fails :unknown_student
+  lab.grade(1, 3)
+  expect lab.unchecked_students() == [2]
+}
+
+test "a list is refused once a request has entered the queue for checks, and no sooner" {
+  var lab = class_of(1)
+  lab.ask_all(:help, [1], 2)
+  expect lab.ask(:check, 9, 9, 2) fails :unknown_student
+  lab.set_graded_steps([2, 4])
+
+  lab.ask_all(:check, [1], each(2, 3))
+  lab.withdraw(:check, 1)
+  expect lab.set_graded_steps(four_steps[..each(0, 1)]) fails :checks_have_begun
+  expect lab.owed_steps(1) == [2, 4]
+}
+
+test "a check on a step that isn't graded settles nothing" {
+  var lab = graded_lab(1)
+  lab.grade(1, 3)
+  expect lab.owed_steps(1) == [2, 4] and lab.unchecked_students() == [1]
+}
+
+test "an edit can make a further check a first one, but not the other way around" {
+  var lab = graded_lab(4)
+  lab.grade(1, 2)
+  for (student, step) in [(Student(2), Step(3)), (1, 2), (3, 2), (4, 4)] {
+    lab.ask_all(:check, [student], step)
+  }
+
+  expect lab.order(:check) == [3, 4, 2, 1] and lab.further_checks() == [2, 1]
+  lab.ask_all(:check, [1], 4)
+  expect lab.order(:check) == [3, 4, 1, 2] and lab.further_checks() == [2]
+  lab.ask_all(:check, [3], 4)
+  expect lab.order(:check) == [3, 4, 1, 2]
+
+  before = copy lab.requests(:check)
+  expect lab.ask(:check, 4, 40, 3) fails :step_not_owed
+  expect lab.requests(:check) == before
+}
+
+test "an edit between two steps that aren't owed moves nobody" {
+  var lab = graded_lab(2)
+  lab.grade(1, 2)
+  lab.ask_all(:check, [1, 2], 3)
+  lab.ask_all(:check, [1], 2)
+  expect lab.further_checks() == [1, 2] and lab.requests(:check)[0].step == 2
+}
+
+test "first checks go in the order asked, whatever their students have had accepted" {
+  var lab = graded_lab(2)
+  lab.grade(1, 2)
+  lab.ask_all(:check, [1, 2], 4)
+  expect lab.visit(ann) == [1]
+}
+
+test "a check that's under way can't be edited, even to a step that's owed" {
+  var lab = graded_lab(1)
+  lab.ask_all(:check, [1], each(2, 3))
+  _ = lab.send(ann)
+  expect lab.ask(:check, 1, 1, each(1, 4)) fails :being_visited
+}

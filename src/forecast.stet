@@ -13,7 +13,7 @@ fn with_margin(length: Duration) -> Duration { length + length / 4 }
 const max_check_ratio = 3
 
 // Help goes first early on, so a guess for checks that's too short wouldn't be found out in time.
-// A check is allowed that full ratio until this many students have had work accepted.
+// A check is allowed that full ratio until this many first checks have been accepted.
 const checks_to_trust_length = 10
 
 // Returns the time to allow for a check that hasn't begun. Work may be turned down and checked
@@ -366,10 +366,12 @@ fn Lab.owed_checks(self) -> List<(Student, Step)> {
 fn Lab.students_yet_to_ask(self) -> List<Student> {
   claim result == @present.keys().filter(student => @is_yet_to_ask(student))
 
-  have_asked = Set.of(@checks.requests.map(request => request.student))
+  have_asked = Set.of(
+    @checks.requests.filter(request => not request.is_repeat).map(request => request.student)
+  )
   proof filter_twice(
     @present.keys(),
-    student => not @grades.accepted.has(student),
+    student => @grades.is_unchecked(student),
     student => not have_asked.has(student),
     student => @is_yet_to_ask(student),
   )

@@ -67,47 +67,61 @@ pub fn Queue.place(self, student: Student) -> Int? {
   @requests.find_where(request => request.student == student)
 }
 
-// Adds a request behind the others of its kind, or edits the one that the student already has.
-pub fn Queue.ask(edit self, student: Student, bench: Bench, step: Step, is_repeat: Bool) {
-  claim is_after_asking(old self, self, student, bench, step)
-  claim if (old @requests).all(request => request.student != student) {
-    @requests.has(Request { student, bench, step, is_repeat })
-  }
+// Whether the student has a request that isn't a repeat.
+pub fn Queue.has_first_request(self, student: Student) -> Bool {
+  @requests.any(request => request.student == student and not request.is_repeat)
+}
 
+// Adds a request behind the others of its kind, or edits the one that the student already has. A
+// repeat that becomes a first request goes behind the other first ones.
+pub fn Queue.ask(edit self, student: Student, bench: Bench, step: Step, is_repeat: Bool) {
+  proved require not (is_repeat and @has_first_request(student))
+  claim is_after_asking(old self, self, student, bench, step, is_repeat)
+
+  has_tried_group = @failed_groups.has((student, step))
+  asked = Request { student, bench, step, is_repeat, has_tried_group }
   if @place(student) is some(at) {
-    has_tried_group = @failed_groups.has((student, step))
-    @requests[at] = Request { ..@requests[at], bench, step, has_tried_group }
-    return
+    if @requests[at].is_repeat == is_repeat {
+      @requests[at] = asked
+      return
+    }
+
+    _ = @requests.remove(at)
   }
 
   first_repeat = @requests.find_where(request => request.is_repeat) else @requests.size
   at = if is_repeat { @requests.size } else { first_repeat }
-  @requests.insert(at, Request { student, bench, step, is_repeat })
+  @requests.insert(at, asked)
 }
 
-// An edit changes the bench and the step, and moves nobody. It has the mark of having tried a group
-// just if one has failed it on that step. A new request has no mark, leaves the others in their
-// order, and is only ahead of any if it's a first request and they are repeats.
+// A request has the mark of having tried a group just if one has failed it on that step. An edit
+// moves nobody, unless it makes a repeat a first request. That one, like a new request, leaves the
+// others in their order, and is only ahead of any if it's a first request and they are repeats.
 pub spec fn is_after_asking(
   was: Queue,
   queue: Queue,
   student: Student,
   bench: Bench,
   step: Step,
+  is_repeat: Bool,
 ) -> Bool {
   (before, after) = (was.requests, queue.requests)
-  if queue.failed_groups != was.failed_groups { return false }
-  if before.find_where(request => request.student == student) is some(at) {
-    has_tried_group = was.failed_groups.has((student, step))
-    return after == before.with_item_at(at, Request { ..before[at], bench, step, has_tried_group })
-  }
-
+  has_tried_group = was.failed_groups.has((student, step))
   at = after.find_where(request => request.student == student) else return false
-  after.without(at) == before
-    and after[at].bench == bench
-    and after[at].step == step
-    and not after[at].has_tried_group
-    and every i in at + 1..after.size { after[i].is_repeat and not after[at].is_repeat }
+  queue.failed_groups == was.failed_groups
+    and after[at] == Request { student, bench, step, is_repeat, has_tried_group }
+    and match before.find_where(request => request.student == student) {
+      some(place) if before[place].is_repeat == is_repeat => {
+        at == place and after == before.with_item_at(at, after[at])
+      }
+      some(place) => after.without(at) == before.without(place) and is_last_of_kind(after, at)
+      none => after.without(at) == before and is_last_of_kind(after, at) and not has_tried_group
+    }
+}
+
+spec fn is_last_of_kind(requests: [Request], at: Int) -> Bool {
+  0 <= at < requests.size
+    and every i in at + 1..requests.size { requests[i].is_repeat and not requests[at].is_repeat }
 }
 
 // Drops the student's request, if there is one.

@@ -13,6 +13,36 @@ spec fn Lab.may_change(self, kind: Kind, student: Student) -> Bool {
   @present.has(student) and not @is_being_visited(kind, student)
 }
 
+// With graded steps, a student owes each until it's accepted. With none, a check on any step is
+// owed until one is accepted.
+spec fn is_owed(grades: Grades, student: Student, step: Step) -> Bool {
+  if grades.steps.size == 0 {
+    not grades.accepted.has((student, none))
+  } else {
+    grades.steps.has(step) and not grades.accepted.has((student, step))
+  }
+}
+
+// Every graded step has been accepted, or if there are none, one check has.
+spec fn is_checked(grades: Grades, student: Student) -> Bool {
+  if grades.steps.size == 0 {
+    grades.accepted.has((student, none))
+  } else {
+    every step in grades.steps { grades.accepted.has((student, step)) }
+  }
+}
+
+spec fn is_blank(grades: Grades) -> Bool {
+  grades.accepted.is_empty() and grades.turned_down_count == 0
+}
+
+// The student is waiting for a check that they owe, and this would edit it to one that they don't.
+spec fn Lab.gives_up_check(self, kind: Kind, student: Student, step: Step) -> Bool {
+  kind == :check and not is_owed(@grades, student, step) and any request in @checks.requests {
+    request.student == student and is_owed(@grades, student, request.step)
+  }
+}
+
 // The student's request is gone, and the rest are as they were.
 spec fn is_after_withdrawing(before: Queue, after: Queue, student: Student) -> Bool {
   after.requests == before.requests.filter(request => request.student != student)
@@ -70,7 +100,7 @@ spec fn Lab.has_checker_to_wait_for(self, student: Student, now: Moment) -> Bool
   }
 }
 
-// A first check is for a student who has yet to have work accepted. Time is kept for no others.
+// A first check is one that its student owes. Time is kept for no others.
 spec fn Lab.could_take_first_check(self, assistant: Assistant, request: Request) -> Bool {
   not request.is_repeat and @could_take(assistant, :check, request)
 }
@@ -219,7 +249,7 @@ spec fn Lab.leaves_time_to_be_checked(
   }
 }
 
-// The time that's allowed for a check. Its length isn't trusted until ten students are checked.
+// The time that's allowed for a check. Its length isn't trusted until ten have been accepted.
 // From then on, it allows for as many tries as each acceptance has taken so far.
 spec fn Lab.allowed_for_check(self) -> Duration {
   typical = @lengths.check
@@ -262,10 +292,10 @@ spec fn Lab.has_check_waiting_for(self, assistant: Assistant) -> Bool {
   any request in @waiting_checks() { skills.checks.has(request.step) }
 }
 
-// Whether a student has neither had work accepted nor asked for a check.
+// Whether a student owes a check, and hasn't asked for one that they owe.
 spec fn Lab.is_yet_to_ask(self, student: Student) -> Bool {
-  not @grades.accepted.has(student)
-    and every request in @checks.requests { request.student != student }
+  not is_checked(@grades, student)
+    and every request in @checks.requests { request.is_repeat or request.student != student }
 }
 
 spec fn Lab.yet_to_ask_count(self) -> Int {
@@ -357,9 +387,9 @@ spec fn is_further_check(visit: Visit) -> Bool {
   visit.kind == :check and any request in visit.requests { request.is_repeat }
 }
 
-// The visit was to check a student who has yet to have work accepted, and it wasn't accepted now.
-spec fn Lab.turns_down_first_check(self, visit: Visit, unresolved: [Student]) -> Bool {
-  visit.kind == :check and any student in unresolved { not @grades.accepted.has(student) }
+spec fn Lab.is_first_check(self, visit: Visit) -> Bool {
+  visit.kind == :check
+    and any request in visit.requests { is_owed(@grades, request.student, request.step) }
 }
 
 spec fn lengths_after(before: Lengths, visit: Visit, took: Duration) -> Lengths {

@@ -34,6 +34,7 @@ pub fn Visit.is_group(self) -> Bool { @requests.size > 1 }
 
 pub type Visits { pub readonly under_way: List<Visit> = [], started_count: Size = 0 }
   claim every visit in @under_way { Int(visit.id) <= @started_count }
+  claim every visit in @under_way { visit.step == visit.requests[0].step }
   // The count never goes back, so a late report can't be taken for a later visit's.
   claim every method { @started_count >= old @started_count }
   // Nobody is in two visits at once.

@@ -9,6 +9,7 @@ import ../src/queue { Bench, Step, Student }
 import ../src/visits { Assistant, Kind, VisitId }
 
 const start = Moment.epoch()
+const sheet: [Step; 3] = [0, 1, 2]
 
 data Ticket {
   kind: Kind,
@@ -31,7 +32,11 @@ type Model {
   present: Set<Student> = Set(),
   skills: Map<Assistant, List<(Kind, Step)>> = Map(),
   tickets: List<Ticket> = [],
-  served: List<(Kind, Student)> = [],
+  helped: List<Student> = [],
+  graded: List<Step> = [],
+  has_had_check_request: Bool = false,
+  // Each check that was accepted, whether or not it was owed.
+  accepted: List<(Student, Step)> = [],
   // The student of each first check that wasn't accepted.
   turned_down: List<Student> = [],
   issued: Int = 0,
@@ -52,6 +57,20 @@ fn Model.is_visited(self, student: Student) -> Bool {
   @tickets.any(ticket => ticket.student == student and ticket.visited_by is not none)
 }
 
+fn Model.owes(self, student: Student, step: Step) -> Bool {
+  if @graded.is_empty() { return @accepted.all(check => check.0 != student) }
+  @graded.has(step) and not @accepted.has((student, step))
+}
+
+fn Model.owed_steps(self, student: Student) -> List<Step> {
+  Set.of(@graded).keys().filter(step => @owes(student, step)).sorted()
+}
+
+fn Model.set_graded_steps(edit self, steps: [Step]) fails Refusal {
+  if @has_had_check_request { fail :checks_have_begun }
+  @graded = steps
+}
+
 fn Model.check_can_change(self, kind: Kind, student: Student) fails Refusal {
   if not @present.has(student) { fail :unknown_student }
   if @queue(kind).any(ticket => ticket.student == student and ticket.visited_by is not none) {
@@ -61,14 +80,17 @@ fn Model.check_can_change(self, kind: Kind, student: Student) fails Refusal {
 
 fn Model.ask(edit self, kind: Kind, student: Student, bench: Bench, step: Step) fails Refusal {
   @check_can_change(kind, student)
+  is_repeat = if kind == :help { @helped.has(student) } else { not @owes(student, step) }
+  if kind == :check { @has_had_check_request = true }
+  @issued += 1
   for edit ticket in @tickets {
     if ticket.kind != kind or ticket.student != student { continue }
+    if is_repeat and not ticket.is_repeat { fail :step_not_owed }
+    if ticket.is_repeat and not is_repeat { (ticket.is_repeat, ticket.number) = (false, @issued) }
     (ticket.bench, ticket.step) = (bench, step)
     return
   }
 
-  @issued += 1
-  is_repeat = @served.has((kind, student))
   @tickets.push(Ticket { kind, student, bench, step, number: @issued, is_repeat })
 }
 
@@ -127,13 +149,16 @@ fn Model.student_free_at(self, student: Student) -> Moment {
 }
 
 fn Model.unchecked(self) -> List<Student> {
-  @present.keys().filter(student => not @served.has((:check, student)))
+  @present.keys().filter(student => sheet.any(step => @owes(student, step)))
 }
 
-fn Model.checked_count(self) -> Int { Set.of(@served).count(((kind, _)) => kind == :check) }
+fn Model.checked_count(self) -> Int {
+  if @graded.is_empty() { return Set.of(@accepted.map(check => check.0)).size }
+  Set.of(@accepted).count(check => @graded.has(check.1))
+}
 
 fn Model.first_checks(self) -> List<Ticket> {
-  @queue(:check).filter(ticket => not @served.has((:check, ticket.student)))
+  @queue(:check).filter(ticket => @owes(ticket.student, ticket.step))
 }
 
 fn Model.owed_checks(self) -> List<(Student, Step)> {
@@ -280,16 +305,20 @@ fn Model.finish(edit self, assistant: Assistant, unresolved: [Student]) {
   for ticket in visit {
     @tickets.retain(other => other.number != ticket.number)
     if not unresolved.has(ticket.student) {
-      @served.push((ticket.kind, ticket.student))
+      if ticket.kind == :help {
+        @helped.push(ticket.student)
+      } else {
+        @accepted.push((ticket.student, ticket.step))
+      }
     } else if visit.size > 1 {
       failed_steps = ticket.failed_steps + [ticket.step]
       @tickets.push(Ticket { ..ticket, failed_steps, visited_by: none })
     } else if ticket.kind == :help {
-      @served.push((:help, ticket.student))
+      @helped.push(ticket.student)
       @ask(:help, ticket.student, ticket.bench, ticket.step) catch _ {
         panic("it was in the queue")
       }
-    } else if not @served.has((:check, ticket.student)) {
+    } else if @owes(ticket.student, ticket.step) {
       @turned_down.push(ticket.student)
     }
   }
@@ -302,6 +331,13 @@ fn refusal_of(call: fn() fails Refusal) -> Refusal? {
 
 fn visit_id(lab: Lab, assistant: Assistant) -> VisitId? {
   lab.visits_under_way().first_where(visit => visit.assistant == assistant)?.id
+}
+
+// Gives both a list of graded steps, which may be out of order or have duplicates.
+fn list_steps(edit lab: Lab, edit model: Model, edit rng: random.Rng, count: Int) {
+  steps = List.filled_by(count, _ => Step(rng.below(3)))
+  expected = refusal_of(() => model.set_graded_steps(steps))
+  expect refusal_of(() => lab.set_graded_steps(steps)) == expected
 }
 
 // Reports one random event to both.
@@ -349,6 +385,7 @@ fn take_turn(edit lab: Lab, edit model: Model, edit rng: random.Rng) {
       expected = refusal_of(() => model.send(assistant))
       expect refusal_of(() => { _ = lab.next_visit(assistant, model.now) }) == expected
     }
+    19 if not model.graded.is_empty() => list_steps(edit lab, edit model, edit rng, rng.below(5))
     else => {
       expected = refusal_of(() => model.ask(kind, student, bench, step))
       expect refusal_of(() => lab.ask(kind, student, bench, step)) == expected
@@ -376,19 +413,27 @@ fn expect_agreement(lab: Lab, model: Model) {
   }
 
   expect lab.unchecked_students().sorted() == model.unchecked().sorted()
+  for student in model.present { expect lab.owed_steps(student) == model.owed_steps(student) }
   expect lab.typical_lengths() == model.lengths
 }
 
-fn new_session(edit rng: random.Rng, lengths: Lengths, ends_at: Moment) -> (Lab, Model) {
+fn new_session(
+  edit rng: random.Rng,
+  lengths: Lengths,
+  ends_at: Moment,
+  is_graded: Bool,
+) -> (Lab, Model) {
   group_size = 1 + rng.below(4)
-  lab = Lab.new(Settings { ends_at, max_group_size: group_size, lengths })
-  (lab, Model { ends_at, group_size, lengths })
+  var lab = Lab.new(Settings { ends_at, max_group_size: group_size, lengths })
+  var model = Model { ends_at, group_size, lengths }
+  if is_graded { list_steps(edit lab, edit model, edit rng, 1 + rng.below(5)) }
+  (lab, model)
 }
 
 // The clock stands still here, so the typical lengths never change.
-fn run_session(seed: u64, lengths: Lengths, ends_at: Moment) {
+fn run_session(seed: u64, lengths: Lengths, ends_at: Moment, is_graded: Bool) {
   var rng = random.new(seed)
-  var (lab, model) = new_session(edit rng, lengths, ends_at)
+  var (lab, model) = new_session(edit rng, lengths, ends_at, is_graded)
   for _ in 0..300 {
     take_turn(edit lab, edit model, edit rng)
     expect_agreement(lab, model)
@@ -396,7 +441,12 @@ fn run_session(seed: u64, lengths: Lengths, ends_at: Moment) {
 }
 
 test "a lab agrees with the plain model" (seed: u64) {
-  run_session(seed, Lengths { one_to_one: 5m, group: 8m, check: 4m }, ends_at: start + 24h)
+  run_session(
+    seed,
+    Lengths { one_to_one: 5m, group: 8m, check: 4m },
+    ends_at: start + 24h,
+    is_graded: each(false, true),
+  )
 }
 
 type Minutes = Int where 1 <= it <= 8
@@ -406,11 +456,11 @@ fn lengths_of(minutes: [Minutes; 3]) -> Lengths {
 }
 
 test "a lab that's short of time agrees with the plain model" (seed: u64, minutes: [Minutes; 3]) {
-  run_session(seed, lengths_of(minutes), ends_at: start)
+  run_session(seed, lengths_of(minutes), ends_at: start, is_graded: each(false, true))
 }
 
-fn check_at_once(edit lab: Lab, student: Student, unresolved: [Student]) {
-  lab.ask(:check, student, 0, 0)
+fn check_at_once(edit lab: Lab, student: Student, step: Step, unresolved: [Student]) {
+  lab.ask(:check, student, 0, step)
   visit = lab.next_visit(0, start) else panic("a check is waiting")
   lab.finish_visit(visit.id, unresolved, start)
 }
@@ -418,20 +468,22 @@ fn check_at_once(edit lab: Lab, student: Student, unresolved: [Student]) {
 // Has some students checked who then take no further part, so that a session can pass its tenth.
 // Their work is turned down anywhere from never to more often than the allowance has room for.
 fn check_earlier_students(edit lab: Lab, edit model: Model, edit rng: random.Rng) {
-  lab.set_assistant(0, [], [0])
-  model.skills[0] = [(:check, 0)]
+  steps = if model.graded.is_empty() { [Step(0)] } else { model.owed_steps(100) }
+  lab.set_assistant(0, [], steps)
+  model.skills[0] = steps.map(step => (Kind.check, step))
   (count, most_tries) = (rng.below(12), 1 + rng.below(5))
-  for number in 100..100 + count {
-    student = Student(number)
+  for number in 0..count {
+    (student, step) = (Student(100 + number / steps.size), steps[number % steps.size])
     lab.add_student(student)
     for _ in 0..rng.below(most_tries) {
-      check_at_once(edit lab, student, [student])
+      check_at_once(edit lab, student, step, [student])
       model.turned_down.push(student)
     }
 
-    check_at_once(edit lab, student, [])
+    check_at_once(edit lab, student, step, [])
     model.present.add(student)
-    model.served.push((:check, student))
+    model.accepted.push((student, step))
+    model.has_had_check_request = true
   }
 }
 
@@ -467,9 +519,9 @@ type Sight =
 
 // The clock runs for some two hours, and is now and then set back. The lab ends at any time in
 // three.
-fn run_timed_session(seed: u64, lengths: Lengths) -> Set<Sight> {
+fn run_timed_session(seed: u64, lengths: Lengths, is_graded: Bool) -> Set<Sight> {
   var rng = random.new(seed), seen = Set<Sight>()
-  var (lab, model) = new_session(edit rng, lengths, start + rng.below(180) * 1m)
+  var (lab, model) = new_session(edit rng, lengths, start + rng.below(180) * 1m, is_graded)
   check_earlier_students(edit lab, edit model, edit rng)
   for _ in 0..300 {
     checked_before = model.checked_count()
@@ -498,11 +550,13 @@ fn run_timed_session(seed: u64, lengths: Lengths) -> Set<Sight> {
 }
 
 test "a lab whose clock runs agrees with the plain model" (seed: u64, minutes: [Minutes; 3]) {
-  _ = run_timed_session(seed, lengths_of(minutes))
+  _ = run_timed_session(seed, lengths_of(minutes), is_graded: each(false, true))
 }
 
 test "sessions whose clock runs often cross the switch, run late and learn lengths" {
-  sessions = List.filled_by(40, seed => run_timed_session(u64(seed), lengths_of([5, 8, 2])))
+  is_graded = each(false, true)
+  sessions =
+    List.filled_by(40, seed => run_timed_session(u64(seed), lengths_of([5, 8, 2]), is_graded))
   expect sessions.count(seen => seen.has(:switch_ahead) and seen.has(:short_of_time)) >= 5
   for sight in Sight.all { expect sessions.count(seen => seen.has(sight)) >= 5 }
 }
@@ -525,7 +579,12 @@ test "asking for a further check changes no visit that an assistant would have b
   minutes: [Minutes; 3],
 ) {
   var rng = random.new(seed)
-  var (lab, model) = new_session(edit rng, lengths_of(minutes), start + rng.below(90) * 1m)
+  var (lab, model) = new_session(
+    edit rng,
+    lengths_of(minutes),
+    start + rng.below(90) * 1m,
+    is_graded: each(false, true),
+  )
   for _ in 0..300 {
     model.now += rng.below(5) * 15s
     take_turn(edit lab, edit model, edit rng)
