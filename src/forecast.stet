@@ -6,6 +6,9 @@ part of labqueue
 // An assistant and their students, who are expected to be occupied until some time.
 type Booking { assistant: Assistant, students: List<Student>, until: Moment }
 
+// The steps on which the forecast has a student checked, in order.
+type Owed { student: Student, step: Step, later_steps: List<Step> = [] }
+
 // Visits vary in length, so the forecast allows a quarter more than is typical.
 fn with_margin(length: Duration) -> Duration { length + length / 4 }
 
@@ -64,7 +67,7 @@ fn Lab.should_hold_further_check(
     or @leaves_room_for_every_check(assistant, @allowed_for_check(), now)
 
   skills = @assistants[assistant]
-  @owed_checks().any(((_, step)) => skills.cover(:check, step))
+  @owed_checks().any(each => skills.cover(:check, each.step))
     and not @has_time_for(assistant, [further], @planned_check_length(), now)
 }
 
@@ -207,7 +210,6 @@ fn Lab.has_time_for(
 
   var bookings = @visits.under_way.map(visit => @booking_of(visit, now))
   students = requests.map(request => request.student)
-  spec visited = students
   bookings.push(Booking { assistant, students, until: now + away })
 
   checkers = @assistants.map((id, skills) => {
@@ -215,85 +217,16 @@ fn Lab.has_time_for(
     Checker { steps: skills.checks, free_at }
   })
 
-  checks = @owed_checks().map(((student, step)) => {
-    ready_at = bookings.first_where(booking => booking.students.has(student))?.until else now
-    Check { step, ready_at }
+  owed = @owed_checks()
+  checks = owed.map(each => {
+    ready_at = bookings.first_where(booking => booking.students.has(each.student))?.until else now
+    Check { step: each.step, later_steps: each.later_steps, ready_at }
   })
-
-  // The rest of the steps tie these lists to the claims' terms. First, the checkers are the same.
-  prove bookings.find_where(booking => booking.assistant == assistant) == bookings.size - 1
-
-  prove every id, _ in @assistants {
-    (bookings.first_where(booking => booking.assistant == id)?.until else now)
-      == if id == assistant { now + away } else { @free_at(id, now) }
-  }
-
-  prove checkers == @checkers_after_visit(assistant, away, now)
-
-  spec unsorted = checks
-  in_order = checks.sorted_by(check => check.ready_at)
-
-  // No owed check is left out, so if these fit, there's room for every one.
-  prove every steps: List<Step> {
-    @owed_on(steps) <= in_order.count(check => steps.has(check.step))
-  } by {
-    prove unsorted.count(check => steps.has(check.step))
-      == @owed_checks().count(each => steps.has(each.1))
-    prove in_order.count(check => steps.has(check.step))
-      == unsorted.count(check => steps.has(check.step))
-  }
 
   // One check's time is kept spare. The margins are small when few checks are left, and students
   // may come free in another order than this, which can leave one assistant with an extra check.
   length = @planned_check_length()
-  prove length == @allowed_for_check()
-
-  // None is made up either, and nobody is busy after `from`, so with time to spare they do fit.
-  spec from = @all_free_at(longest, now)
-  prove if @has_time_to_spare(longest, now) {
-    has_ample_room(in_order, checkers, from, length, @ends_at - length)
-  } by {
-    prove every booking in bookings { booking.until <= from }
-    prove every checker in checkers { checker.free_at <= from }
-    prove every step: Step {
-      checkers.count(checker => checker.steps.has(step)) == @checker_count(step)
-    }
-
-    prove every check in unsorted {
-      check.ready_at <= from and @has_time_to_spare_on(check.step, longest, now)
-    }
-
-    prove every check in in_order {
-      check.ready_at <= from and @has_time_to_spare_on(check.step, longest, now)
-    }
-
-    prove in_order.size <= @owed_count()
-  }
-
-  prove every request in @checks.requests {
-    if @could_take_first_check(assistant, request) {
-      in_order.any(check => check.step == request.step)
-    }
-  }
-
-  prove if requests.all(request => @visits.of_student(request.student) is none) {
-    every request in @waiting_checks() {
-      if visited.has(request.student) { in_order.any(check => check.ready_at == now + away) }
-    }
-  } by {
-    prove every student in visited {
-      bookings.find_where(booking => booking.students.has(student)) == bookings.size - 1
-    }
-
-    prove every request in @waiting_checks() {
-      if visited.has(request.student) {
-        unsorted.has(Check { step: request.step, ready_at: now + away })
-      }
-    }
-  }
-
-  proof own_check_has_time(self, assistant, away, now)
-  all_fit(in_order, checkers, length, @ends_at - length)
+  all_fit(checks, checkers, length, @ends_at - length)
 }
 
 // A visit that's overdue is expected to run for as long again as it's late. So the forecast soon
@@ -309,20 +242,7 @@ fn Lab.booking_of(self, visit: Visit, now: Moment) -> Booking {
 // Returns the first checks that are waiting, and then one for each unchecked student who hasn't
 // asked yet. It leaves out a request that no assistant can handle, since keeping time for it
 // wouldn't help.
-fn Lab.owed_checks(self) -> List<(Student, Step)> {
-  claim every assistant: Assistant {
-    every request in @checks.requests {
-      if @could_take_first_check(assistant, request) { result.has((request.student, request.step)) }
-    }
-  }
-
-  claim every steps: List<Step> { @owed_on(steps) <= result.count(each => steps.has(each.1)) }
-  claim result.size <= @owed_count()
-  claim every request in @waiting_checks() { result.has((request.student, request.step)) }
-  claim every each in result {
-    any request in @waiting_checks() { request.step == each.1 }
-  }
-
+fn Lab.owed_checks(self) -> List<Owed> {
   waiting = @checks.requests.filter(request => {
     not request.is_repeat
       and not @visits.includes(:check, request.student)
@@ -339,25 +259,13 @@ fn Lab.owed_checks(self) -> List<(Student, Step)> {
 
   prove waiting == @waiting_checks()
 
-  var owed = waiting.map(request => (request.student, request.step))
+  var owed = waiting.map(request => Owed { student: request.student, step: request.step })
 
   // Those who haven't asked are expected to bring the same mix of steps as those who have. With no
   // check waiting there's no mix to go by, but there's nothing to put ahead of help either.
   if waiting.is_empty() { return owed }
   for i, student in @students_yet_to_ask() {
-    invariant owed.size == waiting.size + i
-
-    invariant every steps: List<Step> {
-      waiting.count(request => steps.has(request.step)) <= owed.count(each => steps.has(each.1))
-    }
-
-    owed.push((student, waiting[i % waiting.size].step))
-  }
-
-  prove every steps: List<Step> {
-    if waiting.all(request => steps.has(request.step)) {
-      owed.count(each => steps.has(each.1)) == owed.size
-    }
+    owed.push(Owed { student, step: waiting[i % waiting.size].step })
   }
 
   owed

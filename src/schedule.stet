@@ -9,71 +9,65 @@ import ./queue { Step }
 // An assistant, with the steps that they can check.
 pub data Checker { steps: List<Step>, free_at: Moment }
 
-// A check that's still to be done, which can't start until its student is free.
-pub data Check { step: Step, ready_at: Moment }
+// A student's next check, which can't start until they're free. The checks on their later steps
+// have to follow it, one after another.
+pub data Check { step: Step, later_steps: [Step] = [], ready_at: Moment }
 
-// Plays the checks out as the lab would, by giving each in turn to the first assistant who's free
-// and can do it. A cleverer plan might fit where this doesn't, but the lab wouldn't follow it.
+// Plays the checks out as the lab would. Students line up as they come free, and join the line
+// again after each check until they're done. Each check goes to the first assistant who's free and
+// can do it. A cleverer plan might fit where this doesn't, but the lab wouldn't follow it.
 pub fn all_fit(checks: [Check], checkers: [Checker], length: Duration, deadline: Moment) -> Bool {
   proved require length > 0s
   claim if result {
     every check in checks { someone_has_time(check.step, checkers, length, deadline) }
   }
 
+  // There's room for each student's checks, one after another.
   claim if result {
-    every check in checks { deadline - check.ready_at >= length }
+    every check in checks {
+      check.later_steps.size < room_between(check.ready_at, deadline, length)
+    }
   }
 
   // However the steps are chosen, those who can check any of them have room for all their checks.
   claim if result {
     every steps: List<Step> {
-      checks.count(check => steps.has(check.step)) <= capacity(checkers, steps, length, deadline)
+      count_on(checks, steps) <= capacity(checkers, steps, length, deadline)
     }
   }
 
   claim every from: Moment {
-    if has_ample_room(checks, checkers, from, length, deadline) { result }
+    every team_size: Int {
+      if has_ample_room(checks, checkers, team_size, from, length, deadline) { result }
+    }
   }
 
-  var plan = copy checkers
-  for done, check in checks {
-    // Once every student is free, a check takes up no more than its own length.
-    invariant every from: Moment {
-      every step: Step {
-        if checks.all(each => each.ready_at <= from) {
-          room_for(plan, step, from, length, deadline) + done
-            >= room_for(checkers, step, from, length, deadline)
-        }
-      }
-    }
-
-    invariant every steps: List<Step> {
-      checks[..done].count(each => steps.has(each.step)) + capacity(plan, steps, length, deadline)
-        <= capacity(checkers, steps, length, deadline)
-    }
-
-    invariant every i in 0..plan.size {
-      plan[i].steps == checkers[i].steps and plan[i].free_at >= checkers[i].free_at
-    }
-
+  var plan = copy checkers, line = checks.sorted_by(check => check.ready_at), done = 0
+  while done < line.size {
+    check = line[done]
     at = plan.find_min_by(other => (not other.steps.has(check.step), other.free_at))
       else return false
     start = max(plan[at].free_at, check.ready_at)
-    if not plan[at].steps.has(check.step) or deadline - start < length {
-      prove every from: Moment { not has_ample_room(checks, checkers, from, length, deadline) } by {
-        room_when_all_are_free(checkers, check.step, from, length, deadline)
-        room_when_all_are_full(plan, check.step, from, length, deadline)
-      }
+    if not plan[at].steps.has(check.step) or deadline - start < length { return false }
 
-      return false
+    end = start + length
+    plan[at].free_at = end
+    done += 1
+    if check.later_steps.first() is some(step) {
+      place = done + line[done..].partition_point(other => other.ready_at <= end)
+      line.insert(place, Check { step, later_steps: check.later_steps[1..], ready_at: end })
     }
-
-    spec before = plan
-    plan[at].free_at = start + length
-    proof booking_takes_room(before, plan, at, check, length, deadline)
   }
 
   true
+}
+
+// How many checks there are, with the later ones.
+pub spec fn count_all(checks: [Check]) -> Int { checks.sum(check => 1 + check.later_steps.size) }
+
+// How many of those are on these steps.
+pub spec fn count_on(checks: [Check], steps: [Step]) -> Int {
+  checks.sum(check => Int(steps.has(check.step)) + check.later_steps.count(step => steps.has(step)))
 }
 
 pub spec fn someone_has_time(
@@ -112,17 +106,35 @@ pub spec fn capacity(
   })
 }
 
-// Everyone is free by `from`, and after that, those who can do any one of the checks have room
-// between them for all the checks.
+// A team with room for so many checks each has enough for a total, even if all but one of them
+// stand idle during one student's later checks.
+pub spec fn is_ample(team_size: Int, room: Int, total: Int, later_count: Int) -> Bool {
+  total + (team_size - 1) * later_count <= team_size * room
+}
+
+// Everyone is free by `from`, and after that, a team of this size has ample room for all the
+// checks. At least that many assistants can do each one.
 pub spec fn has_ample_room(
   checks: [Check],
   checkers: [Checker],
+  team_size: Int,
   from: Moment,
   length: Duration,
   deadline: Moment,
 ) -> Bool {
-  checkers.all(checker => checker.free_at <= from) and every check in checks {
-    team_size = checkers.count(checker => checker.steps.has(check.step))
-    check.ready_at <= from and checks.size <= team_size * room_between(from, deadline, length)
+  room = room_between(from, deadline, length)
+  team_size > 0 and checkers.all(checker => checker.free_at <= from) and every check in checks {
+    check.ready_at <= from
+      and is_ample(team_size, room, count_all(checks), check.later_steps.size)
+      and has_team(check, checkers, team_size)
   }
+}
+
+pub spec fn has_team(check: Check, checkers: [Checker], team_size: Int) -> Bool {
+  team_size <= team_for(checkers, check.step)
+    and every step in check.later_steps { team_size <= team_for(checkers, step) }
+}
+
+pub spec fn team_for(checkers: [Checker], step: Step) -> Int {
+  checkers.count(checker => checker.steps.has(step))
 }

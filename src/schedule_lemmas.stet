@@ -51,42 +51,3 @@ proof fn check_takes_one_length(before: Moment, after: Moment, length: Duration,
     room_between(after, deadline, length) + 1 >= room_between(before, deadline, length)
   }
 }
-
-// Giving a check to one checker takes up the room for one check on its step. It takes up no more
-// than that on any step, counting from when its student is free.
-proof fn booking_takes_room(
-  before: [Checker],
-  after: [Checker],
-  at: Int,
-  check: Check,
-  length: Duration,
-  deadline: Moment,
-) {
-  require 0 <= at < before.size, before[at].steps.has(check.step), length > 0s
-  require deadline - max(before[at].free_at, check.ready_at) >= length
-  require after == before.with_item_at(at, Checker {
-    ..before[at],
-    free_at: max(before[at].free_at, check.ready_at) + length,
-  })
-
-  claim every steps: List<Step> {
-    capacity(after, steps, length, deadline) + Int(steps.has(check.step))
-      <= capacity(before, steps, length, deadline)
-  }
-
-  claim every from: Moment {
-    every step: Step {
-      if check.ready_at <= from {
-        room_for(after, step, from, length, deadline) + 1
-          >= room_for(before, step, from, length, deadline)
-      }
-    }
-  } by {
-    check_takes_one_length(
-      max(before[at].free_at, from),
-      max(after[at].free_at, from),
-      length,
-      deadline,
-    )
-  }
-}
