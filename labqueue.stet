@@ -11,7 +11,7 @@ import ./src/groups { GroupSize, form_group, is_whole_group }
 import ./src/lengths { Lengths, learned }
 import ./src/queue { Bench, Queue, Request, Step, Student, is_after_asking }
 import ./src/schedule {
-  Check, Checker, all_fit, capacity, has_ample_room, room_between, someone_has_time,
+  Check, Checker, all_fit, capacity, has_ample_room, is_ample, room_between, someone_has_time,
 }
 import ./src/visits { Assistant, Kind, Visit, VisitId, Visits }
 
@@ -414,6 +414,11 @@ export fn Lab.next_visit(edit self, assistant: Assistant, now: Moment) -> Visit?
   // While nobody is kept free, help still leaves time for its own students' checks.
   claim if succeeds and is_free and not is_short and result is some(visit) and visit.kind == :help {
     was.leaves_time_to_be_checked(visit.requests, was.allowed_for_help(visit.requests.size), now)
+  }
+
+  // It also leaves time for everyone's graded steps, though one student's can't be checked at once.
+  claim if succeeds and is_free and not is_short and result is some(visit) and visit.kind == :help {
+    was.leaves_time_for_each_student(visit.requests, was.allowed_for_help(visit.requests.size), now)
   }
 
   // A further check never takes time that's needed for a first one that's waiting, even if that

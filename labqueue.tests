@@ -1030,3 +1030,127 @@ test "a check that's under way can't be edited, even to a step that's owed" {
   _ = lab.send(ann)
   expect lab.ask(:check, 1, 1, each(1, 4)) fails :being_visited
 }
+
+// Has students 1 to `last` accepted on each of these steps.
+fn Lab.accept_all(edit self, last: Int, steps: [Step]) {
+  for number in 1..=last {
+    for step in steps { @grade(Student(number), step) }
+  }
+}
+
+// Whether Ann would help one student at this minute, and check another a minute later.
+fn Lab.helps_until(self, minute: Int, helped: Student, checked: Student) -> Bool {
+  @choice_at(ann, minute) == (:help, [helped])
+    and @choice_at(ann, minute + 1) == (:check, [checked])
+}
+
+// Makes a lab of fifteen who owe nineteen checks. Only student 2 has asked for one.
+fn lab_owing_nineteen(stuck: Student) -> Lab {
+  var lab = graded_lab(15)
+  lab.accept_all(10, [2])
+  lab.grade(1, 4)
+  lab.ask_all(:check, [2], 4)
+  lab.ask_all(:help, [stuck], 3)
+  lab
+}
+
+test "time is kept for every owed step, asked for or not" {
+  var lab = lab_owing_nineteen(stuck: 1)
+  expect lab.helps_until(100, helped: 1, checked: 2)
+  lab.set_assistant(bala, four_steps, [2, 4])
+  expect lab.helps_until(137, helped: 1, checked: 2)
+}
+
+test "a student is kept free for a second graded step" {
+  var lab = lab_owing_nineteen(stuck: 2)
+  lab.set_assistant(chitra, four_steps, [])
+  expect lab.choice_at(chitra, 60) == (:help, [2])
+  expect lab.choice_at(chitra, 120) is none
+}
+
+// Makes a lab of eight in which students 1 to 4 are checked, and student 5 owes step 4. Student 1
+// was turned down on step 4 so many times, after being accepted on step 2.
+fn lab_with_nine_accepted(turn_downs: Int = 0) -> Lab {
+  var lab = graded_lab(8)
+  lab.accept_all(5, [2])
+  for _ in 0..turn_downs { lab.grade(1, 4, is_accepted: false) }
+  lab.accept_all(4, [4])
+  lab
+}
+
+test "the allowance counts each accepted first check, and each that's turned down" {
+  (turn_downs, is_tenth_accepted, minute) = each((0, true, 148), (0, false, 103), (2, true, 143))
+  var lab = lab_with_nine_accepted(turn_downs)
+  if is_tenth_accepted { lab.grade(5, 4) }
+  lab.ask_all(:check, [6], 2)
+  lab.ask_all(:help, [1], 3)
+  expect lab.helps_until(minute, helped: 1, checked: 6)
+}
+
+test "a further check counts neither way, even from a student with nothing accepted" {
+  var lab = lab_with_nine_accepted()
+  (is_tenth_accepted, minute) = each((true, 148), (false, 103))
+  if is_tenth_accepted { lab.grade(5, 4) }
+  lab.grade(each(1, 8), 3, is_accepted: each(true, false))
+  lab.ask_all(:check, [6], 2)
+  lab.ask_all(:help, [1], 3)
+  expect lab.helps_until(minute, helped: 1, checked: 6)
+}
+
+// Makes a lab with Ann and Bala, in which only student 4 owes anything, and they owe four steps.
+fn lab_with_one_far_behind() -> Lab {
+  var lab = graded_lab(4, four_steps)
+  lab.accept_all(3, four_steps)
+  lab.set_assistant(bala, four_steps, four_steps)
+  lab.ask_all(:check, [4], 1)
+  lab
+}
+
+test "one student's checks have to follow their help, and one another" {
+  var lab = lab_with_one_far_behind()
+  lab.ask_all(:help, [4], 3)
+  expect lab.helps_until(156, helped: 4, checked: 4)
+}
+
+test "a step whose check is under way is left out, and its student's others wait for it" {
+  var lab = lab_with_one_far_behind()
+  lab.set_assistant(chitra, [], four_steps)
+  _ = lab.send(bala, start + 160m)
+  lab.add_student(5)
+  for step in [Step(1), 2, 3] { lab.grade(5, step) }
+  lab.ask_all(:check, [5], 4)
+  lab.ask_all(:help, [1], 3)
+
+  // The check is due at 163m 45s. At minute 165 it's expected to end at 166m 15s, which is too
+  // late.
+  expect lab.helps_until(164, helped: 1, checked: 5)
+}
+
+test "each owed step falls to those who can check it, and is left out if nobody can" {
+  var lab = graded_lab(12)
+  lab.accept_all(11, [2])
+  lab.set_assistant(bala, four_steps, [2])
+  lab.ask_all(:check, [12], 2)
+  lab.ask_all(:help, [1], 3)
+  expect lab.helps_until(126, helped: 1, checked: 12)
+
+  lab.set_assistant(ann, four_steps, [2])
+  expect lab.helps_until(172, helped: 1, checked: 12)
+  expect lab.unchecked_students().size == 12
+}
+
+test "no time is kept for owed steps while no first check that someone can do is waiting" {
+  var lab = lab_owing_nineteen(stuck: 1)
+  if each(true, false) { lab.withdraw(:check, 2) } else { lab.set_assistant(ann, four_steps, [2]) }
+  lab.ask_all(:check, [3], 2)
+  expect lab.choice_at(ann, 179) == (:help, [1])
+}
+
+test "a further check doesn't wait for an owed step that hasn't been asked for" {
+  var lab = graded_lab(2)
+  lab.set_assistant(ann, [], [2, 3])
+  lab.set_assistant(bala, [], [4])
+  lab.ask_all(:check, [1], 4)
+  lab.ask_all(:check, [2], 3)
+  expect lab.choice_at(ann, 179) == (:check, [2])
+}

@@ -67,7 +67,7 @@ fn Lab.should_hold_further_check(
     or @leaves_room_for_every_check(assistant, @allowed_for_check(), now)
 
   skills = @assistants[assistant]
-  @owed_checks().any(each => skills.cover(:check, each.step))
+  @waiting_first_checks().any(request => skills.cover(:check, request.step))
     and not @has_time_for(assistant, [further], @planned_check_length(), now)
 }
 
@@ -206,6 +206,7 @@ fn Lab.has_time_for(
   claim if @has_time_to_spare(longest, now) { result }
   claim if result and requests.all(request => @visits.of_student(request.student) is none) {
     @leaves_time_to_be_checked(requests, away, now)
+      and @leaves_time_for_each_student(requests, away, now)
   }
 
   var bookings = @visits.under_way.map(visit => @booking_of(visit, now))
@@ -239,31 +240,57 @@ fn Lab.booking_of(self, visit: Visit, now: Moment) -> Booking {
   Booking { assistant: visit.assistant, students, until: now + (due - now).abs() }
 }
 
-// Returns the first checks that are waiting, and then one for each unchecked student who hasn't
-// asked yet. It leaves out a request that no assistant can handle, since keeping time for it
-// wouldn't help.
-fn Lab.owed_checks(self) -> List<Owed> {
-  waiting = @checks.requests.filter(request => {
+// Returns the first checks that have been asked for and haven't begun. It leaves out any that no
+// assistant can do, since keeping time for them wouldn't help.
+fn Lab.waiting_first_checks(self) -> List<Request> {
+  claim result == @waiting_checks()
+
+  @checks.requests.filter(request => {
     not request.is_repeat
       and not @visits.includes(:check, request.student)
       and @can_be_checked(request.step)
   })
+}
 
-  prove every step: Step {
-    @can_be_checked(step) == any _, skills in @assistants { skills.checks.has(step) }
-  }
+// Returns the checks to keep time for. The students who are waiting for one come first, in order.
+fn Lab.owed_checks(self) -> List<Owed> {
+  // With no check waiting, there's nothing to put ahead of help.
+  waiting = @waiting_first_checks()
+  if waiting.is_empty() { return [] }
+  if @grades.steps.is_empty() { @guessed_checks(waiting) } else { @graded_checks(waiting) }
+}
 
-  prove every student: Student {
-    @visits.includes(:check, student) == @is_being_visited(:check, student)
-  }
+// With graded steps, each student is expected to take the one that they've asked for, and then the
+// rest in rising order.
+fn Lab.graded_checks(self, waiting: [Request]) -> List<Owed> {
+  var asked = Map<Student, (Int, Step)>()
+  for place, request in waiting { asked[request.student] = (place, request.step) }
 
-  prove waiting == @waiting_checks()
+  in_order = @present.keys().sorted_by(student => asked.get(student)?.0 else waiting.size)
+  in_order.filter_map(student => {
+    asked_step = asked.get(student)?.1
+    steps = @steps_to_check(student).sorted_by(step => step != asked_step)
+    Owed { student, step: try steps.first(), later_steps: steps[1..] }
+  })
+}
+
+// Returns the graded steps that a student owes, apart from one whose check is under way and any
+// that no assistant can check.
+fn Lab.steps_to_check(self, student: Student) -> List<Step> {
+  claim result == @due_steps(student)
+
+  visit = @visits.of_student(student)
+  @grades.owed_steps(student).filter(step => {
+    @can_be_checked(step) and not (visit?.kind == :check and visit?.step == step)
+  })
+}
+
+// With no graded steps, each unchecked student needs one check. Those who haven't asked are
+// expected to bring the same mix of steps as those who have.
+fn Lab.guessed_checks(self, waiting: [Request]) -> List<Owed> {
+  proved require not waiting.is_empty()
 
   var owed = waiting.map(request => Owed { student: request.student, step: request.step })
-
-  // Those who haven't asked are expected to bring the same mix of steps as those who have. With no
-  // check waiting there's no mix to go by, but there's nothing to put ahead of help either.
-  if waiting.is_empty() { return owed }
   for i, student in @students_yet_to_ask() {
     owed.push(Owed { student, step: waiting[i % waiting.size].step })
   }
@@ -274,9 +301,7 @@ fn Lab.owed_checks(self) -> List<Owed> {
 fn Lab.students_yet_to_ask(self) -> List<Student> {
   claim result == @present.keys().filter(student => @is_yet_to_ask(student))
 
-  have_asked = Set.of(
-    @checks.requests.filter(request => not request.is_repeat).map(request => request.student)
-  )
+  have_asked = Set.of(@checks.requests.map(request => request.student))
   proof filter_twice(
     @present.keys(),
     student => @grades.is_unchecked(student),

@@ -249,6 +249,23 @@ spec fn Lab.leaves_time_to_be_checked(
   }
 }
 
+// If these students are first visited for this long, there's still time for each student's graded
+// steps, one after another from when that student is free, with one check's time to spare.
+spec fn Lab.leaves_time_for_each_student(
+  self,
+  requests: [Request],
+  away: Duration,
+  now: Moment,
+) -> Bool {
+  opaque
+  length = @allowed_for_check()
+  @waiting_checks().is_empty() or every student in @present {
+    is_visited = requests.any(request => request.student == student)
+    free_at = if is_visited { now + away } else { @student_free_at(student, now) }
+    @due_steps(student).size <= room_between(free_at, @ends_at - length, length)
+  }
+}
+
 // The time that's allowed for a check. Its length isn't trusted until ten have been accepted.
 // From then on, it allows for as many tries as each acceptance has taken so far.
 spec fn Lab.allowed_for_check(self) -> Duration {
@@ -277,6 +294,11 @@ spec fn Lab.free_at(self, assistant: Assistant, now: Moment) -> Moment {
   @expected_end(@visits.under_way[at], now)
 }
 
+spec fn Lab.student_free_at(self, student: Student, now: Moment) -> Moment {
+  at = @visits.under_way.find_where(visit => visit.includes(student)) else return now
+  @expected_end(@visits.under_way[at], now)
+}
+
 // The first checks that haven't begun, and that someone can do.
 spec fn Lab.waiting_checks(self) -> [Request] {
   @checks.requests.filter(request => {
@@ -292,20 +314,39 @@ spec fn Lab.has_check_waiting_for(self, assistant: Assistant) -> Bool {
   any request in @waiting_checks() { skills.checks.has(request.step) }
 }
 
-// Whether a student owes a check, and hasn't asked for one that they owe.
+// Whether a student owes a check, and hasn't asked for any.
 spec fn Lab.is_yet_to_ask(self, student: Student) -> Bool {
   not is_checked(@grades, student)
-    and every request in @checks.requests { request.is_repeat or request.student != student }
+    and every request in @checks.requests { request.student != student }
 }
 
 spec fn Lab.yet_to_ask_count(self) -> Int {
   @present.keys().filter(student => @is_yet_to_ask(student)).size
 }
 
-// How many checks are owed on some steps. Those who have yet to ask count if these steps take in
-// every waiting check.
+// The graded steps that a student owes, whose checks haven't begun, and that someone can check.
+spec fn Lab.due_steps(self, student: Student) -> [Step] {
+  @grades.steps.filter(step => @is_due(student, step))
+}
+
+spec fn Lab.is_due(self, student: Student, step: Step) -> Bool {
+  is_under_way = any visit in @visits.under_way {
+    visit.kind == :check and visit.step == step and visit.includes(student)
+  }
+
+  is_owed(@grades, student, step)
+    and not is_under_way
+    and any _, skills in @assistants { skills.checks.has(step) }
+}
+
+// How many checks are owed on some steps. None count while no first check is waiting. With no
+// graded steps, those who have yet to ask count if these steps take in every waiting check.
 spec fn Lab.owed_on(self, steps: [Step]) -> Int {
   waiting = @waiting_checks()
+  if waiting.size > 0 and @grades.steps.size > 0 {
+    return @present.keys().sum(student => @due_steps(student).count(step => steps.has(step)))
+  }
+
   count = waiting.count(request => steps.has(request.step))
   if count > 0 and count == waiting.size { count + @yet_to_ask_count() } else { count }
 }
@@ -348,24 +389,35 @@ spec fn Lab.all_free_at(self, away: Duration, now: Moment) -> Moment {
   max(last_end, now + away)
 }
 
-spec fn Lab.owed_count(self) -> Int { @waiting_checks().size + @yet_to_ask_count() }
+spec fn Lab.owed_count(self) -> Int {
+  if @grades.steps.size > 0 {
+    @present.keys().sum(student => @due_steps(student).size)
+  } else {
+    @waiting_checks().size + @yet_to_ask_count()
+  }
+}
 
 spec fn Lab.checker_count(self, step: Step) -> Int {
   @assistants.count((_, skills) => skills.checks.has(step))
 }
 
-// Once every visit is over, those who can check this step would have time between them for all the
-// owed checks, and for one more each.
-spec fn Lab.has_time_to_spare_on(self, step: Step, away: Duration, now: Moment) -> Bool {
-  length = @allowed_for_check()
-  @owed_count()
-    <= @checker_count(step) * room_between(@all_free_at(away, now), @ends_at - length, length)
+// The fewest assistants who can do any one of the owed checks.
+spec fn Lab.smallest_team(self) -> Int {
+  due = @grades.steps.filter(step => any student in @present { @is_due(student, step) })
+  steps = @waiting_checks().map(request => request.step) + due
+  steps.map(step => @checker_count(step)).min() else 0
 }
 
-// This always holds while no first check is waiting.
+// Once every visit is over, the smallest team would have time between them for all the owed checks,
+// and for one more each, even if all but one stood idle during any one student's later checks. This
+// always holds while no first check is waiting.
 spec fn Lab.has_time_to_spare(self, away: Duration, now: Moment) -> Bool {
   opaque
-  every request in @waiting_checks() { @has_time_to_spare_on(request.step, away, now) }
+  length = @allowed_for_check()
+  room = room_between(@all_free_at(away, now), @ends_at - length, length)
+  @waiting_checks().is_empty() or every student in @present {
+    is_ample(@smallest_team(), room, @owed_count(), max(@due_steps(student).size - 1, 0))
+  }
 }
 
 // A further check is only held back for a first one that its assistant can do, and never if there

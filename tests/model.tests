@@ -161,16 +161,28 @@ fn Model.first_checks(self) -> List<Ticket> {
   @queue(:check).filter(ticket => @owes(ticket.student, ticket.step))
 }
 
+fn Model.can_check(self, step: Step) -> Bool {
+  @skills.any((_, skills) => skills.has((:check, step)))
+}
+
+fn Model.waiting_checks(self) -> List<Ticket> {
+  @first_checks().filter(ticket => ticket.visited_by is none and @can_check(ticket.step))
+}
+
 fn Model.owed_checks(self) -> List<(Student, Step)> {
-  asked = @first_checks()
-  waiting = asked.filter(ticket => {
-    ticket.visited_by is none and @skills.any((_, skills) => skills.has((:check, ticket.step)))
-  })
+  (asked, waiting) = (@first_checks(), @waiting_checks())
+  if waiting.is_empty() { return [] }
 
   var owed = waiting.map(ticket => (ticket.student, ticket.step))
   for student in @unchecked() {
-    if waiting.is_empty() or asked.any(ticket => ticket.student == student) { continue }
-    owed.push((student, owed[owed.size - waiting.size].1))
+    own = asked.filter(ticket => ticket.student == student)
+    if @graded.is_empty() and own.is_empty() {
+      owed.push((student, owed[owed.size - waiting.size].1))
+    }
+
+    for step in @owed_steps(student) {
+      if @can_check(step) and own.all(ticket => ticket.step != step) { owed.push((student, step)) }
+    }
   }
 
   owed
@@ -182,17 +194,30 @@ fn Model.check_allowance(self) -> Duration {
   min(@lengths.check * 5 / 4 * (accepted + @turned_down.size) / accepted, most)
 }
 
-// Plays out the owed checks, and sees whether there's time for another after each. One assistant
-// may be given a further check first.
-fn Model.do_checks_fit(self, further_by: Assistant? = none) -> Bool {
+// Plays out the owed checks, and sees whether there's time for another after each. A student takes
+// a new number after each check. One assistant may be given a further check first.
+fn Model.do_checks_fit(self, further: (Assistant, Student)? = none) -> Bool {
   length = @check_allowance()
+  var owed = @owed_checks(), issued = owed.size
   var free_at = Map.of(@skills.keys(), assistant => (assistant, @assistant_free_at(assistant)))
-  if further_by is some(assistant) { free_at[assistant] += length }
-  for (student, step) in @owed_checks().sorted_by(((student, _)) => @student_free_at(student)) {
+  var turns = Map<Student, (Moment, Int)>()
+  for number, (student, _) in owed {
+    _ = turns.get_or_insert(student, (@student_free_at(student), number))
+  }
+
+  if further is some((assistant, student)) {
+    free_at[assistant] += length
+    if edit turns.get(student) is some(turn) { turn.0 += length }
+  }
+
+  while owed.find_min_by(((student, _)) => turns[student]) is some(at) {
+    (student, step) = owed.remove(at)
     able = @skills.keys().filter(assistant => @skills[assistant].has((:check, step)))
     checker = able.sorted_by(assistant => free_at[assistant])[0]
-    free_at[checker] = max(free_at[checker], @student_free_at(student)) + length
+    free_at[checker] = max(free_at[checker], turns[student].0) + length
     if free_at[checker] + length > @ends_at { return false }
+    issued += 1
+    turns[student] = (free_at[checker], issued)
   }
 
   true
@@ -263,9 +288,14 @@ fn Model.send(edit self, assistant: Assistant) fails Refusal {
   if not @visit_of(assistant).is_empty() { return }
 
   var help = @open_tickets(skills, :help)
-  is_needed = @owed_checks().any(((_, step)) => skills.has((:check, step)))
-    and not @do_checks_fit(further_by: assistant)
-  checks = @open_tickets(skills, :check).filter(ticket => not (ticket.is_repeat and is_needed))
+  is_needed = @waiting_checks().any(ticket => skills.has((:check, ticket.step)))
+  var checks = @open_tickets(skills, :check)
+  if is_needed
+      and checks.first() is some(next)
+      and not @do_checks_fit(further: (assistant, next.student)) {
+    checks.retain(ticket => not ticket.is_repeat)
+  }
+
   if not @is_time_short(assistant) {
     @begin(assistant, @seat(help + checks))
     return
