@@ -14,8 +14,8 @@ const guesses = Lengths { one_to_one: 4m, group: 6m, check: 3m }
 data Helper { assistant: Assistant, helps_with: List<Step>, checks: List<Step> }
 
 const staff: List<Helper> = [
-  Helper { assistant: 1, helps_with: [1, 2, 3, 4], checks: [3, 4] },
-  Helper { assistant: 2, helps_with: [1, 2, 3, 4], checks: [4] },
+  Helper { assistant: 1, helps_with: [1, 2, 3, 4], checks: [2, 3, 4] },
+  Helper { assistant: 2, helps_with: [1, 2, 3, 4], checks: [2, 4] },
   Helper { assistant: 3, helps_with: [1, 2, 3], checks: [] },
 ]
 
@@ -35,9 +35,16 @@ type Session {
   kept_free_count: Int = 0,
 }
 
-fn Session.new(seed: u64, spread: Int, percent_turned_down: Int, ends_at: Moment) -> Session {
+fn Session.new(
+  seed: u64,
+  spread: Int,
+  percent_turned_down: Int,
+  graded_steps: [Step],
+  ends_at: Moment,
+) -> Session {
   lab = Lab.new(Settings { ends_at, max_group_size: 4, lengths: guesses })
   var session = Session { lab, rng: random.new(seed), spread }
+  session.lab.set_graded_steps(graded_steps)
   for each in staff {
     session.lab.set_assistant(each.assistant, each.helps_with, each.checks)
   }
@@ -48,7 +55,8 @@ fn Session.new(seed: u64, spread: Int, percent_turned_down: Int, ends_at: Moment
     session.turn_downs.push(0)
     while grades.below(100) < percent_turned_down { session.turn_downs[number] += 1 }
     session.lab.add_student(Student(number))
-    session.lab.ask(:check, Student(number), Bench(number), if number % 6 == 0 { 3 } else { 4 })
+    step = graded_steps.first() else if number % 6 == 0 { 3 } else { 4 }
+    session.lab.ask(:check, Student(number), Bench(number), step)
   }
 
   session
@@ -120,12 +128,16 @@ fn Session.finish_help(edit self, visit: Visit) {
   @helped.extend(students.filter(student => students.size == 1 or not still_stuck.has(student)))
 }
 
-// A student whose work is turned down asks again at once.
+// A student whose work is turned down asks again at once, and so does one who owes another step.
 fn Session.finish_check(edit self, visit: Visit) {
   request = visit.requests[0]
   edit turn_downs = @turn_downs[Int(request.student)]
   if turn_downs == 0 {
     @lab.finish_visit(visit.id, [], @now)
+    if @lab.owed_steps(request.student).first() is some(step) {
+      @lab.ask(:check, request.student, request.bench, step)
+    }
+
     return
   }
 
@@ -174,11 +186,12 @@ fn run_tight_lab(
   spread: Int,
   spare: Duration,
   percent_turned_down: Int = 0,
+  graded_steps: [Step] = [],
 ) -> (Session, Duration) {
-  var calm = Session.new(seed, spread, percent_turned_down, start + 24h)
+  var calm = Session.new(seed, spread, percent_turned_down, graded_steps, start + 24h)
   calm.run(is_help_wanted: false)
   ends_at = calm.now + spare
-  var busy = Session.new(seed, spread, percent_turned_down, ends_at)
+  var busy = Session.new(seed, spread, percent_turned_down, graded_steps, ends_at)
   busy.run(is_help_wanted: true)
   left = ends_at - busy.now
   (busy, left)
@@ -222,4 +235,25 @@ test "help leaves time for second tries, in most labs where three checks in ten 
   }
 
   expect late_count <= 7
+}
+
+test "a tight lab keeps the rules and gets every graded step checked in the end" (
+  seed: u64,
+  spread: Spread,
+  spare_minutes: u8,
+) {
+  // Both checkers can do steps 2 and 4, and only one can do step 3.
+  first_step = Step(2 + Int(seed % 2))
+  _ = run_tight_lab(seed, spread, Int(spare_minutes) * 1m, graded_steps: [first_step, 4])
+}
+
+test "a tight lab has both of its graded steps checked on time, though its lengths vary" {
+  (spread, spare) = (each(10, 50), each(0m, 3m, 30m))
+  for seed in 0..10 {
+    (session, left) = run_tight_lab(u64(seed), spread, spare, graded_steps: [2, 4])
+    expect session.helped.size >= 20
+
+    // Help can change the order of the checks, and so how evenly long and short ones are shared.
+    expect left >= if spread == 50 and spare == 0m { -1m } else { 0s }
+  }
 }
