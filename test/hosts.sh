@@ -13,11 +13,23 @@ dist/tests
 
 # The server fails if a student is left unchecked. Its checks really take 2 minutes on average.
 compile lab_server
-for habit in wait revise; do
-  for guess in 1 2 3; do
-    for seed in $(seq 100); do
-      dist/lab_server "$seed" "$guess" "$habit" > dist/lab.txt ||
-        { echo "lab_server $seed $guess $habit: $(tail -n 1 dist/lab.txt)"; exit 1; }
+late_count=0
+for sheet in ungraded graded; do
+  for habit in wait revise; do
+    for guess in 1 2 3; do
+      for seed in $(seq 100); do
+        status=0
+        dist/lab_server "$seed" "$guess" "$habit" "$sheet" > dist/lab.txt || status=$?
+        case "$status $guess $sheet" in
+          "0 "*) ;;
+          # A guess of half the true length is trusted after ten checks, when it's still too short
+          # and 110 are left. That makes a few labs late, as README.md says.
+          "1 1 graded") late_count=$((late_count + 1)) ;;
+          *) echo "lab_server $seed $guess $habit $sheet: $(tail -n 1 dist/lab.txt)"; exit 1 ;;
+        esac
+      done
     done
   done
 done
+
+[ "$late_count" -le 7 ] || { echo "$late_count graded labs with a short guess were late"; exit 1; }

@@ -1,9 +1,10 @@
 // A small lab server, with simulated students in place of terminals. It runs a three-hour lab for
 // sixty students and three assistants, prints each visit, and fails if anyone is left unchecked.
 //
-// Usage: lab_server [SEED [GUESSED_MINUTES_FOR_A_CHECK [revise | wait]]]
+// Usage: lab_server [SEED [GUESSED_MINUTES_FOR_A_CHECK [revise | wait [graded | ungraded]]]]
 //
-// Students revise while they wait for their check, and so ask for more help, unless told to wait.
+// Students revise while they wait for their last check, and so ask for more help, unless told to
+// wait. Steps 2 and 4 are graded. In an ungraded lab, each student only has the last step checked.
 #include <inttypes.h>
 #include <stdio.h>
 #include <stdlib.h>
@@ -19,7 +20,7 @@ enum { STUDENTS = 60, ASSISTANTS = 3, STEPS = 4, MAX_GROUP = 4 };
 
 // A student's number is their index, and they sit at the bench after it.
 typedef struct {
-  // One who is REVISING has asked for a check, and is looking back over an earlier step meanwhile.
+  // One who is REVISING has finished the sheet, and looks back over a step while they await checks.
   enum { WORKING, STUCK, REVISING, AWAITING_CHECK, DONE } state;
   int step;
   // When they'll be through with this work, or get past their problem without help.
@@ -34,11 +35,13 @@ typedef struct {
   labqueue_Moment until;
 } Assistant;
 
-// The sheet's last step is the one that's checked. Chitra is new, and can't check yet.
 static const int64_t steps[STEPS] = {1, 2, 3, 4};
+static const int64_t graded_steps[] = {2, 4};
+
+// Chitra is new, and can't check yet.
 static Assistant assistants[ASSISTANTS] = {
-    {.name = "Asha", .helps_with = {steps, 4}, .checks = {steps + 3, 1}},
-    {.name = "Bala", .helps_with = {steps, 4}, .checks = {steps + 3, 1}},
+    {.name = "Asha", .helps_with = {steps, 4}, .checks = {graded_steps, 2}},
+    {.name = "Bala", .helps_with = {steps, 4}, .checks = {graded_steps, 2}},
     {.name = "Chitra", .helps_with = {steps, 3}},
 };
 static Student students[STUDENTS];
@@ -46,6 +49,7 @@ static labqueue_Lab lab;
 static labqueue_Moment now;
 static uint64_t seed = 1;
 static bool do_students_revise = true;
+static bool is_graded = true;
 
 // ---- The simulated classroom ----
 
@@ -64,8 +68,24 @@ static void require_ok(labqueue_NothingOrRefusal result) {
   exit(2);
 }
 
-static void ask(labqueue_Kind kind, int64_t number) {
-  require_ok(labqueue_Lab_ask(&lab, kind, number, number + 1, students[number].step));
+static void ask(labqueue_Kind kind, int64_t number, int64_t step) {
+  require_ok(labqueue_Lab_ask(&lab, kind, number, number + 1, step));
+}
+
+// Returns the first graded step that a student still owes, or 0 if there's none.
+static int64_t first_owed_step(int64_t number) {
+  labqueue_IntListOrRefusal owed = labqueue_Lab_owed_steps(&lab, number);
+  if (owed.kind != labqueue_IntListOrRefusal_ok) abort();  // main added every student.
+  int64_t step = owed.ok.size > 0 ? owed.ok.data[0] : 0;
+  labqueue_drop_IntList(&owed.ok);
+  return step;
+}
+
+// A student holds one place in the queue for checks, so they ask for one finished step at a time.
+static void ask_for_next_check(int64_t number, int last_finished) {
+  if (labqueue_Lab_place(&lab, labqueue_Kind_check, number).is_some) return;
+  int64_t step = is_graded ? first_owed_step(number) : STEPS;
+  if (step <= last_finished) ask(labqueue_Kind_check, number, step);
 }
 
 static void revise(int64_t number) {
@@ -74,8 +94,8 @@ static void revise(int64_t number) {
 
 static void move_on(int64_t number) {
   Student *student = &students[number];
+  ask_for_next_check(number, student->step);
   if (student->step == STEPS) {
-    ask(labqueue_Kind_check, number);
     student->state = AWAITING_CHECK;
     if (do_students_revise) revise(number);
   } else {
@@ -87,14 +107,14 @@ static void run_student(int64_t number) {
   Student *student = &students[number];
   if (now < student->until) return;
   if (student->state == WORKING && random_below(2) == 0) {
-    ask(labqueue_Kind_help, number);
+    ask(labqueue_Kind_help, number, student->step);
     student->state = STUCK;
     student->until = minutes_from_now(10, 25);
   } else if (student->state == WORKING) {
     move_on(number);
   } else if (student->state == REVISING) {
     // They're now in both queues.
-    ask(labqueue_Kind_help, number);
+    ask(labqueue_Kind_help, number, student->step);
     student->state = AWAITING_CHECK;
   } else if (student->state == STUCK) {
     // This is refused if an assistant is already on the way, and then the student waits for them.
@@ -131,16 +151,24 @@ static void start_visit(int64_t number) {
   print_visit(assistant);
 }
 
-static void finish_visit(Assistant *assistant) {
-  labqueue_Visit *visit = &assistant->visit;
-  bool is_help = visit->kind == labqueue_Kind_help;
+// Every check is accepted. Its student then asks for the next, if they've finished that step too.
+static void finish_check(const labqueue_Visit *visit) {
+  require_ok(labqueue_Lab_finish_visit(&lab, visit->id, (labqueue_IntSlice){NULL, 0}, now));
+  int64_t number = visit->requests.data[0].student;
+  Student *student = &students[number];
+  if (first_owed_step(number) == 0) {
+    student->state = DONE;
+  } else if (student->state == REVISING || student->state == AWAITING_CHECK) {
+    ask_for_next_check(number, STEPS);
+  }
+}
+
+static void finish_help(const labqueue_Visit *visit) {
   int64_t still_stuck[MAX_GROUP];
   size_t stuck_count = 0;
   for (size_t i = 0; i < visit->requests.size; i++) {
     int64_t number = visit->requests.data[i].student;
-    if (!is_help) {
-      students[number].state = DONE;
-    } else if (random_below(4) == 0) {
+    if (random_below(4) == 0) {
       still_stuck[stuck_count++] = number;
     } else if (students[number].state == STUCK) {
       move_on(number);
@@ -151,7 +179,16 @@ static void finish_visit(Assistant *assistant) {
 
   labqueue_IntSlice unresolved = {still_stuck, stuck_count};
   require_ok(labqueue_Lab_finish_visit(&lab, visit->id, unresolved, now));
-  labqueue_drop_Visit(visit);
+}
+
+static void finish_visit(Assistant *assistant) {
+  if (assistant->visit.kind == labqueue_Kind_help) {
+    finish_help(&assistant->visit);
+  } else {
+    finish_check(&assistant->visit);
+  }
+
+  labqueue_drop_Visit(&assistant->visit);
   assistant->is_busy = false;
 }
 
@@ -173,6 +210,7 @@ int main(int argc, char **argv) {
   if (argc > 1) seed = strtoull(argv[1], NULL, 10);
   labqueue_Duration check_guess = (argc > 2 ? atoi(argv[2]) : 3) * MINUTE;
   if (argc > 3) do_students_revise = strcmp(argv[3], "wait") != 0;
+  if (argc > 4) is_graded = strcmp(argv[4], "ungraded") != 0;
 
   labqueue_Settings settings = {
       .ends_at = LAB_END,
@@ -185,6 +223,7 @@ int main(int argc, char **argv) {
     return 2;
   }
   lab = made.ok;
+  if (is_graded) require_ok(labqueue_Lab_set_graded_steps(&lab, (labqueue_IntSlice){graded_steps, 2}));
 
   for (int i = 0; i < ASSISTANTS; i++) {
     labqueue_Lab_set_assistant(&lab, i, assistants[i].helps_with, assistants[i].checks);

@@ -110,6 +110,30 @@ static void test_checks_go_first_when_time_is_short(void) {
   labqueue_drop_Lab(&lab);
 }
 
+static void test_graded_steps(void) {
+  labqueue_Lab lab = new_lab(1);
+  labqueue_Lab_set_assistant(&lab, ANN, empty, every_step);
+  EXPECT(is_ok(labqueue_Lab_set_graded_steps(&lab, empty)));
+  labqueue_IntSlice graded = {(const int64_t[]){INT64_MAX, 2, INT64_MIN, 2}, 4};
+  EXPECT(is_ok(labqueue_Lab_set_graded_steps(&lab, graded)));
+  EXPECT(is_ok(labqueue_Lab_ask(&lab, CHECK, 1, 10, 2)));
+  EXPECT(is_refused(labqueue_Lab_set_graded_steps(&lab, empty), labqueue_Refusal_checks_have_begun));
+  EXPECT(is_refused(labqueue_Lab_ask(&lab, CHECK, 1, 10, 3), labqueue_Refusal_step_not_owed));
+
+  labqueue_Visit check = send(&lab, ANN, 0);
+  EXPECT(is_ok(labqueue_Lab_finish_visit(&lab, check.id, empty, 4 * MINUTE)));
+  labqueue_IntListOrRefusal owed = labqueue_Lab_owed_steps(&lab, 1);
+  EXPECT(owed.kind == labqueue_IntListOrRefusal_ok && owed.ok.size == 2);
+  EXPECT(owed.ok.data[0] == INT64_MIN && owed.ok.data[1] == INT64_MAX);
+
+  labqueue_IntListOrRefusal absent = labqueue_Lab_owed_steps(&lab, 2);
+  EXPECT(absent.kind == labqueue_IntListOrRefusal_failed);
+  EXPECT(absent.failed == labqueue_Refusal_unknown_student);
+  labqueue_drop_IntList(&owed.ok);
+  labqueue_drop_Visit(&check);
+  labqueue_drop_Lab(&lab);
+}
+
 static void test_bad_settings_are_refused(void) {
   labqueue_Settings settings = usual_settings;
   settings.lengths.check = 0;
@@ -191,6 +215,7 @@ int main(void) {
   test_an_edit_keeps_its_place();
   test_a_group_visit();
   test_checks_go_first_when_time_is_short();
+  test_graded_steps();
   test_bad_settings_are_refused();
   test_extreme_ids_and_times();
   test_assistants_on_threads_serve_everyone_once(60);
