@@ -11,7 +11,8 @@ import ./src/groups { GroupSize, form_group, is_whole_group }
 import ./src/lengths { Lengths, learned }
 import ./src/queue { Bench, Queue, Request, Step, Student, is_after_asking }
 import ./src/schedule {
-  Check, Checker, all_fit, capacity, has_ample_room, is_ample, room_between, someone_has_time,
+  Check, Checker, all_fit, capacity, count_all, count_on, has_ample_room, has_team, is_ample,
+  room_between, someone_has_time, team_for,
 }
 import ./src/visits { Assistant, Kind, Visit, VisitId, Visits }
 
@@ -446,6 +447,16 @@ export fn Lab.next_visit(edit self, assistant: Assistant, now: Moment) -> Visit?
 
   if help.is_empty() { return none }
   group = form_group(help, @max_group_size)
+  prove every request in group { @may_take(assistant, :help, request, is_time_short, now) }
+  prove @help.requests.find_where(
+    request => @may_take(assistant, :help, request, is_time_short, now)
+  ) is some(at) and @help.requests[at] == group[0]
+  prove if group.any(request => request.is_repeat) {
+    every other in @help.requests {
+      other.is_repeat or not @could_take(assistant, :help, other) or help.has(other)
+    }
+  }
+
   back_at = now + @planned_help_length(group)
   if is_time_short and @should_stand_by(skills, back_at, now) { return none }
   @visits.start(assistant, :help, group, now)
@@ -537,6 +548,11 @@ export fn Lab.finish_visit(edit self, id: VisitId, unresolved: [Student], now: M
     others = was.help.requests.filter(request => request.student != seen.student)
     again = Request { ..seen, is_repeat: true, has_tried_group: false }
     @help.requests == if unresolved.has(seen.student) { others + [again] } else { others }
+  }
+
+  // That repeat is a new request, so it remembers no group.
+  claim if succeeds and was.visits.with_id(id) is some(visit) and is_one_to_one(visit) {
+    every failure in @help.failed_groups { not visit.includes(failure.0) }
   }
 
   // After a group visit, only those who were helped leave the queue. Everyone else stays in the

@@ -211,6 +211,7 @@ fn Lab.has_time_for(
 
   var bookings = @visits.under_way.map(visit => @booking_of(visit, now))
   students = requests.map(request => request.student)
+  spec visited = students
   bookings.push(Booking { assistant, students, until: now + away })
 
   checkers = @assistants.map((id, skills) => {
@@ -224,9 +225,75 @@ fn Lab.has_time_for(
     Check { step: each.step, later_steps: each.later_steps, ready_at }
   })
 
+  // The rest of the steps tie these lists to the claims' terms. First, the checkers are the same.
+  prove bookings.find_where(booking => booking.assistant == assistant) == bookings.size - 1
+
+  prove every id, _ in @assistants {
+    (bookings.first_where(booking => booking.assistant == id)?.until else now)
+      == if id == assistant { now + away } else { @free_at(id, now) }
+  }
+
+  prove checkers == @checkers_after_visit(assistant, away, now)
+
   // One check's time is kept spare. The margins are small when few checks are left, and students
   // may come free in another order than this, which can leave one assistant with an extra check.
   length = @planned_check_length()
+  prove length == @allowed_for_check()
+  prove are_checks_of(checks, owed)
+
+  // No owed check is left out, so if these fit, there's room for every one.
+  prove every steps: List<Step> { @owed_on(steps) <= count_on(checks, steps) } by {
+    prove count_on(checks, steps) == owed.sum(each => each.count_on(steps))
+  }
+
+  // None is made up either, and nobody is busy after `from`, so with time to spare they do fit.
+  spec from = @all_free_at(longest, now)
+  prove every booking in bookings { booking.until <= from }
+  prove every checker in checkers { checker.free_at <= from }
+  prove every check in checks { check.ready_at <= from }
+  prove every step: Step { team_for(checkers, step) == @checker_count(step) }
+  proof spare_time_is_ample(self, owed, checks, checkers, longest, now)
+
+  prove every request in @checks.requests {
+    if @could_take_first_check(assistant, request) {
+      checks.any(check => check.step == request.step or check.later_steps.has(request.step))
+    }
+  } by {
+    prove if @could_take_first_check(assistant, request) { @waiting_checks().has(request) }
+  }
+
+  proof own_check_has_time(self, assistant, away, now)
+
+  // Each student's checks wait for their visit.
+  spec are_free = requests.all(request => @visits.of_student(request.student) is none)
+  prove if are_free {
+    every student: Student {
+      (bookings.first_where(booking => booking.students.has(student))?.until else now)
+        == @free_after_visit(student, requests, away, now)
+    }
+  } by {
+    prove every student in visited {
+      bookings.find_where(booking => booking.students.has(student)) == bookings.size - 1
+    }
+
+    prove every student: Student {
+      visited.has(student) == requests.any(request => request.student == student)
+    }
+
+    prove every student: Student {
+      every i, visit in @visits.under_way {
+        bookings[i].students.has(student) == visit.includes(student)
+      }
+    }
+  }
+
+  prove if are_free {
+    every i, each in owed {
+      checks[i].ready_at == @free_after_visit(each.student, requests, away, now)
+    }
+  }
+
+  proof students_have_time(self, owed, checks, requests, away, now)
   all_fit(checks, checkers, length, @ends_at - length)
 }
 
@@ -254,6 +321,8 @@ fn Lab.waiting_first_checks(self) -> List<Request> {
 
 // Returns the checks to keep time for. The students who are waiting for one come first, in order.
 fn Lab.owed_checks(self) -> List<Owed> {
+  claim @is_all_owed(result) and @is_only_owed(result)
+
   // With no check waiting, there's nothing to put ahead of help.
   waiting = @waiting_first_checks()
   if waiting.is_empty() { return [] }
@@ -263,15 +332,47 @@ fn Lab.owed_checks(self) -> List<Owed> {
 // With graded steps, each student is expected to take the one that they've asked for, and then the
 // rest in rising order.
 fn Lab.graded_checks(self, waiting: [Request]) -> List<Owed> {
+  proved require waiting == @waiting_checks() and not waiting.is_empty()
+  proved require not @grades.steps.is_empty()
+  claim @is_all_owed(result) and @is_only_owed(result)
+
   var asked = Map<Student, (Int, Step)>()
   for place, request in waiting { asked[request.student] = (place, request.step) }
 
   in_order = @present.keys().sorted_by(student => asked.get(student)?.0 else waiting.size)
-  in_order.filter_map(student => {
-    asked_step = asked.get(student)?.1
-    steps = @steps_to_check(student).sorted_by(step => step != asked_step)
-    Owed { student, step: try steps.first(), later_steps: steps[1..] }
-  })
+  var owed = List<Owed>()
+  for done, student in in_order {
+    invariant every steps: List<Step> {
+      owed.sum(each => each.count_on(steps))
+        == in_order[..done].sum(each => @due_steps(each).count(step => steps.has(step)))
+    }
+
+    invariant owed.sum(each => 1 + each.later_steps.size)
+      == in_order[..done].sum(each => @due_steps(each).size)
+    invariant every each in owed { @present.has(each.student) and @is_owed_by_student(each) }
+    invariant every other in in_order[..done] {
+      @due_steps(other).is_empty() or any each in owed { each.student == other }
+    }
+
+    if @checks_of(student, asked.get(student)?.1) is some(checks) { owed.push(checks) }
+  }
+
+  proof graded_checks_are_exact(self, in_order, owed)
+  owed
+}
+
+// Returns a student's steps to check, with the one that they've asked for first.
+fn Lab.checks_of(self, student: Student, asked_step: Step?) -> Owed? {
+  claim (result is none) == @due_steps(student).is_empty()
+  claim if result is some(owed) { owed.student == student and @is_owed_by_student(owed) }
+  claim if result is some(owed) {
+    every steps: List<Step> {
+      owed.count_on(steps) == @due_steps(student).count(step => steps.has(step))
+    }
+  }
+
+  steps = @steps_to_check(student).sorted_by(step => step != asked_step)
+  Owed { student, step: try steps.first(), later_steps: steps[1..] }
 }
 
 // Returns the graded steps that a student owes, apart from one whose check is under way and any
@@ -280,20 +381,59 @@ fn Lab.steps_to_check(self, student: Student) -> List<Step> {
   claim result == @due_steps(student)
 
   visit = @visits.of_student(student)
-  @grades.owed_steps(student).filter(step => {
-    @can_be_checked(step) and not (visit?.kind == :check and visit?.step == step)
-  })
+  under_way = if visit?.kind == :check { visit?.step } else { none }
+  prove every step in @grades.steps {
+    @is_due(student, step)
+      == (not @grades.accepted.has((student, step)) and @can_be_checked(step) and step != under_way)
+  }
+
+  proof filter_twice(
+    @grades.steps,
+    step => not @grades.accepted.has((student, step)),
+    step => @can_be_checked(step) and step != under_way,
+    step => @is_due(student, step),
+  )
+  @grades.owed_steps(student).filter(step => @can_be_checked(step) and step != under_way)
 }
 
 // With no graded steps, each unchecked student needs one check. Those who haven't asked are
 // expected to bring the same mix of steps as those who have.
 fn Lab.guessed_checks(self, waiting: [Request]) -> List<Owed> {
-  proved require not waiting.is_empty()
+  proved require waiting == @waiting_checks() and not waiting.is_empty()
+  proved require @grades.steps.is_empty()
+  claim @is_all_owed(result) and @is_only_owed(result)
 
   var owed = waiting.map(request => Owed { student: request.student, step: request.step })
   for i, student in @students_yet_to_ask() {
+    invariant owed.size == waiting.size + i
+    invariant every steps: List<Step> {
+      waiting.count(request => steps.has(request.step)) <= owed.sum(each => each.count_on(steps))
+    }
+
+    invariant every each in owed {
+      @present.has(each.student)
+        and each.later_steps.is_empty()
+        and any request in waiting { request.step == each.step }
+    }
+
+    invariant every request in waiting {
+      any each in owed {
+        each.student == request.student and each.step == request.step
+      }
+    }
+
     owed.push(Owed { student, step: waiting[i % waiting.size].step })
   }
+
+  prove every steps: List<Step> {
+    if waiting.all(request => steps.has(request.step)) {
+      owed.sum(each => each.count_on(steps)) == owed.size
+    }
+  }
+
+  prove owed.sum(each => 1 + each.later_steps.size) == owed.size
+  prove every student: Student { @due_steps(student).is_empty() }
+  prove every steps: List<Step> { @owed_on(steps) <= owed.sum(each => each.count_on(steps)) }
 
   owed
 }

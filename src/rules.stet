@@ -51,11 +51,7 @@ spec fn is_after_withdrawing(before: Queue, after: Queue, student: Student) -> B
 // Nothing has changed but the requests in one queue.
 spec fn Lab.differs_only_in_requests(self, was: Lab, kind: Kind) -> Bool {
   identical(self, Lab { ..was, help: @help, checks: @checks })
-    and if kind == :help {
-      @checks.requests == was.checks.requests
-    } else {
-      @help.requests == was.help.requests
-    }
+    and if kind == :help { identical(@checks, was.checks) } else { identical(@help, was.help) }
 }
 
 spec fn Lab.has_same_people_and_settings(self, was: Lab) -> Bool {
@@ -63,6 +59,7 @@ spec fn Lab.has_same_people_and_settings(self, was: Lab) -> Bool {
     and identical(@assistants, was.assistants)
     and @ends_at == was.ends_at
     and @max_group_size == was.max_group_size
+    and @have_checks_begun == was.have_checks_begun
 }
 
 // Whether the assistant has the skill for a request, and its student is free.
@@ -260,8 +257,7 @@ spec fn Lab.leaves_time_for_each_student(
   opaque
   length = @allowed_for_check()
   @waiting_checks().is_empty() or every student in @present {
-    is_visited = requests.any(request => request.student == student)
-    free_at = if is_visited { now + away } else { @student_free_at(student, now) }
+    free_at = @free_after_visit(student, requests, away, now)
     @due_steps(student).size <= room_between(free_at, @ends_at - length, length)
   }
 }
@@ -294,7 +290,15 @@ spec fn Lab.free_at(self, assistant: Assistant, now: Moment) -> Moment {
   @expected_end(@visits.under_way[at], now)
 }
 
-spec fn Lab.student_free_at(self, student: Student, now: Moment) -> Moment {
+// When a student is free, if the students of these requests are first visited for this long.
+spec fn Lab.free_after_visit(
+  self,
+  student: Student,
+  requests: [Request],
+  away: Duration,
+  now: Moment,
+) -> Moment {
+  if requests.any(request => request.student == student) { return now + away }
   at = @visits.under_way.find_where(visit => visit.includes(student)) else return now
   @expected_end(@visits.under_way[at], now)
 }
@@ -401,11 +405,20 @@ spec fn Lab.checker_count(self, step: Step) -> Int {
   @assistants.count((_, skills) => skills.checks.has(step))
 }
 
+spec fn Lab.later_count(self, student: Student) -> Int { max(@due_steps(student).size - 1, 0) }
+
 // The fewest assistants who can do any one of the owed checks.
 spec fn Lab.smallest_team(self) -> Int {
+  opaque
+
+  claim every request in @waiting_checks() { 0 < result <= @checker_count(request.step) }
+  claim every student in @present {
+    every step in @due_steps(student) { result <= @checker_count(step) }
+  }
+
+  asked = @waiting_checks().map(request => @checker_count(request.step)).min() else 0
   due = @grades.steps.filter(step => any student in @present { @is_due(student, step) })
-  steps = @waiting_checks().map(request => request.step) + due
-  steps.map(step => @checker_count(step)).min() else 0
+  min(asked, due.map(step => @checker_count(step)).min() else asked)
 }
 
 // Once every visit is over, the smallest team would have time between them for all the owed checks,
@@ -416,7 +429,7 @@ spec fn Lab.has_time_to_spare(self, away: Duration, now: Moment) -> Bool {
   length = @allowed_for_check()
   room = room_between(@all_free_at(away, now), @ends_at - length, length)
   @waiting_checks().is_empty() or every student in @present {
-    is_ample(@smallest_team(), room, @owed_count(), max(@due_steps(student).size - 1, 0))
+    is_ample(@smallest_team(), room, @owed_count(), @later_count(student))
   }
 }
 

@@ -19,7 +19,11 @@ pub data Check { step: Step, later_steps: [Step] = [], ready_at: Moment }
 pub fn all_fit(checks: [Check], checkers: [Checker], length: Duration, deadline: Moment) -> Bool {
   proved require length > 0s
   claim if result {
-    every check in checks { someone_has_time(check.step, checkers, length, deadline) }
+    every step: Step {
+      if checks.any(check => check.step == step or check.later_steps.has(step)) {
+        someone_has_time(step, checkers, length, deadline)
+      }
+    }
   }
 
   // There's room for each student's checks, one after another.
@@ -43,20 +47,94 @@ pub fn all_fit(checks: [Check], checkers: [Checker], length: Duration, deadline:
   }
 
   var plan = copy checkers, line = checks.sorted_by(check => check.ready_at), done = 0
+  spec first_line = line
+  prove every from: Moment {
+    every team_size: Int {
+      terms = Terms { team_size, room: room_between(from, deadline, length), length, deadline }
+      if has_ample_room(checks, checkers, team_size, from, length, deadline) {
+        terms.are_on_course(line, checkers)
+      }
+    }
+  } by {
+    ample_room_is_on_course(
+      checks,
+      line,
+      checkers,
+      Terms { team_size, room: room_between(from, deadline, length), length, deadline },
+      from,
+    )
+  }
+
   while done < line.size {
+    decreases count_all(line[done..])
+    invariant 0 <= done <= line.size and is_in_order(line[done..])
+    invariant if have_own_room(line[done..], length, deadline) {
+      have_own_room(checks, length, deadline)
+    }
+
+    invariant every steps: List<Step> {
+      count_on(checks, steps) + capacity(plan, steps, length, deadline)
+        <= count_on(line[done..], steps) + capacity(checkers, steps, length, deadline)
+    }
+
+    invariant every terms: Terms {
+      if terms.length == length
+          and terms.deadline == deadline
+          and terms.are_on_course(first_line, checkers) {
+        terms.are_on_course(line[done..], plan)
+      }
+    }
+
+    spec waiting = line[done..]
+    spec before = plan
     check = line[done]
     at = plan.find_min_by(other => (not other.steps.has(check.step), other.free_at))
       else return false
+    prove is_first_free(plan, at, check.step)
     start = max(plan[at].free_at, check.ready_at)
-    if not plan[at].steps.has(check.step) or deadline - start < length { return false }
+    if not plan[at].steps.has(check.step) or deadline - start < length {
+      prove every terms: Terms {
+        if terms.length == length and terms.deadline == deadline {
+          not terms.are_on_course(waiting, plan)
+        }
+      } by {
+        first_on_course_fits(terms, waiting, plan, at)
+      }
+
+      return false
+    }
 
     end = start + length
     plan[at].free_at = end
     done += 1
+    spec var joined_at = 0
     if check.later_steps.first() is some(step) {
-      place = done + line[done..].partition_point(other => other.ready_at <= end)
-      line.insert(place, Check { step, later_steps: check.later_steps[1..], ready_at: end })
+      place = line[done..].partition_point(other => other.ready_at <= end)
+      line.insert(done + place, Check { step, later_steps: check.later_steps[1..], ready_at: end })
+      spec joined_at = place
     }
+
+    prove has_moved_up(waiting, line[done..], joined_at, end)
+    proof booking_takes_room(before, plan, at, check, length, deadline)
+    proof moving_up_counts_one(waiting, line[done..], joined_at, end)
+    proof own_room_follows(waiting, line[done..], joined_at, before[at].free_at, length, deadline)
+    prove every terms: Terms {
+      if terms.length == length
+          and terms.deadline == deadline
+          and terms.are_on_course(waiting, before) {
+        terms.are_on_course(line[done..], plan)
+      }
+    } by {
+      line_stays_on_course(terms, waiting, line[done..], joined_at, before, plan, at)
+    }
+  }
+
+  prove every step: Step {
+    if checks.any(check => check.step == step or check.later_steps.has(step)) {
+      someone_has_time(step, checkers, length, deadline)
+    }
+  } by {
+    room_means_time(checks, checkers, step, length, deadline)
   }
 
   true
