@@ -349,10 +349,6 @@ fn Lab.graded_checks(self, waiting: [Request]) -> List<Owed> {
 
     invariant owed.sum(each => 1 + each.later_steps.size)
       == in_order[..done].sum(each => @due_steps(each).size)
-    invariant every each in owed { @present.has(each.student) and @is_owed_by_student(each) }
-    invariant every other in in_order[..done] {
-      @due_steps(other).is_empty() or any each in owed { each.student == other }
-    }
 
     if @checks_of(student, asked.get(student)?.1) is some(checks) { owed.push(checks) }
   }

@@ -148,10 +148,7 @@ proof fn waiting_check_is_due(lab: Lab, request: Request) {
   require lab.waiting_checks().has(request), not lab.grades.steps.is_empty()
   claim lab.present.has(request.student) and lab.due_steps(request.student).has(request.step)
 
-  prove lab.checks.requests.has(request)
   prove is_owed(lab.grades, request.student, request.step)
-  prove not lab.is_being_visited(:check, request.student)
-  prove lab.is_due(request.student, request.step)
 }
 
 // A list that has each student's due steps, in whatever order, has just what's owed.
@@ -176,19 +173,9 @@ proof fn graded_checks_are_exact(lab: Lab, students: [Student], owed: [Owed]) {
   claim lab.is_all_owed(owed)
   claim lab.is_only_owed(owed)
 
-  prove every steps: List<Step> {
-    lab.owed_on(steps) == owed.sum(each => each.count_on(steps))
-  } by {
-    permutation_sum(
-      students,
-      lab.present.keys(),
-      each => lab.due_steps(each).count(step => steps.has(step)),
-    )
-  }
+  prove every steps: List<Step> { lab.owed_on(steps) == owed.sum(each => each.count_on(steps)) }
 
-  prove owed.sum(each => 1 + each.later_steps.size) == lab.owed_count()
   prove every student in lab.present { students.has(student) }
-  prove every each in owed { each.later_steps.size == lab.later_count(each.student) }
   prove every request in lab.waiting_checks() {
     any each in owed {
       each.student == request.student and each.steps().has(request.step)

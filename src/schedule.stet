@@ -90,7 +90,6 @@ pub fn all_fit(checks: [Check], checkers: [Checker], length: Duration, deadline:
     check = line[done]
     at = plan.find_min_by(other => (not other.steps.has(check.step), other.free_at))
       else return false
-    prove is_first_free(plan, at, check.step)
     start = max(plan[at].free_at, check.ready_at)
     if not plan[at].steps.has(check.step) or deadline - start < length {
       prove every terms: Terms {
@@ -114,7 +113,6 @@ pub fn all_fit(checks: [Check], checkers: [Checker], length: Duration, deadline:
       spec joined_at = place
     }
 
-    prove has_moved_up(waiting, line[done..], joined_at, end)
     proof booking_takes_room(before, plan, at, check, length, deadline)
     proof moving_up_counts_one(waiting, line[done..], joined_at, end)
     proof own_room_follows(waiting, line[done..], joined_at, before[at].free_at, length, deadline)

@@ -2,12 +2,6 @@
 
 part of schedule
 
-proof fn later_has_less_room(sooner: Moment, later: Moment, length: Duration, deadline: Moment) {
-  claim if sooner <= later {
-    room_between(later, deadline, length) <= room_between(sooner, deadline, length)
-  }
-}
-
 // A check starts once its assistant and its student are both free, and takes up the room for one.
 proof fn check_takes_one_length(
   free_at: Moment,
@@ -24,9 +18,6 @@ proof fn check_takes_one_length(
     == min(room_between(free_at, deadline, length), room_between(ready_at, deadline, length))
   claim (room > 0) == (deadline - start >= length)
   claim if room > 0 { room_between(start + length, deadline, length) == room - 1 }
-
-  later_has_less_room(free_at, ready_at, length, deadline)
-  later_has_less_room(ready_at, free_at, length, deadline)
 }
 
 // How much of each checker's room for its last `room` checks is already taken, in all.
@@ -116,8 +107,6 @@ proof fn booking_takes_room(
   }
 
   claim every step: Step { team_for(after, step) == team_for(before, step) }
-
-  check_takes_one_length(before[at].free_at, check.ready_at, length, deadline)
 }
 
 // A check that's on course has time, even after waiting for its assistant.
@@ -136,15 +125,6 @@ proof fn on_course_fits(terms: Terms, plan: [Checker], at: Int, check: Check, le
   )
   claim plan[at].steps.has(check.step) and terms.deadline - start >= terms.length
 
-  check_takes_one_length(plan[at].free_at, check.ready_at, terms.length, terms.deadline)
-  prove every other in plan {
-    not other.steps.has(check.step)
-      or room_between(other.free_at, terms.deadline, terms.length)
-        <= room_between(plan[at].free_at, terms.deadline, terms.length)
-  } by {
-    later_has_less_room(plan[at].free_at, other.free_at, terms.length, terms.deadline)
-  }
-
   waiting_clears_backlog(
     plan,
     check.step,
@@ -153,9 +133,6 @@ proof fn on_course_fits(terms: Terms, plan: [Checker], at: Int, check: Check, le
     terms.length,
     terms.deadline,
   )
-  prove terms.team_size * (terms.room_for(check) - room)
-    <= team_for(plan, check.step) * (terms.room_for(check) - room)
-  prove backlog(plan, room, terms.length, terms.deadline) >= 0
 }
 
 // For those further back in the line, a check only moves from what's left to the backlog.
@@ -174,11 +151,6 @@ proof fn others_stay_on_course(
   }
 
   check_takes_one_length(before[at].free_at, check.ready_at, terms.length, terms.deadline)
-  later_has_less_room(check.ready_at, other.ready_at, terms.length, terms.deadline)
-  prove if check.ready_at <= other.ready_at {
-    backlog(after, terms.room_for(other), terms.length, terms.deadline)
-      <= backlog(before, terms.room_for(other), terms.length, terms.deadline) + 1
-  }
 }
 
 // The check's own student has room for one fewer, but the team needn't stand idle for it again.
@@ -199,16 +171,8 @@ proof fn student_stays_on_course(
   require next.later_steps.size == check.later_steps.size - 1
   claim terms.is_on_course(next, left - 1, after)
 
-  spec start = max(before[at].free_at, check.ready_at)
-  spec room = min(room_between(start, terms.deadline, terms.length), terms.room)
   check_takes_one_length(before[at].free_at, check.ready_at, terms.length, terms.deadline)
   on_course_fits(terms, before, at, check, left)
-  prove room - 1 <= terms.room_for(next) <= room
-  prove backlog(after, terms.room_for(next), terms.length, terms.deadline)
-    <= backlog(before, terms.room_for(next), terms.length, terms.deadline)
-  prove backlog(before, terms.room_for(next), terms.length, terms.deadline)
-    <= backlog(before, room, terms.length, terms.deadline)
-  prove terms.team_size * (room - 1) <= terms.team_size * terms.room_for(next)
 }
 
 // Every check in the line has its team, and is on course.
@@ -235,19 +199,6 @@ proof fn ample_room_is_on_course(
   if has_ample_room(checks, checkers, terms.team_size, from, terms.length, terms.deadline) {
     prove every checker in checkers {
       room_between(checker.free_at, terms.deadline, terms.length) >= terms.room
-    } by {
-      later_has_less_room(checker.free_at, from, terms.length, terms.deadline)
-    }
-
-    prove backlog(checkers, terms.room, terms.length, terms.deadline) == 0
-    prove count_all(line) == count_all(checks)
-    prove every check in checks { terms.room_for(check) == terms.room } by {
-      later_has_less_room(check.ready_at, from, terms.length, terms.deadline)
-    }
-
-    prove every check in checks {
-      has_team(check, checkers, terms.team_size)
-        and terms.is_on_course(check, count_all(line), checkers)
     }
   }
 }
@@ -306,7 +257,6 @@ proof fn line_stays_on_course(
   if terms.are_on_course(line, plan) {
     moving_up_counts_one(line, line_after, place, end)
     booking_takes_room(plan, plan_after, at, line[0], terms.length, terms.deadline)
-    prove every other in line { has_team(other, plan_after, terms.team_size) }
     prove every other in line { terms.is_on_course(other, count_all(line) - 1, plan_after) } by {
       others_stay_on_course(terms, plan, plan_after, at, line[0], other, count_all(line))
     }
@@ -321,7 +271,6 @@ proof fn line_stays_on_course(
         next_of(line[0], end),
         count_all(line),
       )
-      prove has_team(next_of(line[0], end), plan_after, terms.team_size)
     }
   }
 }
@@ -353,9 +302,6 @@ proof fn own_room_follows(
   require line.size > 0, length > 0s, deadline - max(free_at, line[0].ready_at) >= length
   require has_moved_up(line, line_after, place, max(free_at, line[0].ready_at) + length)
   claim if have_own_room(line_after, length, deadline) { have_own_room(line, length, deadline) }
-
-  check_takes_one_length(free_at, line[0].ready_at, length, deadline)
-  moving_up_counts_one(line, line_after, place, max(free_at, line[0].ready_at) + length)
 }
 
 // If there's room for all the checks on a step, and there is one, someone has time for it.
@@ -376,12 +322,7 @@ proof fn room_means_time(
   }
 
   spec only: List<Step> = [step]
-  prove count_on(checks, only) <= capacity(checkers, only, length, deadline)
   prove if checks.any(check => check.step == step or check.later_steps.has(step)) {
     count_on(checks, only) > 0
-  }
-
-  prove if not someone_has_time(step, checkers, length, deadline) {
-    capacity(checkers, only, length, deadline) == 0
   }
 }
