@@ -1,11 +1,16 @@
 # Notes
 
 ## Open questions about the spec
-None.
+- **Should a checker stay free for a student's next graded step?** Today nobody stays free for a check that
+  hasn't been asked for, and a student can't ask for their next step until their last check is over. So a
+  checker who can do only some of the graded steps may leave to help just before they're needed, even when
+  time is short. That bends rule 5. In small simulated labs with such a checker and little or no time to
+  spare, 32 of 5,006 ended late, by up to four minutes. None did where every checker could do every graded
+  step. Staying free should help, but would idle that checker for students who haven't done the step yet.
 
 ## Rules that must always hold
-1. I hold at most one place in each queue, and editing my request doesn't cost me that place or make me
-   a repeat.
+1. I hold at most one place in each queue, and editing my request never puts me further back or makes
+   me a repeat.
 2. While I wait for my first help and I'm in no visit, an assistant who can handle my step never serves
    a repeat request for help ahead of mine, however short time is.
 3. As an assistant, I'm only sent to work that I can handle.

@@ -8,8 +8,8 @@ help to graded checks as time runs short. The server keeps the terminals and the
     cc -O2 -iquote dist/c hosts/c/lab_server.c dist/c/liblabqueue.a -pthread -o dist/lab_server
     dist/lab_server
 
-That simulates three hours with sixty students and three assistants, and prints each visit.
-`test/hosts.sh` builds and runs the C tests.
+That simulates three hours with sixty students, three assistants and a sheet that's graded at steps 2 and 4,
+and prints each visit. `test/hosts.sh` builds and runs the C tests.
 
 ## Call it
 This program is compiled in the same way. It prints benches 11 and 12.
@@ -60,30 +60,40 @@ The header, dist/c/labqueue.h, describes each call. Their names begin with `labq
 
 | To | Call |
 |-|-|
+| Say what's graded | `set_graded_steps` |
 | Say who's in the lab | `add_student`, `remove_student`, `set_assistant`, `remove_assistant` |
 | Make, edit or drop a request | `ask`, `withdraw` |
 | Run a visit | `next_visit`, `finish_visit`, `abandon_visit` |
-| Fill a display | `requests`, `place`, `visits_under_way`, `unchecked_students`, `typical_lengths` |
+| Fill a display | `requests`, `place`, `visits_under_way`, `unchecked_students`, `owed_steps`, `typical_lengths` |
 
 - **Add every student at the start.** Time is only kept for the checks of those who've been added.
+- **List the graded steps before anyone asks for a check.** After that, a list is refused. Each student
+  *owes* each graded step until their check on that very step is accepted. With no list, they owe one
+  accepted check, on any step. The unchecked students are those who owe something.
 - **Have students ask for their checks well before the end.** No checker stays free for those who haven't
-  asked yet, so one who asks in the last few minutes may find every checker on a visit.
+  asked yet, so one who asks in the last few minutes may find every checker on a visit. A student holds one
+  place, so have them ask for their next owed step as soon as they can, before you call `next_visit`.
 - **Call `next_visit` for each idle assistant** after each event, and every few seconds. Remove an
   assistant who takes a break, or the lab will count on them for checks.
+- **Abandon a visit that's never reported.** Until then its students can't be seen, and time is still
+  kept for their checks, which soon makes time short for everyone.
 - **Times are microseconds** on one clock of your choice, preferably a monotonic one. Students,
   assistants, benches and steps are any 64-bit numbers.
-- **Free** each visit from `next_visit` with `labqueue_drop_Visit`, and the unchecked students with
-  `labqueue_drop_IntList`. `requests` and `visits_under_way` only lend theirs, until the lab next changes.
+- **Free** each visit from `next_visit` with `labqueue_drop_Visit`, and the unchecked students and owed
+  steps with `labqueue_drop_IntList`. `requests` and `visits_under_way` only lend theirs, until the lab
+  next changes.
 - **A lab has no lock.** If threads share one, hold a mutex around each call, and for as long as you
   read what it lent you. It's kept in memory only.
 - **The process aborts** if memory runs out, or on a value that its type doesn't allow, such as a
   `Kind` that doesn't exist or a time beyond 18,000 years. `labqueue_TRY`, in labqueue_rt.h, catches that,
   but don't use the lab afterward.
-- **Only one accepted check each is protected,** even if the sheet has several graded steps. That's a
-  student's *first check*, which they're owed until their work is accepted. One that they ask for after
-  that is a *further check*, and gets what time is left over. Where time or a student is kept for a check
-  below, or an assistant stands by for one, that's a first check.
-- **The time kept for second tries is an estimate.** Once ten students have had work accepted, each check
+- **Only checks that are owed are protected.** A request for one is a *first check*. Any other is a
+  *further check*, which has `is_repeat` set, and gets what time is left over. Where time or a student is
+  kept for a check below, or an assistant stands by for one, that's a first check. An edit that would make
+  a first check a further one is refused, so withdraw it first.
+- **Checks on all steps share one typical length.** If a later step takes longer to check than an earlier
+  one, too little time is kept for it until the lab has learned that.
+- **The time kept for second tries is an estimate.** Once ten first checks have been accepted, each check
   is allowed more time by how often first checks have been turned down so far, up to three typical checks.
   That leaves out the time that a student takes to mend their work.
 
@@ -116,15 +126,25 @@ they keep their place.
 Each of these is about one call, on any lab. They cover the library, and not the C that calls it.
 
 **Queues and people**
-- A student holds at most one place in each queue, and an edit moves nobody and makes nobody a repeat.
-  It clears the request's mark of having tried a group just if it changes the step.
+- A student holds at most one place in each queue, and an edit never puts them further back or makes them a
+  repeat. It moves nobody, unless it makes a further check a first one, which goes behind the other first ones.
+- A request has the mark of having tried a group on just the steps where a group has failed it. A new
+  request remembers none, even if it's the repeat after a one-to-one visit.
 - `withdraw`, `remove_student`, `abandon_visit` and `remove_assistant` drop just the requests, visit or
-  person that they should. They, `ask`, `add_student` and `set_assistant` change nothing else, so leaving
-  and coming back doesn't make a repeat a first request.
+  person that they should. They, `ask`, `add_student` and `set_assistant` change nothing else, except that
+  asking for a check fixes the graded steps. So leaving and coming back doesn't make a repeat a first
+  request, or change what's owed.
 - Nobody who has left holds a place or is on a visit. A request stays in its queue, unchanged, for as
   long as it's being visited.
 - A call is only refused in the cases that `Refusal` and `BadSettings` list, and then it changes nothing.
   No index or sum can fail, short of 2^56 visits.
+
+**Graded steps**
+- The graded steps are just those of the last list that wasn't refused, and a list is refused just when a
+  request has entered the queue for checks.
+- A student counts as checked just when every graded step has been accepted, and never owes an accepted
+  step again. `owed_steps` gives the others, in rising order.
+- A request is a first check just if its student owes that step.
 
 **Who's visited**
 - An assistant is only sent to requests on a step that they've been given, and nobody is in two
@@ -149,14 +169,20 @@ Each of these is about one call, on any lab. They cover the library, and not the
 
 Of the requests that an assistant may take, help goes first unless time is short, and then checks do.
 The moment of the switch is proved to lie between two bounds. Both use the allowances for visits in
-NOTES.md, keep one check's time spare for each assistant, and count unchecked students who haven't asked.
-- **Not too early.** Time isn't short while no check is waiting that someone can do. Nor is it if,
-  for each waiting check, those who can do it have time between them for all the owed checks, counting
-  from when the visits under way and one more help visit, of the longer sort, would all be over.
+NOTES.md, keep one check's time spare for each assistant, and count checks that haven't been asked for.
+With graded steps, the owed checks are every owed step of every student present, apart from those that
+are under way or that nobody can check.
+- **Not too early.** Time isn't short while no check is waiting that someone can do. Nor is it if the
+  smallest team that any owed check falls to has time for all the owed checks, counting from when the
+  visits under way and one more help visit, of the longer sort, would all be over. If a student owes
+  several, that allows for all but one of the team to stand idle from that student's second check on.
 - **Not too late.** Help only goes ahead of a check that the assistant could take, or to a student whose
-  check is near, if the owed checks still fit in the time that's left to those who can do them. That
-  holds for all the waiting checks together with those yet to be asked for, and for the waiting ones on
-  any choice of steps. With no check waiting, no time is kept.
+  check is near, if the owed checks still fit in the time that's left to those who can do them. With
+  graded steps, that holds for the owed checks on any choice of steps. With none, it holds for all the
+  waiting checks together with those yet to be asked for, and for the waiting ones on any choice of steps.
+  With no check waiting, no time is kept.
+- While a check is waiting and time isn't short, help also leaves time for each student's owed steps, one
+  after another, from when that student is free.
 - A check is allowed exactly the time that NOTES.md gives for the work that's been turned down. That's
   never less than typical plus a quarter, or more than three typical checks.
 - Until time is short, a student who's waiting for a check is only helped if it would still fit afterward.
@@ -176,34 +202,44 @@ NOTES.md, keep one check's time spare for each assistant, and count unchecked st
 - After a check or a one-to-one visit, nobody else moves. Its student leaves that queue, or goes last as
   a repeat if they're still stuck. The other queue and the other visits are left alone.
 - A student's requests for help are repeats just when they've been seen alone or a group has got them
-  unstuck. They only count as checked if it was their check, and it was accepted.
-- The count of work that's been turned down goes up by one for a first check that isn't accepted. No
-  other visit or call changes it.
+  unstuck. They stop owing a step just when their own check is accepted, and with graded steps, that has to
+  be on that very step.
+- The counts of work that's been accepted and turned down go up by one for each such first check. No
+  other visit or call changes them.
 - A visit only changes the typical length of its own sort, by the fifth or tenth in NOTES.md.
 
 ## What's only tested
 - **The exact moment of the switch,** between those bounds. It depends on the order in which the
   forecast plays the checks out. It's compared with a plain model to the microsecond, in random sessions
-  whose clock runs, so that visits fall overdue and lengths are learned. Such sessions also test just
-  when a further check is held back, and that asking for one changes no visit that would have been made.
+  with and without graded steps, whose clock runs, so that visits fall overdue and lengths are learned. Such
+  sessions also test just when a further check is held back, and that asking for one changes no visit that
+  would have been made.
 - **That everyone is checked in time.** The proofs are about the time that's allowed for a visit, and a
   real one may take longer. Nor can the forecast help a student who asks too late, and later work may be
-  turned down more often than it expects. In the labs below, every check is accepted unless it says so.
-  The tests run a fixed sample of all but the first sort, and the counts are from longer runs.
+  turned down more often than it expects. In the labs below, every check is accepted and no steps are
+  graded, unless it says so. The counts are from longer runs than the tests make.
   - With visits of known length, and every check asked for at the start, no generated lab has lost a
-    check to endless calls for help.
+    check to endless calls for help. Nor has one with graded steps, each asked for as soon as it can be,
+    unless a checker who also helps could do only some of them. That's the open question in NOTES.md.
   - tests/whole_lab.tests has sixty students in both queues, and as little as no time beyond what their
     checks take alone. With lengths that vary by a tenth, none of 6,000 labs ended late. With lengths
     that vary by half, 4 of 6,000 did, by under three minutes.
   - In such labs with half an hour to spare, and students who ask again at once, 6 of 1,000 ended late
     with a tenth of checks turned down, 54 with a fifth and 152 with three tenths, by up to 25 minutes.
-  - In the simulated lab in C, 22 of 6,000 runs left someone unchecked. In 17, a student asked in the
-    last seven minutes or never, and in 5 the checks ran past the forecast's margin. If its students ask
-    for no help while they wait for a check, it's 2 of 6,000.
-- Which reason a refusal gives, and what `visits_under_way` and `typical_lengths` hand back.
+  - In such labs with two graded steps that both checkers can do, none of 3,000 ended late with lengths
+    that vary by a tenth. With lengths that vary by half, 21 of 3,000 did, by under two minutes.
+  - It's worse if only one checker can do the first of the two. Of 1,000 labs each with no time, three
+    minutes and half an hour to spare, 560, none and none ended late with lengths that vary by a tenth, by
+    about a minute. With lengths that vary by half, 773, 79 and 24 did, by up to eleven minutes.
+  - In the simulated lab in C, with its two graded steps, 38 of 6,000 runs left someone unchecked. In 25,
+    the first guess for a check was half its true length, so guess on the long side.
+  - With no graded steps, 22 of its 6,000 runs did. In 17, a student asked in the last seven minutes or
+    never, and in 5 the checks ran past the forecast's margin. If its students ask for no help while they
+    wait for a check, it's 2 of 6,000.
+- Which reason a refusal gives, other than a list's, and what `visits_under_way` and `typical_lengths` hand back.
 - The calls from C, with three threads and up to 600 students.
 
 The range of a `Kind` or a time that comes from C is checked at run time, on each call.
 
-A whole simulated lab takes about 5 ms. With 5,000 students in both queues and three assistants,
-`next_visit` takes under 1 ms.
+A whole simulated lab takes under 10 ms. With 5,000 students in both queues and three assistants,
+`next_visit` takes under 1 ms, or about 2 ms with two graded steps.

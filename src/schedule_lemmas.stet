@@ -1,4 +1,5 @@
-// Facts that the proof of all_fit cites.
+// Facts that the proof of all_fit cites. Most are for its claim that ample room is enough. A check
+// only waits while its whole team is busy, so each one in the line stays on course to fit.
 
 part of schedule
 
@@ -20,7 +21,7 @@ proof fn check_takes_one_length(
   claim if room > 0 { room_between(start + length, deadline, length) == room - 1 }
 }
 
-// How much of each checker's room for its last `room` checks is already taken, in all.
+// How many checks' worth of time is already booked after the moment that leaves `room` for checks.
 spec fn backlog(plan: [Checker], room: Int, length: Duration, deadline: Moment) -> Int {
   plan.sum(checker => max(room - room_between(checker.free_at, deadline, length), 0))
 }
