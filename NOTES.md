@@ -1,12 +1,11 @@
 # Notes
 
 ## Open questions about the spec
-- **Should a checker stay free for a student's next graded step?** Today nobody stays free for a check that
-  hasn't been asked for, and a student can't ask for their next step until their last check is over. So a
-  checker who can do only some of the graded steps may leave to help just before they're needed, even when
-  time is short. That bends rule 5. In small simulated labs with such a checker and little or no time to
-  spare, 32 of 5,006 ended late, by up to four minutes. None did where every checker could do every graded
-  step. Staying free should help, but would idle that checker for students who haven't done the step yet.
+- **May the server make a join that breaks rule 2, 3 or 5?** The ticket for joins lets anyone who's waiting
+  on a visit's step join it, and names none of those rules. So they still hold, and three more sorts of join
+  are refused, each with a reason of its own: a repeat's while a first request waits, one on a step that the
+  assistant no longer helps with, and one that takes time that's needed for checks. They're spelled out
+  below. If listening in shouldn't count as being served, the first of them can go.
 
 ## Rules that must always hold
 1. I hold at most one place in each queue, and editing my request never puts me further back or makes
@@ -16,13 +15,15 @@
 3. As an assistant, I'm only sent to work that I can handle.
 4. If I'm still stuck after a group visit, I keep my priority.
 5. Help doesn't use up the time that's needed to check everyone's work. With graded steps, that's every
-   step that anyone owes.
+   step that anyone owes, though no checker stays free for one before it's asked for.
 6. I'm never in two visits at once, as a student or as an assistant.
 7. No assistant is left idle while there's work waiting that they could take, unless that's to protect
    a check, or to keep rule 2 for a student who's kept free for one.
 8. I'm never kept free for a check that only a quiet assistant could do, as README.md defines one.
 9. With graded steps, I count as checked just when every one of them has been accepted, and I never owe
    an accepted step again.
+10. Once I've joined a visit, I'm treated just as if I'd been in it from the start.
+11. A refused join changes nothing.
 
 ## Other rules
 - A repeat request is any request for help from a student who has already been helped in this lab, on
@@ -42,9 +43,22 @@
 - A common problem means the same step. A help visit takes the earliest request, and then the next
   ones on its step, up to the group size. Nobody waits for a group to fill.
 - A student whom a group didn't help is seen alone when their own turn comes. Until then they can
-  still join a group that someone ahead of them leads. Their request remembers each step on which a group
-  failed it, and on any other step it leads a group as usual. A new request remembers nothing, even if
-  it's the repeat after a one-to-one visit.
+  still be put in a group that someone ahead of them leads, or join a visit. Their request remembers each
+  step on which a group failed it, and on any other step it leads a group as usual. A new request remembers
+  nothing, even if it's the repeat after a one-to-one visit.
+- The server may have a student join a help visit on the step that they're waiting on, wherever they stand
+  in the queue, up to and including two minutes after it began. Nobody joins otherwise. The visit keeps its
+  number, assistant and start, lists its students in queue order, and is a group visit as if from its start.
+  Nobody moves in either queue.
+- Nobody can join a check, a visit that has reached the group size, or one for a lone student who has the
+  mark of having tried a group. A time before the visit's start isn't too late.
+- For rule 2, a repeat can't join while a first request waits that the visit's assistant can handle, on any
+  step, unless that student is in a visit. For rule 3, nobody can join once the assistant no longer helps
+  with the visit's step.
+- For rule 5, a join is refused if the checks wouldn't all fit after the visit as it would then be, and it
+  would hold one up. It would if its student is kept free for a check, by the rule in README.md. It also
+  would if it makes a one-to-one visit a group, groups typically take longer, and but for this visit either
+  the lone student would be kept free, or the assistant could take a first check or would stand by for one.
 - Help goes before first checks until time is short. That's when, after the assistant's next help visit,
   the checks wouldn't all fit before the end, with one check's time to spare. It's worked out afresh
   for each visit, so help resumes when the checks have caught up.

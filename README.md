@@ -73,6 +73,9 @@ The header, dist/c/labqueue.h, describes each call. Their names begin with `labq
 - **Have students ask for their checks well before the end.** No checker stays free for those who haven't
   asked yet, so one who asks in the last few minutes may find every checker on a visit. A student holds one
   place, so have them ask for their next owed step as soon as they can, before you call `next_visit`.
+- **If a checker can do only some of the graded steps, a tight lab may end late.** No checker stays free for
+  a student's next graded step before it's asked for, since the lab can't know that the work is ready. So
+  they may leave to help just before they're needed.
 - **Call `next_visit` for each idle assistant** after each event, and every few seconds. Remove an
   assistant who takes a break, or the lab will count on them for checks.
 - **Abandon a visit that's never reported.** Until then its students can't be seen, and time is still
@@ -220,7 +223,8 @@ are under way or that nobody can check.
   graded, unless it says so. The counts are from longer runs than the tests make.
   - With visits of known length, and every check asked for at the start, no generated lab has lost a
     check to endless calls for help. Nor has one with graded steps, each asked for as soon as it can be,
-    unless a checker who also helps could do only some of them. That's the open question in NOTES.md.
+    unless a checker who also helps could do only some of them. Of 5,006 small labs with such a checker and
+    little or no time to spare, 32 ended late, by up to four minutes.
   - tests/whole_lab.tests has sixty students in both queues, and as little as no time beyond what their
     checks take alone. With lengths that vary by a tenth, none of 6,000 labs ended late. With lengths
     that vary by half, 4 of 6,000 did, by under three minutes.

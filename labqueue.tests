@@ -466,7 +466,7 @@ test "endless calls for help never cost a check that there was time for" (
 }
 
 // No checker stays free for a step that's yet to be asked for. So one who can check only some of
-// the graded steps may be away helping when a student gets to theirs, as NOTES.md's question says.
+// the graded steps may be away helping when a student gets to theirs, as README.md says.
 test "endless calls for help cost no graded step, unless a checker leaves before it's asked for" (
   class: Class,
   second: [Bool; 3],
