@@ -24,7 +24,8 @@ pub type Refusal =
   | unknown_assistant
   // No visit with that id is under way. It may have been reported already.
   | unknown_visit
-  // An assistant has been sent for this request. Finish or abandon that visit first.
+  // An assistant has been sent for this request, or a student who would join a visit is already in
+  // one. Finish or abandon that visit first.
   | being_visited
   // A student who was listed as unresolved wasn't in the visit.
   | not_in_visit
@@ -32,6 +33,14 @@ pub type Refusal =
   | checks_have_begun
   // A request for a check on a step that its student owes can't be edited to one that they don't.
   | step_not_owed
+  // Nobody can join a check, or a visit to a lone student who has tried a group.
+  | visit_not_shared
+  // The student has no request for help on the visit's step.
+  | no_request_on_step
+  // The visit has reached the group size.
+  | visit_full
+  // The visit began more than two minutes ago.
+  | too_late_to_join
 
 // How a lab is run.
 pub data Settings {
@@ -507,6 +516,28 @@ fn Lab.open_requests(
 
 fn Lab.can_visit(self, skills: Skills, kind: Kind, request: Request) -> Bool {
   skills.cover(kind, request.step) and @visits.of_student(request.student) is none
+}
+
+// A help visit can be joined for this long after it began.
+const time_to_join = 2m
+
+// Adds a student to a help visit that began at most two minutes ago, on the step that they're
+// waiting on. It's then a group visit, as if they'd been in it from the start, and nobody moves in
+// either queue. `next_visit` gives its assistant the new list of students, in queue order.
+export fn Lab.join_visit(edit self, id: VisitId, student: Student, now: Moment) fails Refusal {
+  visit = @visits.with_id(id) else fail :unknown_visit
+  if not @present.has(student) { fail :unknown_student }
+  if @visits.of_student(student) is not none { fail :being_visited }
+  if not visit.can_be_shared() { fail :visit_not_shared }
+  request =
+    @help.requests.first_where(each => each.student == student) else fail :no_request_on_step
+  if request.step != visit.step { fail :no_request_on_step }
+  if visit.requests.size >= @max_group_size { fail :visit_full }
+  if now - visit.started > time_to_join { fail :too_late_to_join }
+
+  students = Set.of(visit.requests.map(each => each.student) + [student])
+  group = @help.requests.filter(each => students.has(each.student))
+  @visits.regroup(id, group)
 }
 
 // Reports that a visit is over. `unresolved` lists the students who are still stuck, or whose work

@@ -1199,3 +1199,172 @@ test "a further check doesn't wait for an owed step that hasn't been asked for" 
   lab.ask_all(:check, [2], 3)
   expect lab.choice_at(ann, 179) == (:check, [2])
 }
+
+fn at_minute(minute: Int) -> Moment { start + minute * 1m }
+
+// Makes a lab of six, in which Ann and Bala help with every step and check step 4.
+fn lab_of_six() -> Lab {
+  var lab = class_of(6)
+  for assistant in [ann, bala] { lab.set_assistant(assistant, four_steps, [4]) }
+  lab
+}
+
+// Has these students ask for help on step 2, and Ann set out for them at minute 10.
+fn Lab.set_out_for(edit self, students: [Student]) -> VisitId {
+  @ask_all(:help, students, 2)
+  visit = @send(ann, at_minute(10))
+  expect students_in(visit) == students
+  visit.id
+}
+
+fn Lab.expect_refused_join(edit self, id: VisitId, student: Student, now: Moment, reason: Refusal) {
+  before = copy self
+  @join_visit(id, student, now) catch refusal {
+    expect refusal == reason and self == before
+    return
+  }
+
+  panic("student {student} joined the visit")
+}
+
+// Makes a lab in which student 3 has joined Ann's visit to student 1, and student 2 is between them
+// in the queue, on another step.
+fn lab_after_join() -> (Lab, VisitId) {
+  var lab = lab_of_six()
+  id = lab.set_out_for([1])
+  lab.ask_all(:help, [2], 3)
+  lab.ask_all(:help, [3], 2)
+  lab.join_visit(id, 3, at_minute(11))
+  (lab, id)
+}
+
+test "a student joins a visit that has just begun, and is then being visited" {
+  var (lab, id) = lab_after_join()
+  visit = lab.send(ann, at_minute(11))
+  expect visit.id == id and visit.started == at_minute(10) and students_in(visit) == [1, 3]
+  expect lab.order(:help) == [1, 2, 3]
+  expect lab.ask(:help, 3, 3, 1) fails :being_visited
+  expect lab.withdraw(:help, 3) fails :being_visited
+  expect lab.remove_student(3) fails :being_visited
+}
+
+test "a visit that was joined counts as a group from its start" {
+  var (lab, id) = lab_after_join()
+  lab.finish_visit(id, [], at_minute(21))
+  expect lab.typical_lengths() == Lengths { one_to_one: 4m, group: 7m, check: 3m }
+  expect lab.order(:help) == [2]
+  lab.ask_all(:help, [1, 3], 2)
+  expect lab.requests(:help).map(request => request.is_repeat) == [false, true, true]
+}
+
+test "those still stuck after a join keep their priority, and nobody joins one who's seen alone" {
+  var (lab, id) = lab_after_join()
+  lab.finish_visit(id, [1, 3], at_minute(16))
+  expect lab.order(:help) == [1, 2, 3] and lab.requests(:help).all(request => not request.is_repeat)
+  expect lab.requests(:help).map(request => request.has_tried_group) == [true, false, true]
+
+  alone = lab.send(ann, at_minute(16))
+  expect students_in(alone) == [1]
+  lab.ask_all(:help, [4], 2)
+  lab.expect_refused_join(alone.id, 4, at_minute(17), :visit_not_shared)
+}
+
+test "an abandoned visit costs a student who joined it nothing, and can't be joined" {
+  var (lab, id) = lab_after_join()
+  lab.abandon_visit(id)
+  expect lab.order(:help) == [1, 2, 3]
+  expect lab.requests(:help).all(request => not request.has_tried_group)
+  lab.expect_refused_join(id, 3, at_minute(11), :unknown_visit)
+}
+
+test "a student who edits their request to the visit's step can join, and is listed in queue order" {
+  var lab = lab_of_six()
+  lab.set_assistant(bala, [2], [4])
+  lab.ask_all(:help, [1], 3)
+  lab.ask_all(:help, [2], 2)
+  visit = lab.send(bala, at_minute(10))
+  expect students_in(visit) == [2]
+  lab.expect_refused_join(visit.id, 1, at_minute(11), :no_request_on_step)
+
+  lab.ask_all(:help, [1], 2)
+  lab.join_visit(visit.id, 1, at_minute(11))
+  expect students_in(lab.send(bala)) == [1, 2]
+}
+
+test "students join in any order, for exactly two minutes, until the group is full" {
+  var lab = lab_of_six()
+  id = lab.set_out_for([1])
+  lab.ask_all(:help, [2, 3, 4, 5], 2)
+  lab.expect_refused_join(id, 5, at_minute(12) + 1us, :too_late_to_join)
+  for student in [Student(5), 3, 2] { lab.join_visit(id, student, at_minute(12)) }
+  lab.expect_refused_join(id, 4, at_minute(12), :visit_full)
+  expect students_in(lab.send(ann)) == [1, 2, 3, 5]
+}
+
+test "nobody joins if there are no groups" {
+  var lab = Lab { ..lab_of_six(), max_group_size: 1 }
+  id = lab.set_out_for([1])
+  lab.ask_all(:help, [2, 3, 4, 5], 2)
+  lab.expect_refused_join(id, 5, at_minute(10), :visit_full)
+}
+
+test "a join is refused for a student who's in a visit, hasn't asked or is unknown, or to a check" {
+  var lab = lab_of_six()
+  lab.ask_all(:check, [2], 4)
+  check = lab.send(bala, at_minute(10))
+  id = lab.set_out_for([1])
+  lab.ask_all(:help, [2], 2)
+  lab.ask_all(:help, [3], 4)
+  lab.expect_refused_join(id, each(1, 2), at_minute(11), :being_visited)
+  lab.expect_refused_join(check.id, 3, at_minute(11), :visit_not_shared)
+  lab.expect_refused_join(id, 4, at_minute(11), :no_request_on_step)
+  lab.expect_refused_join(id, 9, at_minute(11), :unknown_student)
+}
+
+// Makes a lab of six in which student 2 was helped alone from minute 0 to 4.
+fn lab_with_one_helped() -> Lab {
+  var lab = lab_of_six()
+  lab.ask_all(:help, [2], 2)
+  lab.finish_visit(lab.send(ann).id, [], at_minute(4))
+  lab
+}
+
+test "a repeat that joins stays a repeat, and the first request that it joined stays a first one" {
+  var lab = lab_with_one_helped()
+  id = lab.set_out_for([1])
+  lab.ask_all(:help, [2], 2)
+  lab.join_visit(id, 2, at_minute(11))
+  lab.finish_visit(id, [1, 2], at_minute(16))
+  expect lab.order(:help) == [1, 2]
+  expect lab.requests(:help).map(request => request.is_repeat) == [false, true]
+}
+
+test "a student who has tried a group can join, and shuts nobody out by being listed first" {
+  var lab = lab_of_six()
+  lab.finish_visit(lab.set_out_for([1, 2]), [1], at_minute(16))
+  alone = lab.send(ann, at_minute(16))
+  lab.ask_all(:help, [3], 2)
+  id = lab.send(bala, at_minute(16)).id
+  lab.abandon_visit(alone.id)
+  lab.ask_all(:help, [4], 2)
+  for student in [Student(1), 4] { lab.join_visit(id, student, at_minute(17)) }
+  expect students_in(lab.send(bala)) == [1, 3, 4]
+}
+
+test "a visit can be joined if the clock was set back" {
+  var lab = lab_of_six()
+  id = lab.set_out_for([1])
+  lab.ask_all(:help, [2], 2)
+  lab.join_visit(id, 2, start)
+  expect lab.send(ann).started == at_minute(10)
+}
+
+test "after a join, the lab is just as if the student had asked in time for the visit" {
+  var late = lab_of_six(), early = lab_of_six()
+  students: List<Student> = each([1], [1, 2], [1, 2, 3])
+  id = late.set_out_for(students)
+  late.ask_all(:help, [4], 2)
+  late.join_visit(id, 4, at_minute(12))
+  _ = early.set_out_for(students + [4])
+  expect late == early
+}

@@ -32,6 +32,11 @@ pub fn Visit.includes(self, student: Student) -> Bool {
 
 pub fn Visit.is_group(self) -> Bool { @requests.size > 1 }
 
+// A check is for one student, and so is a visit that's only for someone whom a group has failed.
+pub fn Visit.can_be_shared(self) -> Bool {
+  @kind == :help and (@is_group() or not @requests[0].has_tried_group)
+}
+
 pub type Visits { pub readonly under_way: List<Visit> = [], started_count: Size = 0 }
   claim every visit in @under_way { Int(visit.id) <= @started_count }
   claim every visit in @under_way { visit.step == visit.requests[0].step }
@@ -93,6 +98,14 @@ pub fn Visits.start(
   visit = Visit { id, assistant, kind, step: requests[0].step, requests, started: now }
   @under_way.push(visit)
   visit
+}
+
+// Changes whom a visit is for, and nothing else about it.
+pub fn Visits.regroup(edit self, id: VisitId, requests: [Request]) {
+  proved require not requests.is_empty()
+
+  at = @under_way.find_where(visit => visit.id == id) else panic("the visit is under way")
+  @under_way[at] = Visit { ..@under_way[at], requests }
 }
 
 pub fn Visits.end(edit self, id: VisitId) {

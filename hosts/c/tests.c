@@ -91,6 +91,28 @@ static void test_a_group_visit(void) {
   labqueue_drop_Lab(&lab);
 }
 
+static void test_joining_a_visit(void) {
+  labqueue_Lab lab = new_lab(3);
+  labqueue_Lab_set_assistant(&lab, ANN, every_step, empty);
+  EXPECT(is_ok(labqueue_Lab_ask(&lab, HELP, 1, 10, 2)));
+  labqueue_Visit alone = send(&lab, ANN, 0);
+  EXPECT(is_refused(labqueue_Lab_join_visit(&lab, alone.id, 2, 0), labqueue_Refusal_no_request_on_step));
+
+  EXPECT(is_ok(labqueue_Lab_ask(&lab, HELP, 2, 20, 2)));
+  EXPECT(is_ok(labqueue_Lab_ask(&lab, HELP, 3, 30, 2)));
+  EXPECT(is_ok(labqueue_Lab_join_visit(&lab, alone.id, 3, 2 * MINUTE)));
+  EXPECT(is_refused(labqueue_Lab_join_visit(&lab, alone.id, 2, 2 * MINUTE + 1),
+                    labqueue_Refusal_too_late_to_join));
+
+  // The server's copy of the visit is its own, so it asks for the visit again.
+  labqueue_Visit group = send(&lab, ANN, 3 * MINUTE);
+  EXPECT(alone.requests.size == 1 && group.id == alone.id && group.started == 0);
+  EXPECT(group.requests.size == 2 && group.requests.data[1].bench == 30);
+  labqueue_drop_Visit(&alone);
+  labqueue_drop_Visit(&group);
+  labqueue_drop_Lab(&lab);
+}
+
 static void test_checks_go_first_when_time_is_short(void) {
   labqueue_Lab lab = new_lab(2);
   labqueue_Lab_set_assistant(&lab, ANN, every_step, every_step);
@@ -214,6 +236,7 @@ static void test_assistants_on_threads_serve_everyone_once(int students) {
 int main(void) {
   test_an_edit_keeps_its_place();
   test_a_group_visit();
+  test_joining_a_visit();
   test_checks_go_first_when_time_is_short();
   test_graded_steps();
   test_bad_settings_are_refused();
