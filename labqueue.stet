@@ -41,6 +41,10 @@ pub type Refusal =
   | visit_full
   // The visit began more than two minutes ago.
   | too_late_to_join
+  // The visit's assistant no longer helps with its step.
+  | step_not_handled
+  // A repeat request can't join while a first one waits that the visit's assistant can handle.
+  | first_request_waiting
 
 // How a lab is run.
 pub data Settings {
@@ -524,6 +528,9 @@ const time_to_join = 2m
 // Adds a student to a help visit that began at most two minutes ago, on the step that they're
 // waiting on. It's then a group visit, as if they'd been in it from the start, and nobody moves in
 // either queue. `next_visit` gives its assistant the new list of students, in queue order.
+//
+// As with any help, the assistant has to be able to handle the step, and a repeat request doesn't
+// go ahead of a first one.
 export fn Lab.join_visit(edit self, id: VisitId, student: Student, now: Moment) fails Refusal {
   visit = @visits.with_id(id) else fail :unknown_visit
   if not @present.has(student) { fail :unknown_student }
@@ -534,6 +541,13 @@ export fn Lab.join_visit(edit self, id: VisitId, student: Student, now: Moment) 
   if request.step != visit.step { fail :no_request_on_step }
   if visit.requests.size >= @max_group_size { fail :visit_full }
   if now - visit.started > time_to_join { fail :too_late_to_join }
+
+  skills = @assistants[visit.assistant]
+  if not skills.cover(:help, visit.step) { fail :step_not_handled }
+  if request.is_repeat
+      and @help.requests.any(other => not other.is_repeat and @can_visit(skills, :help, other)) {
+    fail :first_request_waiting
+  }
 
   students = Set.of(visit.requests.map(each => each.student) + [student])
   group = @help.requests.filter(each => students.has(each.student))

@@ -1368,3 +1368,44 @@ test "after a join, the lab is just as if the student had asked in time for the 
   _ = early.set_out_for(students + [4])
   expect late == early
 }
+
+test "nobody joins an assistant who no longer helps with the step" {
+  var lab = lab_of_six()
+  id = lab.set_out_for([1])
+  lab.ask_all(:help, [2], 2)
+  lab.set_assistant(ann, [1], [2])
+  lab.expect_refused_join(id, 2, at_minute(11), :step_not_handled)
+}
+
+// Makes a lab in which Ann has set out for student 1, and student 2 has a repeat request on that
+// step. Student 3 then has a first request.
+fn lab_with_repeat_behind_first(first_step: Step) -> (Lab, VisitId) {
+  var lab = lab_with_one_helped()
+  id = lab.set_out_for([1])
+  lab.ask_all(:help, [2], 2)
+  lab.ask_all(:help, [3], first_step)
+  (lab, id)
+}
+
+test "a repeat doesn't join ahead of a first request that the assistant can handle, on any step" {
+  var (lab, id) = lab_with_repeat_behind_first(each(2, 3))
+  lab.expect_refused_join(id, 2, at_minute(11), :first_request_waiting)
+}
+
+test "a repeat can join once that student has joined, or is in another visit" {
+  var (lab, id) = lab_with_repeat_behind_first(2)
+  if each(true, false) {
+    lab.join_visit(id, 3, at_minute(11))
+  } else {
+    lab.ask_all(:help, [3], 3)
+    expect students_in(lab.send(bala, at_minute(11))) == [3]
+  }
+
+  expect lab.join_visit(id, 2, at_minute(11)) succeeds
+}
+
+test "a first request that the assistant can't handle keeps no repeat from joining" {
+  var (lab, id) = lab_with_repeat_behind_first(3)
+  lab.set_assistant(ann, [2], [4])
+  expect lab.join_visit(id, 2, at_minute(11)) succeeds
+}
