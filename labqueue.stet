@@ -45,6 +45,8 @@ pub type Refusal =
   | step_not_handled
   // A repeat request can't join while a first one waits that the visit's assistant can handle.
   | first_request_waiting
+  // Time is short, and the join would hold up a first check.
+  | time_needed_for_checks
 
 // How a lab is run.
 pub data Settings {
@@ -530,7 +532,8 @@ const time_to_join = 2m
 // either queue. `next_visit` gives its assistant the new list of students, in queue order.
 //
 // As with any help, the assistant has to be able to handle the step, and a repeat request doesn't
-// go ahead of a first one.
+// go ahead of a first one. When time is short, a student who's kept free for a check can't join,
+// and a visit doesn't become a longer sort if a check is waiting for its assistant or its student.
 export fn Lab.join_visit(edit self, id: VisitId, student: Student, now: Moment) fails Refusal {
   visit = @visits.with_id(id) else fail :unknown_visit
   if not @present.has(student) { fail :unknown_student }
@@ -551,6 +554,7 @@ export fn Lab.join_visit(edit self, id: VisitId, student: Student, now: Moment) 
 
   students = Set.of(visit.requests.map(each => each.student) + [student])
   group = @help.requests.filter(each => students.has(each.student))
+  if @would_join_cost_a_check(visit, student, group, now) { fail :time_needed_for_checks }
   @visits.regroup(id, group)
 }
 

@@ -1409,3 +1409,81 @@ test "a first request that the assistant can't handle keeps no repeat from joini
   lab.set_assistant(ann, [2], [4])
   expect lab.join_visit(id, 2, at_minute(11)) succeeds
 }
+
+// Makes a lab with Ann, and Chitra who can't check, in which only student 3 is unchecked. They've
+// asked for their check, which is allowed 3m 45s. A visit is allowed 5m, or 7m 30s for a group.
+fn lab_with_last_check() -> Lab {
+  var lab = class_of(11)
+  lab.set_assistant(ann, four_steps, [4])
+  lab.set_assistant(chitra, four_steps, [])
+  for student in lab.unchecked_students().filter(each => each != 3) { lab.grade(student, 4) }
+  lab.ask_all(:check, [3], 4)
+  lab
+}
+
+// Sends an assistant to help some students, and has another join a minute later. Says whether
+// that's refused for the sake of the checks.
+fn Lab.join_costs_check(
+  self,
+  assistant: Assistant,
+  students: [Student],
+  joiner: Student,
+  started: Moment,
+) -> Bool {
+  var draft = copy self
+  draft.ask_all(:help, students, 2)
+  visit = draft.send(assistant, started)
+  expect visit.kind == :help and students_in(visit) == students
+  draft.ask_all(:help, [joiner], 2)
+  draft.join_visit(visit.id, joiner, started + 1m) catch :time_needed_for_checks { return true }
+  false
+}
+
+test "a join is refused from the moment that a check would no longer fit after the group" {
+  lab = lab_with_last_check()
+
+  // The check would wait for its checker, for the lone student, or for the one who joins.
+  (assistant, lone, joiner) = each((ann, 1, 2), (chitra, 3, 2), (chitra, 1, 3))
+  (students, student) = ([Student(lone)], Student(joiner))
+  expect not lab.join_costs_check(assistant, students, student, at_minute(165))
+  expect lab.join_costs_check(assistant, students, student, at_minute(165) + 1us)
+}
+
+test "a student who's kept free for a check can't join a group either" {
+  expect lab_with_last_check().join_costs_check(chitra, [1, 2], 3, at_minute(170))
+}
+
+test "a join that holds up no check is made, however short time is" {
+  expect not lab_with_last_check().join_costs_check(chitra, [1], 2, at_minute(179))
+}
+
+test "a checker's visit can be joined when time is short, if it gets no longer" {
+  var lab = lab_with_last_check()
+  students: List<Student> = each([1], [1, 2])
+  if students.size == 1 { lab.lengths.group = 4m }
+  lab.withdraw(:check, 3)
+  lab.ask_all(:help, students, 2)
+  id = lab.send(ann, at_minute(175)).id
+  lab.ask_all(:check, [3], 4)
+  lab.ask_all(:help, [4], 2)
+  expect lab.join_visit(id, 4, at_minute(176)) succeeds
+}
+
+test "a checker's visit gets no longer if a student whom she could check is nearly out of help" {
+  var lab = lab_with_last_check()
+  lab.ask_all(:help, [3], 1)
+  _ = lab.send(chitra, at_minute(164))
+  expect lab.join_costs_check(ann, [1], 2, at_minute(166))
+}
+
+test "a student whose check is far off can join, and be joined, when time is short" {
+  lab = crowded_lab()
+  expect lab.join_costs_check(chitra, [19], 8, minute_20)
+  expect not lab.join_costs_check(chitra, [19], 9, minute_20)
+}
+
+test "nobody is kept from joining for a check that only a quiet assistant could do" {
+  (lab, _) = lab_with_unreported_check()
+  expect lab.join_costs_check(chitra, [30], 2, at_minute(28))
+  expect not lab.join_costs_check(chitra, [30], 2, at_minute(28) + 1us)
+}

@@ -71,6 +71,32 @@ fn Lab.should_hold_further_check(
     and not @has_time_for(assistant, [further], @planned_check_length(), now)
 }
 
+// Whether time would be short if a student joined a visit and made it this group, and their joining
+// would hold up a first check.
+fn Lab.would_join_cost_a_check(
+  self,
+  visit: Visit,
+  student: Student,
+  group: [Request],
+  now: Moment,
+) -> Bool {
+  // The group is weighed in place of the visit, for the time that it would have left.
+  var unsent = copy self
+  unsent.visits.end(visit.id)
+  back_at = @booking_of(Visit { ..visit, requests: group }, now).until
+  if unsent.has_time_for(visit.assistant, group, back_at - now, now) { return false }
+  if @students_near_check(now).has(student) { return true }
+
+  // Those who are already in the visit are only held up if it gets longer.
+  if @planned_help_length(group) <= @planned_help_length(visit.requests) { return false }
+  skills = @assistants[visit.assistant]
+  unsent.students_near_check(now).has(visit.requests[0].student)
+    or unsent.checks.requests.any(
+      check => not check.is_repeat and unsent.can_visit(skills, :check, check)
+    )
+    or unsent.should_stand_by(skills, back_at, now)
+}
+
 // An assistant is quiet while their visit has lasted more than this many typical ones.
 const quiet_ratio = 3
 
