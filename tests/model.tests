@@ -315,6 +315,58 @@ fn Model.abandon(edit self, assistant: Assistant) {
   }
 }
 
+fn Model.join(edit self, assistant: Assistant, student: Student) {
+  for edit ticket in @tickets {
+    if ticket.kind == :help and ticket.student == student { ticket.visited_by = assistant }
+  }
+}
+
+// Makes the join in a copy of the model, and sees whether the checks still fit, or else whether any
+// is held up.
+fn Model.does_join_cost_check(self, assistant: Assistant, student: Student) -> Bool {
+  var joined = copy self, unsent = copy self
+  joined.join(assistant, student)
+  unsent.abandon(assistant)
+  if joined.do_checks_fit() { return false }
+
+  (visit, skills) = (@visit_of(assistant), @skills[assistant])
+  is_checker_needed = @waiting_checks().any(check => {
+    is_free_sooner = unsent.student_free_at(check.student) < joined.assistant_free_at(assistant)
+    skills.has((:check, check.step)) and (is_free_sooner or not unsent.is_visited(check.student))
+  })
+
+  is_longer = visit.size == 1 and @lengths.group > @lengths.one_to_one
+  @is_near_check(student)
+    or (is_longer and (is_checker_needed or unsent.is_near_check(visit[0].student)))
+}
+
+// Returns every reason why a student can't join an assistant's visit.
+fn Model.reasons_not_to_join(self, assistant: Assistant, student: Student) -> List<Refusal> {
+  visit = @visit_of(assistant)
+  leader = visit.first() else return [:unknown_visit]
+  own = @queue(:help)
+    .first_where(ticket => ticket.student == student and ticket.step == leader.step)
+  has_first_waiting = @open_tickets(@skills[assistant], :help).any(ticket => not ticket.is_repeat)
+
+  var reasons = List<Refusal>()
+  if not @present.has(student) { reasons.push(:unknown_student) }
+  if @is_visited(student) { reasons.push(:being_visited) }
+  if leader.kind == :check or (visit.size == 1 and leader.has_tried_group()) {
+    reasons.push(:visit_not_shared)
+  }
+
+  if own is none { reasons.push(:no_request_on_step) }
+  if visit.size == @group_size { reasons.push(:visit_full) }
+  if @now > @sent_at[assistant] + 120s { reasons.push(:too_late_to_join) }
+  if not @skills[assistant].has((:help, leader.step)) { reasons.push(:step_not_handled) }
+  if own?.is_repeat == true and has_first_waiting { reasons.push(:first_request_waiting) }
+  if reasons.is_empty() and @does_join_cost_check(assistant, student) {
+    reasons.push(:time_needed_for_checks)
+  }
+
+  reasons
+}
+
 fn corrected(typical: Duration, took: Duration) -> Duration {
   if took <= 0s { return typical }
   gap = took.clamp(0s, typical * 4) - typical
@@ -624,5 +676,66 @@ test "asking for a further check changes no visit that an assistant would have b
         expect with_them.next_visit(assistant, model.now) == visit
       }
     }
+  }
+}
+
+// Reports a join to both, and returns why it was refused, if it was.
+fn try_join(edit lab: Lab, edit model: Model, assistant: Assistant, student: Student) -> Refusal? {
+  reasons = model.reasons_not_to_join(assistant, student)
+  id = visit_id(lab, assistant) else VisitId(0)
+  refusal = refusal_of(() => lab.join_visit(id, student, model.now))
+  if refusal is some(reason) {
+    expect reasons.has(reason)
+  } else {
+    expect reasons.is_empty()
+    model.join(assistant, student)
+  }
+
+  refusal
+}
+
+// After each event, some student asks for help on a visit's step, and tries to join it. Returns how
+// each try ended.
+fn run_session_with_joins(seed: u64, lengths: Lengths, is_graded: Bool) -> List<Refusal?> {
+  var rng = random.new(seed), outcomes = List<Refusal?>()
+  var (lab, model) = new_session(edit rng, lengths, start + rng.below(120) * 1m, is_graded)
+  check_earlier_students(edit lab, edit model, edit rng)
+  for _ in 0..300 {
+    model.now += if rng.below(50) == 0 { -3m } else { rng.below(3) * 15s }
+    take_turn(edit lab, edit model, edit rng)
+
+    (assistant, student) = (Assistant(rng.below(3)), Student(rng.below(8)))
+    if model.visit_of(assistant).first()?.step is some(step) and rng.below(4) > 0 {
+      expected = refusal_of(() => model.ask(:help, student, 0, step))
+      expect refusal_of(() => lab.ask(:help, student, 0, step)) == expected
+    }
+
+    outcomes.push(try_join(edit lab, edit model, assistant, student))
+    expect_agreement(lab, model)
+  }
+
+  outcomes
+}
+
+test "a lab in which students join visits agrees with the plain model" (
+  seed: u64,
+  minutes: [Minutes; 3],
+) {
+  _ = run_session_with_joins(seed, lengths_of(minutes), is_graded: each(false, true))
+}
+
+test "sessions with joins often make one, and refuse one for each reason" {
+  is_graded = each(false, true)
+  sessions =
+    List.filled_by(80, seed => run_session_with_joins(u64(seed), lengths_of([5, 8, 2]), is_graded))
+  other_calls_only: List<Refusal> = [
+    :unknown_assistant,
+    :not_in_visit,
+    :checks_have_begun,
+    :step_not_owed,
+  ]
+  expect sessions.count(outcomes => outcomes.has(none)) >= 40
+  for reason in Refusal.all.filter(each => not other_calls_only.has(each)) {
+    expect sessions.count(outcomes => outcomes.has(reason)) >= 5
   }
 }
