@@ -9,6 +9,7 @@ import ../src/visits { Assistant, Kind, Visit, VisitId }
 
 const start = Moment.epoch()
 const class_size = 60
+const short_queue_size = 8
 const guesses = Lengths { one_to_one: 4m, group: 6m, check: 3m }
 
 data Helper { assistant: Assistant, helps_with: List<Step>, checks: List<Step> }
@@ -33,6 +34,10 @@ type Session {
   helped: Set<Student> = Set(),
   // How often the earliest request for help was passed over, to keep its student free.
   kept_free_count: Int = 0,
+  // Whether everyone who's waiting on a visit's step tries to join it. The queue for help is then
+  // kept short, or every group would set out full.
+  do_students_join: Bool = false,
+  join_count: Int = 0,
 }
 
 fn Session.new(
@@ -120,6 +125,23 @@ fn Session.send(edit self, helper: Helper) {
   @ends[visit.id] = @now + length
 }
 
+// Those at the back of the queue try first. A visit that becomes a group takes as long as one.
+fn Session.let_students_join(edit self, helper: Helper) {
+  visit =
+    copy @lab.visits_under_way().first_where(each => each.assistant == helper.assistant) else return
+  var is_group = visit.is_group()
+  for request in reverse @open(:help, [visit.step]) {
+    @lab.join_visit(visit.id, request.student, @now) catch _ { continue }
+    @join_count += 1
+    if @helped.has(request.student) {
+      expect @open(:help, helper.helps_with).all(other => @helped.has(other.student))
+    }
+
+    if not is_group { @ends[visit.id] = visit.started + @varied(guesses.group) }
+    is_group = true
+  }
+}
+
 // Help works half of the time.
 fn Session.finish_help(edit self, visit: Visit) {
   students = visit.requests.map(request => request.student)
@@ -153,10 +175,10 @@ fn Session.ask_for_help(edit self, number: Int) {
   }
 }
 
-// Runs the lab until everyone has been checked. With `is_help_wanted`, the queue for help never
-// empties.
+// Runs the lab until everyone has been checked. With `is_help_wanted`, the calls for help never
+// stop.
 fn Session.run(edit self, is_help_wanted: Bool) {
-  if is_help_wanted {
+  if is_help_wanted and not @do_students_join {
     var numbers = List.filled_by(class_size, number => number)
     @rng.shuffle(edit numbers)
     for number in numbers { @ask_for_help(number) }
@@ -164,9 +186,11 @@ fn Session.run(edit self, is_help_wanted: Bool) {
 
   while not @lab.unchecked_students().is_empty() {
     expect @now < start + 24h
-    if is_help_wanted { @ask_for_help(@rng.below(class_size)) }
+    is_queue_full = @do_students_join and @lab.requests(:help).size >= short_queue_size
+    if is_help_wanted and not is_queue_full { @ask_for_help(@rng.below(class_size)) }
     for helper in staff {
       if @lab.visits_under_way().all(visit => visit.assistant != helper.assistant) { @send(helper) }
+      if @do_students_join { @let_students_join(helper) }
     }
 
     // The server wakes when a visit ends, and at least once a minute.
@@ -187,11 +211,13 @@ fn run_tight_lab(
   spare: Duration,
   percent_turned_down: Int = 0,
   graded_steps: [Step] = [],
+  do_students_join: Bool = false,
 ) -> (Session, Duration) {
   var calm = Session.new(seed, spread, percent_turned_down, graded_steps, start + 24h)
   calm.run(is_help_wanted: false)
   ends_at = calm.now + spare
   var busy = Session.new(seed, spread, percent_turned_down, graded_steps, ends_at)
+  busy.do_students_join = do_students_join
   busy.run(is_help_wanted: true)
   left = ends_at - busy.now
   (busy, left)
@@ -256,4 +282,19 @@ test "a tight lab has both of its graded steps checked on time, though its lengt
     // Help can change the order of the checks, and so how evenly long and short ones are shared.
     expect left >= if spread == 50 and spare == 0m { -1m } else { 0s }
   }
+}
+
+// With no time to spare, a quarter of these end late if no join is refused for the sake of checks.
+test "a tight lab in which students join visits keeps the rules, and is checked on time" {
+  (spread, spare) = (each(10, 50), each(0m, 3m, 30m))
+  graded_steps: List<Step> = each([], [2, 4])
+  var join_count = 0
+  for seed in 0..10 {
+    (session, left) =
+      run_tight_lab(u64(seed), spread, spare, 0, graded_steps, do_students_join: true)
+    expect left >= 0s
+    join_count += session.join_count
+  }
+
+  expect join_count >= 10
 }
