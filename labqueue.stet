@@ -14,7 +14,7 @@ import ./src/schedule {
   Check, Checker, all_fit, capacity, count_all, count_on, has_ample_room, has_team, is_ample,
   room_between, someone_has_time, team_for,
 }
-import ./src/visits { Assistant, Kind, Visit, VisitId, Visits }
+import ./src/visits { Assistant, Kind, Visit, VisitId, Visits, is_after_regrouping }
 
 // Why a call was refused. A call that's refused changes nothing.
 pub type Refusal =
@@ -535,6 +535,42 @@ const time_to_join = 2m
 // go ahead of a first one. When time is short, a student who's kept free for a check can't join,
 // and a visit doesn't become a longer sort if a check is waiting for its assistant or its student.
 export fn Lab.join_visit(edit self, id: VisitId, student: Student, now: Moment) fails Refusal {
+  spec was = old self
+
+  claim if fails { identical(self, was) }
+  claim identical(self, Lab { ..was, visits: @visits })
+
+  // The visit is for the student too, in queue order. Nothing else shows that they came late.
+  claim if succeeds {
+    was.visits.with_id(id) is some(visit)
+      and was.is_open_to(visit, student, now)
+      and is_after_regrouping(was.visits, @visits, id, was.group_after_join(visit, student))
+  }
+
+  claim if succeeds and @visits.with_id(id) is some(visit) {
+    is_group_help(visit) and visit.includes(student) and visit.requests.size <= @max_group_size
+  }
+
+  // The assistant can handle the new request, and it's only a repeat if that passes no first one.
+  claim if succeeds and was.visits.with_id(id) is some(visit) {
+    was.may_serve(visit.assistant, student)
+  }
+
+  // A join that doesn't leave room for everyone's check takes nothing from the checks.
+  claim if succeeds and was.visits.with_id(id) is some(visit) {
+    not was.holds_up_a_check(visit, student, now) or was.has_room_after_join(visit, student, now)
+  }
+
+  // No other join is refused, and none is for the sake of checks while there's time to spare.
+  claim if was.visits.with_id(id) is some(visit)
+      and was.is_open_to(visit, student, now)
+      and was.may_serve(visit.assistant, student) {
+    succeeds
+      or (fails :time_needed_for_checks
+        and was.holds_up_a_check(visit, student, now)
+        and not was.has_time_to_spare_after_join(visit, now))
+  }
+
   visit = @visits.with_id(id) else fail :unknown_visit
   if not @present.has(student) { fail :unknown_student }
   if @visits.of_student(student) is not none { fail :being_visited }
@@ -554,6 +590,16 @@ export fn Lab.join_visit(edit self, id: VisitId, student: Student, now: Moment) 
 
   students = Set.of(visit.requests.map(each => each.student) + [student])
   group = @help.requests.filter(each => students.has(each.student))
+  proof pigeonhole(
+    group,
+    each => each.student,
+    visit.requests.map(each => each.student) + [student],
+  )
+  prove every other: Request {
+    @can_visit(skills, :help, other) == @could_take(visit.assistant, :help, other)
+  }
+
+  prove @may_serve(visit.assistant, student)
   if @would_join_cost_a_check(visit, student, group, now) { fail :time_needed_for_checks }
   @visits.regroup(id, group)
 }

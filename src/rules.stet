@@ -485,3 +485,64 @@ spec fn are_only_marked(before: [Request], after: [Request], still_stuck: [Stude
     after[i] == Request { ..request, has_tried_group }
   }
 }
+
+// The ticket's terms for a join: a free student who's waiting on the step of a help visit that has
+// a seat, began at most two minutes ago, and isn't only for someone who has tried a group.
+spec fn Lab.is_open_to(self, visit: Visit, student: Student, now: Moment) -> Bool {
+  @present.has(student)
+    and not @is_being_visited(:help, student)
+    and not @is_being_visited(:check, student)
+    and visit.kind == :help
+    and not (is_one_to_one(visit) and any request in visit.requests { request.has_tried_group })
+    and visit.requests.size < @max_group_size
+    and (now - visit.started).micros() <= 120_000_000
+    and any request in @help.requests { request.student == student and request.step == visit.step }
+}
+
+spec fn Lab.group_after_join(self, visit: Visit, student: Student) -> [Request] {
+  @help.requests.filter(request => request.student == student or visit.includes(request.student))
+}
+
+// The assistant could take the student's request for help, and if it's a repeat, no first one.
+spec fn Lab.may_serve(self, assistant: Assistant, student: Student) -> Bool {
+  any request in @help.requests {
+    request.student == student
+      and @could_take(assistant, :help, request)
+      and every other in @help.requests {
+        not request.is_repeat or other.is_repeat or not @could_take(assistant, :help, other)
+      }
+  }
+}
+
+// How long a visit would be expected to go on from now, if it had been a group from its start.
+spec fn Lab.time_left_as_group(self, visit: Visit, now: Moment) -> Duration {
+  due = visit.started + @allowed_for_help(2)
+  if now <= due { due - now } else { now - due }
+}
+
+// The student is kept free for a check. Or the visit would get longer, and but for it, its lone
+// student would be kept free, or its assistant could take a first check or would stand by for one.
+spec fn Lab.holds_up_a_check(self, visit: Visit, student: Student, now: Moment) -> Bool {
+  unsent = @without_visit(visit.id)
+  back_at = now + @time_left_as_group(visit, now)
+  @is_kept_for_check(student, now)
+    or (is_one_to_one(visit)
+      and @lengths.group > @lengths.one_to_one
+      and (unsent.is_kept_for_check(visit.requests[0].student, now)
+        or unsent.next_check_of(visit.assistant) is not none
+        or unsent.has_check_behind_help(visit.assistant, back_at, now)))
+}
+
+// The group leaves the room that it would have to if it set out now, for the time that it has left.
+spec fn Lab.has_room_after_join(self, visit: Visit, student: Student, now: Moment) -> Bool {
+  unsent = @without_visit(visit.id)
+  (group, away) = (@group_after_join(visit, student), @time_left_as_group(visit, now))
+  unsent.leaves_room_for_every_check(visit.assistant, away, now)
+    and unsent.leaves_time_to_be_checked(group, away, now)
+    and unsent.leaves_time_for_each_student(group, away, now)
+}
+
+spec fn Lab.has_time_to_spare_after_join(self, visit: Visit, now: Moment) -> Bool {
+  @without_visit(visit.id)
+    .has_time_to_spare(max(@time_left_as_group(visit, now), @longest_help()), now)
+}

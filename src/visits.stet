@@ -39,7 +39,9 @@ pub fn Visit.can_be_shared(self) -> Bool {
 
 pub type Visits { pub readonly under_way: List<Visit> = [], started_count: Size = 0 }
   claim every visit in @under_way { Int(visit.id) <= @started_count }
-  claim every visit in @under_way { visit.step == visit.requests[0].step }
+  claim every visit in @under_way {
+    every request in visit.requests { request.step == visit.step }
+  }
   // The count never goes back, so a late report can't be taken for a later visit's.
   claim every method { @started_count >= old @started_count }
   // Nobody is in two visits at once.
@@ -88,6 +90,7 @@ pub fn Visits.start(
   proved require @of_assistant(assistant) is none
   proved require not requests.is_empty()
   proved require every request in requests { @of_student(request.student) is none }
+  proved require every request in requests { request.step == requests[0].step }
   claim @under_way == old @under_way + [result]
   claim result.assistant == assistant and result.kind == kind and result.started == now
   claim old @started_count < Int(result.id)
@@ -103,9 +106,33 @@ pub fn Visits.start(
 // Changes whom a visit is for, and nothing else about it.
 pub fn Visits.regroup(edit self, id: VisitId, requests: [Request]) {
   proved require not requests.is_empty()
+  proved require @with_id(id) is some(visit) and every request in requests {
+    request.step == visit.step
+      and (visit.includes(request.student) or @of_student(request.student) is none)
+  }
+
+  claim is_after_regrouping(old self, self, id, requests)
 
   at = @under_way.find_where(visit => visit.id == id) else panic("the visit is under way")
   @under_way[at] = Visit { ..@under_way[at], requests }
+}
+
+pub spec fn is_after_regrouping(
+  was: Visits,
+  visits: Visits,
+  id: VisitId,
+  requests: [Request],
+) -> Bool {
+  visits.started_count == was.started_count
+    and visits.under_way.size == was.under_way.size
+    and every i, before in was.under_way {
+      after = visits.under_way[i]
+      if before.id == id {
+        after.requests == requests and after == Visit { ..before, requests: after.requests }
+      } else {
+        after == before
+      }
+    }
 }
 
 pub fn Visits.end(edit self, id: VisitId) {
