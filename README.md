@@ -63,7 +63,7 @@ The header, dist/c/labqueue.h, describes each call. Their names begin with `labq
 | Say what's graded | `set_graded_steps` |
 | Say who's in the lab | `add_student`, `remove_student`, `set_assistant`, `remove_assistant` |
 | Make, edit or drop a request | `ask`, `withdraw` |
-| Run a visit | `next_visit`, `finish_visit`, `abandon_visit` |
+| Run a visit | `next_visit`, `join_visit`, `finish_visit`, `abandon_visit` |
 | Fill a display | `requests`, `place`, `visits_under_way`, `unchecked_students`, `owed_steps`, `typical_lengths` |
 
 - **Add every student at the start.** Time is only kept for the checks of those who've been added.
@@ -78,6 +78,10 @@ The header, dist/c/labqueue.h, describes each call. Their names begin with `labq
   they may leave to help just before they're needed.
 - **Call `next_visit` for each idle assistant** after each event, and every few seconds. Remove an
   assistant who takes a break, or the lab will count on them for checks.
+- **Call `join_visit` for a student who could listen in** on a help visit on their step, within two minutes
+  of its start. Your copy of the visit doesn't change, so call `next_visit` for its assistant again. Be ready
+  to show a refusal even when there's a seat: a repeat can't join ahead of a first request, nobody can join an
+  assistant who no longer helps with the step, and when time is short a join can't hold up a check.
 - **Abandon a visit that's never reported.** Until then its students can't be seen, and time is still
   kept for their checks, which soon makes time short for everyone.
 - **Times are microseconds** on one clock of your choice, preferably a monotonic one. Students,
@@ -150,6 +154,8 @@ Each of these is about one call, on any lab. They cover the library, and not the
 - A request is a first check just if its student owes that step.
 
 **Who's visited**
+
+This and the next two parts are about the visits that `next_visit` starts. Joins have their own, below.
 - An assistant is only sent to requests on a step that they've been given, and nobody is in two
   visits at once. A group is on one step and within its size, and a check is for one student.
 - A visit never has a repeat request while leaving behind a first one that its assistant can handle,
@@ -199,6 +205,19 @@ are under way or that nobody can check.
 - It's only held back for such a check, and never if there's time to spare, as in "Not too early" but
   counting from the longest of the three sorts of visit.
 
+**Joining a visit**
+- A join adds just that student to the visit, which lists its students in queue order, and stays on one step
+  and within the group size. Nothing else in the lab changes, so no later call can tell that they came late.
+  A refused join changes nothing.
+- It's only made for a student who's in no visit and is waiting for help on that step, at most two minutes
+  after the start, and never to a check or to a lone student who has tried a group.
+- The assistant can handle the step, and a repeat never joins while a first request waits that they can
+  handle, unless that student is in a visit.
+- A join that would hold up a check, as NOTES.md defines that, is only made if the owed checks still fit
+  afterward, as in "Not too late", and in each student's own time.
+- No other join is refused. Nor is one refused for a check if there's time to spare after the group, as in
+  "Not too early".
+
 **Finishing a visit**
 - After a group visit, those who are still stuck stay in the same order with everyone else who's
   waiting, and no first request becomes a repeat.
@@ -216,7 +235,9 @@ are under way or that nobody can check.
   forecast plays the checks out. It's compared with a plain model to the microsecond, in random sessions
   with and without graded steps, whose clock runs, so that visits fall overdue and lengths are learned. Such
   sessions also test just when a further check is held back, and that asking for one changes no visit that
-  would have been made.
+  would have been made, and just when a join is refused for a check.
+- **That a lab in which nobody joins is as it was before joins.** The sample server makes none, and printed
+  the same visits with both versions of the library in 3,000 runs, which were compared once, by hand.
 - **That everyone is checked in time.** The proofs are about the time that's allowed for a visit, and a
   real one may take longer. Nor can the forecast help a student who asks too late, and later work may be
   turned down more often than it expects. In the labs below, every check is accepted and no steps are
@@ -235,6 +256,9 @@ are under way or that nobody can check.
   - It's worse if only one checker can do the first of the two. Of 1,000 labs each with no time, three
     minutes and half an hour to spare, 560, none and none ended late with lengths that vary by a tenth, by
     about a minute. With lengths that vary by half, 773, 79 and 24 did, by up to eleven minutes.
+  - In labs of sixty with a short queue for help, where everyone on a visit's step tries to join it, 11 of
+    6,000 ended late, by under a minute. Half had two graded steps that both checkers can do. With no joins
+    it was also 11, and if no join was refused for a check, it was 514.
   - In the simulated lab in C, with its two graded steps, 38 of 6,000 runs left someone unchecked. In 25,
     the first guess for a check was half its true length, so guess on the long side.
   - With no graded steps, 22 of its 6,000 runs did. In 17, a student asked in the last seven minutes or
@@ -246,4 +270,4 @@ are under way or that nobody can check.
 The range of a `Kind` or a time that comes from C is checked at run time, on each call.
 
 A whole simulated lab takes under 10 ms. With 5,000 students in both queues and three assistants,
-`next_visit` takes under 1 ms, or about 2 ms with two graded steps.
+`next_visit` takes under 1 ms, or about 2 ms with two graded steps. `join_visit` takes up to about 3 ms.
