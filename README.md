@@ -130,17 +130,19 @@ comes back, a student's turn may come while they're being helped. The next check
 they keep their place.
 
 ## What's proved
-Each of these is about one call, on any lab. They cover the library, and not the C that calls it.
+Each of these is about one call, on any lab. They cover the library, and not the C that calls it. None of them
+promises that everyone is checked by the end, which is [only tested](#whats-only-tested).
 
 **Queues and people**
 - A student holds at most one place in each queue, and an edit never puts them further back or makes them a
   repeat. It moves nobody, unless it makes a further check a first one, which goes behind the other first ones.
-- A request has the mark of having tried a group on just the steps where a group has failed it. A new
-  request remembers none, even if it's the repeat after a one-to-one visit.
-- `withdraw`, `remove_student`, `abandon_visit` and `remove_assistant` drop just the requests, visit or
-  person that they should. They, `ask`, `add_student` and `set_assistant` change nothing else, except that
-  asking for a check fixes the graded steps. So leaving and coming back doesn't make a repeat a first
-  request, or change what's owed.
+- A request is marked as having *tried a group* on just the steps where a group has left its student stuck.
+  A new request has no such marks, even if it's the repeat after a one-to-one visit.
+- `withdraw` drops just that request, and `abandon_visit` just that visit. `remove_student` drops just the
+  student and their requests, and `remove_assistant` just the assistant and their visit.
+- Adding a person, changing their skills or making a request changes nothing else, except that asking for a
+  check fixes the graded steps. Leaving and coming back doesn't make a repeat a first request, or change
+  what's owed.
 - Nobody who has left holds a place or is on a visit. A request stays in its queue, unchanged, for as
   long as it's being visited.
 - A call is only refused in the cases that `Refusal` and `BadSettings` list, and then it changes nothing.
@@ -150,7 +152,8 @@ Each of these is about one call, on any lab. They cover the library, and not the
 - The graded steps are just those of the last list that wasn't refused, and a list is refused just when a
   request has entered the queue for checks.
 - A student counts as checked just when every graded step has been accepted, and never owes an accepted
-  step again. `owed_steps` gives the others, in rising order.
+  step again. `owed_steps` gives the steps that they still owe, in rising order.
+- With no graded steps, one accepted check is enough, and `owed_steps` is empty even before that.
 - A request is a first check just if its student owes that step.
 
 **Who's visited**
@@ -170,9 +173,10 @@ This and the next two parts are about the visits that `next_visit` starts. Joins
 - Nobody is kept free for a check that only quiet assistants could do. If such a student's request is the
   earliest for help that a free assistant can handle, that assistant goes to them, or else does a check or
   stands by for one.
-- An assistant with work that they may take is sent, unless time is short and a student whom they
-  could check is expected out of help before the longer sort of help visit would end, or the work is a
-  further check that has to wait (below). One who could start a first check is always sent on a visit.
+- An assistant who could start a first check is always sent on a visit. One with other work that they may take
+  is sent too, unless it's a further check that has to wait (below), or they stand by.
+- An assistant only stands by if time is short, and a student whom they could check is expected out of help
+  before the longer sort of help visit would end. Several may stand by for the same student.
 
 **The switch to first checks**
 
@@ -181,54 +185,56 @@ The moment of the switch is proved to lie between two bounds. Both use the allow
 NOTES.md, keep one check's time spare for each assistant, and count checks that haven't been asked for.
 With graded steps, the owed checks are every owed step of every student present, apart from those that
 are under way or that nobody can check.
-- **Not too early.** Time isn't short while no check is waiting that someone can do. Nor is it if the
-  smallest team that any owed check falls to has time for all the owed checks, counting from when the
-  visits under way and one more help visit, of the longer sort, would all be over. If a student owes
-  several, that allows for all but one of the team to stand idle from that student's second check on.
-- **Not too late.** Help only goes ahead of a check that the assistant could take, or to a student whose
-  check is near, if the owed checks still fit in the time that's left to those who can do them. With
-  graded steps, that holds for the owed checks on any choice of steps. With none, it holds for all the
-  waiting checks together with those yet to be asked for, and for the waiting ones on any choice of steps.
-  With no check waiting, no time is kept.
-- While a check is waiting and time isn't short, help also leaves time for each student's owed steps, one
-  after another, from when that student is free.
-- A check is allowed exactly the time that NOTES.md gives for the work that's been turned down. That's
+- **Not too early.** Time isn't short while no check is waiting that someone can do, or while there's *time to
+  spare*. To tell, take the owed check that the fewest assistants can do. There's time to spare if that many
+  could do all the owed checks, starting once the visits under way and one more help visit, of the longer sort,
+  would be over. That has to hold even if all but one of them stand idle from any one student's second check on.
+- **Not too late.** Unless the owed checks would still *fit* afterward, an assistant doesn't help in place of a
+  check that they could take, or help a student whom the rule above would keep free. Checks fit if they add up
+  to no more than the time that's left to those who can do them.
+  - With graded steps, that holds for the owed checks on any choice of steps. With none, it holds for all the
+    owed checks together, and for the waiting ones on any choice of steps.
+  - Fitting is only a sum, and leaves out any time that a checker spends waiting for a student. A checker with
+    no check to take may still leave to help, and with no check waiting, no time is kept at all.
+- While a check is waiting and time isn't short, help also leaves students their *own time*. One who's helped
+  has time afterward for the check that they've asked for. With graded steps, every student has time for
+  their owed steps, one after another, from when they're free.
+- A check is allowed exactly the time that NOTES.md gives, which grows as work is turned down. That's
   never less than typical plus a quarter, or more than three typical checks.
-- Until time is short, a student who's waiting for a check is only helped if it would still fit afterward.
 - An assistant doesn't pass over a check that only they can do, unless the help and a typical check both
   fit before the end.
 
 **Further checks**
 - One never goes ahead of help that its assistant may give, and no student is kept free for one.
 - If its assistant can do a first check whose student is being helped, it only starts if the owed checks
-  would still fit, as in "Not too late".
-- It's only held back for such a check, and never if there's time to spare, as in "Not too early" but
-  counting from the longest of the three sorts of visit.
+  would still fit.
+- It's only held back for such a check, and never if there's time to spare after the longest of the three
+  sorts of visit.
 
 **Joining a visit**
-- A join adds just that student to the visit, which lists its students in queue order, and stays on one step
-  and within the group size. Nothing else in the lab changes, so no later call can tell that they came late.
-  A refused join changes nothing.
-- It's only made for a student who's in no visit and is waiting for help on that step, at most two minutes
-  after the start, and never to a check or to a lone student who has tried a group.
-- The assistant can handle the step, and a repeat never joins while a first request waits that they can
-  handle, unless that student is in a visit.
-- A join that would hold up a check, as NOTES.md defines that, is only made if the owed checks still fit
-  afterward, as in "Not too late", and in each student's own time.
-- No other join is refused. Nor is one refused for a check if there's time to spare after the group, as in
-  "Not too early".
+- A join adds just that student to the visit, which lists its students in queue order. Nothing else in the lab
+  changes, so no later call can tell that they came late. A refused join changes nothing.
+- The student has to be in no visit, and waiting for help on the visit's step. The visit has to have a seat and
+  be at most two minutes old, and can't be a check or for a lone student who has tried a group.
+- The assistant has to be able to handle the step. A repeat never joins while a first request waits that the
+  assistant can handle, unless that student is in a visit.
+- A join that meets all of those terms is always made, unless it would hold up a check, as NOTES.md defines that.
+- One that would hold up a check is made if there's time to spare after the group. It's refused if the owed
+  checks wouldn't fit, or it wouldn't leave students their own time. In between, the answer is only tested.
 
 **Finishing a visit**
 - After a group visit, those who are still stuck stay in the same order with everyone else who's
   waiting, and no first request becomes a repeat.
-- After a check or a one-to-one visit, nobody else moves. Its student leaves that queue, or goes last as
-  a repeat if they're still stuck. The other queue and the other visits are left alone.
+- After a one-to-one visit, its student leaves the queue, or goes last as a repeat if they're still stuck.
+- After a check, its student leaves the queue even if their work was turned down, so they have to ask again.
+- Everyone outside the visit keeps their order, and the other queue and the other visits are left alone.
 - A student's requests for help are repeats just when they've been seen alone or a group has got them
   unstuck. They stop owing a step just when their own check is accepted, and with graded steps, that has to
   be on that very step.
 - The counts of work that's been accepted and turned down go up by one for each such first check. No
   other visit or call changes them.
-- A visit only changes the typical length of its own sort, by the fifth or tenth in NOTES.md.
+- A visit only changes the typical length of its own sort. That moves a fifth of the way up toward the visit's
+  length, or a tenth of the way down, within the limits in NOTES.md.
 
 ## What's only tested
 - **The exact moment of the switch,** between those bounds. It depends on the order in which the
