@@ -1487,3 +1487,55 @@ test "nobody is kept from joining for a check that only a quiet assistant could 
   expect lab.join_costs_check(chitra, [30], 2, at_minute(28))
   expect not lab.join_costs_check(chitra, [30], 2, at_minute(28) + 1us)
 }
+
+// Makes a lab of sixty, in which everyone helps with every step, and Ann and Bala check step 4.
+fn lab_of_sixty() -> Lab {
+  var lab = class_of(60)
+  for assistant in [ann, bala] { lab.set_assistant(assistant, four_steps, [4]) }
+  lab.set_assistant(chitra, four_steps, [])
+  lab
+}
+
+fn lab_with_ten_accepted() -> Lab {
+  var lab = lab_of_sixty()
+  lab.accept_all(10, [4])
+  lab
+}
+
+fn students_from(first: Int, last: Int) -> List<Student> {
+  List.filled_by(last - first + 1, i => Student(first + i))
+}
+
+// Has Ann check a student's work on a step, which takes this long.
+fn Lab.check_in(edit self, took: Duration, student: Student, step: Step, is_accepted: Bool = true) {
+  @ask_all(:check, [student], step)
+  visit = @send(ann, at_minute(30))
+  @finish_visit(visit.id, if is_accepted { [] } else { [student] }, visit.started + took)
+}
+
+test "quick further checks don't give away the time for first ones" {
+  var lab = lab_with_ten_accepted()
+  for student in students_from(1, 6) { lab.check_in(30s, student, 4) }
+  expect lab.typical_lengths().check == 3m
+
+  lab.ask_all(:check, students_from(11, 60), 4)
+  lab.ask_all(:help, [1], 2)
+  expect lab.choice_at(ann, 80) == (:check, [11])
+}
+
+test "a slow further check leaves the typical length, and a first one that's turned down moves it" {
+  var lab = lab_with_ten_accepted()
+  lab.check_in(8m, 1, 4, is_accepted: each(true, false))
+  expect lab.typical_lengths().check == 3m
+  lab.check_in(8m, 11, 4, is_accepted: false)
+  expect lab.typical_lengths().check == 4m
+}
+
+test "with graded steps, the length of a check is only learned on a step that its student owes" {
+  var lab = graded_lab(60)
+  lab.check_in(3m, 1, 2)
+  lab.check_in(1m, 1, each(2, 3))
+  expect lab.typical_lengths().check == 3m
+  lab.check_in(1m, 1, 4)
+  expect lab.typical_lengths().check == 168s
+}
