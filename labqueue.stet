@@ -107,6 +107,12 @@ pub type Lab {
         and every check in old @grades.accepted { @grades.accepted.has(check) }
     }
   }
+  // The typical length of a check only changes when a first check is accepted or turned down.
+  claim every pub method {
+    @lengths.check == old @lengths.check
+      or @grades.accepted.size > old @grades.accepted.size
+      or @grades.turned_down_count > old @grades.turned_down_count
+  }
   // A visit's assistant is in the lab, and its requests stay in their queue as they were when it
   // began.
   claim every visit in @visits.under_way {
@@ -694,9 +700,16 @@ export fn Lab.finish_visit(edit self, id: VisitId, unresolved: [Student], now: M
       == was.grades.turned_down_count + Int(was.is_first_check(visit) and not unresolved.is_empty())
   }
 
-  // The visit only corrects the typical length of its own sort.
+  // Help or a first check corrects the typical length of its own sort, and no other.
   claim if succeeds and was.visits.with_id(id) is some(visit) {
-    @lengths == lengths_after(was.lengths, visit, now - visit.started)
+    if visit.kind == :help or was.is_first_check(visit) {
+      @lengths == lengths_after(was.lengths, visit, now - visit.started)
+    }
+  }
+
+  // A further check changes nothing that the time for first ones is worked out from.
+  claim if succeeds and was.visits.with_id(id) is some(visit) and is_further_check(visit) {
+    @lengths == was.lengths and identical(@grades, was.grades)
   }
 
   visit = copy @visits.with_id(id) else fail :unknown_visit

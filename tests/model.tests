@@ -377,7 +377,7 @@ fn Model.finish(edit self, assistant: Assistant, unresolved: [Student]) {
   visit = @visit_of(assistant)
   took = @now - @sent_at[assistant]
   if visit[0].kind == :check {
-    @lengths.check = corrected(@lengths.check, took)
+    if @owes(visit[0].student, visit[0].step) { @lengths.check = corrected(@lengths.check, took) }
   } else if visit.size == 1 {
     @lengths.one_to_one = corrected(@lengths.one_to_one, took)
   } else {
