@@ -24,6 +24,7 @@
    an accepted step again.
 10. Once I've joined a visit, I'm treated just as if I'd been in it from the start.
 11. A refused join changes nothing.
+12. A further check never changes the typical length of a check.
 
 ## Other rules
 - A repeat request is any request for help from a student who has already been helped in this lab, on
@@ -87,7 +88,8 @@
   checker or student stays free for a check that hasn't been asked for. The server decides when to stop.
 - One-to-one help, group help and checks each have a typical length. A finished visit moves it a fifth
   of the way up or a tenth of the way down, and counts as at most four typical visits. Nothing is
-  learned from a visit that's abandoned, or that ends no later than it began.
+  learned from a further check, or from a visit that's abandoned or ends no later than it began. A first
+  check counts whether it's accepted or turned down.
 - A request can't be edited or withdrawn, and its student can't leave, while it's being visited.
 - An abandoned visit costs its students nothing, so withdraw one who has gone, or they'll be next again.
 - Withdrawing a request gives up its place, but doesn't make the next one a repeat. Leaving and coming

@@ -233,8 +233,9 @@ are under way or that nobody can check.
   be on that very step.
 - The counts of work that's been accepted and turned down go up by one for each such first check. No
   other visit or call changes them.
-- A visit only changes the typical length of its own sort. That moves a fifth of the way up toward the visit's
-  length, or a tenth of the way down, within the limits in NOTES.md.
+- Help or a first check, accepted or turned down, changes only the typical length of its own sort. That moves a
+  fifth of the way up toward the visit's length, or a tenth of the way down, within the limits in NOTES.md.
+- A further check changes no typical length, and no call changes a check's except by finishing a first one.
 
 ## What's only tested
 - **The exact moment of the switch,** between those bounds. It depends on the order in which the

@@ -716,8 +716,12 @@ export fn Lab.finish_visit(edit self, id: VisitId, unresolved: [Student], now: M
   if not unresolved.all(student => visit.includes(student)) { fail :not_in_visit }
 
   @visits.end(id)
-  edit typical = @lengths.of_visit(visit.kind, visit.requests.size)
-  typical = learned(typical, now - visit.started)
+
+  // Time is only kept for first checks, and a further one says little about how long those take.
+  if visit.kind == :help or not visit.requests[0].is_repeat {
+    edit typical = @lengths.of_visit(visit.kind, visit.requests.size)
+    typical = learned(typical, now - visit.started)
+  }
 
   prove every other in @visits.under_way {
     every request in other.requests {
@@ -799,7 +803,8 @@ export fn Lab.owed_steps(self, student: Student) -> List<Step> fails Refusal {
   @grades.owed_steps(student)
 }
 
-// Returns what the lab has learned so far about how long visits take.
+// Returns what the lab has learned so far about how long visits take. It learns nothing from a
+// further check.
 export fn Lab.typical_lengths(self) -> Lengths { @lengths }
 
 // Returns the visits that are under way. They're borrowed until the lab next changes.

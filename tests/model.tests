@@ -694,8 +694,18 @@ fn try_join(edit lab: Lab, edit model: Model, assistant: Assistant, student: Stu
   refusal
 }
 
-// After each event, some student asks for help on a visit's step, and tries to join it. Returns how
-// each try ended.
+fn stop_helping_with(edit lab: Lab, edit model: Model, assistant: Assistant, step: Step) {
+  edit skills = model.skills[assistant]
+  skills.retain(skill => skill != (:help, step))
+  lab.set_assistant(
+    assistant,
+    sheet.filter(each => skills.has((:help, each))),
+    sheet.filter(each => skills.has((:check, each))),
+  )
+}
+
+// After each event, some student asks for help on a visit's step, and tries to join it. Now and
+// then its assistant has just lost that skill. Returns how each try ended.
 fn run_session_with_joins(seed: u64, lengths: Lengths, is_graded: Bool) -> List<Refusal?> {
   var rng = random.new(seed), outcomes = List<Refusal?>()
   var (lab, model) = new_session(edit rng, lengths, start + rng.below(120) * 1m, is_graded)
@@ -708,6 +718,7 @@ fn run_session_with_joins(seed: u64, lengths: Lengths, is_graded: Bool) -> List<
     if model.visit_of(assistant).first()?.step is some(step) and rng.below(4) > 0 {
       expected = refusal_of(() => model.ask(:help, student, 0, step))
       expect refusal_of(() => lab.ask(:help, student, 0, step)) == expected
+      if rng.below(25) == 0 { stop_helping_with(edit lab, edit model, assistant, step) }
     }
 
     outcomes.push(try_join(edit lab, edit model, assistant, student))
