@@ -1539,3 +1539,29 @@ test "with graded steps, the length of a check is only learned on a step that it
   lab.check_in(1m, 1, 4)
   expect lab.typical_lengths().check == 168s
 }
+
+// Makes a lab in which Ann checks only step 3, and Bala and Chitra only step 4. Students from 11 on
+// ask for checks on these steps, and student 1 is stuck.
+fn lab_with_split_checkers(steps: [Step]) -> Lab {
+  var lab = lab_with_ten_accepted()
+  lab.set_assistant(ann, four_steps, [3])
+  lab.set_assistant(chitra, four_steps, [4])
+  for i, step in steps { lab.ask_all(:check, [Student(11 + i)], step) }
+  lab.ask_all(:help, [1], 2)
+  lab
+}
+
+test "those who haven't asked are shared among the steps alike, in whatever order others asked" {
+  (threes, fours) = (List.filled(17, Step(3)), List.filled(17, Step(4)))
+  in_turn = List.filled_by(34, i => Step(4 - i % 2))
+  (steps, first_on_three) = each((fours + threes, 28), (threes + fours, 11), (in_turn, 12))
+  lab = lab_with_split_checkers(steps)
+  expect lab.switches_at(end - (start + 77.5m))
+  expect lab.choice_at(ann, 92) == (:check, [Student(first_on_three)])
+}
+
+test "those who haven't asked are shared in proportion to the waiting checks" {
+  lab = lab_with_split_checkers(List.filled(16, Step(4)) + List.filled(24, Step(3)))
+  expect lab.switches_at(end - (start + 58.75m))
+  expect lab.choice_at(ann, 59) == (:check, [27])
+}
