@@ -1,3 +1,5 @@
+import random
+
 const start = Moment.epoch()
 const end = start + 3h
 const guesses = Lengths { one_to_one: 5m, group: 8m, check: 4m }
@@ -1564,4 +1566,41 @@ test "those who haven't asked are shared in proportion to the waiting checks" {
   lab = lab_with_split_checkers(List.filled(16, Step(4)) + List.filled(24, Step(3)))
   expect lab.switches_at(end - (start + 58.75m))
   expect lab.choice_at(ann, 59) == (:check, [27])
+}
+
+// Finds how many checks Ann keeps time for, from the moment of her switch, if she alone checks one
+// step. The rest of steps 1 to 3 have checkers to spare, and nobody checks step 4.
+fn checks_expected_on(own_step: Step, asked: [Step]) -> Int {
+  var lab = lab_with_split_checkers(asked)
+  lab.set_assistant(ann, four_steps, [own_step])
+  for assistant in [bala, chitra] { lab.remove_assistant(assistant) }
+  for i in 0..50 {
+    lab.set_assistant(Assistant(i), [], every_step.filter(step => step != own_step))
+  }
+
+  var count = 1
+  while lab.choice_with(5m + (count + 1) * 225s) == :check { count += 1 }
+  count
+}
+
+type AskedCount = Int where 0 <= it <= 47
+
+test "the time that's kept on each step is in proportion to its waiting checks, in any order" (
+  seed: u64,
+  more: AskedCount,
+) {
+  var rng = random.new(seed)
+  asked = every_step[..] + List.filled_by(more, _ => four_steps[rng.below(4)])
+  var reordered = copy asked, total = 0
+  rng.shuffle(edit reordered)
+
+  (waiting_count, yet_to_ask) = (asked.count(step => step != 4), 50 - asked.size)
+  for step in every_step {
+    (expected, waiting) = (checks_expected_on(step, asked), asked.count(each => each == step))
+    expect ((expected - waiting) * waiting_count - yet_to_ask * waiting).abs() < waiting_count
+    expect checks_expected_on(step, reordered) == expected
+    total += expected
+  }
+
+  expect total == waiting_count + yet_to_ask
 }

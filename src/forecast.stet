@@ -452,6 +452,8 @@ fn Lab.guessed_checks(self, waiting: [Request]) -> List<Owed> {
   proved require waiting == @waiting_checks() and not waiting.is_empty()
   proved require @grades.steps.is_empty()
   claim @is_all_owed(result) and @is_only_owed(result)
+  claim result.size == @owed_count()
+  claim every steps: List<Step> { result.sum(each => each.count_on(steps)) == @owed_on(steps) }
 
   var owed = waiting.map(request => Owed { student: request.student, step: request.step })
   for i, student in @students_yet_to_ask() {

@@ -344,15 +344,15 @@ spec fn Lab.is_due(self, student: Student, step: Step) -> Bool {
 }
 
 // How many checks are owed on some steps. None count while no first check is waiting. With no
-// graded steps, those who have yet to ask count if these steps take in every waiting check.
+// graded steps, each step has its waiting checks, and its share of those who have yet to ask.
 spec fn Lab.owed_on(self, steps: [Step]) -> Int {
   waiting = @waiting_checks()
   if waiting.size > 0 and @grades.steps.size > 0 {
     return @present.keys().sum(student => @due_steps(student).count(step => steps.has(step)))
   }
 
-  count = waiting.count(request => steps.has(request.step))
-  if count > 0 and count == waiting.size { count + @yet_to_ask_count() } else { count }
+  asked = waiting.map(request => request.step)
+  asked.count(step => steps.has(step)) + shares_on(steps, asked, @yet_to_ask_count())
 }
 
 // What each assistant can check, and from when, if one of them is first away on another visit.

@@ -169,17 +169,37 @@ fn Model.waiting_checks(self) -> List<Ticket> {
   @first_checks().filter(ticket => ticket.visited_by is none and @can_check(ticket.step))
 }
 
+// Returns a step for each of so many students who haven't asked. Each step's share brings the
+// running total up to its exact part, rounded up, and then the steps take turns.
+fn Model.guessed_steps(self, count: Int) -> List<Step> {
+  waiting = @waiting_checks()
+  var shares = List<Int>(), guessed = List<Step>()
+  for step in sheet {
+    so_far = count * waiting.count(ticket => ticket.step <= step)
+    shares.push(so_far.ceil_div(waiting.size) - shares.sum())
+  }
+
+  for turn in 0..count {
+    for i, step in sheet {
+      if turn < shares[i] { guessed.push(step) }
+    }
+  }
+
+  guessed
+}
+
 fn Model.owed_checks(self) -> List<(Student, Step)> {
   (asked, waiting) = (@first_checks(), @waiting_checks())
   if waiting.is_empty() { return [] }
 
   var owed = waiting.map(ticket => (ticket.student, ticket.step))
+  if @graded.is_empty() {
+    yet_to_ask = @unchecked().filter(student => asked.all(ticket => ticket.student != student))
+    for i, step in @guessed_steps(yet_to_ask.size) { owed.push((yet_to_ask[i], step)) }
+  }
+
   for student in @unchecked() {
     own = asked.filter(ticket => ticket.student == student)
-    if @graded.is_empty() and own.is_empty() {
-      owed.push((student, owed[owed.size - waiting.size].1))
-    }
-
     for step in @owed_steps(student) {
       if @can_check(step) and own.all(ticket => ticket.step != step) { owed.push((student, step)) }
     }
