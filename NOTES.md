@@ -25,6 +25,7 @@
 10. Once I've joined a visit, I'm treated just as if I'd been in it from the start.
 11. A refused join changes nothing.
 12. A further check never changes the typical length of a check.
+13. How many checks are expected on each step doesn't depend on the order in which they were asked for.
 
 ## Other rules
 - A repeat request is any request for help from a student who has already been helped in this lab, on
@@ -65,7 +66,10 @@
   for each visit, so help resumes when the checks have caught up.
 - With graded steps, that forecast counts every owed step of every student present, asked for or not,
   unless its check is under way or no assistant can check it. With none, it counts every waiting first
-  check that someone can do, and one for each unchecked student who hasn't asked, on the same mix of steps.
+  check that someone can do, and one for each unchecked student who hasn't asked.
+- Those students are shared among the steps in proportion to the waiting checks. To round the shares, add them
+  up in rising order of step, and round each running total up. A step gets what it adds to that. So shares of
+  1.5, 1.5 and 2 become 2, 1 and 2. The steps then take turns, in rising order, while their shares last.
 - It plays the checks out in the order in which their students are free, and each goes to the first
   assistant who's free and can do it. Of those who are free together, the ones who have asked go first.
   A student takes the step that they've asked for, and then the rest in rising order, and joins the back

@@ -192,10 +192,13 @@ are under way or that nobody can check.
 - **Not too late.** Unless the owed checks would still *fit* afterward, an assistant doesn't help in place of a
   check that they could take, or help a student whom the rule above would keep free. Checks fit if they add up
   to no more than the time that's left to those who can do them.
-  - With graded steps, that holds for the owed checks on any choice of steps. With none, it holds for all the
-    owed checks together, and for the waiting ones on any choice of steps.
+  - That holds for the owed checks on any choice of steps. With no graded steps, each step has its waiting
+    checks and its *share* of the students who haven't asked.
   - Fitting is only a sum, and leaves out any time that a checker spends waiting for a student. A checker with
     no check to take may still leave to help, and with no check waiting, no time is kept at all.
+- The forecast gives each step just the share that NOTES.md does. The shares add up, each is less than one away
+  from its exact proportion, and none depends on the order in which the checks were asked for. That order can
+  still move the switch if checkers' steps overlap, since the waiting checks are played out in it.
 - While a check is waiting and time isn't short, help also leaves students their *own time*. One who's helped
   has time afterward for the check that they've asked for. With graded steps, every student has time for
   their owed steps, one after another, from when they're free.

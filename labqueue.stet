@@ -14,7 +14,7 @@ import ./src/schedule {
   Check, Checker, all_fit, capacity, count_all, count_on, has_ample_room, has_team, is_ample,
   room_between, someone_has_time, team_for,
 }
-import ./src/shares { shares_on }
+import ./src/shares { share_out, shares_on }
 import ./src/visits { Assistant, Kind, Visit, VisitId, Visits, is_after_regrouping }
 
 // Why a call was refused. A call that's refused changes nothing.

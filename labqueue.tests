@@ -1604,3 +1604,13 @@ test "the time that's kept on each step is in proportion to its waiting checks, 
 
   expect total == waiting_count + yet_to_ask
 }
+
+test "those who haven't asked are expected to come mixed, whichever step has fewer checkers" {
+  var lab = lab_with_split_checkers([3, 4])
+  lab.set_assistant(ann, four_steps, [3, 4])
+  lab.set_assistant(bala, four_steps, [each(3, 4)])
+  lab.remove_assistant(chitra)
+
+  // Ann has half of the fifty checks, and one more is kept spare.
+  expect lab.choice_with(5m + 26 * 225s) == :help
+}

@@ -447,7 +447,7 @@ fn Lab.steps_to_check(self, student: Student) -> List<Step> {
 }
 
 // With no graded steps, each unchecked student needs one check. Those who haven't asked are
-// expected to bring the same mix of steps as those who have.
+// shared among the steps in proportion to those who have.
 fn Lab.guessed_checks(self, waiting: [Request]) -> List<Owed> {
   proved require waiting == @waiting_checks() and not waiting.is_empty()
   proved require @grades.steps.is_empty()
@@ -455,11 +455,15 @@ fn Lab.guessed_checks(self, waiting: [Request]) -> List<Owed> {
   claim result.size == @owed_count()
   claim every steps: List<Step> { result.sum(each => each.count_on(steps)) == @owed_on(steps) }
 
+  yet_to_ask = @students_yet_to_ask()
+  asked = waiting.map(request => request.step)
+  guessed = share_out(asked, yet_to_ask.size)
   var owed = waiting.map(request => Owed { student: request.student, step: request.step })
-  for i, student in @students_yet_to_ask() {
+  for i, student in yet_to_ask {
     invariant owed.size == waiting.size + i
     invariant every steps: List<Step> {
-      waiting.count(request => steps.has(request.step)) <= owed.sum(each => each.count_on(steps))
+      owed.sum(each => each.count_on(steps))
+        == asked.count(step => steps.has(step)) + guessed[..i].count(step => steps.has(step))
     }
 
     invariant every each in owed {
@@ -474,18 +478,12 @@ fn Lab.guessed_checks(self, waiting: [Request]) -> List<Owed> {
       }
     }
 
-    owed.push(Owed { student, step: waiting[i % waiting.size].step })
-  }
-
-  prove every steps: List<Step> {
-    if waiting.all(request => steps.has(request.step)) {
-      owed.sum(each => each.count_on(steps)) == owed.size
-    }
+    owed.push(Owed { student, step: guessed[i] })
   }
 
   prove owed.sum(each => 1 + each.later_steps.size) == owed.size
   prove every student: Student { @due_steps(student).is_empty() }
-  prove every steps: List<Step> { @owed_on(steps) <= owed.sum(each => each.count_on(steps)) }
+  prove every steps: List<Step> { @owed_on(steps) == owed.sum(each => each.count_on(steps)) }
 
   owed
 }

@@ -573,7 +573,9 @@ fn check_earlier_students(edit lab: Lab, edit model: Model, edit rng: random.Rng
   steps = if model.graded.is_empty() { [Step(0)] } else { model.owed_steps(100) }
   lab.set_assistant(0, [], steps)
   model.skills[0] = steps.map(step => (Kind.check, step))
-  (count, most_tries) = (rng.below(12), 1 + rng.below(5))
+
+  // High counts are likelier, since the allowance only grows from the tenth check on.
+  (count, most_tries) = (max(rng.below(13), rng.below(13)), 1 + rng.below(5))
   for number in 0..count {
     (student, step) = (Student(100 + number / steps.size), steps[number % steps.size])
     lab.add_student(student)
