@@ -1,7 +1,9 @@
 // Tests the library as a C program sees it.
 #include <pthread.h>
+#include <stddef.h>
 #include <stdio.h>
 #include <stdlib.h>
+#include <string.h>
 
 #include "labqueue.h"
 
@@ -25,6 +27,39 @@ static const labqueue_Settings usual_settings = {
 };
 static const labqueue_IntSlice every_step = {(const int64_t[]){1, 2, 3}, 3};
 static const labqueue_IntSlice empty = {NULL, 0};
+
+// The library's blocks are wiped as they're freed, so that reading one later gives a wrong answer.
+typedef union {
+  size_t size;
+  max_align_t alignment;
+} BlockHeader;
+
+static void *allocate(size_t size) {
+  BlockHeader *header = calloc(1, sizeof *header + size);
+  EXPECT(header != NULL);
+  header->size = size;
+  return header + 1;
+}
+
+static void release(void *block) {
+  if (block == NULL) return;
+  BlockHeader *header = (BlockHeader *)block - 1;
+  volatile unsigned char *bytes = block;
+  for (size_t i = 0; i < header->size; i++) bytes[i] = 0xdd;
+  free(header);
+}
+
+static void *resize(void *block, size_t size) {
+  void *moved = allocate(size);
+  if (block == NULL) return moved;
+  size_t old_size = ((BlockHeader *)block - 1)->size;
+  memcpy(moved, block, old_size < size ? old_size : size);
+  release(block);
+  return moved;
+}
+
+static const labqueue_Allocator wiping_allocator = {
+    .allocate = allocate, .allocate_zeros = allocate, .resize = resize, .release = release};
 
 static bool is_ok(labqueue_NothingOrRefusal result) {
   return result.kind == labqueue_NothingOrRefusal_ok;
@@ -110,6 +145,20 @@ static void test_joining_a_visit(void) {
   EXPECT(group.requests.size == 2 && group.requests.data[1].bench == 30);
   labqueue_drop_Visit(&alone);
   labqueue_drop_Visit(&group);
+  labqueue_drop_Lab(&lab);
+}
+
+static void test_a_student_reported_by_a_lent_number_stays(void) {
+  labqueue_Lab lab = new_lab(60);
+  labqueue_Lab_set_assistant(&lab, ANN, every_step, empty);
+  EXPECT(is_ok(labqueue_Lab_ask(&lab, HELP, 7, 70, 2)));
+  labqueue_Visit sent = send(&lab, ANN, 0);
+  labqueue_drop_Visit(&sent);
+
+  const labqueue_Visit *lent = &labqueue_Lab_visits_under_way(&lab).data[0];
+  labqueue_IntSlice still_stuck = {&lent->requests.data[0].student, 1};
+  EXPECT(is_ok(labqueue_Lab_finish_visit(&lab, lent->id, still_stuck, 4 * MINUTE)));
+  EXPECT(labqueue_Lab_place(&lab, HELP, 7).is_some);
   labqueue_drop_Lab(&lab);
 }
 
@@ -234,9 +283,11 @@ static void test_assistants_on_threads_serve_everyone_once(int students) {
 }
 
 int main(void) {
+  labqueue_use_allocator(&wiping_allocator);
   test_an_edit_keeps_its_place();
   test_a_group_visit();
   test_joining_a_visit();
+  test_a_student_reported_by_a_lent_number_stays();
   test_checks_go_first_when_time_is_short();
   test_graded_steps();
   test_bad_settings_are_refused();
