@@ -162,6 +162,57 @@ static void test_a_student_reported_by_a_lent_number_stays(void) {
   labqueue_drop_Lab(&lab);
 }
 
+// Makes a lab in which students 1 to 5 are in a queue, and Ann has set out for the first few.
+static labqueue_Lab lab_with_visit(labqueue_Kind kind, int visit_size) {
+  labqueue_Lab lab = new_lab(5);
+  labqueue_Lab_set_assistant(&lab, ANN, every_step, every_step);
+  for (int student = 1; student <= 5; student++) {
+    EXPECT(is_ok(labqueue_Lab_ask(&lab, kind, student, student, student <= visit_size ? 1 : 2)));
+  }
+
+  labqueue_Visit visit = send(&lab, ANN, 0);
+  EXPECT(visit.requests.size == (size_t)visit_size);
+  labqueue_drop_Visit(&visit);
+  return lab;
+}
+
+static void expect_same_queue_and_grades(labqueue_Lab *lab, labqueue_Lab *other, labqueue_Kind kind) {
+  labqueue_RequestSlice queue = labqueue_Lab_requests(lab, kind);
+  labqueue_RequestSlice other_queue = labqueue_Lab_requests(other, kind);
+  EXPECT(queue.size == other_queue.size);
+  for (size_t i = 0; i < queue.size; i++) {
+    labqueue_Request a = queue.data[i], b = other_queue.data[i];
+    EXPECT(a.student == b.student && a.is_repeat == b.is_repeat && a.has_tried_group == b.has_tried_group);
+  }
+
+  labqueue_IntList unchecked = labqueue_Lab_unchecked_students(lab);
+  labqueue_IntList other_unchecked = labqueue_Lab_unchecked_students(other);
+  EXPECT(unchecked.size == other_unchecked.size);
+  labqueue_drop_IntList(&unchecked);
+  labqueue_drop_IntList(&other_unchecked);
+}
+
+// A server mustn't pass what it was lent, but it's an easy slip that shouldn't cost a student their
+// place. This points at each student of a visit, in each list that the lab lends.
+static void test_a_lent_report_does_what_a_copy_does(labqueue_Kind kind, int visit_size) {
+  for (int at = 0; at < visit_size; at++) {
+    for (int is_from_queue = 0; is_from_queue <= 1; is_from_queue++) {
+      labqueue_Lab lab = lab_with_visit(kind, visit_size), other = lab_with_visit(kind, visit_size);
+      const labqueue_Visit *visit = &labqueue_Lab_visits_under_way(&lab).data[0];
+      const labqueue_Request *requests =
+          is_from_queue ? labqueue_Lab_requests(&lab, kind).data : visit->requests.data;
+      int64_t student = requests[at].student;
+      labqueue_IntSlice copied = {&student, 1}, lent = {&requests[at].student, 1};
+
+      EXPECT(is_ok(labqueue_Lab_finish_visit(&other, visit->id, copied, MINUTE)));
+      EXPECT(is_ok(labqueue_Lab_finish_visit(&lab, visit->id, lent, MINUTE)));
+      expect_same_queue_and_grades(&lab, &other, kind);
+      labqueue_drop_Lab(&lab);
+      labqueue_drop_Lab(&other);
+    }
+  }
+}
+
 static void test_checks_go_first_when_time_is_short(void) {
   labqueue_Lab lab = new_lab(2);
   labqueue_Lab_set_assistant(&lab, ANN, every_step, every_step);
@@ -287,6 +338,8 @@ int main(void) {
   test_an_edit_keeps_its_place();
   test_a_group_visit();
   test_joining_a_visit();
+  test_a_lent_report_does_what_a_copy_does(CHECK, 1);
+  for (int size = 3; size >= 1; size--) test_a_lent_report_does_what_a_copy_does(HELP, size);
   test_a_student_reported_by_a_lent_number_stays();
   test_checks_go_first_when_time_is_short();
   test_graded_steps();
