@@ -87,8 +87,12 @@ The header, dist/c/labqueue.h, describes each call. Their names begin with `labq
 - **Times are microseconds** on one clock of your choice, preferably a monotonic one. Students,
   assistants, benches and steps are any 64-bit numbers.
 - **Free** each visit from `next_visit` with `labqueue_drop_Visit`, and the unchecked students and owed
-  steps with `labqueue_drop_IntList`. `requests` and `visits_under_way` only lend theirs, until the lab
-  next changes.
+  steps with `labqueue_drop_IntList`. `requests` and `visits_under_way` only lend theirs, until a call that
+  changes the lab begins.
+- **Nothing lent may be passed to a call that changes the lab.** Copy the numbers to an array of your own, and
+  pass that. `finish_visit` is written to read its list before it changes anything, so that this slip doesn't
+  lose a student's request. But Stet's compiler assumes that no argument points into the lab, so the library
+  can't promise it.
 - **A lab has no lock.** If threads share one, hold a mutex around each call, and for as long as you
   read what it lent you. It's kept in memory only.
 - **The process aborts** if memory runs out, or on a value that its type doesn't allow, such as a
@@ -275,7 +279,8 @@ are under way or that nobody can check.
     never, and in 5 the checks ran past the forecast's margin. If its students ask for no help while they
     wait for a check, it's 2 of 6,000.
 - Which reason a refusal gives, other than a list's, and what `visits_under_way` and `typical_lengths` hand back.
-- The calls from C, with three threads and up to 600 students.
+- The calls from C, with three threads and up to 600 students, and that a report which points into a lent list
+  does what a copy does.
 
 The range of a `Kind` or a time that comes from C is checked at run time, on each call.
 

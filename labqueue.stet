@@ -617,6 +617,9 @@ export fn Lab.join_visit(edit self, id: VisitId, student: Student, now: Moment) 
 // A student who is still stuck keeps their priority after a group visit, and goes to the back as a
 // repeat request after a one-to-one visit. One whose work wasn't accepted leaves the queue, and
 // asks again once they've mended it.
+//
+// Nothing that the lab has lent may be passed to this or any other call that changes it. So don't
+// point `unresolved` into `visits_under_way` or `requests`, but at your own copy of the numbers.
 export fn Lab.finish_visit(edit self, id: VisitId, unresolved: [Student], now: Moment)
     fails Refusal {
   spec was = old self
@@ -716,6 +719,15 @@ export fn Lab.finish_visit(edit self, id: VisitId, unresolved: [Student], now: M
   visit = copy @visits.with_id(id) else fail :unknown_visit
   if not unresolved.all(student => visit.includes(student)) { fail :not_in_visit }
 
+  // Don't read `unresolved` once the lab has changed, in case C has pointed it at something lent.
+  students = visit.requests.map(request => request.student)
+  resolved = students.filter(student => not unresolved.has(student))
+  still_stuck = students.filter(student => unresolved.has(student))
+  prove every student: Student {
+    resolved.has(student) == (visit.includes(student) and not unresolved.has(student))
+      and still_stuck.has(student) == unresolved.has(student)
+  }
+
   @visits.end(id)
 
   // Time is only kept for first checks, and a further one says little about how long those take.
@@ -731,17 +743,11 @@ export fn Lab.finish_visit(edit self, id: VisitId, unresolved: [Student], now: M
     }
   }
 
-  students = visit.requests.map(request => request.student)
-  resolved = students.filter(student => not unresolved.has(student))
-  prove every student: Student {
-    resolved.has(student) == (visit.includes(student) and not unresolved.has(student))
-  }
-
   match visit.kind {
     :check => {
       student = visit.requests[0].student
       @checks.withdraw(student)
-      @grades.record(student, visit.step, is_accepted: unresolved.is_empty())
+      @grades.record(student, visit.step, is_accepted: still_stuck.is_empty())
     }
     :help if visit.is_group() => {
       @help.withdraw_all(resolved)
@@ -750,7 +756,7 @@ export fn Lab.finish_visit(edit self, id: VisitId, unresolved: [Student], now: M
         visit.includes(request.student) or @help.requests.has(request)
       }
 
-      @help.mark_tried_group(unresolved)
+      @help.mark_tried_group(still_stuck)
       prove every request in was.help.requests {
         visit.includes(request.student) or @help.requests.has(request)
       }
@@ -808,11 +814,12 @@ export fn Lab.owed_steps(self, student: Student) -> List<Step> fails Refusal {
 // further check.
 export fn Lab.typical_lengths(self) -> Lengths { @lengths }
 
-// Returns the visits that are under way. They're borrowed until the lab next changes.
+// Returns the visits that are under way. They're borrowed until a call that changes the lab begins,
+// so copy out whatever you'll pass to one.
 export fn Lab.visits_under_way(self) -> [Visit] { @visits.under_way }
 
 // Returns a queue's requests in order of priority, including those that are being visited. They're
-// borrowed until the lab next changes.
+// borrowed until a call that changes the lab begins, so copy out whatever you'll pass to one.
 export fn Lab.requests(self, kind: Kind) -> [Request] {
   claim result == if kind == :help { @help.requests } else { @checks.requests }
 
