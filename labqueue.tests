@@ -1614,3 +1614,49 @@ test "those who haven't asked are expected to come mixed, whichever step has few
   // Ann has half of the fifty checks, and one more is kept spare.
   expect lab.choice_with(5m + 26 * 225s) == :help
 }
+
+// Makes a lab of sixty in which Chitra set out to help these students at minute 10. They've since
+// asked for checks, and students 2 and 3 for help.
+fn lab_with_checks_behind_help(students: [Student]) -> (Lab, VisitId) {
+  var lab = lab_of_sixty()
+  lab.ask_all(:help, students, 1)
+  id = lab.send(chitra, at_minute(10)).id
+  lab.ask_all(:check, students, 4)
+  lab.ask_all(:help, [2], 2)
+  lab.ask_all(:help, [3], 3)
+  (lab, id)
+}
+
+test "only one of two checkers stands by for one student" {
+  var (lab, id) = lab_with_checks_behind_help([1])
+  (first, second) = each((ann, bala), (bala, ann))
+  expect students_in(lab.send(first, start + 10.5m)) == [2]
+  expect lab.next_visit(second, start + 10.5m) is none
+
+  lab.finish_visit(id, [], at_minute(14))
+  expect lab.choice_at(second, 14) == (:check, [1])
+}
+
+test "a checker stands by if the other can't do the check" {
+  var (lab, _) = lab_with_checks_behind_help([1])
+  lab.set_assistant(bala, four_steps, [3])
+  expect lab.next_visit(ann, start + 10.5m) is none
+}
+
+test "two checkers stand by for two students" {
+  var (lab, _) = lab_with_checks_behind_help([1, 4])
+  for assistant in [ann, bala] { expect lab.next_visit(assistant, at_minute(13)) is none }
+}
+
+test "a checker's visit can be joined while another is free for the only waiting check" {
+  var (lab, _) = lab_with_checks_behind_help([1])
+  lab.withdraw(:check, 1)
+  id = lab.send(ann, start + 10.5m).id
+  lab.ask_all(:check, [1], 4)
+  lab.ask_all(:help, [5], 2)
+
+  var without_bala = copy lab
+  without_bala.set_assistant(bala, four_steps, [3])
+  without_bala.expect_refused_join(id, 5, at_minute(11), :time_needed_for_checks)
+  expect lab.join_visit(id, 5, at_minute(11)) succeeds
+}
