@@ -345,10 +345,10 @@ export fn Lab.next_visit(edit self, assistant: Assistant, now: Moment) -> Visit?
   claim if succeeds and is_free and result is none { was.next_check_of(assistant) is none }
 
   // Nor while there's other work that they may take, unless time is short and they're standing by
-  // for a check, or it's a further check that's held back.
+  // for a check that too few others are free for, or it's a further check that's held back.
   claim if succeeds and is_free and result is none {
     every kind: Kind {
-      (is_short and was.has_check_behind_help(assistant, now + was.longest_help(), now))
+      (is_short and was.is_needed_on_standby(assistant, now + was.longest_help(), now))
         or (kind == :check and was.may_hold_further_checks(assistant, now))
         or every request in was.requests(kind) {
           not was.may_take(assistant, kind, request, is_short, now)
@@ -392,13 +392,14 @@ export fn Lab.next_visit(edit self, assistant: Assistant, now: Moment) -> Visit?
     if result is some(visit) {
       visit.kind == :check or visit.requests[0] == request
     } else {
-      was.has_check_behind_help(assistant, now + was.longest_help(), now)
+      was.is_needed_on_standby(assistant, now + was.longest_help(), now)
     }
   }
 
-  // Nor does an assistant leave to help if a check of theirs should be free before they'd be back.
+  // Nor does an assistant leave to help if a check of theirs should be free before they'd be back,
+  // unless enough others are free for the waiting checks.
   claim if succeeds and is_free and is_short and result is some(visit) and visit.kind == :help {
-    not was.has_check_behind_help(assistant, now + was.allowed_for_help(visit.requests.size), now)
+    not was.is_needed_on_standby(assistant, now + was.allowed_for_help(visit.requests.size), now)
   }
 
   // Help only goes ahead of a first check while there's time for both.

@@ -209,6 +209,22 @@ spec fn Lab.has_check_behind_help(self, assistant: Assistant, limit: Moment, now
   }
 }
 
+// There are as many other assistants as waiting first checks, who are on no visit and can each do
+// every one of them.
+spec fn Lab.are_others_enough(self, assistant: Assistant) -> Bool {
+  opaque
+  waiting = @waiting_checks()
+  waiting.size <= @assistants.count((other, skills) => {
+    other != assistant
+      and @visits.under_way.all(visit => visit.assistant != other)
+      and waiting.all(request => skills.checks.has(request.step))
+  })
+}
+
+spec fn Lab.is_needed_on_standby(self, assistant: Assistant, limit: Moment, now: Moment) -> Bool {
+  @has_check_behind_help(assistant, limit, now) and not @are_others_enough(assistant)
+}
+
 spec fn Lab.passes_over_a_check(self, visit: Visit) -> Bool {
   visit.kind == :help
     and any request in @checks.requests { @could_take_first_check(visit.assistant, request) }
@@ -530,7 +546,7 @@ spec fn Lab.holds_up_a_check(self, visit: Visit, student: Student, now: Moment) 
       and @lengths.group > @lengths.one_to_one
       and (unsent.is_kept_for_check(visit.requests[0].student, now)
         or unsent.next_check_of(visit.assistant) is not none
-        or unsent.has_check_behind_help(visit.assistant, back_at, now)))
+        or unsent.is_needed_on_standby(visit.assistant, back_at, now)))
 }
 
 // The group leaves the room that it would have to if it set out now, for the time that it has left.

@@ -269,9 +269,22 @@ fn Model.is_near_check(self, student: Student) -> Bool {
   false
 }
 
-// Whether a student whom these skills could check should be out of help before this visit is over.
-fn Model.stands_by(self, skills: [(Kind, Step)], visit: [Ticket]) -> Bool {
-  @first_checks().any(check => {
+// Whether each waiting check can be given an assistant of its own, other than this one, who's on no
+// visit and could do any of them.
+fn Model.can_spare(self, assistant: Assistant) -> Bool {
+  var others = @skills.keys().filter(each => each != assistant and @visit_of(each).is_empty())
+  for check in @waiting_checks() {
+    others.retain(each => @skills[each].has((:check, check.step)))
+  }
+
+  others.size >= @waiting_checks().size
+}
+
+// Whether an assistant can't be spared, and a student whom they could check should be out of help
+// before this visit is over.
+fn Model.stands_by(self, assistant: Assistant, visit: [Ticket]) -> Bool {
+  skills = @skills[assistant]
+  not @can_spare(assistant) and @first_checks().any(check => {
     skills.has((:check, check.step)) and @queue(:help).any(help => {
       help.student == check.student
         and help.visited_by is some(helper)
@@ -325,7 +338,7 @@ fn Model.send(edit self, assistant: Assistant) fails Refusal {
   if kept_free.any(ticket => not ticket.is_repeat) { help.retain(ticket => not ticket.is_repeat) }
   help.retain(ticket => not kept_free.has(ticket))
   visit = @seat(@open_first_checks(skills) + help + checks)
-  if visit.first()?.kind == :help and @stands_by(skills, visit) { return }
+  if visit.first()?.kind == :help and @stands_by(assistant, visit) { return }
   @begin(assistant, visit)
 }
 
@@ -352,7 +365,8 @@ fn Model.does_join_cost_check(self, assistant: Assistant, student: Student) -> B
   (visit, skills) = (@visit_of(assistant), @skills[assistant])
   is_checker_needed = @waiting_checks().any(check => {
     is_free_sooner = unsent.student_free_at(check.student) < joined.assistant_free_at(assistant)
-    skills.has((:check, check.step)) and (is_free_sooner or not unsent.is_visited(check.student))
+    would_stand_by = is_free_sooner and not @can_spare(assistant)
+    skills.has((:check, check.step)) and (would_stand_by or not unsent.is_visited(check.student))
   })
 
   is_longer = visit.size == 1 and @lengths.group > @lengths.one_to_one
