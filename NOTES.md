@@ -26,6 +26,7 @@
 11. A refused join changes nothing.
 12. A further check never changes the typical length of a check.
 13. How many checks are expected on each step doesn't depend on the order in which they were asked for.
+14. No checker stands by when enough others are free for every waiting first check, counted as below.
 
 ## Other rules
 - A repeat request is any request for help from a student who has already been helped in this lab, on
@@ -84,7 +85,10 @@
 - A student is kept free for their check only while time is short and that check could come up before a
   help visit would end, by the rule in README.md. Otherwise their help request is served in its turn,
   and their place in the check queue stays.
-- While time is short, an assistant may stand by for a check whose student is still being helped.
+- While time is short, an assistant may stand by for a check whose student is still being helped. They don't
+  if *enough others are free*. To tell, count the first checks that someone can do and that haven't begun,
+  whether or not their students are being helped. At least that many other assistants have to be on no visit,
+  and each able to do every one of those checks.
 - While a student with a first request is kept free, an assistant who can handle that request serves no
   repeat request for help, alone or in a group. They take a check or another first request, or wait.
   A first request holds up no repeat if the assistant can't handle it, or its student is in a visit.

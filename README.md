@@ -76,6 +76,9 @@ The header, dist/c/labqueue.h, describes each call. Their names begin with `labq
 - **If a checker can do only some of the graded steps, a tight lab may end late.** No checker stays free for
   a student's next graded step before it's asked for, since the lab can't know that the work is ready. So
   they may leave to help just before they're needed.
+- **Checkers with different skills may still stand by for the same student.** When time is short, a checker
+  may be left idle for a student who's about to be out of help. They're spared that if another is free for
+  each waiting first check, but only those who can do every one of those checks count.
 - **Call `next_visit` for each idle assistant** after each event, and every few seconds. Remove an
   assistant who takes a break, or the lab will count on them for checks.
 - **Call `join_visit` for a student who could listen in** on a help visit on their step, within two minutes
@@ -180,7 +183,9 @@ This and the next two parts are about the visits that `next_visit` starts. Joins
 - An assistant who could start a first check is always sent on a visit. One with other work that they may take
   is sent too, unless it's a further check that has to wait (below), or they stand by.
 - An assistant only stands by if time is short, and a student whom they could check is expected out of help
-  before the longer sort of help visit would end. Several may stand by for the same student.
+  before the longer sort of help visit would end.
+- Nobody stands by, and no join is refused because they would, while there are as many other assistants on no
+  visit as there are waiting first checks, and each of those assistants can do every one.
 
 **The switch to first checks**
 

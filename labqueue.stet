@@ -324,8 +324,8 @@ export fn Lab.withdraw(edit self, kind: Kind, student: Student) fails Refusal {
 // checks go first, and a student whose check could come up during a help visit is kept free for it.
 // If that student's request for help is a first one, an assistant who can handle it serves no
 // repeat meanwhile. An assistant may also be left idle for a student who's about to be free for
-// their check. Nobody is kept free for a quiet assistant, whose visit has lasted more than three
-// typical ones of its sort.
+// their check, unless enough others are free for every waiting one. Nobody is kept free for a quiet
+// assistant, whose visit has lasted more than three typical ones of its sort.
 //
 // All of that is for a first check, which is one that its student owes. No time is kept for any
 // further one, so help goes before it. It also waits if it would leave too little time for a first
@@ -452,7 +452,7 @@ export fn Lab.next_visit(edit self, assistant: Assistant, now: Moment) -> Visit?
       or was.leaves_room_for_every_check(assistant, was.allowed_for_check(), now)
   }
 
-  skills = @assistants.get(assistant) else fail :unknown_assistant
+  if not @assistants.has(assistant) { fail :unknown_assistant }
   if @visits.of_assistant(assistant) is some(visit) { return visit }
 
   is_time_short = @is_time_short(assistant, now)
@@ -481,7 +481,7 @@ export fn Lab.next_visit(edit self, assistant: Assistant, now: Moment) -> Visit?
   }
 
   back_at = now + @planned_help_length(group)
-  if is_time_short and @should_stand_by(skills, back_at, now) { return none }
+  if is_time_short and @should_stand_by(assistant, back_at, now) { return none }
   @visits.start(assistant, :help, group, now)
 }
 

@@ -111,7 +111,7 @@ fn Lab.would_join_cost_a_check(
   prove is_check_ready == (unsent.next_check_of(visit.assistant) is not none)
   prove back_at == now + @time_left_as_group(visit, now)
   is_check_ready
-    or unsent.should_stand_by(skills, back_at, now)
+    or unsent.should_stand_by(visit.assistant, back_at, now)
     or unsent.students_near_check(now).has(visit.requests[0].student)
 }
 
@@ -228,19 +228,36 @@ fn Lab.can_be_checked(self, step: Step) -> Bool {
 }
 
 // Whether a first check that an assistant can do is only waiting for its student's help to end, and
-// that's expected before the assistant would be back from a visit of their own.
-fn Lab.should_stand_by(self, skills: Skills, back_at: Moment, now: Moment) -> Bool {
-  claim every assistant, own_skills in @assistants {
-    if own_skills == skills { result == @has_check_behind_help(assistant, back_at, now) }
-  }
+// that's expected before the assistant would be back from a visit of their own. They needn't wait
+// if the checks can be left to others.
+fn Lab.should_stand_by(self, assistant: Assistant, back_at: Moment, now: Moment) -> Bool {
+  proved require @assistants.has(assistant)
+  claim result == @is_needed_on_standby(assistant, back_at, now)
 
-  @checks.requests.any(request => {
+  skills = @assistants[assistant]
+  is_check_coming = @checks.requests.any(request => {
     not request.is_repeat
       and skills.cover(:check, request.step)
       and @visits.of_student(request.student) is some(visit)
       and visit.kind == :help
       and @booking_of(visit, now).until < back_at
   })
+
+  is_check_coming and not @can_leave_checks_to_others(assistant)
+}
+
+// Whether there's another assistant on no visit for each waiting first check, who could do any.
+fn Lab.can_leave_checks_to_others(self, assistant: Assistant) -> Bool {
+  claim result == @are_others_enough(assistant)
+
+  waiting = @waiting_first_checks()
+  free_count = @assistants.count((other, skills) => {
+    other != assistant
+      and @visits.of_assistant(other) is none
+      and waiting.all(request => skills.cover(:check, request.step))
+  })
+
+  free_count >= waiting.size
 }
 
 // Whether every owed check would still be done by the end of the lab, if the assistant first spent
