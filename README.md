@@ -87,6 +87,9 @@ The header, dist/c/labqueue.h, describes each call. Their names begin with `labq
   assistant who no longer helps with the step, and when time is short a join can't hold up a check.
 - **Abandon a visit that's never reported.** Until then its students can't be seen, and time is still
   kept for their checks, which soon makes time short for everyone.
+- **A visit's number means something only in the lab that gave it.** Every lab numbers its visits from 1, and
+  can't tell whose report it's given. So after a restart, drop every report about the old lab's visits, or one
+  could accept another student's work.
 - **Times are microseconds** on one clock of your choice, preferably a monotonic one. Students,
   assistants, benches and steps are any 64-bit numbers.
 - **Free** each visit from `next_visit` with `labqueue_drop_Visit`, and the unchecked students and owed

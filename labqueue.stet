@@ -124,7 +124,8 @@ pub type Lab {
   // A check is for one student.
   claim every visit in @visits.under_way { visit.kind == :help or visit.requests.size == 1 }
 
-// Makes a lab with nobody in it.
+// Makes a lab with nobody in it. A visit's number means something only in the lab that gave it, so
+// drop any report about an earlier lab's visits.
 export fn Lab.new(settings: Settings) -> Lab fails BadSettings {
   spec lengths = settings.lengths
 

@@ -7,7 +7,7 @@ import ./queue { Request, Step, Student }
 // The server's own number for an assistant.
 pub type Assistant = distinct Int
 
-// The library's number for a visit. A lab never uses one twice.
+// The library's number for a visit. A lab never uses one twice, but another lab uses the same ones.
 pub type VisitId = distinct Int
 
 // The two queues.
