@@ -1,11 +1,9 @@
 # Notes
 
 ## Open questions about the spec
-- **May the server make a join that breaks rule 2, 3 or 5?** The ticket for joins lets anyone who's waiting
-  on a visit's step join it, and names none of those rules. So they still hold, and three more sorts of join
-  are refused, each with a reason of its own: a repeat's while a first request waits, one on a step that the
-  assistant no longer helps with, and one that takes time that's needed for checks. They're spelled out
-  below. If listening in shouldn't count as being served, the first of them can go.
+- **Should a further check still be held back when enough others are free?** Rule 14 is about standing by, which
+  is passing up help. Holding back a further check is a separate rule below, which the ticket doesn't name. So
+  when time is short, two checkers with no help to give may both hold one back for the same student.
 
 ## Rules that must always hold
 1. I hold at most one place in each queue, and editing my request never puts me further back or makes
@@ -55,6 +53,7 @@
   Nobody moves in either queue.
 - Nobody can join a check, a visit that has reached the group size, or one for a lone student who has the
   mark of having tried a group. A time before the visit's start isn't too late.
+- No join may break rule 2, 3 or 5, and listening in counts as being served.
 - For rule 2, a repeat can't join while a first request waits that the visit's assistant can handle, on any
   step, unless that student is in a visit. For rule 3, nobody can join once the assistant no longer helps
   with the visit's step.

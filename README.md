@@ -188,7 +188,7 @@ This and the next two parts are about the visits that `next_visit` starts. Joins
 - An assistant only stands by if time is short, and a student whom they could check is expected out of help
   before the longer sort of help visit would end.
 - Nobody stands by, and no join is refused because they would, while there are as many other assistants on no
-  visit as there are waiting first checks, and each of those assistants can do every one.
+  visit as there are waiting first checks that someone can do, and each of those assistants can do every one.
 
 **The switch to first checks**
 
@@ -258,8 +258,6 @@ are under way or that nobody can check.
   with and without graded steps, whose clock runs, so that visits fall overdue and lengths are learned. Such
   sessions also test just when a further check is held back, and that asking for one changes no visit that
   would have been made, and just when a join is refused for a check.
-- **That a lab in which nobody joins is as it was before joins.** The sample server makes none, and printed
-  the same visits with both versions of the library in 3,000 runs, which were compared once, by hand.
 - **That everyone is checked in time.** The proofs are about the time that's allowed for a visit, and a
   real one may take longer. Nor can the forecast help a student who asks too late, and later work may be
   turned down more often than it expects. In the labs below, every check is accepted and no steps are
@@ -283,7 +281,7 @@ are under way or that nobody can check.
     it was also 11, and if no join was refused for a check, it was 514.
   - In the simulated lab in C, with its two graded steps, 38 of 6,000 runs left someone unchecked. In 25,
     the first guess for a check was half its true length, so guess on the long side.
-  - With no graded steps, 22 of its 6,000 runs did. In 17, a student asked in the last seven minutes or
+  - With no graded steps, 23 of its 6,000 runs did. In 18, a student asked in the last seven minutes or
     never, and in 5 the checks ran past the forecast's margin. If its students ask for no help while they
     wait for a check, it's 2 of 6,000.
 - Which reason a refusal gives, other than a list's, and what `visits_under_way` and `typical_lengths` hand back.
