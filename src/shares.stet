@@ -90,6 +90,8 @@ proof fn even_picks_keep_share(steps: [Step], picked: [Step], leads: fn(Step) ->
   spec lead = steps.find_where(step => not leads(step)) else steps.size
   spec share = (picked.size * lead).ceil_div(steps.size)
   count_of_front(steps, lead, leads)
+
+  // The picks that land among the leading steps are just the first `share` of them.
   prove every i in 0..picked.size { (i * steps.size / picked.size < lead) == (i < share) }
   count_of_front(picked, share, leads)
 }
@@ -97,8 +99,6 @@ proof fn even_picks_keep_share(steps: [Step], picked: [Step], leads: fn(Step) ->
 proof fn count_of_front(steps: [Step], size: Int, leads: fn(Step) -> Bool) {
   require 0 <= size <= steps.size, every i, step in steps { leads(step) == (i < size) }
   claim steps.count(leads) == size
-
-  count_join(steps[..size], steps[size..], leads)
 }
 
 proof fn shares_add_up(steps: [Step], picked: [Step], asked: [Step]) {
@@ -111,12 +111,5 @@ proof fn shares_add_up(steps: [Step], picked: [Step], asked: [Step]) {
   if steps.last() is some(last) {
     spec rest = steps[..steps.size - 1]
     shares_add_up(rest, picked, asked)
-    prove every step: Step { steps.has(step) == (rest.has(step) or step == last) }
-    if rest.has(last) {
-      count_same(picked, step => steps.has(step), step => rest.has(step))
-    } else {
-      prove picked.count(step => steps.has(step))
-        == picked.count(step => rest.has(step)) + picked.count(each => each == last)
-    }
   }
 }
