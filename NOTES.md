@@ -1,10 +1,5 @@
 # Notes
 
-## Open questions about the spec
-- **Should a further check still be held back when enough others are free?** Rule 14 is about standing by, which
-  is passing up help. Holding back a further check is a separate rule below, which the ticket doesn't name. So
-  when time is short, two checkers with no help to give may both hold one back for the same student.
-
 ## Rules that must always hold
 1. I hold at most one place in each queue, and editing my request never puts me further back or makes
    me a repeat.

@@ -79,6 +79,8 @@ The header, dist/c/labqueue.h, describes each call. Their names begin with `labq
 - **Checkers with different skills may still stand by for the same student.** When time is short, a checker
   may be left idle for a student who's about to be out of help. They're spared that if another is free for
   each waiting first check, but only those who can do every one of those checks count.
+- **Two checkers may both hold back a further check for the same student,** who's still being helped and is
+  waiting for a first check, though only one of them can do it.
 - **Call `next_visit` for each idle assistant** after each event, and every few seconds. Remove an
   assistant who takes a break, or the lab will count on them for checks.
 - **Call `join_visit` for a student who could listen in** on a help visit on their step, within two minutes
