@@ -1660,3 +1660,92 @@ test "a checker's visit can be joined while another is free for the only waiting
   without_bala.expect_refused_join(id, 5, at_minute(11), :time_needed_for_checks)
   expect lab.join_visit(id, 5, at_minute(11)) succeeds
 }
+
+test "a student who changes bench has to edit both requests" {
+  var lab = lab_of_sixty()
+  lab.ask(:check, 1, 11, 4)
+  lab.ask(:help, 1, 42, 2)
+  visit = lab.send(ann, at_minute(10))
+  expect visit.kind == :check and students_in(visit) == [1] and visit.requests[0].bench == 11
+  expect lab.requests(:help)[0].bench == 42
+}
+
+test "a student who asks again as soon as they're turned down gets no help while time is short" {
+  var lab = lab_of_sixty()
+  lab.ask_all(:help, [1], 2)
+  lab.ask_all(:check, [1], 4)
+  check = lab.send(ann, at_minute(10))
+  expect check.kind == :check
+  lab.finish_visit(check.id, [1], at_minute(13))
+  expect lab.choice_at(chitra, 13) == (:help, [1])
+
+  lab.ask_all(:check, [1], 4)
+  expect lab.choice_at(chitra, 13) is none
+  expect lab.choice_at(ann, 13) == (:check, [1])
+}
+
+test "two checkers may both hold back a further check for the same student" {
+  var lab = lab_with_ten_accepted()
+  (minute, is_time_short) = each((100, true), (40, false))
+  lab.ask_all(:help, [11], 1)
+  expect students_in(lab.send(chitra, at_minute(minute))) == [11]
+  lab.ask_all(:check, [11, 1], 4)
+  for assistant in [ann, bala] {
+    expect lab.choice_at(assistant, minute + 1) == if is_time_short { none } else { (:check, [1]) }
+  }
+}
+
+test "a share that isn't whole is rounded up on the lower step, and down on the higher" {
+  // Ann's step has one of the three waiting checks, so it gets 16 or 15 of the other 47 students.
+  (own, other, last_help) = each((Step(3), Step(4), 107.5m), (Step(4), Step(3), 111.25m))
+  var lab = lab_with_split_checkers([own, other, other])
+  lab.set_assistant(ann, four_steps, [own])
+  for assistant in [bala, chitra] { lab.set_assistant(assistant, four_steps, [other]) }
+  var early = copy lab
+  expect students_in(early.send(ann, start + last_help)) == [1]
+  expect students_in(lab.send(ann, start + last_help + 1us)) == [11]
+}
+
+test "a lab numbers its visits from 1, and doesn't use an abandoned one's number again" {
+  var lab = lab_of_sixty(), new_lab = lab_of_sixty()
+  expect lab.set_out_for([1]) == 1
+  lab.abandon_visit(1)
+  expect lab.send(ann, at_minute(10)).id == 2
+  expect lab.finish_visit(1, [], at_minute(14)) fails :unknown_visit
+  expect new_lab.set_out_for([1]) == 1
+}
+
+test "a join that's wrong in several ways is refused for the first of them" {
+  var lab = lab_of_sixty()
+  lab.ask_all(:help, [1, 2, 3, 4, 5], 2)
+  visit = lab.send(ann, at_minute(10))
+  expect students_in(visit) == [1, 2, 3, 4]
+  lab.expect_refused_join(visit.id, 5, at_minute(13), :visit_full)
+  lab.expect_refused_join(visit.id, 6, at_minute(13), :no_request_on_step)
+  lab.expect_refused_join(visit.id, 1, at_minute(13), :being_visited)
+  lab.expect_refused_join(visit.id, 61, at_minute(13), :unknown_student)
+  lab.expect_refused_join(99, 61, at_minute(13), :unknown_visit)
+}
+
+test "a student is kept free for checkers who are never sent, until they're all removed" {
+  var lab = lab_of_sixty()
+  lab.ask_all(:check, [2], 4)
+  lab.ask_all(:help, [2], 2)
+  for checker in [ann, bala] {
+    expect lab.next_visit(chitra, at_minute(60)) is none
+    lab.remove_assistant(checker)
+  }
+
+  visit = lab.send(chitra, at_minute(60))
+  expect visit.kind == :help and students_in(visit) == [2] and lab.place(:check, 2) == 0
+}
+
+test "a visit goes on, and counts, though its assistant's steps are replaced" {
+  var lab = lab_of_sixty()
+  lab.ask_all(:check, [1], 4)
+  check = lab.send(ann, at_minute(10))
+  lab.set_assistant(ann, [], [])
+  expect lab.send(ann, at_minute(11)) == check
+  lab.finish_visit(check.id, [], at_minute(18))
+  expect not lab.unchecked_students().has(1) and lab.typical_lengths().check == 4m
+}
