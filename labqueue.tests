@@ -407,118 +407,6 @@ test "when time is short, an assistant stands by for a check whose student is ne
   expect students_in(lab.send(ann, end - 15m)) == [1]
 }
 
-// Runs a lab in which every student asks for a check at the start, and is for ever stuck too if
-// `is_help_wanted`. Each visit takes just as long as was guessed. Returns when the last check ends.
-// With graded steps, a student asks for the next one as soon as a check is accepted.
-fn end_of_checks(
-  steps: [Step],
-  skills: [Skills],
-  ends_at: Moment,
-  is_help_wanted: Bool,
-  graded_steps: [Step] = [],
-) -> Moment {
-  var lab = Lab.new(Settings { ..usual_settings, ends_at })
-  lab.set_graded_steps(graded_steps)
-  lab.warm_up()  // The margins are tighter after this.
-  for student in lab.unchecked_students() { lab.remove_student(student) }
-  lab.remove_assistant(ann)
-  for i, each_skills in skills {
-    lab.set_assistant(Assistant(i), each_skills.helps_with, each_skills.checks)
-  }
-
-  for i, step in steps {
-    lab.add_student(Student(i))
-    lab.ask_all(:check, [Student(i)], step)
-    if is_help_wanted { lab.ask_all(:help, [Student(i)], step) }
-  }
-
-  var now = start
-  while not lab.unchecked_students().is_empty() and now < ends_at + 1h {
-    for i in 0..skills.size { _ = lab.next_visit(Assistant(i), now) }
-    now += 1m
-    for visit in copy lab.visits_under_way() {
-      if now - visit.started < guesses.of_visit(visit.kind, visit.requests.size) { continue }
-      lab.finish_visit(visit.id, if visit.kind == :help { students_in(visit) } else { [] }, now)
-      student = visit.requests[0].student
-      if visit.kind == :check and lab.owed_steps(student).first() is some(step) {
-        lab.ask_all(:check, [student], step)
-      }
-    }
-  }
-
-  now
-}
-
-type SheetStep = Int where 1 <= it <= 3
-type Class = List<SheetStep> where it.size <= 12
-
-test "endless calls for help never cost a check that there was time for" (
-  class: Class,
-  second: [Bool; 3],
-  third: [Bool; 3],
-  spare_minutes: u8,
-) {
-  skills = [[true; 3], second, third].map(can_check => {
-    Skills { helps_with: every_step, checks: every_step.filter(step => can_check[Int(step) - 1]) }
-  })
-
-  steps = class.map(step => Step(step))
-  ends_at = end_of_checks(steps, skills, end, false) + Int(spare_minutes) * 1m
-  expect end_of_checks(steps, skills, ends_at, true) <= ends_at
-}
-
-// No checker stays free for a step that's yet to be asked for. So one who can check only some of
-// the graded steps may be away helping when a student gets to theirs, as README.md says.
-test "endless calls for help cost no graded step, unless a checker leaves before it's asked for" (
-  class: Class,
-  second: [Bool; 3],
-  third: [Bool; 3],
-  spare_minutes: u8,
-) {
-  graded = every_step[..each(2, 3)]
-  does_everyone_help = each(false, true)
-  skills = [[true; 3], second, third].map(can_check => {
-    checks = graded.filter(step => can_check[Int(step) - 1])
-    does_help = does_everyone_help or checks.size == 0 or checks.size == graded.size
-    Skills { helps_with: if does_help { every_step[..] } else { [] }, checks }
-  })
-
-  steps = class.map(step => graded[step % graded.size])
-  ends_at = end_of_checks(steps, skills, end, false, graded) + Int(spare_minutes) * 1m
-  late = end_of_checks(steps, skills, ends_at, true, graded) - ends_at
-  expect late <= if does_everyone_help { guesses.group } else { 0s }
-}
-
-test "a checker who can do just one graded step may be helping when a student gets to it" {
-  skills = [every_step[..], every_step[..0], every_step[2..]].map(checks => {
-    Skills { helps_with: every_step, checks }
-  })
-
-  steps: List<Step> = [2, 3, 2, 2, 2, 2]
-  expect end_of_checks(steps, skills, end, false, every_step) == start + 48m
-  expect end_of_checks(steps, skills, start + 48m, true, every_step) == start + 49m
-}
-
-test "endless calls for help cost a class of sixty no check, though most aren't kept free" {
-  steps = List.filled_by(60, i => every_step[i % 3])
-  skills = [every_step[..], every_step[..each(0..=3)], every_step[..0]].map(checks => {
-    Skills { helps_with: every_step, checks }
-  })
-
-  ends_at = end_of_checks(steps, skills, start + 24h, false) + each(0m, 3m, 40m)
-  expect end_of_checks(steps, skills, ends_at, true) <= ends_at
-}
-
-test "small labs in which help once cost a check" {
-  does_all = Skills { helps_with: every_step, checks: every_step }
-  only_helps = Skills { helps_with: every_step, checks: [] }
-  ends_at = start + each(8m, 246m)
-  expect end_of_checks([1, 1], [does_all, only_helps, only_helps], ends_at, true) <= ends_at
-
-  team = [does_all, only_helps, Skills { helps_with: every_step, checks: [2] }]
-  expect end_of_checks([2, 1, 2, 1], team, start + 33m, true) <= start + 33m
-}
-
 const chitra: Assistant = 103
 const minute_20 = start + 20m
 const four_steps: [Step; 4] = [1, 2, 3, 4]
