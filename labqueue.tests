@@ -5,6 +5,12 @@ const end = start + 3h
 const guesses = Lengths { one_to_one: 5m, group: 8m, check: 4m }
 const usual_settings = Settings { ends_at: end, max_group_size: 3, lengths: guesses }
 
+fn at_minute(minute: Int) -> Moment { start + minute * 1m }
+
+fn students_from(first: Int, last: Int) -> List<Student> {
+  List.filled_by(last - first + 1, i => Student(first + i))
+}
+
 // Makes a lab with the students 1 to 9.
 fn small_lab() -> Lab {
   var lab = Lab.new(usual_settings)
@@ -120,6 +126,41 @@ fn Lab.visit(edit self, assistant: Assistant, unresolved: [Student] = []) -> Lis
   visit = @send(assistant)
   @finish_visit(visit.id, unresolved, start)
   students_in(visit)
+}
+
+// Has Ann check a student's work. Unless the test says, that takes just as long as is typical.
+fn Lab.check(
+  edit self,
+  student: Student,
+  step: Step,
+  is_accepted: Bool = true,
+  took: Duration? = none,
+) {
+  @ask_all(:check, [student], step)
+  visit = @send(ann)
+  expect visit.kind == :check and students_in(visit) == [student]
+  now = start + (took else @typical_lengths().check)
+  @finish_visit(visit.id, if is_accepted { [] } else { [student] }, now)
+}
+
+// Has students 1 to `last` accepted on each of these steps.
+fn Lab.accept_all(edit self, last: Int, steps: [Step]) {
+  for student in students_from(1, last) {
+    for step in steps { @check(student, step) }
+  }
+}
+
+// Says what an assistant would be sent to, and leaves the lab as it is.
+fn Lab.choice_at(self, assistant: Assistant, now: Moment) -> (Kind, List<Student>)? {
+  var draft = copy self
+  draft.next_visit(assistant, now).map(visit => (visit.kind, students_in(visit)))
+}
+
+// Whether Ann would help those who are stuck with exactly this much time left, and would check this
+// student with a microsecond less.
+fn Lab.switches_to(self, checked: Student, left: Duration) -> Bool {
+  @choice_at(ann, end - left) == (:help, @order(:help))
+    and @choice_at(ann, end - left + 1us) == (:check, [checked])
 }
 
 test "a first request goes before an earlier repeat, even if that student left and came back" {
@@ -276,22 +317,13 @@ test "a visit still finishes if the clock was set back" {
   expect lab.order(:help).is_empty() and lab.typical_lengths() == guesses
 }
 
-// Says what Ann would be sent to with this much time left. With their margins, a check counts as 5m
-// here and a one-to-one visit as 6m 15s. One more check's time is kept spare.
-fn Lab.choice_with(self, left: Duration) -> Kind {
-  var draft = copy self
-  draft.send(ann, end - left).kind
-}
-
-// Adds Ann, and has her check some more students in no time, which leaves the typical lengths
-// alone.
+// Adds Ann, and has her check some more students.
 fn Lab.warm_up(edit self, check_count: Int = 10) {
   @set_assistant(ann, every_step, every_step)
   for i in 0..check_count {
     student = Student(1000 + i)
     @add_student(student)
-    @ask_all(:check, [student], 1)
-    _ = @visit(ann)
+    @check(student, 1)
   }
 }
 
@@ -304,19 +336,14 @@ fn contested_lab(earlier_checks: Int = 10) -> Lab {
   lab
 }
 
-// Whether Ann would help with exactly this much time left, and would check with any less.
-fn Lab.switches_at(self, left: Duration) -> Bool {
-  @choice_with(left) == :help and @choice_with(left - 1us) == :check
-}
-
 test "time is kept for every student's check, even those who haven't asked yet" {
   lab = contested_lab()
-  expect lab.switches_at(375s + 10 * 5m)
-  expect lab.choice_with(each(0s, -1h)) == :check
+  expect lab.switches_to(2, left: 375s + 10 * 5m)
+  expect lab.choice_at(ann, end + each(0s, 1h)) == (:check, [2])
 }
 
 test "checks are allowed three times their typical length until ten students have been checked" {
-  expect contested_lab(earlier_checks: each(0, 9)).switches_at(375s + 10 * 12m)
+  expect contested_lab(earlier_checks: each(0, 9)).switches_to(2, left: 375s + 10 * 12m)
 }
 
 test "no time is kept for those who have been checked or have left" {
@@ -327,15 +354,15 @@ test "no time is kept for those who have been checked or have left" {
   lab.remove_student(9)
   lab.ask_all(:help, [1], 1)
   lab.ask_all(:check, [2], 1)
-  expect lab.switches_at(375s + 8 * 5m)
+  expect lab.switches_to(2, left: 375s + 8 * 5m)
 }
 
 test "another assistant only puts off the switch if they can do the checks" {
   var lab = contested_lab()
   lab.set_assistant(bala, every_step, [2, 3])
-  expect lab.switches_at(375s + 10 * 5m)
+  expect lab.switches_to(2, left: 375s + 10 * 5m)
   lab.set_assistant(bala, [], [1])
-  expect lab.switches_at(375s + 5 * 5m)
+  expect lab.switches_to(2, left: 375s + 5 * 5m)
 }
 
 test "an assistant whose visit is long overdue isn't counted on" {
@@ -343,19 +370,19 @@ test "an assistant whose visit is long overdue isn't counted on" {
   lab.set_assistant(bala, [], [1])
   expect lab.send(bala, start).kind == :check
   lab.ask_all(:check, [3], 1)
-  expect lab.switches_at(375s + 9 * 5m)
+  expect lab.switches_to(3, left: 375s + 9 * 5m)
 }
 
 test "no time is kept for a check that nobody can do" {
   var lab = contested_lab()
   lab.ask_all(:check, [3], 99)
-  expect lab.switches_at(375s + 9 * 5m)
+  expect lab.switches_to(2, left: 375s + 9 * 5m)
 }
 
 test "a group needs more time than one student" {
   var lab = contested_lab()
   lab.ask_all(:help, [3], 1)
-  expect lab.switches_at(10m + 10 * 5m)
+  expect lab.switches_to(2, left: 10m + 10 * 5m)
 }
 
 test "slow checks bring the switch forward" {
@@ -364,13 +391,13 @@ test "slow checks bring the switch forward" {
   lab.finish_visit(lab.send(ann, start).id, [], start + 14m)
   lab.ask_all(:help, [1], 1)
   lab.ask_all(:check, [3], 1)
-  expect lab.switches_at(375s + 9 * 450s)
+  expect lab.switches_to(3, left: 375s + 9 * 450s)
 }
 
 test "help goes on when time is short, if no check is waiting" {
   var lab = contested_lab()
   lab.withdraw(:check, 2)
-  expect lab.choice_with(1m) == :help
+  expect lab.choice_at(ann, end - 1m) == (:help, [1])
 }
 
 test "when time is short, a student who's waiting for a check is kept free for it" {
@@ -595,59 +622,45 @@ test "a further check doesn't wait for a first one that its assistant can't do" 
   expect students_in(lab.send(ann, end - 5m)) == [1000]
 }
 
-// Has Ann check a student's work on step 4, which takes just as long as is typical.
-fn Lab.check_work(edit self, student: Student, edit now: Moment, unresolved: [Student] = []) {
-  @ask_all(:check, [student], 4)
-  visit = @send(ann, now)
-  now += @typical_lengths().check
-  @finish_visit(visit.id, unresolved, now)
-}
-
 // Makes a lab of fifteen with only Ann, in which students 1 to 10 have had work accepted. Student
 // 1's was turned down so many times before that, and so many times in further checks. Now they're
 // stuck, and students 11 to 15 are waiting for checks.
 fn lab_after_turning_down(first_checks: Int, further_checks: Int = 0) -> Lab {
-  var lab = class_of(15), now = start
+  var lab = class_of(15)
   lab.set_assistant(ann, four_steps, [4])
-  for _ in 0..first_checks { lab.check_work(1, edit now, unresolved: [1]) }
-  for number in 1..=10 { lab.check_work(Student(number), edit now) }
-  for _ in 0..further_checks { lab.check_work(1, edit now, unresolved: [1]) }
+  for _ in 0..first_checks { lab.check(1, 4, is_accepted: false) }
+  lab.accept_all(10, [4])
+  for _ in 0..further_checks { lab.check(1, 4, is_accepted: false) }
   lab.ask_all(:check, [11, 12, 13, 14, 15], 4)
   lab.ask_all(:help, [1], 1)
   lab
 }
 
-// Says what an assistant would be sent to, if they asked at this minute.
-fn Lab.choice_at(self, assistant: Assistant, minute: Int) -> (Kind, List<Student>)? {
-  var draft = copy self
-  draft.next_visit(assistant, start + minute * 1m).map(visit => (visit.kind, students_in(visit)))
-}
-
 test "checks are allowed more time by the share of work that's been turned down" {
   lab = lab_after_turning_down(5)
-  expect lab.choice_at(ann, 141) == (:help, [1])
-  expect lab.choice_at(ann, 142) == (:check, [11])
-  expect lab.switches_at(5m + 6 * 337.5s)
+  expect lab.choice_at(ann, at_minute(141)) == (:help, [1])
+  expect lab.choice_at(ann, at_minute(142)) == (:check, [11])
+  expect lab.switches_to(11, left: 5m + 6 * 337.5s)
 }
 
 test "a further check that's turned down doesn't bring the switch forward" {
   lab = lab_after_turning_down(0, further_checks: 5)
-  expect lab.choice_at(ann, 152) == (:help, [1])
-  expect lab.choice_at(ann, 153) == (:check, [11])
+  expect lab.choice_at(ann, at_minute(152)) == (:help, [1])
+  expect lab.choice_at(ann, at_minute(153)) == (:check, [11])
 }
 
 test "a check is never allowed more than three typical ones" {
   lab = lab_after_turning_down(20)
-  expect lab.choice_at(ann, 121) == (:help, [1])
-  expect lab.choice_at(ann, 122) == (:check, [11])
-  expect lab.switches_at(5m + 6 * 9m)
+  expect lab.choice_at(ann, at_minute(121)) == (:help, [1])
+  expect lab.choice_at(ann, at_minute(122)) == (:check, [11])
+  expect lab.switches_to(11, left: 5m + 6 * 9m)
 }
 
 test "students who have left still count, whether their work was accepted or turned down" {
   var lab = lab_after_turning_down(5)
   for student in [Student(1), 2, 3] { lab.remove_student(student) }
   lab.ask_all(:help, [4], 1)
-  expect lab.switches_at(5m + 6 * 337.5s)
+  expect lab.switches_to(11, left: 5m + 6 * 337.5s)
 }
 
 test "a check that's turned down counts once, however short it was, and an abandoned one doesn't" {
@@ -655,7 +668,7 @@ test "a check that's turned down counts once, however short it was, and an aband
   now = end - 10m
   lab.abandon_visit(lab.send(ann, now).id)
   lab.finish_visit(lab.send(ann, now).id, [11, 11], now - each(0m, 1m))
-  expect lab.switches_at(5m + 6 * 337.5s)
+  expect lab.switches_to(12, left: 5m + 6 * 337.5s)
 }
 
 test "the allowance for a check is rounded down to the microsecond" {
@@ -664,7 +677,7 @@ test "the allowance for a check is rounded down to the microsecond" {
   lab.finish_visit(lab.send(ann, now).id, [], now + 3m)
 
   // That's 225s, times twelve tries, for eleven students.
-  expect lab.switches_at(5m + 5 * 245_454_545us)
+  expect lab.switches_to(12, left: 5m + 5 * 245_454_545us)
 }
 
 test "a further check leaves time for a first one to be turned down" {
@@ -697,7 +710,7 @@ test "nobody is kept free for a checker who has gone quiet, though her visit goe
   var (lab, check) = lab_with_unreported_check()
   lab.ask_all(:help, [2], 2)
   lab.ask_all(:help, [50], 3)
-  expect lab.choice_at(chitra, 29) is none
+  expect lab.choice_at(chitra, at_minute(29)) is none
 
   now = start + each(29m + 1us, 30m)
   help = lab.send(chitra, now)
@@ -713,15 +726,15 @@ test "a quiet checker counts again once she reports" {
   lab.ask_all(:help, [2], 2)
   lab.ask_all(:help, [50], 3)
   lab.finish_visit(check.id, [], start + 30m)
-  expect lab.choice_at(chitra, 30) is none
-  expect lab.choice_at(ann, 30) == (:check, [2])
+  expect lab.choice_at(chitra, at_minute(30)) is none
+  expect lab.choice_at(ann, at_minute(30)) == (:check, [2])
 }
 
 test "a quiet checker counts again once her visit is abandoned" {
   var (lab, check) = lab_with_unreported_check()
   lab.ask_all(:help, [2], 2)
   lab.abandon_visit(check.id)
-  expect lab.choice_at(chitra, 30) is none
+  expect lab.choice_at(chitra, at_minute(30)) is none
 }
 
 test "a quiet checker takes no share of another's rounds" {
@@ -732,14 +745,14 @@ test "a quiet checker takes no share of another's rounds" {
   stuck = Student(each(3..=9))
   lab.ask_all(:help, [stuck], 2)
   lab.ask_all(:help, [50], 3)
-  expect lab.choice_at(chitra, 29) == if stuck <= 8 { none } else { (:help, [stuck]) }
-  expect lab.choice_at(chitra, 30) == if stuck <= 5 { none } else { (:help, [stuck]) }
+  expect lab.choice_at(chitra, at_minute(29)) == if stuck <= 8 { none } else { (:help, [stuck]) }
+  expect lab.choice_at(chitra, at_minute(30)) == if stuck <= 5 { none } else { (:help, [stuck]) }
 }
 
 test "a quiet checker's student stays in her visit" {
   var (lab, _) = lab_with_unreported_check()
   lab.ask_all(:help, [1], 2)
-  expect lab.choice_at(chitra, 30) is none
+  expect lab.choice_at(chitra, at_minute(30)) is none
 }
 
 test "a checker who left to help goes quiet after three typical visits of that sort" {
@@ -763,8 +776,8 @@ test "being quiet goes by the typical length as it is now" {
   lab.finish_visit(lab.send(bala, minute_20).id, [], start + 28m)
   lab.remove_assistant(bala)
   lab.ask_all(:help, [3], 2)
-  expect lab.choice_at(chitra, 32) is none
-  expect lab.choice_at(chitra, 33) == (:help, [3])
+  expect lab.choice_at(chitra, at_minute(32)) is none
+  expect lab.choice_at(chitra, at_minute(33)) == (:help, [3])
 }
 
 // Makes a lab of four with only Ann. Student 1 is still stuck after a group on step 2, which ended
@@ -784,19 +797,19 @@ test "a student who has moved to another step leads a group again, and keeps the
   var lab = lab_after_group(others_step: 3)
   lab.ask(:help, 1, 30, 3)
   expect lab.place(:help, 1) == 0 and not lab.requests(:help)[0].is_repeat
-  expect lab.choice_at(ann, 6) == (:help, [1, 3, 4])
+  expect lab.choice_at(ann, at_minute(6)) == (:help, [1, 3, 4])
 }
 
 test "a student who has only moved to another bench is still seen alone" {
   var lab = lab_after_group(others_step: 2)
   lab.ask(:help, 1, 30, 2)
-  expect lab.choice_at(ann, 6) == (:help, [1])
+  expect lab.choice_at(ann, at_minute(6)) == (:help, [1])
 }
 
 test "a student who moves to another step and back is seen alone again" {
   var lab = lab_after_group(others_step: 2)
   for step in [Step(3), 2] { lab.ask_all(:help, [1], step) }
-  expect lab.choice_at(ann, 6) == (:help, [1])
+  expect lab.choice_at(ann, at_minute(6)) == (:help, [1])
 }
 
 test "editing to another step and back doesn't form the same group again" {
@@ -805,7 +818,7 @@ test "editing to another step and back doesn't form the same group again" {
   lab.ask_all(:help, [1, 2], 2)
   lab.finish_visit(lab.send(ann, start).id, [1, 2], start + 6m)
   for step in [Step(3), 2] { lab.ask_all(:help, [1], step) }
-  expect lab.choice_at(ann, 6) == (:help, [1])
+  expect lab.choice_at(ann, at_minute(6)) == (:help, [1])
 }
 
 // Makes a lab in which groups have failed student 1's request on steps 2 and 3.
@@ -863,14 +876,6 @@ fn graded_lab(size: Int, graded_steps: [Step] = [2, 4]) -> Lab {
   lab
 }
 
-// Has Ann check a student's work on a step, which takes just as long as is typical.
-fn Lab.grade(edit self, student: Student, step: Step, is_accepted: Bool = true) {
-  @ask_all(:check, [student], step)
-  visit = @send(ann)
-  expect visit.kind == :check and students_in(visit) == [student]
-  @finish_visit(visit.id, if is_accepted { [] } else { [student] }, start + 3m)
-}
-
 fn Lab.further_checks(self) -> List<Student> {
   @requests(:check).filter(request => request.is_repeat).map(request => request.student)
 }
@@ -878,16 +883,16 @@ fn Lab.further_checks(self) -> List<Student> {
 test "a student owes each graded step until that very step is accepted" {
   var lab = graded_lab(3, [4, 2, 4])
   expect lab.owed_steps(1) == [2, 4]
-  lab.grade(1, 4)
-  lab.grade(1, 2, is_accepted: false)
-  lab.grade(1, 4, is_accepted: false)
+  lab.check(1, 4)
+  lab.check(1, 2, is_accepted: false)
+  lab.check(1, 4, is_accepted: false)
   expect lab.owed_steps(1) == [2] and lab.unchecked_students() == [1, 2, 3]
 
   lab.remove_student(1)
   expect lab.owed_steps(1) fails :unknown_student
   lab.add_student(1)
   expect lab.owed_steps(1) == [2]
-  lab.grade(1, 2)
+  lab.check(1, 2)
   expect lab.owed_steps(1).is_empty() and lab.unchecked_students().sorted() == [2, 3]
   expect lab.set_graded_steps([1]) fails :checks_have_begun
 }
@@ -904,7 +909,7 @@ test "with an empty list, no step is owed, and one accepted check on any step is
   lab.set_graded_steps([])
   expect lab.owed_steps(1).is_empty() and lab.unchecked_students() == [1, 2]
   expect lab.owed_steps(3) fails :unknown_student
-  lab.grade(1, 3)
+  lab.check(1, 3)
   expect lab.unchecked_students() == [2]
 }
 
@@ -922,13 +927,13 @@ test "a list is refused once a request has entered the queue for checks, and no 
 
 test "a check on a step that isn't graded settles nothing" {
   var lab = graded_lab(1)
-  lab.grade(1, 3)
+  lab.check(1, 3)
   expect lab.owed_steps(1) == [2, 4] and lab.unchecked_students() == [1]
 }
 
 test "an edit can make a further check a first one, but not the other way around" {
   var lab = graded_lab(4)
-  lab.grade(1, 2)
+  lab.check(1, 2)
   for (student, step) in [(Student(2), Step(3)), (1, 2), (3, 2), (4, 4)] {
     lab.ask_all(:check, [student], step)
   }
@@ -946,7 +951,7 @@ test "an edit can make a further check a first one, but not the other way around
 
 test "an edit between two steps that aren't owed moves nobody" {
   var lab = graded_lab(2)
-  lab.grade(1, 2)
+  lab.check(1, 2)
   lab.ask_all(:check, [1, 2], 3)
   lab.ask_all(:check, [1], 2)
   expect lab.further_checks() == [1, 2] and lab.requests(:check)[0].step == 2
@@ -954,7 +959,7 @@ test "an edit between two steps that aren't owed moves nobody" {
 
 test "first checks go in the order asked, whatever their students have had accepted" {
   var lab = graded_lab(2)
-  lab.grade(1, 2)
+  lab.check(1, 2)
   lab.ask_all(:check, [1, 2], 4)
   expect lab.visit(ann) == [1]
 }
@@ -966,24 +971,11 @@ test "a check that's under way can't be edited, even to a step that's owed" {
   expect lab.ask(:check, 1, 1, each(1, 4)) fails :being_visited
 }
 
-// Has students 1 to `last` accepted on each of these steps.
-fn Lab.accept_all(edit self, last: Int, steps: [Step]) {
-  for number in 1..=last {
-    for step in steps { @grade(Student(number), step) }
-  }
-}
-
-// Whether Ann would help one student at this minute, and check another a minute later.
-fn Lab.helps_until(self, minute: Int, helped: Student, checked: Student) -> Bool {
-  @choice_at(ann, minute) == (:help, [helped])
-    and @choice_at(ann, minute + 1) == (:check, [checked])
-}
-
 // Makes a lab of fifteen who owe nineteen checks. Only student 2 has asked for one.
 fn lab_owing_nineteen(stuck: Student) -> Lab {
   var lab = graded_lab(15)
   lab.accept_all(10, [2])
-  lab.grade(1, 4)
+  lab.check(1, 4)
   lab.ask_all(:check, [2], 4)
   lab.ask_all(:help, [stuck], 3)
   lab
@@ -991,16 +983,16 @@ fn lab_owing_nineteen(stuck: Student) -> Lab {
 
 test "time is kept for every owed step, asked for or not" {
   var lab = lab_owing_nineteen(stuck: 1)
-  expect lab.helps_until(100, helped: 1, checked: 2)
+  expect lab.switches_to(2, left: 5m + 20 * 225s)
   lab.set_assistant(bala, four_steps, [2, 4])
-  expect lab.helps_until(137, helped: 1, checked: 2)
+  expect lab.switches_to(2, left: 5m + 10 * 225s)
 }
 
 test "a student is kept free for a second graded step" {
   var lab = lab_owing_nineteen(stuck: 2)
   lab.set_assistant(chitra, four_steps, [])
-  expect lab.choice_at(chitra, 60) == (:help, [2])
-  expect lab.choice_at(chitra, 120) is none
+  expect lab.choice_at(chitra, at_minute(60)) == (:help, [2])
+  expect lab.choice_at(chitra, at_minute(120)) is none
 }
 
 // Makes a lab of eight in which students 1 to 4 are checked, and student 5 owes step 4. Student 1
@@ -1008,28 +1000,29 @@ test "a student is kept free for a second graded step" {
 fn lab_with_nine_accepted(turn_downs: Int = 0) -> Lab {
   var lab = graded_lab(8)
   lab.accept_all(5, [2])
-  for _ in 0..turn_downs { lab.grade(1, 4, is_accepted: false) }
+  for _ in 0..turn_downs { lab.check(1, 4, is_accepted: false) }
   lab.accept_all(4, [4])
   lab
 }
 
 test "the allowance counts each accepted first check, and each that's turned down" {
-  (turn_downs, is_tenth_accepted, minute) = each((0, true, 148), (0, false, 103), (2, true, 143))
+  (turn_downs, is_tenth_accepted, for_checks) =
+    each((0, true, 7 * 225s), (0, false, 8 * 9m), (2, true, 7 * 270s))
   var lab = lab_with_nine_accepted(turn_downs)
-  if is_tenth_accepted { lab.grade(5, 4) }
+  if is_tenth_accepted { lab.check(5, 4) }
   lab.ask_all(:check, [6], 2)
   lab.ask_all(:help, [1], 3)
-  expect lab.helps_until(minute, helped: 1, checked: 6)
+  expect lab.switches_to(6, left: 5m + for_checks)
 }
 
 test "a further check counts neither way, even from a student with nothing accepted" {
   var lab = lab_with_nine_accepted()
-  (is_tenth_accepted, minute) = each((true, 148), (false, 103))
-  if is_tenth_accepted { lab.grade(5, 4) }
-  lab.grade(each(1, 8), 3, is_accepted: each(true, false))
+  (is_tenth_accepted, for_checks) = each((true, 7 * 225s), (false, 8 * 9m))
+  if is_tenth_accepted { lab.check(5, 4) }
+  lab.check(each(1, 8), 3, is_accepted: each(true, false))
   lab.ask_all(:check, [6], 2)
   lab.ask_all(:help, [1], 3)
-  expect lab.helps_until(minute, helped: 1, checked: 6)
+  expect lab.switches_to(6, left: 5m + for_checks)
 }
 
 // Makes a lab with Ann and Bala, in which only student 4 owes anything, and they owe four steps.
@@ -1044,7 +1037,7 @@ fn lab_with_one_far_behind() -> Lab {
 test "one student's checks have to follow their help, and one another" {
   var lab = lab_with_one_far_behind()
   lab.ask_all(:help, [4], 3)
-  expect lab.helps_until(156, helped: 4, checked: 4)
+  expect lab.switches_to(4, left: 5m + 5 * 225s)
 }
 
 test "a step whose check is under way is left out, and its student's others wait for it" {
@@ -1052,13 +1045,13 @@ test "a step whose check is under way is left out, and its student's others wait
   lab.set_assistant(chitra, [], four_steps)
   _ = lab.send(bala, start + 160m)
   lab.add_student(5)
-  for step in [Step(1), 2, 3] { lab.grade(5, step) }
+  for step in [Step(1), 2, 3] { lab.check(5, step) }
   lab.ask_all(:check, [5], 4)
   lab.ask_all(:help, [1], 3)
 
-  // The check is due at 163m 45s. At minute 165 it's expected to end at 166m 15s, which is too
-  // late.
-  expect lab.helps_until(164, helped: 1, checked: 5)
+  // The check is due at 163m 45s. At 164m 22.5s it's expected to end at minute 165, which just
+  // leaves time for its student's other three and the spare one.
+  expect lab.switches_to(5, left: end - (start + 164m + 22.5s))
 }
 
 test "each owed step falls to those who can check it, and is left out if nobody can" {
@@ -1067,10 +1060,10 @@ test "each owed step falls to those who can check it, and is left out if nobody 
   lab.set_assistant(bala, four_steps, [2])
   lab.ask_all(:check, [12], 2)
   lab.ask_all(:help, [1], 3)
-  expect lab.helps_until(126, helped: 1, checked: 12)
+  expect lab.switches_to(12, left: 5m + 13 * 225s)
 
   lab.set_assistant(ann, four_steps, [2])
-  expect lab.helps_until(172, helped: 1, checked: 12)
+  expect lab.switches_to(12, left: 2 * 225s)
   expect lab.unchecked_students().size == 12
 }
 
@@ -1078,7 +1071,7 @@ test "no time is kept for owed steps while no first check that someone can do is
   var lab = lab_owing_nineteen(stuck: 1)
   if each(true, false) { lab.withdraw(:check, 2) } else { lab.set_assistant(ann, four_steps, [2]) }
   lab.ask_all(:check, [3], 2)
-  expect lab.choice_at(ann, 179) == (:help, [1])
+  expect lab.choice_at(ann, at_minute(179)) == (:help, [1])
 }
 
 test "a further check doesn't wait for an owed step that hasn't been asked for" {
@@ -1087,10 +1080,8 @@ test "a further check doesn't wait for an owed step that hasn't been asked for" 
   lab.set_assistant(bala, [], [4])
   lab.ask_all(:check, [1], 4)
   lab.ask_all(:check, [2], 3)
-  expect lab.choice_at(ann, 179) == (:check, [2])
+  expect lab.choice_at(ann, at_minute(179)) == (:check, [2])
 }
-
-fn at_minute(minute: Int) -> Moment { start + minute * 1m }
 
 // Makes a lab of six, in which Ann and Bala help with every step and check step 4.
 fn lab_of_six() -> Lab {
@@ -1306,7 +1297,7 @@ fn lab_with_last_check() -> Lab {
   var lab = class_of(11)
   lab.set_assistant(ann, four_steps, [4])
   lab.set_assistant(chitra, four_steps, [])
-  for student in lab.unchecked_students().filter(each => each != 3) { lab.grade(student, 4) }
+  for student in lab.unchecked_students().filter(each => each != 3) { lab.check(student, 4) }
   lab.ask_all(:check, [3], 4)
   lab
 }
@@ -1392,41 +1383,30 @@ fn lab_with_ten_accepted() -> Lab {
   lab
 }
 
-fn students_from(first: Int, last: Int) -> List<Student> {
-  List.filled_by(last - first + 1, i => Student(first + i))
-}
-
-// Has Ann check a student's work on a step, which takes this long.
-fn Lab.check_in(edit self, took: Duration, student: Student, step: Step, is_accepted: Bool = true) {
-  @ask_all(:check, [student], step)
-  visit = @send(ann, at_minute(30))
-  @finish_visit(visit.id, if is_accepted { [] } else { [student] }, visit.started + took)
-}
-
 test "quick further checks don't give away the time for first ones" {
   var lab = lab_with_ten_accepted()
-  for student in students_from(1, 6) { lab.check_in(30s, student, 4) }
+  for student in students_from(1, 6) { lab.check(student, 4, took: 30s) }
   expect lab.typical_lengths().check == 3m
 
   lab.ask_all(:check, students_from(11, 60), 4)
   lab.ask_all(:help, [1], 2)
-  expect lab.choice_at(ann, 80) == (:check, [11])
+  expect lab.choice_at(ann, at_minute(80)) == (:check, [11])
 }
 
 test "a slow further check leaves the typical length, and a first one that's turned down moves it" {
   var lab = lab_with_ten_accepted()
-  lab.check_in(8m, 1, 4, is_accepted: each(true, false))
+  lab.check(1, 4, is_accepted: each(true, false), took: 8m)
   expect lab.typical_lengths().check == 3m
-  lab.check_in(8m, 11, 4, is_accepted: false)
+  lab.check(11, 4, is_accepted: false, took: 8m)
   expect lab.typical_lengths().check == 4m
 }
 
 test "with graded steps, the length of a check is only learned on a step that its student owes" {
   var lab = graded_lab(60)
-  lab.check_in(3m, 1, 2)
-  lab.check_in(1m, 1, each(2, 3))
+  lab.check(1, 2, took: 3m)
+  lab.check(1, each(2, 3), took: 1m)
   expect lab.typical_lengths().check == 3m
-  lab.check_in(1m, 1, 4)
+  lab.check(1, 4, took: 1m)
   expect lab.typical_lengths().check == 168s
 }
 
@@ -1446,14 +1426,14 @@ test "those who haven't asked are shared among the steps alike, in whatever orde
   in_turn = List.filled_by(34, i => Step(4 - i % 2))
   (steps, first_on_three) = each((fours + threes, 28), (threes + fours, 11), (in_turn, 12))
   lab = lab_with_split_checkers(steps)
-  expect lab.switches_at(end - (start + 77.5m))
-  expect lab.choice_at(ann, 92) == (:check, [Student(first_on_three)])
+  expect lab.switches_to(Student(first_on_three), left: end - (start + 77.5m))
+  expect lab.choice_at(ann, at_minute(92)) == (:check, [Student(first_on_three)])
 }
 
 test "those who haven't asked are shared in proportion to the waiting checks" {
   lab = lab_with_split_checkers(List.filled(16, Step(4)) + List.filled(24, Step(3)))
-  expect lab.switches_at(end - (start + 58.75m))
-  expect lab.choice_at(ann, 59) == (:check, [27])
+  expect lab.switches_to(27, left: end - (start + 58.75m))
+  expect lab.choice_at(ann, at_minute(59)) == (:check, [27])
 }
 
 // Finds how many checks Ann keeps time for, from the moment of her switch, if she alone checks one
@@ -1467,7 +1447,7 @@ fn checks_expected_on(own_step: Step, asked: [Step]) -> Int {
   }
 
   var count = 1
-  while lab.choice_with(5m + (count + 1) * 225s) == :check { count += 1 }
+  while lab.choice_at(ann, end - (5m + (count + 1) * 225s))?.0 == :check { count += 1 }
   count
 }
 
@@ -1500,7 +1480,7 @@ test "those who haven't asked are expected to come mixed, whichever step has few
   lab.remove_assistant(chitra)
 
   // Ann has half of the fifty checks, and one more is kept spare.
-  expect lab.choice_with(5m + 26 * 225s) == :help
+  expect lab.choice_at(ann, end - (5m + 26 * 225s)) == (:help, [1])
 }
 
 // Makes a lab of sixty in which Chitra set out to help these students at minute 10. They've since
@@ -1522,7 +1502,7 @@ test "only one of two checkers stands by for one student" {
   expect lab.next_visit(second, start + 10.5m) is none
 
   lab.finish_visit(id, [], at_minute(14))
-  expect lab.choice_at(second, 14) == (:check, [1])
+  expect lab.choice_at(second, at_minute(14)) == (:check, [1])
 }
 
 test "a checker stands by if the other can't do the check" {
@@ -1565,11 +1545,11 @@ test "a student who asks again as soon as they're turned down gets no help while
   check = lab.send(ann, at_minute(10))
   expect check.kind == :check
   lab.finish_visit(check.id, [1], at_minute(13))
-  expect lab.choice_at(chitra, 13) == (:help, [1])
+  expect lab.choice_at(chitra, at_minute(13)) == (:help, [1])
 
   lab.ask_all(:check, [1], 4)
-  expect lab.choice_at(chitra, 13) is none
-  expect lab.choice_at(ann, 13) == (:check, [1])
+  expect lab.choice_at(chitra, at_minute(13)) is none
+  expect lab.choice_at(ann, at_minute(13)) == (:check, [1])
 }
 
 test "two checkers may both hold back a further check for the same student" {
@@ -1579,7 +1559,8 @@ test "two checkers may both hold back a further check for the same student" {
   expect students_in(lab.send(chitra, at_minute(minute))) == [11]
   lab.ask_all(:check, [11, 1], 4)
   for assistant in [ann, bala] {
-    expect lab.choice_at(assistant, minute + 1) == if is_time_short { none } else { (:check, [1]) }
+    expect lab.choice_at(assistant, at_minute(minute + 1))
+      == if is_time_short { none } else { (:check, [1]) }
   }
 }
 
@@ -1589,9 +1570,7 @@ test "a share that isn't whole is rounded up on the lower step, and down on the 
   var lab = lab_with_split_checkers([own, other, other])
   lab.set_assistant(ann, four_steps, [own])
   for assistant in [bala, chitra] { lab.set_assistant(assistant, four_steps, [other]) }
-  var early = copy lab
-  expect students_in(early.send(ann, start + last_help)) == [1]
-  expect students_in(lab.send(ann, start + last_help + 1us)) == [11]
+  expect lab.switches_to(11, left: end - (start + last_help))
 }
 
 test "a lab numbers its visits from 1, and doesn't use an abandoned one's number again" {
