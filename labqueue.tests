@@ -438,26 +438,38 @@ const chitra: Assistant = 103
 const minute_20 = start + 20m
 const four_steps: [Step; 4] = [1, 2, 3, 4]
 
-// Makes a lab with no assistants, whose students are numbered from 1.
-fn class_of(size: Int, ends_at: Moment = end) -> Lab {
+// Makes a lab whose students are numbered from 1. Its assistants help with every step, and all but
+// Chitra check step 4.
+fn lab_of(size: Int, staff: [Assistant] = [ann, bala, chitra], ends_at: Moment = end) -> Lab {
   lengths = Lengths { one_to_one: 4m, group: 6m, check: 3m }
   var lab = Lab.new(Settings { ends_at, max_group_size: 4, lengths })
-  for number in 1..=size { lab.add_student(Student(number)) }
+  for student in students_from(1, size) { lab.add_student(student) }
+  for assistant in staff {
+    lab.set_assistant(assistant, four_steps, if assistant == chitra { [] } else { [4] })
+  }
+
   lab
 }
 
-// Makes a lab of sixty, twenty minutes in. Students 1 to 20 have asked for checks, which Ann and
-// Bala have begun. Chitra can't check, is free, and has helped student 50.
-fn crowded_lab(ends_at: Moment = end) -> Lab {
-  var lab = class_of(60, ends_at)
-  for assistant in [ann, bala] { lab.set_assistant(assistant, four_steps, [2]) }
-  lab.set_assistant(chitra, four_steps, [])
+// Makes such a lab in which students 1 to 10 have been accepted, so a check's length is trusted.
+fn lab_with_ten_accepted(size: Int, staff: [Assistant] = [ann, bala, chitra]) -> Lab {
+  var lab = lab_of(size, staff)
+  lab.accept_all(10, [4])
+  lab
+}
 
+// Makes a lab of sixty, twenty minutes in. Students 1 to 20 have asked for checks, and each checker
+// has just begun one. Chitra is free, and has helped student 50.
+fn crowded_lab(checkers: [Assistant] = [ann, bala], ends_at: Moment = end) -> Lab {
+  var lab = lab_of(60, checkers + [chitra], ends_at)
   lab.ask_all(:help, [50], 1)
-  lab.finish_visit(lab.send(chitra, start + 5m).id, [], start + 9m)
-  for number in 1..=20 { lab.ask_all(:check, [Student(number)], 2) }
-  expect students_in(lab.send(ann, minute_20)) == [1]
-  expect students_in(lab.send(bala, minute_20)) == [2]
+  lab.finish_visit(lab.send(chitra).id, [], at_minute(4))
+  lab.ask_all(:check, students_from(1, 20), 4)
+  for i, checker in checkers {
+    check = lab.send(checker, minute_20)
+    expect check.kind == :check and students_in(check) == [Student(i + 1)]
+  }
+
   lab
 }
 
@@ -524,16 +536,16 @@ test "students are kept free for as many rounds of checks as could begin during 
   expect lab.keeps_free(8) and not lab.keeps_free(9)
 
   // An assistant who can't do any of these checks doesn't bring them nearer.
-  lab.set_assistant(bala, [], [4])
+  lab.set_assistant(bala, [], [2])
   expect lab.keeps_free(5) and not lab.keeps_free(6)
 }
 
 test "a check at the back of the queue is near if an assistant can do none of those ahead" {
   var lab = crowded_lab()
-  lab.ask_all(:check, [20], 4)
+  lab.ask_all(:check, [20], 2)
   lab.set_assistant(ann, [], [2, 4])
   expect not lab.keeps_free(20)
-  lab.set_assistant(bala, [], [4])
+  lab.set_assistant(bala, [], [2])
   expect lab.keeps_free(20)
 }
 
@@ -626,8 +638,7 @@ test "a further check doesn't wait for a first one that its assistant can't do" 
 // 1's was turned down so many times before that, and so many times in further checks. Now they're
 // stuck, and students 11 to 15 are waiting for checks.
 fn lab_after_turning_down(first_checks: Int, further_checks: Int = 0) -> Lab {
-  var lab = class_of(15)
-  lab.set_assistant(ann, four_steps, [4])
+  var lab = lab_of(15, [ann])
   for _ in 0..first_checks { lab.check(1, 4, is_accepted: false) }
   lab.accept_all(10, [4])
   for _ in 0..further_checks { lab.check(1, 4, is_accepted: false) }
@@ -692,22 +703,10 @@ test "a further check leaves time for a first one to be turned down" {
   expect students_in(lab.send(ann, end - 3 * 337.5s)) == [1]
 }
 
-// Makes a lab of sixty with Ann, and Chitra who can't check and has helped student 50. Students 1
-// to 20 have asked for checks, and Ann left for the first at minute 20. She's quiet after 29.
-fn lab_with_unreported_check() -> (Lab, Visit) {
-  var lab = class_of(60)
-  lab.set_assistant(ann, four_steps, [4])
-  lab.set_assistant(chitra, four_steps, [])
-  lab.ask_all(:help, [50], 1)
-  lab.finish_visit(lab.send(chitra, start).id, [], start + 4m)
-  for number in 1..=20 { lab.ask_all(:check, [Student(number)], 4) }
-  check = lab.send(ann, minute_20)
-  expect check.kind == :check and students_in(check) == [1]
-  (lab, check)
-}
-
+// Ann's check began at minute 20, so she's quiet after minute 29.
 test "nobody is kept free for a checker who has gone quiet, though her visit goes on" {
-  var (lab, check) = lab_with_unreported_check()
+  var lab = crowded_lab([ann])
+  check = lab.send(ann)
   lab.ask_all(:help, [2], 2)
   lab.ask_all(:help, [50], 3)
   expect lab.choice_at(chitra, at_minute(29)) is none
@@ -722,7 +721,8 @@ test "nobody is kept free for a checker who has gone quiet, though her visit goe
 }
 
 test "a quiet checker counts again once she reports" {
-  var (lab, check) = lab_with_unreported_check()
+  var lab = crowded_lab([ann])
+  check = lab.send(ann)
   lab.ask_all(:help, [2], 2)
   lab.ask_all(:help, [50], 3)
   lab.finish_visit(check.id, [], start + 30m)
@@ -731,14 +731,15 @@ test "a quiet checker counts again once she reports" {
 }
 
 test "a quiet checker counts again once her visit is abandoned" {
-  var (lab, check) = lab_with_unreported_check()
+  var lab = crowded_lab([ann])
+  check = lab.send(ann)
   lab.ask_all(:help, [2], 2)
   lab.abandon_visit(check.id)
   expect lab.choice_at(chitra, at_minute(30)) is none
 }
 
 test "a quiet checker takes no share of another's rounds" {
-  var (lab, _) = lab_with_unreported_check()
+  var lab = crowded_lab([ann])
   lab.set_assistant(bala, four_steps, [4])
   expect students_in(lab.send(bala, start + 28m)) == [2]
 
@@ -750,15 +751,13 @@ test "a quiet checker takes no share of another's rounds" {
 }
 
 test "a quiet checker's student stays in her visit" {
-  var (lab, _) = lab_with_unreported_check()
+  var lab = crowded_lab([ann])
   lab.ask_all(:help, [1], 2)
   expect lab.choice_at(chitra, at_minute(30)) is none
 }
 
 test "a checker who left to help goes quiet after three typical visits of that sort" {
-  var lab = class_of(60)
-  lab.set_assistant(ann, four_steps, [4])
-  lab.set_assistant(chitra, four_steps, [])
+  var lab = lab_of(60, [ann, chitra])
   (helped_count, quiet_after) = each((1, 12m), (2, 18m))
   lab.ask_all(:help, [Student(59), 60][..helped_count], 1)
   expect lab.send(ann, start).requests.size == helped_count
@@ -769,7 +768,7 @@ test "a checker who left to help goes quiet after three typical visits of that s
 }
 
 test "being quiet goes by the typical length as it is now" {
-  var (lab, _) = lab_with_unreported_check()
+  var lab = crowded_lab([ann])
 
   // Bala's check of 8m makes the typical one 4m.
   lab.set_assistant(bala, four_steps, [4])
@@ -783,8 +782,7 @@ test "being quiet goes by the typical length as it is now" {
 // Makes a lab of four with only Ann. Student 1 is still stuck after a group on step 2, which ended
 // at minute 6, and students 3 and 4 have asked for help since.
 fn lab_after_group(others_step: Step) -> Lab {
-  var lab = class_of(4)
-  lab.set_assistant(ann, four_steps, [4])
+  var lab = lab_of(4, [ann])
   lab.ask_all(:help, [1, 2], 2)
   group = lab.send(ann, start)
   expect students_in(group) == [1, 2]
@@ -813,8 +811,7 @@ test "a student who moves to another step and back is seen alone again" {
 }
 
 test "editing to another step and back doesn't form the same group again" {
-  var lab = class_of(2)
-  lab.set_assistant(ann, four_steps, [4])
+  var lab = lab_of(2, [ann])
   lab.ask_all(:help, [1, 2], 2)
   lab.finish_visit(lab.send(ann, start).id, [1, 2], start + 6m)
   for step in [Step(3), 2] { lab.ask_all(:help, [1], step) }
@@ -870,7 +867,7 @@ test "a repeat request that's moved to another step leads a group, and is still 
 
 // Makes a lab with graded steps, in which Ann is the only assistant and can check every step.
 fn graded_lab(size: Int, graded_steps: [Step] = [2, 4]) -> Lab {
-  var lab = class_of(size)
+  var lab = lab_of(size, [ann])
   lab.set_graded_steps(graded_steps)
   lab.set_assistant(ann, four_steps, four_steps)
   lab
@@ -914,7 +911,7 @@ test "with an empty list, no step is owed, and one accepted check on any step is
 }
 
 test "a list is refused once a request has entered the queue for checks, and no sooner" {
-  var lab = class_of(1)
+  var lab = lab_of(1, [])
   lab.ask_all(:help, [1], 2)
   expect lab.ask(:check, 9, 9, 2) fails :unknown_student
   lab.set_graded_steps([2, 4])
@@ -1083,13 +1080,6 @@ test "a further check doesn't wait for an owed step that hasn't been asked for" 
   expect lab.choice_at(ann, at_minute(179)) == (:check, [2])
 }
 
-// Makes a lab of six, in which Ann and Bala help with every step and check step 4.
-fn lab_of_six() -> Lab {
-  var lab = class_of(6)
-  for assistant in [ann, bala] { lab.set_assistant(assistant, four_steps, [4]) }
-  lab
-}
-
 // Has these students ask for help on step 2, and Ann set out for them at minute 10.
 fn Lab.set_out_for(edit self, students: [Student]) -> VisitId {
   @ask_all(:help, students, 2)
@@ -1111,7 +1101,7 @@ fn Lab.expect_refused_join(edit self, id: VisitId, student: Student, now: Moment
 // Makes a lab in which student 3 has joined Ann's visit to student 1, and student 2 is between them
 // in the queue, on another step.
 fn lab_after_join() -> (Lab, VisitId) {
-  var lab = lab_of_six()
+  var lab = lab_of(6, [ann, bala])
   id = lab.set_out_for([1])
   lab.ask_all(:help, [2], 3)
   lab.ask_all(:help, [3], 2)
@@ -1159,7 +1149,7 @@ test "an abandoned visit costs a student who joined it nothing, and can't be joi
 }
 
 test "a student who edits their request to the visit's step can join, and is listed in queue order" {
-  var lab = lab_of_six()
+  var lab = lab_of(6, [ann, bala])
   lab.set_assistant(bala, [2], [4])
   lab.ask_all(:help, [1], 3)
   lab.ask_all(:help, [2], 2)
@@ -1173,7 +1163,7 @@ test "a student who edits their request to the visit's step can join, and is lis
 }
 
 test "students join in any order, for exactly two minutes, until the group is full" {
-  var lab = lab_of_six()
+  var lab = lab_of(6, [ann, bala])
   id = lab.set_out_for([1])
   lab.ask_all(:help, [2, 3, 4, 5], 2)
   lab.expect_refused_join(id, 5, at_minute(12) + 1us, :too_late_to_join)
@@ -1183,14 +1173,14 @@ test "students join in any order, for exactly two minutes, until the group is fu
 }
 
 test "nobody joins if there are no groups" {
-  var lab = Lab { ..lab_of_six(), max_group_size: 1 }
+  var lab = Lab { ..lab_of(6, [ann, bala]), max_group_size: 1 }
   id = lab.set_out_for([1])
   lab.ask_all(:help, [2, 3, 4, 5], 2)
   lab.expect_refused_join(id, 5, at_minute(10), :visit_full)
 }
 
 test "a join is refused for a student who's in a visit, hasn't asked or is unknown, or to a check" {
-  var lab = lab_of_six()
+  var lab = lab_of(6, [ann, bala])
   lab.ask_all(:check, [2], 4)
   check = lab.send(bala, at_minute(10))
   id = lab.set_out_for([1])
@@ -1204,7 +1194,7 @@ test "a join is refused for a student who's in a visit, hasn't asked or is unkno
 
 // Makes a lab of six in which student 2 was helped alone from minute 0 to 4.
 fn lab_with_one_helped() -> Lab {
-  var lab = lab_of_six()
+  var lab = lab_of(6, [ann, bala])
   lab.ask_all(:help, [2], 2)
   lab.finish_visit(lab.send(ann).id, [], at_minute(4))
   lab
@@ -1221,7 +1211,7 @@ test "a repeat that joins stays a repeat, and the first request that it joined s
 }
 
 test "a student who has tried a group can join, and shuts nobody out by being listed first" {
-  var lab = lab_of_six()
+  var lab = lab_of(6, [ann, bala])
   lab.finish_visit(lab.set_out_for([1, 2]), [1], at_minute(16))
   alone = lab.send(ann, at_minute(16))
   lab.ask_all(:help, [3], 2)
@@ -1233,7 +1223,7 @@ test "a student who has tried a group can join, and shuts nobody out by being li
 }
 
 test "a visit can be joined if the clock was set back" {
-  var lab = lab_of_six()
+  var lab = lab_of(6, [ann, bala])
   id = lab.set_out_for([1])
   lab.ask_all(:help, [2], 2)
   lab.join_visit(id, 2, start)
@@ -1241,7 +1231,7 @@ test "a visit can be joined if the clock was set back" {
 }
 
 test "after a join, the lab is just as if the student had asked in time for the visit" {
-  var late = lab_of_six(), early = lab_of_six()
+  var late = lab_of(6, [ann, bala]), early = lab_of(6, [ann, bala])
   students: List<Student> = each([1], [1, 2], [1, 2, 3])
   id = late.set_out_for(students)
   late.ask_all(:help, [4], 2)
@@ -1251,7 +1241,7 @@ test "after a join, the lab is just as if the student had asked in time for the 
 }
 
 test "nobody joins an assistant who no longer helps with the step" {
-  var lab = lab_of_six()
+  var lab = lab_of(6, [ann, bala])
   id = lab.set_out_for([1])
   lab.ask_all(:help, [2], 2)
   lab.set_assistant(ann, [1], [2])
@@ -1291,14 +1281,11 @@ test "a first request that the assistant can't handle keeps no repeat from joini
   expect lab.join_visit(id, 2, at_minute(11)) succeeds
 }
 
-// Makes a lab with Ann, and Chitra who can't check, in which only student 3 is unchecked. They've
-// asked for their check, which is allowed 3m 45s. A visit is allowed 5m, or 7m 30s for a group.
+// Makes a lab with Ann and Chitra, in which only student 11 is unchecked. They've asked for their
+// check, which is allowed 3m 45s. A visit is allowed 5m, or 7m 30s for a group.
 fn lab_with_last_check() -> Lab {
-  var lab = class_of(11)
-  lab.set_assistant(ann, four_steps, [4])
-  lab.set_assistant(chitra, four_steps, [])
-  for student in lab.unchecked_students().filter(each => each != 3) { lab.check(student, 4) }
-  lab.ask_all(:check, [3], 4)
+  var lab = lab_with_ten_accepted(11, [ann, chitra])
+  lab.ask_all(:check, [11], 4)
   lab
 }
 
@@ -1324,14 +1311,14 @@ test "a join is refused from the moment that a check would no longer fit after t
   lab = lab_with_last_check()
 
   // The check would wait for its checker, for the lone student, or for the one who joins.
-  (assistant, lone, joiner) = each((ann, 1, 2), (chitra, 3, 2), (chitra, 1, 3))
+  (assistant, lone, joiner) = each((ann, 1, 2), (chitra, 11, 2), (chitra, 1, 11))
   (students, student) = ([Student(lone)], Student(joiner))
   expect not lab.join_costs_check(assistant, students, student, at_minute(165))
   expect lab.join_costs_check(assistant, students, student, at_minute(165) + 1us)
 }
 
 test "a student who's kept free for a check can't join a group either" {
-  expect lab_with_last_check().join_costs_check(chitra, [1, 2], 3, at_minute(170))
+  expect lab_with_last_check().join_costs_check(chitra, [1, 2], 11, at_minute(170))
 }
 
 test "a join that holds up no check is made, however short time is" {
@@ -1342,17 +1329,17 @@ test "a checker's visit can be joined when time is short, if it gets no longer" 
   var lab = lab_with_last_check()
   students: List<Student> = each([1], [1, 2])
   if students.size == 1 { lab.lengths.group = 4m }
-  lab.withdraw(:check, 3)
+  lab.withdraw(:check, 11)
   lab.ask_all(:help, students, 2)
   id = lab.send(ann, at_minute(175)).id
-  lab.ask_all(:check, [3], 4)
+  lab.ask_all(:check, [11], 4)
   lab.ask_all(:help, [4], 2)
   expect lab.join_visit(id, 4, at_minute(176)) succeeds
 }
 
 test "a checker's visit gets no longer if a student whom she could check is nearly out of help" {
   var lab = lab_with_last_check()
-  lab.ask_all(:help, [3], 1)
+  lab.ask_all(:help, [11], 1)
   _ = lab.send(chitra, at_minute(164))
   expect lab.join_costs_check(ann, [1], 2, at_minute(166))
 }
@@ -1364,27 +1351,13 @@ test "a student whose check is far off can join, and be joined, when time is sho
 }
 
 test "nobody is kept from joining for a check that only a quiet assistant could do" {
-  (lab, _) = lab_with_unreported_check()
+  lab = crowded_lab([ann])
   expect lab.join_costs_check(chitra, [30], 2, at_minute(28))
   expect not lab.join_costs_check(chitra, [30], 2, at_minute(28) + 1us)
 }
 
-// Makes a lab of sixty, in which everyone helps with every step, and Ann and Bala check step 4.
-fn lab_of_sixty() -> Lab {
-  var lab = class_of(60)
-  for assistant in [ann, bala] { lab.set_assistant(assistant, four_steps, [4]) }
-  lab.set_assistant(chitra, four_steps, [])
-  lab
-}
-
-fn lab_with_ten_accepted() -> Lab {
-  var lab = lab_of_sixty()
-  lab.accept_all(10, [4])
-  lab
-}
-
 test "quick further checks don't give away the time for first ones" {
-  var lab = lab_with_ten_accepted()
+  var lab = lab_with_ten_accepted(60)
   for student in students_from(1, 6) { lab.check(student, 4, took: 30s) }
   expect lab.typical_lengths().check == 3m
 
@@ -1394,7 +1367,7 @@ test "quick further checks don't give away the time for first ones" {
 }
 
 test "a slow further check leaves the typical length, and a first one that's turned down moves it" {
-  var lab = lab_with_ten_accepted()
+  var lab = lab_with_ten_accepted(60)
   lab.check(1, 4, is_accepted: each(true, false), took: 8m)
   expect lab.typical_lengths().check == 3m
   lab.check(11, 4, is_accepted: false, took: 8m)
@@ -1413,7 +1386,7 @@ test "with graded steps, the length of a check is only learned on a step that it
 // Makes a lab in which Ann checks only step 3, and Bala and Chitra only step 4. Students from 11 on
 // ask for checks on these steps, and student 1 is stuck.
 fn lab_with_split_checkers(steps: [Step]) -> Lab {
-  var lab = lab_with_ten_accepted()
+  var lab = lab_with_ten_accepted(60)
   lab.set_assistant(ann, four_steps, [3])
   lab.set_assistant(chitra, four_steps, [4])
   for i, step in steps { lab.ask_all(:check, [Student(11 + i)], step) }
@@ -1486,7 +1459,7 @@ test "those who haven't asked are expected to come mixed, whichever step has few
 // Makes a lab of sixty in which Chitra set out to help these students at minute 10. They've since
 // asked for checks, and students 2 and 3 for help.
 fn lab_with_checks_behind_help(students: [Student]) -> (Lab, VisitId) {
-  var lab = lab_of_sixty()
+  var lab = lab_of(60)
   lab.ask_all(:help, students, 1)
   id = lab.send(chitra, at_minute(10)).id
   lab.ask_all(:check, students, 4)
@@ -1530,7 +1503,7 @@ test "a checker's visit can be joined while another is free for the only waiting
 }
 
 test "a student who changes bench has to edit both requests" {
-  var lab = lab_of_sixty()
+  var lab = lab_of(60)
   lab.ask(:check, 1, 11, 4)
   lab.ask(:help, 1, 42, 2)
   visit = lab.send(ann, at_minute(10))
@@ -1539,7 +1512,7 @@ test "a student who changes bench has to edit both requests" {
 }
 
 test "a student who asks again as soon as they're turned down gets no help while time is short" {
-  var lab = lab_of_sixty()
+  var lab = lab_of(60)
   lab.ask_all(:help, [1], 2)
   lab.ask_all(:check, [1], 4)
   check = lab.send(ann, at_minute(10))
@@ -1553,7 +1526,7 @@ test "a student who asks again as soon as they're turned down gets no help while
 }
 
 test "two checkers may both hold back a further check for the same student" {
-  var lab = lab_with_ten_accepted()
+  var lab = lab_with_ten_accepted(60)
   (minute, is_time_short) = each((100, true), (40, false))
   lab.ask_all(:help, [11], 1)
   expect students_in(lab.send(chitra, at_minute(minute))) == [11]
@@ -1574,7 +1547,7 @@ test "a share that isn't whole is rounded up on the lower step, and down on the 
 }
 
 test "a lab numbers its visits from 1, and doesn't use an abandoned one's number again" {
-  var lab = lab_of_sixty(), new_lab = lab_of_sixty()
+  var lab = lab_of(60), new_lab = lab_of(60)
   expect lab.set_out_for([1]) == 1
   lab.abandon_visit(1)
   expect lab.send(ann, at_minute(10)).id == 2
@@ -1583,7 +1556,7 @@ test "a lab numbers its visits from 1, and doesn't use an abandoned one's number
 }
 
 test "a join that's wrong in several ways is refused for the first of them" {
-  var lab = lab_of_sixty()
+  var lab = lab_of(60)
   lab.ask_all(:help, [1, 2, 3, 4, 5], 2)
   visit = lab.send(ann, at_minute(10))
   expect students_in(visit) == [1, 2, 3, 4]
@@ -1595,7 +1568,7 @@ test "a join that's wrong in several ways is refused for the first of them" {
 }
 
 test "a student is kept free for checkers who are never sent, until they're all removed" {
-  var lab = lab_of_sixty()
+  var lab = lab_of(60)
   lab.ask_all(:check, [2], 4)
   lab.ask_all(:help, [2], 2)
   for checker in [ann, bala] {
@@ -1608,7 +1581,7 @@ test "a student is kept free for checkers who are never sent, until they're all 
 }
 
 test "a visit goes on, and counts, though its assistant's steps are replaced" {
-  var lab = lab_of_sixty()
+  var lab = lab_of(60)
   lab.ask_all(:check, [1], 4)
   check = lab.send(ann, at_minute(10))
   lab.set_assistant(ann, [], [])
