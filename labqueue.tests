@@ -2,8 +2,13 @@ import random
 
 const start = Moment.epoch()
 const end = start + 3h
-const guesses = Lengths { one_to_one: 5m, group: 8m, check: 4m }
-const usual_settings = Settings { ends_at: end, max_group_size: 3, lengths: guesses }
+const guesses = Lengths { one_to_one: 4m, group: 6m, check: 3m }
+const usual_settings = Settings { ends_at: end, max_group_size: 4, lengths: guesses }
+
+const every_step: [Step; 4] = [1, 2, 3, 4]
+const ann: Assistant = 101
+const bala: Assistant = 102
+const chitra: Assistant = 103
 
 fn at_minute(minute: Int) -> Moment { start + minute * 1m }
 
@@ -11,10 +16,22 @@ fn students_from(first: Int, last: Int) -> List<Student> {
   List.filled_by(last - first + 1, i => Student(first + i))
 }
 
-// Makes a lab with the students 1 to 9.
-fn small_lab() -> Lab {
-  var lab = Lab.new(usual_settings)
-  for number in 1..=9 { lab.add_student(Student(number)) }
+// Makes a lab whose students are numbered from 1. Its assistants help with every step, and all but
+// Chitra check step 4.
+fn lab_of(size: Int, staff: [Assistant] = [ann, bala, chitra], ends_at: Moment = end) -> Lab {
+  var lab = Lab.new(Settings { ..usual_settings, ends_at })
+  for student in students_from(1, size) { lab.add_student(student) }
+  for assistant in staff {
+    lab.set_assistant(assistant, every_step, if assistant == chitra { [] } else { [4] })
+  }
+
+  lab
+}
+
+// Makes such a lab in which students 1 to 10 have been accepted, so a check's length is trusted.
+fn lab_with_ten_accepted(size: Int, staff: [Assistant] = [ann, bala, chitra]) -> Lab {
+  var lab = lab_of(size, staff)
+  lab.accept_all(10, [4])
   lab
 }
 
@@ -26,7 +43,7 @@ fn Lab.ask_all(edit self, kind: Kind, students: [Student], step: Step) {
 fn Lab.order(self, kind: Kind) -> List<Student> { @requests(kind).map(request => request.student) }
 
 test "a student has one place in each queue, and an edit keeps it" {
-  var lab = small_lab()
+  var lab = lab_of(9)
   lab.ask_all(:help, [1, 2], 1)
   lab.ask_all(:check, [2, 1], 1)
   lab.ask(:help, 1, 30, 5)
@@ -36,30 +53,19 @@ test "a student has one place in each queue, and an edit keeps it" {
 }
 
 test "withdrawing from one queue leaves the other" {
-  var lab = small_lab()
+  var lab = lab_of(9)
   for kind in Kind.all { lab.ask_all(kind, [1, 2], 1) }
   lab.withdraw(:help, 1)
   expect lab.order(:help) == [2] and lab.order(:check) == [1, 2]
 }
 
 test "a student who leaves is out of both queues, and can't ask" {
-  var lab = small_lab()
+  var lab = lab_of(9)
   for kind in Kind.all { lab.ask_all(kind, [1, 2], 1) }
   lab.remove_student(1)
   expect lab.order(:help) == [2] and lab.order(:check) == [2]
   expect lab.ask(each(Kind.all), 1, 1, 1) fails :unknown_student
   expect lab.remove_student(1) fails :unknown_student
-}
-
-const ann: Assistant = 101
-const bala: Assistant = 102
-const every_step: [Step; 3] = [1, 2, 3]
-
-// Makes a small lab in which Ann and Bala can handle everything.
-fn staffed_lab() -> Lab {
-  var lab = small_lab()
-  for assistant in [ann, bala] { lab.set_assistant(assistant, every_step, every_step) }
-  lab
 }
 
 // Returns the assistant's next visit, where there has to be one.
@@ -70,7 +76,7 @@ fn Lab.send(edit self, assistant: Assistant, now: Moment = start) -> Visit {
 fn students_in(visit: Visit) -> List<Student> { visit.requests.map(request => request.student) }
 
 test "an assistant passes over work that they can't handle, and it keeps its place" {
-  var lab = staffed_lab()
+  var lab = lab_of(9)
   lab.set_assistant(ann, [2], [1])
   lab.ask_all(:help, [1], 1)
   lab.ask_all(:check, [2], 2)
@@ -82,21 +88,21 @@ test "an assistant passes over work that they can't handle, and it keeps its pla
 }
 
 test "asking again for a busy assistant returns the same visit" {
-  var lab = staffed_lab()
-  lab.ask_all(:check, [1, 2], 1)
+  var lab = lab_of(9)
+  lab.ask_all(:check, [1, 2], 4)
   visit = lab.send(ann)
   expect lab.send(ann) == visit and lab.visits_under_way() == [visit]
 }
 
 test "a student in both queues is only visited by one assistant at a time" {
-  var lab = staffed_lab()
-  for kind in Kind.all { lab.ask_all(kind, [1], 1) }
+  var lab = lab_of(9)
+  for kind in Kind.all { lab.ask_all(kind, [1], 4) }
   expect lab.send(ann).kind == :help
   expect lab.next_visit(bala, start) is none
 }
 
 test "a request that's being visited can't be changed, but the student's other one can" {
-  var lab = staffed_lab()
+  var lab = lab_of(9)
   lab.ask_all(:help, [1], 1)
   _ = lab.send(ann)
   expect lab.ask(:help, 1, 1, 2) fails :being_visited
@@ -106,8 +112,8 @@ test "a request that's being visited can't be changed, but the student's other o
 }
 
 test "a student keeps their place if their visit is abandoned or their assistant leaves" {
-  var lab = staffed_lab()
-  lab.ask_all(:check, [1, 2], 1)
+  var lab = lab_of(9)
+  lab.ask_all(:check, [1, 2], 4)
   visit = lab.send(ann)
   if each(true, false) { lab.abandon_visit(visit.id) } else { lab.remove_assistant(ann) }
   expect students_in(lab.send(bala)) == [1]
@@ -115,7 +121,7 @@ test "a student keeps their place if their visit is abandoned or their assistant
 }
 
 test "an assistant who has left can't be sent" {
-  var lab = staffed_lab()
+  var lab = lab_of(9)
   lab.remove_assistant(ann)
   expect lab.next_visit(ann, start) fails :unknown_assistant
   expect lab.remove_assistant(ann) fails :unknown_assistant
@@ -128,19 +134,18 @@ fn Lab.visit(edit self, assistant: Assistant, unresolved: [Student] = []) -> Lis
   students_in(visit)
 }
 
-// Has Ann check a student's work. Unless the test says, that takes just as long as is typical.
+// Has Ann check a student's work. Unless the test says, that takes as long as was guessed.
 fn Lab.check(
   edit self,
   student: Student,
   step: Step,
   is_accepted: Bool = true,
-  took: Duration? = none,
+  took: Duration = guesses.check,
 ) {
   @ask_all(:check, [student], step)
   visit = @send(ann)
   expect visit.kind == :check and students_in(visit) == [student]
-  now = start + (took else @typical_lengths().check)
-  @finish_visit(visit.id, if is_accepted { [] } else { [student] }, now)
+  @finish_visit(visit.id, if is_accepted { [] } else { [student] }, start + took)
 }
 
 // Has students 1 to `last` accepted on each of these steps.
@@ -164,7 +169,7 @@ fn Lab.switches_to(self, checked: Student, left: Duration) -> Bool {
 }
 
 test "a first request goes before an earlier repeat, even if that student left and came back" {
-  var lab = staffed_lab()
+  var lab = lab_of(9)
   lab.ask_all(:help, [1], 1)
   expect lab.visit(ann) == [1] and lab.order(:help).is_empty()
 
@@ -177,19 +182,19 @@ test "a first request goes before an earlier repeat, even if that student left a
 }
 
 test "withdrawing loses the place, but the next request is still a first one" {
-  var lab = staffed_lab()
+  var lab = lab_of(9)
   kind = each(Kind.all)
-  lab.ask_all(kind, [3], 1)
+  lab.ask_all(kind, [3], 4)
   expect lab.visit(ann) == [3]
-  lab.ask_all(kind, [1, 2, 3], 1)
+  lab.ask_all(kind, [1, 2, 3], 4)
   lab.withdraw(kind, 1)
   expect lab.place(kind, 1) is none
-  lab.ask_all(kind, [1], 1)
+  lab.ask_all(kind, [1], 4)
   expect lab.order(kind) == [2, 1, 3]
 }
 
 test "a student who is still stuck after a one-to-one visit goes to the back as a repeat" {
-  var lab = staffed_lab()
+  var lab = lab_of(9)
   lab.ask_all(:help, [1], 1)
   expect lab.visit(ann, unresolved: [1]) == [1]
   lab.ask_all(:help, [2], 2)
@@ -197,20 +202,20 @@ test "a student who is still stuck after a one-to-one visit goes to the back as 
 }
 
 test "only an accepted check counts, and a further one waits behind those who have none" {
-  var lab = staffed_lab()
-  lab.ask_all(:check, [1, 2], 1)
+  var lab = lab_of(9)
+  lab.ask_all(:check, [1, 2], 4)
   expect lab.visit(ann) == [1]
   expect lab.visit(ann, unresolved: [2]) == [2]
   expect lab.order(:check).is_empty()
   expect lab.unchecked_students() == [2, 3, 4, 5, 6, 7, 8, 9]
 
-  lab.ask_all(:check, [1, 2], 1)
+  lab.ask_all(:check, [1, 2], 4)
   expect lab.order(:check) == [2, 1]
 }
 
 test "a report that arrives twice doesn't finish the assistant's next visit" {
-  var lab = staffed_lab()
-  lab.ask_all(:check, [1, 2], 1)
+  var lab = lab_of(9)
+  lab.ask_all(:check, [1, 2], 4)
   first = lab.send(ann)
   lab.finish_visit(first.id, [], start)
   second = lab.send(ann)
@@ -219,7 +224,7 @@ test "a report that arrives twice doesn't finish the assistant's next visit" {
 }
 
 test "a report that names someone outside the visit is refused" {
-  var lab = staffed_lab()
+  var lab = lab_of(9)
   lab.ask_all(:help, [1], 1)
   visit = lab.send(ann)
   expect lab.finish_visit(visit.id, [1, 2], start) fails :not_in_visit
@@ -232,23 +237,23 @@ test "a group has to have room for a student" {
 }
 
 test "students on the same step share a visit, up to the group's size" {
-  var lab = staffed_lab()
+  var lab = lab_of(9)
   lab.ask_all(:help, [1], 1)
   lab.ask_all(:help, [2], 2)
-  lab.ask_all(:help, [3, 4, 5], 1)
-  expect students_in(lab.send(ann)) == [1, 3, 4]
+  lab.ask_all(:help, [3, 4, 5, 6], 1)
+  expect students_in(lab.send(ann)) == [1, 3, 4, 5]
   expect lab.visit(bala) == [2]
-  expect lab.visit(bala) == [5]
+  expect lab.visit(bala) == [6]
 }
 
 test "checks are never shared" {
-  var lab = staffed_lab()
-  lab.ask_all(:check, [1, 2], 1)
+  var lab = lab_of(9)
+  lab.ask_all(:check, [1, 2], 4)
   expect lab.visit(ann) == [1]
 }
 
 test "a repeat request only takes a spare seat if no first request is left waiting" {
-  var lab = staffed_lab()
+  var lab = lab_of(9)
   lab.ask_all(:help, [1], 1)
   expect lab.visit(ann, unresolved: [1]) == [1]
   lab.ask_all(:help, [2], 1)
@@ -261,28 +266,28 @@ test "a repeat request only takes a spare seat if no first request is left waiti
 }
 
 test "those still stuck after a group keep their priority, and are seen alone in their turn" {
-  var lab = staffed_lab()
+  var lab = lab_of(9)
   lab.ask_all(:help, [1, 2], 1)
   lab.ask_all(:help, [3], 2)
-  lab.ask_all(:help, [4, 5], 1)
-  expect lab.visit(ann, unresolved: [4, 1]) == [1, 2, 4]
-  expect lab.order(:help) == [1, 3, 4, 5]
+  lab.ask_all(:help, [4, 5, 6], 1)
+  expect lab.visit(ann, unresolved: [4, 1]) == [1, 2, 4, 5]
+  expect lab.order(:help) == [1, 3, 4, 6]
   expect lab.requests(:help).all(request => not request.is_repeat)
-  for student in [Student(1), 3, 4, 5] { expect lab.visit(ann) == [student] }
+  for student in [Student(1), 3, 4, 6] { expect lab.visit(ann) == [student] }
 }
 
 test "a student who has tried a group isn't passed over for a seat in another" {
-  var lab = staffed_lab()
+  var lab = lab_of(9)
   lab.ask_all(:help, [1], 1)
   lab.ask_all(:help, [2], 2)
   lab.ask_all(:help, [3], 1)
   expect lab.visit(ann, unresolved: [3]) == [1, 3]
-  lab.ask_all(:help, [2, 4, 5], 1)
-  expect lab.visit(ann) == [2, 3, 4]
+  lab.ask_all(:help, [2, 4, 5, 6], 1)
+  expect lab.visit(ann) == [2, 3, 4, 5]
 }
 
 test "a group that's never helped doesn't hold up those behind it for ever" {
-  var lab = staffed_lab()
+  var lab = lab_of(9)
   lab.ask_all(:help, [1, 2], 1)
   lab.ask_all(:help, [3], 2)
   expect lab.visit(ann, unresolved: [1, 2]) == [1, 2]
@@ -298,164 +303,129 @@ test "a guess has to be longer than nothing" {
 }
 
 test "each sort of visit has a typical length of its own" {
-  var lab = staffed_lab()
+  var lab = lab_of(9)
   lab.ask_all(:help, [1], 1)
-  lab.finish_visit(lab.send(ann, start).id, [], start + 10m)
-  expect lab.typical_lengths() == Lengths { ..guesses, one_to_one: 6m }
+  lab.finish_visit(lab.send(ann).id, [], at_minute(9))
+  expect lab.typical_lengths() == Lengths { ..guesses, one_to_one: 5m }
 
   lab.ask_all(:help, [2, 3], 1)
-  lab.finish_visit(lab.send(ann, start + 10m).id, [], start + 13m)
-  lab.ask_all(:check, [1], 1)
-  lab.finish_visit(lab.send(ann, start + 13m).id, [1], start + 22m)
-  expect lab.typical_lengths() == Lengths { one_to_one: 6m, group: 450s, check: 5m }
+  lab.finish_visit(lab.send(ann, at_minute(9)).id, [], at_minute(10))
+  lab.ask_all(:check, [1], 4)
+  lab.finish_visit(lab.send(ann, at_minute(10)).id, [1], at_minute(18))
+  expect lab.typical_lengths() == Lengths { one_to_one: 5m, group: 330s, check: 4m }
 }
 
 test "a visit still finishes if the clock was set back" {
-  var lab = staffed_lab()
+  var lab = lab_of(9)
   lab.ask_all(:help, [1], 1)
   lab.finish_visit(lab.send(ann, start + 10m).id, [], start)
   expect lab.order(:help).is_empty() and lab.typical_lengths() == guesses
 }
 
-// Adds Ann, and has her check some more students.
-fn Lab.warm_up(edit self, check_count: Int = 10) {
-  @set_assistant(ann, every_step, every_step)
-  for i in 0..check_count {
-    student = Student(1000 + i)
-    @add_student(student)
-    @check(student, 1)
-  }
-}
-
-// Makes a lab with only Ann, in which student 1 is stuck and student 2 is waiting for a check.
-fn contested_lab(earlier_checks: Int = 10) -> Lab {
-  var lab = small_lab()
-  lab.warm_up(earlier_checks)
-  lab.ask_all(:help, [1], 1)
-  lab.ask_all(:check, [2], 1)
+// Makes a lab with only Ann, in which students 11 to 19 are unchecked. Student 11 is stuck, and
+// student 12 is waiting for a check.
+fn contested_lab(accepted_count: Int = 10) -> Lab {
+  var lab = lab_of(accepted_count, [ann])
+  lab.accept_all(accepted_count, [4])
+  for student in students_from(11, 19) { lab.add_student(student) }
+  lab.ask_all(:help, [11], 1)
+  lab.ask_all(:check, [12], 4)
   lab
 }
 
 test "time is kept for every student's check, even those who haven't asked yet" {
   lab = contested_lab()
-  expect lab.switches_to(2, left: 375s + 10 * 5m)
-  expect lab.choice_at(ann, end + each(0s, 1h)) == (:check, [2])
+  expect lab.switches_to(12, left: 5m + 10 * 225s)
+  expect lab.choice_at(ann, end + each(0s, 1h)) == (:check, [12])
 }
 
 test "checks are allowed three times their typical length until ten students have been checked" {
-  expect contested_lab(earlier_checks: each(0, 9)).switches_to(2, left: 375s + 10 * 12m)
+  expect contested_lab(accepted_count: each(0, 9)).switches_to(12, left: 5m + 10 * 9m)
 }
 
 test "no time is kept for those who have been checked or have left" {
-  var lab = small_lab()
-  lab.warm_up()
-  lab.ask_all(:check, [8], 1)
-  expect lab.visit(ann) == [8]
-  lab.remove_student(9)
-  lab.ask_all(:help, [1], 1)
-  lab.ask_all(:check, [2], 1)
-  expect lab.switches_to(2, left: 375s + 8 * 5m)
+  var lab = lab_with_ten_accepted(19, [ann])
+  lab.check(18, 4)
+  lab.remove_student(19)
+  lab.ask_all(:help, [11], 1)
+  lab.ask_all(:check, [12], 4)
+  expect lab.switches_to(12, left: 5m + 8 * 225s)
 }
 
 test "another assistant only puts off the switch if they can do the checks" {
   var lab = contested_lab()
   lab.set_assistant(bala, every_step, [2, 3])
-  expect lab.switches_to(2, left: 375s + 10 * 5m)
-  lab.set_assistant(bala, [], [1])
-  expect lab.switches_to(2, left: 375s + 5 * 5m)
+  expect lab.switches_to(12, left: 5m + 10 * 225s)
+  lab.set_assistant(bala, [], [4])
+  expect lab.switches_to(12, left: 5m + 5 * 225s)
 }
 
 test "an assistant whose visit is long overdue isn't counted on" {
   var lab = contested_lab()
-  lab.set_assistant(bala, [], [1])
-  expect lab.send(bala, start).kind == :check
-  lab.ask_all(:check, [3], 1)
-  expect lab.switches_to(3, left: 375s + 9 * 5m)
+  lab.set_assistant(bala, [], [4])
+  expect lab.send(bala).kind == :check
+  lab.ask_all(:check, [13], 4)
+  expect lab.switches_to(13, left: 5m + 9 * 225s)
 }
 
 test "no time is kept for a check that nobody can do" {
   var lab = contested_lab()
-  lab.ask_all(:check, [3], 99)
-  expect lab.switches_to(2, left: 375s + 9 * 5m)
+  lab.ask_all(:check, [13], 99)
+  expect lab.switches_to(12, left: 5m + 9 * 225s)
 }
 
 test "a group needs more time than one student" {
   var lab = contested_lab()
-  lab.ask_all(:help, [3], 1)
-  expect lab.switches_to(2, left: 10m + 10 * 5m)
+  lab.ask_all(:help, [13], 1)
+  expect lab.switches_to(12, left: 7.5m + 10 * 225s)
 }
 
 test "slow checks bring the switch forward" {
   var lab = contested_lab()
-  lab.withdraw(:help, 1)
-  lab.finish_visit(lab.send(ann, start).id, [], start + 14m)
-  lab.ask_all(:help, [1], 1)
-  lab.ask_all(:check, [3], 1)
-  expect lab.switches_to(3, left: 375s + 9 * 450s)
+  lab.withdraw(:help, 11)
+
+  // This makes a typical check 4m, which is allowed 5m.
+  lab.check(12, 4, took: 8m)
+  lab.ask_all(:help, [11], 1)
+  lab.ask_all(:check, [13], 4)
+  expect lab.switches_to(13, left: 5m + 9 * 5m)
 }
 
 test "help goes on when time is short, if no check is waiting" {
   var lab = contested_lab()
-  lab.withdraw(:check, 2)
-  expect lab.choice_at(ann, end - 1m) == (:help, [1])
+  lab.withdraw(:check, 12)
+  expect lab.choice_at(ann, end - 1m) == (:help, [11])
 }
 
 test "when time is short, a student who's waiting for a check is kept free for it" {
-  var lab = contested_lab()
-  lab.set_assistant(bala, every_step, [])
-  lab.withdraw(:help, 1)
-  lab.ask_all(:help, [2], 1)
-  lab.abandon_visit(lab.send(bala, start).id)
-  expect lab.next_visit(bala, end - 5m) is none
+  var lab = lab_with_ten_accepted(19, [ann, chitra])
+  for kind in Kind.all { lab.ask_all(kind, [12], 4) }
+  expect lab.choice_at(chitra, start) == (:help, [12])
+  expect lab.next_visit(chitra, end - 5m) is none
 
-  lab.ask_all(:help, [1], 1)
-  expect students_in(lab.send(bala, end - 5m)) == [1]
-  expect students_in(lab.send(ann, end - 5m)) == [2]
+  lab.ask_all(:help, [11], 4)
+  expect students_in(lab.send(chitra, end - 5m)) == [11]
+  expect students_in(lab.send(ann, end - 5m)) == [12]
 }
 
 test "a student isn't kept for a check that nobody can do" {
-  var lab = contested_lab()
-  lab.set_assistant(bala, every_step, [])
-  lab.ask_all(:check, [1], 99)
-  expect students_in(lab.send(bala, end - 5m)) == [1]
+  var lab = lab_with_ten_accepted(19, [ann, chitra])
+  lab.ask_all(:check, [12], 4)
+  lab.ask_all(:check, [11], 99)
+  lab.ask_all(:help, [11], 1)
+  expect students_in(lab.send(chitra, end - 5m)) == [11]
 }
 
 test "when time is short, an assistant stands by for a check whose student is nearly free" {
-  var lab = small_lab()
-  lab.set_assistant(ann, every_step, every_step)
-  lab.set_assistant(bala, every_step, [])
+  var lab = lab_of(9, [ann, chitra])
   lab.ask_all(:help, [2], 2)
-  expect students_in(lab.send(bala, end - 30m)) == [2]
-  lab.ask_all(:check, [2], 1)
+  expect students_in(lab.send(chitra, end - 30m)) == [2]
+  lab.ask_all(:check, [2], 4)
   lab.ask_all(:help, [1], 1)
   expect lab.next_visit(ann, end - 26m) is none
 
-  // Bala's visit is long overdue by now, so Ann stops waiting for it.
+  // Chitra's visit is long overdue by now, so Ann stops waiting for it.
   expect students_in(lab.send(ann, end - 15m)) == [1]
-}
-
-const chitra: Assistant = 103
-const minute_20 = start + 20m
-const four_steps: [Step; 4] = [1, 2, 3, 4]
-
-// Makes a lab whose students are numbered from 1. Its assistants help with every step, and all but
-// Chitra check step 4.
-fn lab_of(size: Int, staff: [Assistant] = [ann, bala, chitra], ends_at: Moment = end) -> Lab {
-  lengths = Lengths { one_to_one: 4m, group: 6m, check: 3m }
-  var lab = Lab.new(Settings { ends_at, max_group_size: 4, lengths })
-  for student in students_from(1, size) { lab.add_student(student) }
-  for assistant in staff {
-    lab.set_assistant(assistant, four_steps, if assistant == chitra { [] } else { [4] })
-  }
-
-  lab
-}
-
-// Makes such a lab in which students 1 to 10 have been accepted, so a check's length is trusted.
-fn lab_with_ten_accepted(size: Int, staff: [Assistant] = [ann, bala, chitra]) -> Lab {
-  var lab = lab_of(size, staff)
-  lab.accept_all(10, [4])
-  lab
 }
 
 // Makes a lab of sixty, twenty minutes in. Students 1 to 20 have asked for checks, and each checker
@@ -466,7 +436,7 @@ fn crowded_lab(checkers: [Assistant] = [ann, bala], ends_at: Moment = end) -> La
   lab.finish_visit(lab.send(chitra).id, [], at_minute(4))
   lab.ask_all(:check, students_from(1, 20), 4)
   for i, checker in checkers {
-    check = lab.send(checker, minute_20)
+    check = lab.send(checker, at_minute(20))
     expect check.kind == :check and students_in(check) == [Student(i + 1)]
   }
 
@@ -477,10 +447,10 @@ test "a repeat waits while a first request is kept free, and is served once that
   var lab = crowded_lab()
   lab.ask_all(:help, [3], 3)
   lab.ask_all(:help, [50], 4)
-  expect lab.next_visit(chitra, minute_20) is none
+  expect lab.next_visit(chitra, at_minute(20)) is none
 
   minute_23 = start + 23m
-  lab.finish_visit(lab.send(ann, minute_20).id, [], minute_23)
+  lab.finish_visit(lab.send(ann, at_minute(20)).id, [], minute_23)
   check = lab.send(ann, minute_23)
   expect check.kind == :check and students_in(check) == [3]
   expect students_in(lab.send(chitra, minute_23)) == [50]
@@ -491,7 +461,7 @@ test "a repeat doesn't join a group while a first request is kept free" {
   var lab = crowded_lab()
   lab.ask_all(:help, [3], 3)
   lab.ask_all(:help, [50, 40], 4)
-  expect students_in(lab.send(chitra, minute_20)) == [40]
+  expect students_in(lab.send(chitra, at_minute(20))) == [40]
 }
 
 test "a first request that an assistant can't handle holds up none of their repeats" {
@@ -499,35 +469,35 @@ test "a first request that an assistant can't handle holds up none of their repe
   lab.set_assistant(chitra, [4], [])
   lab.ask_all(:help, [3], 3)
   lab.ask_all(:help, [50], 4)
-  expect students_in(lab.send(chitra, minute_20)) == [50]
+  expect students_in(lab.send(chitra, at_minute(20))) == [50]
 }
 
 test "nobody is kept free while there's plenty of time" {
   var lab = crowded_lab(ends_at: start + 600m)
   lab.ask_all(:help, [3], 3)
   lab.ask_all(:help, [50], 4)
-  expect students_in(lab.send(chitra, minute_20)) == [3]
+  expect students_in(lab.send(chitra, at_minute(20))) == [3]
 }
 
 test "a student whose check is far off is helped in their turn, and keeps their place for it" {
   var lab = crowded_lab()
   lab.ask_all(:help, [20], 3)
   if each(true, false) { lab.ask_all(:help, [50], 4) }
-  expect students_in(lab.send(chitra, minute_20)) == [20]
+  expect students_in(lab.send(chitra, at_minute(20))) == [20]
   expect lab.place(:check, 20) == 19
 }
 
 test "a student whose check is far off leads a group" {
   var lab = crowded_lab()
   lab.ask_all(:help, [20, 50], 3)
-  expect students_in(lab.send(chitra, minute_20)) == [20, 50]
+  expect students_in(lab.send(chitra, at_minute(20))) == [20, 50]
 }
 
 // Whether Chitra would be left waiting, if this student alone asked for help.
 fn Lab.keeps_free(self, student: Student) -> Bool {
   var draft = copy self
   draft.ask_all(:help, [student], 3)
-  draft.next_visit(chitra, minute_20) is none
+  draft.next_visit(chitra, at_minute(20)) is none
 }
 
 test "students are kept free for as many rounds of checks as could begin during a help visit" {
@@ -553,85 +523,75 @@ test "students who are being helped don't count as ahead in the queue for checks
   var lab = crowded_lab()
   lab.set_assistant(104, [1], [])
   lab.ask_all(:help, [9, 10], 1)
-  expect students_in(lab.send(104, minute_20)) == [9, 10]
+  expect students_in(lab.send(104, at_minute(20))) == [9, 10]
   expect not lab.keeps_free(11)
   lab.withdraw(:check, 3)
   expect lab.keeps_free(11) and not lab.keeps_free(12)
 }
 
-// Makes a lab with Ann, and Bala who can't check. Only student 1 has yet to have work accepted.
-fn nearly_checked_lab() -> Lab {
-  var lab = Lab.new(usual_settings)
-  lab.warm_up()
-  lab.set_assistant(bala, every_step, [])
-  lab.add_student(1)
-  lab
-}
-
 test "no time is kept for further checks, so they don't shut out help" {
-  var lab = nearly_checked_lab()
-  lab.ask_all(:check, [1000, 1001, 1002, 1003, 1004], 1)
-  lab.ask_all(:help, [1], 1)
-  expect students_in(lab.send(ann, end - 20m)) == [1]
+  var lab = lab_with_ten_accepted(11, [ann, chitra])
+  lab.ask_all(:check, [1, 2, 3, 4, 5], 4)
+  lab.ask_all(:help, [11], 1)
+  expect students_in(lab.send(ann, end - 20m)) == [11]
 }
 
-// Makes a lab that's short of time, for the sake of student 1's check, which only Bala can do.
+// Makes a lab that's short of time, for the sake of student 11's check, which only Bala can do.
+// Student 1 is waiting for a further check, which only Ann can do.
 fn lab_that_waits_for_bala() -> Lab {
-  var lab = nearly_checked_lab()
-  lab.set_assistant(bala, every_step, [4])
+  var lab = lab_with_ten_accepted(11)
+  lab.set_assistant(bala, every_step, [3])
+  lab.ask_all(:check, [11], 3)
   lab.ask_all(:check, [1], 4)
-  lab.ask_all(:check, [1000], 1)
   lab
 }
 
 test "help goes before a further check, and nobody is kept free for one, though time is short" {
   var lab = lab_that_waits_for_bala()
-  stuck: Student = each(1000, 1001)
+  stuck: Student = each(1, 2)
   lab.ask_all(:help, [stuck], 1)
-  visit = lab.send(ann, end - 5m)
-  expect visit.kind == :help and students_in(visit) == [stuck]
+  expect lab.choice_at(ann, end - 5m) == (:help, [stuck])
 }
 
 test "nobody stands by for a further check" {
   var lab = lab_that_waits_for_bala()
-  lab.set_assistant(chitra, every_step, [])
-  lab.ask_all(:help, [1001], 1)
-  expect students_in(lab.send(chitra, end - 9m)) == [1001]
-  lab.withdraw(:check, 1000)
-  lab.ask_all(:check, [1001], 1)
-  lab.ask_all(:help, [1002], 1)
-  expect students_in(lab.send(ann, end - 5m)) == [1002]
+  lab.ask_all(:help, [2], 1)
+  expect students_in(lab.send(chitra, end - 9m)) == [2]
+  lab.withdraw(:check, 1)
+  lab.ask_all(:check, [2], 4)
+  lab.ask_all(:help, [3], 1)
+  expect students_in(lab.send(ann, end - 5m)) == [3]
 }
 
-// Student 1 is being helped by Bala, and has asked for their first check. Then student 1000 asks
-// for a further one.
-fn lab_with_first_check_behind_help(help_started: Moment) -> (Lab, Visit) {
-  var lab = nearly_checked_lab()
-  lab.ask_all(:help, [1], 1)
-  help = lab.send(bala, help_started)
-  lab.ask_all(:check, [1, 1000], 1)
-  (lab, help)
+// Makes a lab in which Chitra is helping student 11, who has asked for the last first check. Then
+// student 1 asks for a further one.
+fn lab_with_first_check_behind_help(help_started: Moment) -> Lab {
+  var lab = lab_with_ten_accepted(11, [ann, chitra])
+  lab.ask_all(:help, [11], 1)
+  expect students_in(lab.send(chitra, help_started)) == [11]
+  lab.ask_all(:check, [11, 1], 4)
+  lab
 }
 
 test "a further check doesn't take the last slot from a student who's still being helped" {
-  var (lab, help) = lab_with_first_check_behind_help(end - each(9m, 6m))
+  var lab = lab_with_first_check_behind_help(end - each(9m, 6m))
   expect lab.next_visit(ann, end - 5m) is none
 
-  lab.finish_visit(help.id, [], end - 4m)
-  expect students_in(lab.send(ann, end - 4m)) == [1]
+  lab.finish_visit(lab.send(chitra).id, [], end - 4m)
+  expect students_in(lab.send(ann, end - 4m)) == [11]
 }
 
 test "a further check goes ahead of that student's if there's time for both" {
-  var (lab, _) = lab_with_first_check_behind_help(end - 19m)
-  expect lab.next_visit(ann, end - 15m + 1us) is none
-  expect students_in(lab.send(ann, end - 15m)) == [1000]
+  var lab = lab_with_first_check_behind_help(end - 15m)
+  expect lab.next_visit(ann, end - 3 * 225s + 1us) is none
+  expect students_in(lab.send(ann, end - 3 * 225s)) == [1]
 }
 
 test "a further check doesn't wait for a first one that its assistant can't do" {
-  var (lab, _) = lab_with_first_check_behind_help(end - 9m)
-  lab.set_assistant(bala, every_step, [4])
-  lab.ask_all(:check, [1], 4)
-  expect students_in(lab.send(ann, end - 5m)) == [1000]
+  var lab = lab_with_first_check_behind_help(end - 9m)
+  lab.set_assistant(chitra, every_step, [3])
+  lab.ask_all(:check, [11], 3)
+  expect students_in(lab.send(ann, end - 5m)) == [1]
 }
 
 // Makes a lab of fifteen with only Ann, in which students 1 to 10 have had work accepted. Student
@@ -695,7 +655,7 @@ test "a further check leaves time for a first one to be turned down" {
   var lab = lab_after_turning_down(5)
   lab.withdraw(:help, 1)
   for student in [Student(12), 13, 14, 15] { lab.remove_student(student) }
-  lab.set_assistant(chitra, four_steps, [])
+  lab.set_assistant(chitra, every_step, [])
   lab.ask_all(:help, [11], 1)
   expect students_in(lab.send(chitra, end - 20m)) == [11]
   lab.ask_all(:check, [1], 4)
@@ -740,7 +700,7 @@ test "a quiet checker counts again once her visit is abandoned" {
 
 test "a quiet checker takes no share of another's rounds" {
   var lab = crowded_lab([ann])
-  lab.set_assistant(bala, four_steps, [4])
+  lab.set_assistant(bala, every_step, [4])
   expect students_in(lab.send(bala, start + 28m)) == [2]
 
   stuck = Student(each(3..=9))
@@ -771,8 +731,8 @@ test "being quiet goes by the typical length as it is now" {
   var lab = crowded_lab([ann])
 
   // Bala's check of 8m makes the typical one 4m.
-  lab.set_assistant(bala, four_steps, [4])
-  lab.finish_visit(lab.send(bala, minute_20).id, [], start + 28m)
+  lab.set_assistant(bala, every_step, [4])
+  lab.finish_visit(lab.send(bala, at_minute(20)).id, [], start + 28m)
   lab.remove_assistant(bala)
   lab.ask_all(:help, [3], 2)
   expect lab.choice_at(chitra, at_minute(32)) is none
@@ -828,7 +788,7 @@ fn lab_after_two_groups() -> Lab {
 
 // Returns the steps on which student 1's request for help would be marked as having tried a group.
 fn Lab.marked_steps(edit self) -> List<Step> {
-  four_steps.filter(step => {
+  every_step.filter(step => {
     @ask_all(:help, [1], step)
     @requests(:help)[0].has_tried_group
   })
@@ -854,7 +814,7 @@ test "a new request remembers no group, even if it's the repeat after a one-to-o
 }
 
 test "a repeat request that's moved to another step leads a group, and is still a repeat" {
-  var lab = staffed_lab()
+  var lab = lab_of(9)
   lab.ask_all(:help, [1, 2], 1)
   expect lab.visit(ann) == [1, 2]
   lab.ask_all(:help, [1, 2], 1)
@@ -869,7 +829,7 @@ test "a repeat request that's moved to another step leads a group, and is still 
 fn graded_lab(size: Int, graded_steps: [Step] = [2, 4]) -> Lab {
   var lab = lab_of(size, [ann])
   lab.set_graded_steps(graded_steps)
-  lab.set_assistant(ann, four_steps, four_steps)
+  lab.set_assistant(ann, every_step, every_step)
   lab
 }
 
@@ -918,7 +878,7 @@ test "a list is refused once a request has entered the queue for checks, and no 
 
   lab.ask_all(:check, [1], each(2, 3))
   lab.withdraw(:check, 1)
-  expect lab.set_graded_steps(four_steps[..each(0, 1)]) fails :checks_have_begun
+  expect lab.set_graded_steps(every_step[..each(0, 1)]) fails :checks_have_begun
   expect lab.owed_steps(1) == [2, 4]
 }
 
@@ -981,13 +941,13 @@ fn lab_owing_nineteen(stuck: Student) -> Lab {
 test "time is kept for every owed step, asked for or not" {
   var lab = lab_owing_nineteen(stuck: 1)
   expect lab.switches_to(2, left: 5m + 20 * 225s)
-  lab.set_assistant(bala, four_steps, [2, 4])
+  lab.set_assistant(bala, every_step, [2, 4])
   expect lab.switches_to(2, left: 5m + 10 * 225s)
 }
 
 test "a student is kept free for a second graded step" {
   var lab = lab_owing_nineteen(stuck: 2)
-  lab.set_assistant(chitra, four_steps, [])
+  lab.set_assistant(chitra, every_step, [])
   expect lab.choice_at(chitra, at_minute(60)) == (:help, [2])
   expect lab.choice_at(chitra, at_minute(120)) is none
 }
@@ -1024,9 +984,9 @@ test "a further check counts neither way, even from a student with nothing accep
 
 // Makes a lab with Ann and Bala, in which only student 4 owes anything, and they owe four steps.
 fn lab_with_one_far_behind() -> Lab {
-  var lab = graded_lab(4, four_steps)
-  lab.accept_all(3, four_steps)
-  lab.set_assistant(bala, four_steps, four_steps)
+  var lab = graded_lab(4, every_step)
+  lab.accept_all(3, every_step)
+  lab.set_assistant(bala, every_step, every_step)
   lab.ask_all(:check, [4], 1)
   lab
 }
@@ -1039,7 +999,7 @@ test "one student's checks have to follow their help, and one another" {
 
 test "a step whose check is under way is left out, and its student's others wait for it" {
   var lab = lab_with_one_far_behind()
-  lab.set_assistant(chitra, [], four_steps)
+  lab.set_assistant(chitra, [], every_step)
   _ = lab.send(bala, start + 160m)
   lab.add_student(5)
   for step in [Step(1), 2, 3] { lab.check(5, step) }
@@ -1054,19 +1014,19 @@ test "a step whose check is under way is left out, and its student's others wait
 test "each owed step falls to those who can check it, and is left out if nobody can" {
   var lab = graded_lab(12)
   lab.accept_all(11, [2])
-  lab.set_assistant(bala, four_steps, [2])
+  lab.set_assistant(bala, every_step, [2])
   lab.ask_all(:check, [12], 2)
   lab.ask_all(:help, [1], 3)
   expect lab.switches_to(12, left: 5m + 13 * 225s)
 
-  lab.set_assistant(ann, four_steps, [2])
+  lab.set_assistant(ann, every_step, [2])
   expect lab.switches_to(12, left: 2 * 225s)
   expect lab.unchecked_students().size == 12
 }
 
 test "no time is kept for owed steps while no first check that someone can do is waiting" {
   var lab = lab_owing_nineteen(stuck: 1)
-  if each(true, false) { lab.withdraw(:check, 2) } else { lab.set_assistant(ann, four_steps, [2]) }
+  if each(true, false) { lab.withdraw(:check, 2) } else { lab.set_assistant(ann, every_step, [2]) }
   lab.ask_all(:check, [3], 2)
   expect lab.choice_at(ann, at_minute(179)) == (:help, [1])
 }
@@ -1346,8 +1306,8 @@ test "a checker's visit gets no longer if a student whom she could check is near
 
 test "a student whose check is far off can join, and be joined, when time is short" {
   lab = crowded_lab()
-  expect lab.join_costs_check(chitra, [19], 8, minute_20)
-  expect not lab.join_costs_check(chitra, [19], 9, minute_20)
+  expect lab.join_costs_check(chitra, [19], 8, at_minute(20))
+  expect not lab.join_costs_check(chitra, [19], 9, at_minute(20))
 }
 
 test "nobody is kept from joining for a check that only a quiet assistant could do" {
@@ -1376,7 +1336,7 @@ test "a slow further check leaves the typical length, and a first one that's tur
 
 test "with graded steps, the length of a check is only learned on a step that its student owes" {
   var lab = graded_lab(60)
-  lab.check(1, 2, took: 3m)
+  lab.check(1, 2)
   lab.check(1, each(2, 3), took: 1m)
   expect lab.typical_lengths().check == 3m
   lab.check(1, 4, took: 1m)
@@ -1387,8 +1347,8 @@ test "with graded steps, the length of a check is only learned on a step that it
 // ask for checks on these steps, and student 1 is stuck.
 fn lab_with_split_checkers(steps: [Step]) -> Lab {
   var lab = lab_with_ten_accepted(60)
-  lab.set_assistant(ann, four_steps, [3])
-  lab.set_assistant(chitra, four_steps, [4])
+  lab.set_assistant(ann, every_step, [3])
+  lab.set_assistant(chitra, every_step, [4])
   for i, step in steps { lab.ask_all(:check, [Student(11 + i)], step) }
   lab.ask_all(:help, [1], 2)
   lab
@@ -1409,14 +1369,16 @@ test "those who haven't asked are shared in proportion to the waiting checks" {
   expect lab.choice_at(ann, at_minute(59)) == (:check, [27])
 }
 
+const three_steps: [Step; 3] = [1, 2, 3]
+
 // Finds how many checks Ann keeps time for, from the moment of her switch, if she alone checks one
 // step. The rest of steps 1 to 3 have checkers to spare, and nobody checks step 4.
 fn checks_expected_on(own_step: Step, asked: [Step]) -> Int {
   var lab = lab_with_split_checkers(asked)
-  lab.set_assistant(ann, four_steps, [own_step])
+  lab.set_assistant(ann, every_step, [own_step])
   for assistant in [bala, chitra] { lab.remove_assistant(assistant) }
   for i in 0..50 {
-    lab.set_assistant(Assistant(i), [], every_step.filter(step => step != own_step))
+    lab.set_assistant(Assistant(i), [], three_steps.filter(step => step != own_step))
   }
 
   var count = 1
@@ -1431,12 +1393,12 @@ test "the time that's kept on each step is in proportion to its waiting checks, 
   more: AskedCount,
 ) {
   var rng = random.new(seed)
-  asked = every_step[..] + List.filled_by(more, _ => four_steps[rng.below(4)])
+  asked = three_steps[..] + List.filled_by(more, _ => every_step[rng.below(4)])
   var reordered = copy asked, total = 0
   rng.shuffle(edit reordered)
 
   (waiting_count, yet_to_ask) = (asked.count(step => step != 4), 50 - asked.size)
-  for step in every_step {
+  for step in three_steps {
     (expected, waiting) = (checks_expected_on(step, asked), asked.count(each => each == step))
     expect ((expected - waiting) * waiting_count - yet_to_ask * waiting).abs() < waiting_count
     expect checks_expected_on(step, reordered) == expected
@@ -1448,8 +1410,8 @@ test "the time that's kept on each step is in proportion to its waiting checks, 
 
 test "those who haven't asked are expected to come mixed, whichever step has fewer checkers" {
   var lab = lab_with_split_checkers([3, 4])
-  lab.set_assistant(ann, four_steps, [3, 4])
-  lab.set_assistant(bala, four_steps, [each(3, 4)])
+  lab.set_assistant(ann, every_step, [3, 4])
+  lab.set_assistant(bala, every_step, [each(3, 4)])
   lab.remove_assistant(chitra)
 
   // Ann has half of the fifty checks, and one more is kept spare.
@@ -1480,7 +1442,7 @@ test "only one of two checkers stands by for one student" {
 
 test "a checker stands by if the other can't do the check" {
   var (lab, _) = lab_with_checks_behind_help([1])
-  lab.set_assistant(bala, four_steps, [3])
+  lab.set_assistant(bala, every_step, [3])
   expect lab.next_visit(ann, start + 10.5m) is none
 }
 
@@ -1497,7 +1459,7 @@ test "a checker's visit can be joined while another is free for the only waiting
   lab.ask_all(:help, [5], 2)
 
   var without_bala = copy lab
-  without_bala.set_assistant(bala, four_steps, [3])
+  without_bala.set_assistant(bala, every_step, [3])
   without_bala.expect_refused_join(id, 5, at_minute(11), :time_needed_for_checks)
   expect lab.join_visit(id, 5, at_minute(11)) succeeds
 }
@@ -1541,8 +1503,8 @@ test "a share that isn't whole is rounded up on the lower step, and down on the 
   // Ann's step has one of the three waiting checks, so it gets 16 or 15 of the other 47 students.
   (own, other, last_help) = each((Step(3), Step(4), 107.5m), (Step(4), Step(3), 111.25m))
   var lab = lab_with_split_checkers([own, other, other])
-  lab.set_assistant(ann, four_steps, [own])
-  for assistant in [bala, chitra] { lab.set_assistant(assistant, four_steps, [other]) }
+  lab.set_assistant(ann, every_step, [own])
+  for assistant in [bala, chitra] { lab.set_assistant(assistant, every_step, [other]) }
   expect lab.switches_to(11, left: end - (start + last_help))
 }
 
