@@ -53,24 +53,6 @@ fn Lab.is_time_short(self, assistant: Assistant, now: Moment) -> Bool {
   not @has_time_for(assistant, group, @planned_help_length(group), now)
 }
 
-// Whether a free assistant is needed for a first check, and a further one would put that at risk.
-fn Lab.should_hold_further_check(
-  self,
-  assistant: Assistant,
-  further: Request,
-  now: Moment,
-) -> Bool {
-  proved require @assistants.has(assistant) and @visits.of_assistant(assistant) is none
-  claim if result { @may_hold_further_checks(assistant, now) }
-  claim result
-    or not @has_check_waiting_for(assistant)
-    or @leaves_room_for_every_check(assistant, @allowed_for_check(), now)
-
-  skills = @assistants[assistant]
-  @waiting_first_checks().any(request => skills.cover(:check, request.step))
-    and not @has_time_for(assistant, [further], @planned_check_length(), now)
-}
-
 // Whether time would be short if a student joined a visit and made it this group, and their joining
 // would hold up a first check.
 fn Lab.would_join_cost_a_check(
@@ -127,39 +109,6 @@ fn Lab.without_visit(self, id: VisitId) -> Lab {
 
 fn Lab.can_be_checked(self, step: Step) -> Bool {
   @assistants.any((_, skills) => skills.cover(:check, step))
-}
-
-// Whether a first check that an assistant can do is only waiting for its student's help to end, and
-// that's expected before the assistant would be back from a visit of their own. They needn't wait
-// if the checks can be left to others.
-fn Lab.should_stand_by(self, assistant: Assistant, back_at: Moment, now: Moment) -> Bool {
-  proved require @assistants.has(assistant)
-  claim result == @is_needed_on_standby(assistant, back_at, now)
-
-  skills = @assistants[assistant]
-  is_check_coming = @checks.requests.any(request => {
-    not request.is_repeat
-      and skills.cover(:check, request.step)
-      and @visits.of_student(request.student) is some(visit)
-      and visit.kind == :help
-      and @booking_of(visit, now).until < back_at
-  })
-
-  is_check_coming and not @can_leave_checks_to_others(assistant)
-}
-
-// Whether there's another assistant on no visit for each waiting first check, who could do any.
-fn Lab.can_leave_checks_to_others(self, assistant: Assistant) -> Bool {
-  claim result == @are_others_enough(assistant)
-
-  waiting = @waiting_first_checks()
-  free_count = @assistants.count((other, skills) => {
-    other != assistant
-      and @visits.of_assistant(other) is none
-      and waiting.all(request => skills.cover(:check, request.step))
-  })
-
-  free_count >= waiting.size
 }
 
 // Whether every owed check would still be done by the end of the lab, if the assistant first spent
