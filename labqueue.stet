@@ -1,7 +1,7 @@
 // Sends teaching assistants to benches during a programming lab. The lab's server keeps the
 // terminals and the clock, reports what happens, and asks for each assistant's next visit.
 
-part src/forecast, src/joins, src/kept_free, src/lemmas, src/rules, src/standby
+part src/forecast, src/joins, src/kept_free, src/lemmas, src/owed, src/rules, src/standby
 
 // A panic would end the server, or lose it every student's place.
 must only panic explicitly
