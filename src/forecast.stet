@@ -1,5 +1,5 @@
 // Decides whether there's time for help or a further check, given the first checks that are still
-// to be done. A further check is a repeat request in the queue for checks.
+// to be done. owed.stet lists those, and schedule.stet plays them out.
 
 part of labqueue
 
