@@ -459,13 +459,16 @@ export fn Lab.next_visit(edit self, assistant: Assistant, now: Moment) -> Visit?
   is_time_short = @is_time_short(assistant, now)
   help = @open_requests(assistant, :help, is_time_short, now)
   checks = @open_requests(assistant, :check, is_time_short, now)
-  prove if checks.is_empty() or checks[0].is_repeat {
+  prove if checks.is_empty() or not checks[0].is_first_check() {
     every request in @checks.requests { not @could_take_first_check(assistant, request) }
   }
 
   if checks.first() is some(check)
-      and (help.is_empty() or (is_time_short and not check.is_repeat)) {
-    if check.is_repeat and @should_hold_further_check(assistant, check, now) { return none }
+      and (help.is_empty() or (is_time_short and check.is_first_check())) {
+    if not check.is_first_check() and @should_hold_further_check(assistant, check, now) {
+      return none
+    }
+
     return @visits.start(assistant, :check, checks[..1], now)
   }
 
@@ -733,7 +736,7 @@ export fn Lab.finish_visit(edit self, id: VisitId, unresolved: [Student], now: M
   @visits.end(id)
 
   // Time is only kept for first checks, and a further one says little about how long those take.
-  if visit.kind == :help or not visit.requests[0].is_repeat {
+  if visit.kind == :help or visit.requests[0].is_first_check() {
     edit typical = @lengths.of_visit(visit.kind, visit.requests.size)
     typical = learned(typical, now - visit.started)
   }

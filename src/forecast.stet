@@ -80,7 +80,7 @@ fn Lab.has_time_for(
     Checker { steps: skills.checks, free_at }
   })
 
-  owed = @owed_checks()
+  owed = @checks_to_keep_time_for()
   checks = owed.map(each => {
     ready_at = bookings.first_where(booking => booking.students.has(each.student))?.until else now
     Check { step: each.step, later_steps: each.later_steps, ready_at }

@@ -32,7 +32,7 @@ fn Lab.would_join_cost_a_check(
   if visit.is_group() or @lengths.group <= @lengths.one_to_one { return false }
   skills = @assistants[visit.assistant]
   is_check_ready = unsent.checks.requests.any(check => {
-    not check.is_repeat and unsent.can_visit(skills, :check, check)
+    check.is_first_check() and unsent.can_visit(skills, :check, check)
   })
 
   prove every check: Request {

@@ -14,7 +14,7 @@ fn Lab.students_near_check(self, now: Moment) -> Set<Student> {
   }
 
   waiting = @checks.requests.filter(request => {
-    not request.is_repeat and @visits.of_student(request.student) is none
+    request.is_first_check() and @visits.of_student(request.student) is none
   })
 
   var near = Set<Student>()
@@ -47,7 +47,7 @@ fn Lab.students_near_check(self, now: Moment) -> Set<Student> {
 
     proof filter_twice(
       @checks.requests,
-      request => not request.is_repeat and @visits.of_student(request.student) is none,
+      request => request.is_first_check() and @visits.of_student(request.student) is none,
       request => skills.cover(:check, request.step),
       request => @could_take_first_check(assistant, request),
     )

@@ -152,7 +152,7 @@ proof fn waiting_check_is_due(lab: Lab, request: Request) {
 }
 
 // A list that has each student's due steps, in whatever order, has just what's owed.
-proof fn graded_checks_are_exact(lab: Lab, students: [Student], owed: [Owed]) {
+proof fn due_steps_are_just_what_is_owed(lab: Lab, students: [Student], owed: [Owed]) {
   require not lab.waiting_checks().is_empty(), not lab.grades.steps.is_empty()
   require is_permutation(students, lab.present.keys())
   require every steps: List<Step> {

@@ -6,13 +6,17 @@ part of labqueue
 type Owed { student: Student, step: Step, later_steps: List<Step> = [] }
 
 // Returns the checks to keep time for. The students who are waiting for one come first, in order.
-fn Lab.owed_checks(self) -> List<Owed> {
+fn Lab.checks_to_keep_time_for(self) -> List<Owed> {
   claim @is_all_owed(result) and @is_only_owed(result)
 
   // With no check waiting, there's nothing to put ahead of help.
   waiting = @waiting_first_checks()
   if waiting.is_empty() { return [] }
-  if @grades.steps.is_empty() { @guessed_checks(waiting) } else { @graded_checks(waiting) }
+  if @grades.steps.is_empty() {
+    @owed_in_ungraded_lab(waiting)
+  } else {
+    @owed_in_graded_lab(waiting)
+  }
 }
 
 // Returns the first checks that have been asked for and haven't begun. It leaves out any that no
@@ -21,7 +25,7 @@ fn Lab.waiting_first_checks(self) -> List<Request> {
   claim result == @waiting_checks()
 
   @checks.requests.filter(request => {
-    not request.is_repeat
+    request.is_first_check()
       and not @visits.includes(:check, request.student)
       and @can_be_checked(request.step)
   })
@@ -33,7 +37,7 @@ fn Lab.can_be_checked(self, step: Step) -> Bool {
 
 // With graded steps, each student is expected to take the one that they've asked for, and then the
 // rest in rising order.
-fn Lab.graded_checks(self, waiting: [Request]) -> List<Owed> {
+fn Lab.owed_in_graded_lab(self, waiting: [Request]) -> List<Owed> {
   proved require waiting == @waiting_checks() and not waiting.is_empty()
   proved require not @grades.steps.is_empty()
   claim @is_all_owed(result) and @is_only_owed(result)
@@ -52,15 +56,15 @@ fn Lab.graded_checks(self, waiting: [Request]) -> List<Owed> {
     invariant owed.sum(each => 1 + each.later_steps.size)
       == in_order[..done].sum(each => @due_steps(each).size)
 
-    if @checks_of(student, asked.get(student)?.1) is some(checks) { owed.push(checks) }
+    if @owed_by_student(student, asked.get(student)?.1) is some(checks) { owed.push(checks) }
   }
 
-  proof graded_checks_are_exact(self, in_order, owed)
+  proof due_steps_are_just_what_is_owed(self, in_order, owed)
   owed
 }
 
 // Returns a student's steps to check, with the one that they've asked for first.
-fn Lab.checks_of(self, student: Student, asked_step: Step?) -> Owed? {
+fn Lab.owed_by_student(self, student: Student, asked_step: Step?) -> Owed? {
   claim (result is none) == @due_steps(student).is_empty()
   claim if result is some(owed) { owed.student == student and @is_owed_by_student(owed) }
   claim if result is some(owed) {
@@ -69,13 +73,13 @@ fn Lab.checks_of(self, student: Student, asked_step: Step?) -> Owed? {
     }
   }
 
-  steps = @steps_to_check(student).sorted_by(step => step != asked_step)
+  steps = @checkable_steps_left(student).sorted_by(step => step != asked_step)
   Owed { student, step: try steps.first(), later_steps: steps[1..] }
 }
 
 // Returns the graded steps that a student owes, apart from one whose check is under way and any
 // that no assistant can check.
-fn Lab.steps_to_check(self, student: Student) -> List<Step> {
+fn Lab.checkable_steps_left(self, student: Student) -> List<Step> {
   claim result == @due_steps(student)
 
   visit = @visits.of_student(student)
@@ -96,7 +100,7 @@ fn Lab.steps_to_check(self, student: Student) -> List<Step> {
 
 // With no graded steps, each unchecked student needs one check. Those who haven't asked are
 // shared among the steps in proportion to those who have.
-fn Lab.guessed_checks(self, waiting: [Request]) -> List<Owed> {
+fn Lab.owed_in_ungraded_lab(self, waiting: [Request]) -> List<Owed> {
   proved require waiting == @waiting_checks() and not waiting.is_empty()
   proved require @grades.steps.is_empty()
   claim @is_all_owed(result) and @is_only_owed(result)

@@ -22,6 +22,10 @@ pub data Request {
   has_tried_group: Bool = false,
 }
 
+// Whether a request in the queue for checks is for one that its student owes. Any other is a
+// further check.
+pub fn Request.is_first_check(self) -> Bool { not @is_repeat }
+
 pub type Queue {
   pub readonly requests: List<Request> = [],
   // The student and the step, for each step on which a group failed a request that's still here.

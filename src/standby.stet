@@ -11,7 +11,7 @@ fn Lab.should_stand_by(self, assistant: Assistant, back_at: Moment, now: Moment)
 
   skills = @assistants[assistant]
   is_check_coming = @checks.requests.any(request => {
-    not request.is_repeat
+    request.is_first_check()
       and skills.cover(:check, request.step)
       and @visits.of_student(request.student) is some(visit)
       and visit.kind == :help
