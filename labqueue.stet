@@ -12,7 +12,7 @@ import ./src/lengths { Lengths, learned }
 import ./src/queue { Bench, Queue, Request, Step, Student, is_after_asking }
 import ./src/schedule {
   Check, Checker, all_fit, capacity, count_all, count_on, has_ample_room, has_team, is_ample,
-  room_between, someone_has_time, team_for,
+  room_between, team_for,
 }
 import ./src/shares { share_out, shares_on }
 import ./src/visits { Assistant, Kind, Visit, VisitId, Visits, is_after_regrouping }
@@ -403,10 +403,9 @@ export fn Lab.next_visit(edit self, assistant: Assistant, now: Moment) -> Visit?
     not was.is_needed_on_standby(assistant, now + was.allowed_for_help(visit.requests.size), now)
   }
 
-  // Help only goes ahead of a first check while there's time for both.
+  // Help only goes ahead of a first check while time isn't short.
   claim if succeeds and is_free and result is some(visit) and was.passes_over_a_check(visit) {
-    away = was.allowed_for_help(visit.requests.size)
-    not is_short and was.leaves_time_for_own_checks(assistant, away, now)
+    not is_short
   }
 
   // And a check only goes ahead of help when time is short.

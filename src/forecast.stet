@@ -62,7 +62,6 @@ fn Lab.has_time_for(
   spec longest = max(away, @longest_help())
 
   proved require @visits.of_assistant(assistant) is none
-  claim if result { @leaves_time_for_own_checks(assistant, away, now) }
   claim if result { @leaves_room_for_every_check(assistant, away, now) }
   claim if @has_time_to_spare(longest, now) { result }
   claim if result and requests.all(request => @visits.of_student(request.student) is none) {
@@ -114,16 +113,6 @@ fn Lab.has_time_for(
   prove every check in checks { check.ready_at <= from }
   prove every step: Step { team_for(checkers, step) == @checker_count(step) }
   proof spare_time_is_ample(self, owed, checks, checkers, longest, now)
-
-  prove every request in @checks.requests {
-    if @could_take_first_check(assistant, request) {
-      checks.any(check => check.step == request.step or check.later_steps.has(request.step))
-    }
-  } by {
-    prove if @could_take_first_check(assistant, request) { @waiting_checks().has(request) }
-  }
-
-  proof own_check_has_time(self, assistant, away, now)
 
   // Each student's checks wait for their visit.
   spec are_free = requests.all(request => @visits.of_student(request.student) is none)

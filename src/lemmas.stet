@@ -12,18 +12,6 @@ proof fn filter_twice<T: Exact>(
   claim identical(items.filter(f).filter(g), items.filter(both))
 }
 
-// If someone has time for each check that a visitor could take, the visitor has time for any that
-// nobody else can do.
-proof fn own_check_has_time(lab: Lab, visitor: Assistant, away: Duration, now: Moment) {
-  spec checkers = lab.checkers_after_visit(visitor, away, now)
-  spec length = lab.allowed_for_check()
-
-  claim if lab.line_of(visitor)
-      .all(request => someone_has_time(request.step, checkers, length, lab.ends_at - length)) {
-    lab.leaves_time_for_own_checks(visitor, away, now)
-  }
-}
-
 spec fn Owed.steps(self) -> [Step] { [@step] + @later_steps }
 
 spec fn Owed.count_on(self, steps: [Step]) -> Int {

@@ -230,22 +230,6 @@ spec fn Lab.passes_over_a_check(self, visit: Visit) -> Bool {
     and any request in @checks.requests { @could_take_first_check(visit.assistant, request) }
 }
 
-// If a first check is waiting that only this assistant can do, there's time for it after they've
-// been away for this long.
-spec fn Lab.leaves_time_for_own_checks(
-  self,
-  assistant: Assistant,
-  away: Duration,
-  now: Moment,
-) -> Bool {
-  opaque
-  every request in @checks.requests {
-    not @could_take_first_check(assistant, request)
-      or @ends_at - (now + away) >= @lengths.check
-      or any other, skills in @assistants { other != assistant and skills.checks.has(request.step) }
-  }
-}
-
 // If any of these students is waiting for a first check, there's time for it after a visit this
 // long, with one check's time to spare.
 spec fn Lab.leaves_time_to_be_checked(

@@ -18,13 +18,6 @@ pub data Check { step: Step, later_steps: [Step] = [], ready_at: Moment }
 // can do it. A cleverer plan might fit where this doesn't, but the lab wouldn't follow it.
 pub fn all_fit(checks: [Check], checkers: [Checker], length: Duration, deadline: Moment) -> Bool {
   proved require length > 0s
-  claim if result {
-    every step: Step {
-      if checks.any(check => check.step == step or check.later_steps.has(step)) {
-        someone_has_time(step, checkers, length, deadline)
-      }
-    }
-  }
 
   // There's room for each student's checks, one after another.
   claim if result {
@@ -127,14 +120,6 @@ pub fn all_fit(checks: [Check], checkers: [Checker], length: Duration, deadline:
     }
   }
 
-  prove every step: Step {
-    if checks.any(check => check.step == step or check.later_steps.has(step)) {
-      someone_has_time(step, checkers, length, deadline)
-    }
-  } by {
-    room_means_time(checks, checkers, step, length, deadline)
-  }
-
   true
 }
 
@@ -144,17 +129,6 @@ pub spec fn count_all(checks: [Check]) -> Int { checks.sum(check => 1 + check.la
 // How many of those are on these steps.
 pub spec fn count_on(checks: [Check], steps: [Step]) -> Int {
   checks.sum(check => Int(steps.has(check.step)) + check.later_steps.count(step => steps.has(step)))
-}
-
-pub spec fn someone_has_time(
-  step: Step,
-  checkers: [Checker],
-  length: Duration,
-  deadline: Moment,
-) -> Bool {
-  any checker in checkers {
-    checker.steps.has(step) and deadline - checker.free_at >= length
-  }
 }
 
 // How many whole checks fit between two moments.

@@ -304,26 +304,3 @@ proof fn own_room_follows(
   require has_moved_up(line, line_after, place, max(free_at, line[0].ready_at) + length)
   claim if have_own_room(line_after, length, deadline) { have_own_room(line, length, deadline) }
 }
-
-// If there's room for all the checks on a step, and there is one, someone has time for it.
-proof fn room_means_time(
-  checks: [Check],
-  checkers: [Checker],
-  step: Step,
-  length: Duration,
-  deadline: Moment,
-) {
-  require length > 0s
-  require every steps: List<Step> {
-    count_on(checks, steps) <= capacity(checkers, steps, length, deadline)
-  }
-
-  claim if checks.any(check => check.step == step or check.later_steps.has(step)) {
-    someone_has_time(step, checkers, length, deadline)
-  }
-
-  spec only: List<Step> = [step]
-  prove if checks.any(check => check.step == step or check.later_steps.has(step)) {
-    count_on(checks, only) > 0
-  }
-}
