@@ -336,28 +336,20 @@ export fn Lab.next_visit(edit self, assistant: Assistant, now: Moment) -> Visit?
   spec is_free = was.visits.of_assistant(assistant) is none
   spec is_short = was.is_time_short(assistant, now)
   spec has_time_to_spare = was.has_time_to_spare(was.longest_help(), now)
+  spec is_left_idle = succeeds and is_free and result is none
+  spec new_visit = if succeeds and is_free { result } else { none }
+  spec new_help = if new_visit?.kind == :help { new_visit } else { none }
+
+  // ---- What the call changes ----
 
   claim succeeds == was.assistants.has(assistant)
   claim identical(self, Lab { ..was, visits: @visits })
   claim if fails or not is_free or result is none { identical(self, was) }
   claim if succeeds and not is_free { result == was.visits.of_assistant(assistant) }
 
-  // A free assistant is never left idle while there's a first check that they could take.
-  claim if succeeds and is_free and result is none { was.next_check_of(assistant) is none }
+  // ---- Who's visited ----
 
-  // Nor while there's other work that they may take, unless time is short and they're standing by
-  // for a check that too few others are free for, or it's a further check that's held back.
-  claim if succeeds and is_free and result is none {
-    every kind: Kind {
-      (is_short and was.is_needed_on_standby(assistant, now + was.longest_help(), now))
-        or (kind == :check and was.may_hold_further_checks(assistant, now))
-        or every request in was.requests(kind) {
-          not was.may_take(assistant, kind, request, is_short, now)
-        }
-    }
-  }
-
-  claim if succeeds and is_free and result is some(visit) {
+  claim if new_visit is some(visit) {
     visit.assistant == assistant
       and visit.started == now
       and @visits.under_way == was.visits.under_way + [visit]
@@ -368,20 +360,65 @@ export fn Lab.next_visit(edit self, assistant: Assistant, now: Moment) -> Visit?
   }
 
   // Those who are stuck on the same step share the visit, in their turn.
-  claim if succeeds and is_free and result is some(visit) and visit.kind == :help {
+  claim if new_help is some(visit) {
     open =
       was.help.requests.filter(request => was.may_take(assistant, :help, request, is_short, now))
     is_whole_group(visit.requests, open, was.max_group_size)
   }
 
+  // ---- Help or a check ----
+
+  // With time to spare, nothing is held back for the checks: the earliest request for help that the
+  // assistant could take is served.
+  claim if has_time_to_spare { not is_short }
+  claim if is_free and has_time_to_spare and was.next_help_of(assistant) is some(request) {
+    new_help is some(visit) and visit.requests[0] == request
+  }
+
+  // Help only goes ahead of a first check while time isn't short.
+  claim if new_visit is some(visit) and was.passes_over_a_check(visit) { not is_short }
+
+  // And a check only goes ahead of help when time is short.
+  claim if new_visit is some(visit) and visit.kind == :check {
+    is_short or was.next_help_of(assistant) is none
+  }
+
+  // ---- The time that help leaves for checks ----
+
+  // Help that doesn't leave room for everyone's check takes nothing from the checks: its assistant
+  // had none to do, and none of its students is near theirs.
+  claim if new_help is some(visit) {
+    was.leaves_room_for_every_check(assistant, was.allowed_for_help(visit.requests.size), now)
+      or (not was.passes_over_a_check(visit)
+        and every request in visit.requests { not was.is_kept_for_check(request.student, now) })
+  }
+
+  // While nobody is kept free, help still leaves time for its own students' checks.
+  claim if not is_short and new_help is some(visit) {
+    was.leaves_time_to_be_checked(visit.requests, was.allowed_for_help(visit.requests.size), now)
+  }
+
+  // It also leaves time for everyone's graded steps, though one student's can't be checked at once.
+  claim if not is_short and new_help is some(visit) {
+    was.leaves_time_for_each_student(visit.requests, was.allowed_for_help(visit.requests.size), now)
+  }
+
+  // ---- Keeping students and checkers free ----
+
   // When time is short, nobody is tied up in help, even in a group, if they're next for a check by
   // someone who isn't quiet.
-  claim if succeeds and is_free and is_short and result is some(visit) and visit.kind == :help {
+  claim if is_short and new_help is some(visit) {
     every checker, _ in was.assistants {
       if not was.has_gone_quiet(checker, now) and was.next_check_of(checker) is some(request) {
         not visit.includes(request.student)
       }
     }
+  }
+
+  // Nor does an assistant leave to help if a check of theirs should be free before they'd be back,
+  // unless enough others are free for the waiting checks.
+  claim if is_short and new_help is some(visit) {
+    not was.is_needed_on_standby(assistant, now + was.allowed_for_help(visit.requests.size), now)
   }
 
   // Nobody loses their turn for help to wait for a check that only a quiet assistant could do. They
@@ -397,59 +434,37 @@ export fn Lab.next_visit(edit self, assistant: Assistant, now: Moment) -> Visit?
     }
   }
 
-  // Nor does an assistant leave to help if a check of theirs should be free before they'd be back,
-  // unless enough others are free for the waiting checks.
-  claim if succeeds and is_free and is_short and result is some(visit) and visit.kind == :help {
-    not was.is_needed_on_standby(assistant, now + was.allowed_for_help(visit.requests.size), now)
-  }
+  // ---- Further checks ----
 
-  // Help only goes ahead of a first check while time isn't short.
-  claim if succeeds and is_free and result is some(visit) and was.passes_over_a_check(visit) {
-    not is_short
-  }
-
-  // And a check only goes ahead of help when time is short.
-  claim if succeeds and is_free and result is some(visit) and visit.kind == :check {
-    is_short or was.next_help_of(assistant) is none
-  }
-
-  // A further check never goes ahead of help that the assistant may give, however short time is.
-  claim if succeeds and is_free and result is some(visit) and is_further_check(visit) {
+  // One never goes ahead of help that the assistant may give, however short time is.
+  claim if new_visit is some(visit) and is_further_check(visit) {
     every request in was.help.requests {
       not was.may_take(assistant, :help, request, is_short, now)
     }
   }
 
-  // With time to spare, nothing is held back for the checks: the earliest request for help that the
-  // assistant could take is served.
-  claim if has_time_to_spare { not is_short }
-  claim if is_free and has_time_to_spare and was.next_help_of(assistant) is some(request) {
-    succeeds and result is some(visit) and visit.kind == :help and visit.requests[0] == request
-  }
-
-  // Help that doesn't leave room for everyone's check takes nothing from the checks: its assistant
-  // had none to do, and none of its students is near theirs.
-  claim if succeeds and is_free and result is some(visit) and visit.kind == :help {
-    was.leaves_room_for_every_check(assistant, was.allowed_for_help(visit.requests.size), now)
-      or (not was.passes_over_a_check(visit)
-        and every request in visit.requests { not was.is_kept_for_check(request.student, now) })
-  }
-
-  // While nobody is kept free, help still leaves time for its own students' checks.
-  claim if succeeds and is_free and not is_short and result is some(visit) and visit.kind == :help {
-    was.leaves_time_to_be_checked(visit.requests, was.allowed_for_help(visit.requests.size), now)
-  }
-
-  // It also leaves time for everyone's graded steps, though one student's can't be checked at once.
-  claim if succeeds and is_free and not is_short and result is some(visit) and visit.kind == :help {
-    was.leaves_time_for_each_student(visit.requests, was.allowed_for_help(visit.requests.size), now)
-  }
-
-  // A further check never takes time that's needed for a first one that's waiting, even if that
-  // student isn't free yet.
-  claim if succeeds and is_free and result is some(visit) and is_further_check(visit) {
+  // Nor does it take time that's needed for a first check that's waiting, even if that student
+  // isn't free yet.
+  claim if new_visit is some(visit) and is_further_check(visit) {
     not was.has_check_waiting_for(assistant)
       or was.leaves_room_for_every_check(assistant, was.allowed_for_check(), now)
+  }
+
+  // ---- When there's no visit ----
+
+  // A free assistant is never left idle while there's a first check that they could take.
+  claim if is_left_idle { was.next_check_of(assistant) is none }
+
+  // Nor while there's other work that they may take, unless time is short and they're standing by
+  // for a check that too few others are free for, or it's a further check that's held back.
+  claim if is_left_idle {
+    every kind: Kind {
+      (is_short and was.is_needed_on_standby(assistant, now + was.longest_help(), now))
+        or (kind == :check and was.may_hold_further_checks(assistant, now))
+        or every request in was.requests(kind) {
+          not was.may_take(assistant, kind, request, is_short, now)
+        }
+    }
   }
 
   if not @assistants.has(assistant) { fail :unknown_assistant }
