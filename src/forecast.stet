@@ -69,82 +69,75 @@ fn Lab.has_time_for(
       and @leaves_time_for_each_student(requests, away, now)
   }
 
+  bookings = @bookings_with_visit(assistant, requests, away, now)
+  checkers = @assistants.map((id, skills) => {
+    Checker { steps: skills.checks, free_at: assistant_free_at(bookings, id, now) }
+  })
+
+  prove checkers == @checkers_after_visit(assistant, away, now)
+  owed = @checks_to_keep_time_for()
+  checks = owed.map(each => {
+    ready_at = student_free_at(bookings, each.student, now)
+    Check { step: each.step, later_steps: each.later_steps, ready_at }
+  })
+
+  proof no_check_is_left_out(self, owed, checks)
+  proof spare_time_is_ample(self, owed, checks, checkers, longest, now)
+  proof students_have_time(self, owed, checks, requests, away, now)
+
+  // One check's time is kept spare. The margins are small when few checks are left, and students
+  // may come free in another order than this, which can leave one assistant with an extra check.
+  length = @planned_check_length()
+  all_fit(checks, checkers, length, @ends_at - length)
+}
+
+// Returns the bookings for the visits that are under way, and for one more that starts now.
+fn Lab.bookings_with_visit(
+  self,
+  assistant: Assistant,
+  requests: [Request],
+  away: Duration,
+  now: Moment,
+) -> List<Booking> {
+  proved require @visits.of_assistant(assistant) is none
+  claim every booking in result {
+    booking.until <= @all_free_at(max(away, @longest_help()), now)
+  }
+
+  claim every id, _ in @assistants {
+    assistant_free_at(result, id, now)
+      == if id == assistant { now + away } else { @free_at(id, now) }
+  }
+
+  claim if requests.all(request => @visits.of_student(request.student) is none) {
+    every student: Student {
+      student_free_at(result, student, now) == @free_after_visit(student, requests, away, now)
+    }
+  }
+
   var bookings = @visits.under_way.map(visit => @booking_of(visit, now))
   students = requests.map(request => request.student)
   spec visited = students
   bookings.push(Booking { assistant, students, until: now + away })
 
-  checkers = @assistants.map((id, skills) => {
-    free_at = bookings.first_where(booking => booking.assistant == id)?.until else now
-    Checker { steps: skills.checks, free_at }
-  })
-
-  owed = @checks_to_keep_time_for()
-  checks = owed.map(each => {
-    ready_at = bookings.first_where(booking => booking.students.has(each.student))?.until else now
-    Check { step: each.step, later_steps: each.later_steps, ready_at }
-  })
-
-  // The rest of the steps tie these lists to the claims' terms. First, the checkers are the same.
   prove bookings.find_where(booking => booking.assistant == assistant) == bookings.size - 1
-
-  prove every id, _ in @assistants {
-    (bookings.first_where(booking => booking.assistant == id)?.until else now)
-      == if id == assistant { now + away } else { @free_at(id, now) }
-  }
-
-  prove checkers == @checkers_after_visit(assistant, away, now)
-
-  // One check's time is kept spare. The margins are small when few checks are left, and students
-  // may come free in another order than this, which can leave one assistant with an extra check.
-  length = @planned_check_length()
-  prove length == @allowed_for_check()
-  prove are_checks_of(checks, owed)
-
-  // No owed check is left out, so if these fit, there's room for every one.
-  prove every steps: List<Step> { @owed_on(steps) <= count_on(checks, steps) } by {
-    prove count_on(checks, steps) == owed.sum(each => each.count_on(steps))
-  }
-
-  // None is made up either, and nobody is busy after `from`, so with time to spare they do fit.
-  spec from = @all_free_at(longest, now)
-  prove every booking in bookings { booking.until <= from }
-  prove every checker in checkers { checker.free_at <= from }
-  prove every check in checks { check.ready_at <= from }
-  prove every step: Step { team_for(checkers, step) == @checker_count(step) }
-  proof spare_time_is_ample(self, owed, checks, checkers, longest, now)
-
-  // Each student's checks wait for their visit.
-  spec are_free = requests.all(request => @visits.of_student(request.student) is none)
-  prove if are_free {
-    every student: Student {
-      (bookings.first_where(booking => booking.students.has(student))?.until else now)
-        == @free_after_visit(student, requests, away, now)
-    }
-  } by {
-    prove every student in visited {
+  prove if requests.all(request => @visits.of_student(request.student) is none) {
+    every student in visited {
       bookings.find_where(booking => booking.students.has(student)) == bookings.size - 1
     }
+  }
 
-    prove every student: Student {
-      visited.has(student) == requests.any(request => request.student == student)
-    }
+  prove every student: Student {
+    visited.has(student) == requests.any(request => request.student == student)
+  }
 
-    prove every student: Student {
-      every i, visit in @visits.under_way {
-        bookings[i].students.has(student) == visit.includes(student)
-      }
+  prove every student: Student {
+    every i, visit in @visits.under_way {
+      bookings[i].students.has(student) == visit.includes(student)
     }
   }
 
-  prove if are_free {
-    every i, each in owed {
-      checks[i].ready_at == @free_after_visit(each.student, requests, away, now)
-    }
-  }
-
-  proof students_have_time(self, owed, checks, requests, away, now)
-  all_fit(checks, checkers, length, @ends_at - length)
+  bookings
 }
 
 // A visit that's overdue is expected to run for as long again as it's late. So the forecast soon
@@ -155,4 +148,12 @@ fn Lab.booking_of(self, visit: Visit, now: Moment) -> Booking {
   due = visit.started + with_margin(@lengths.of_visit(visit.kind, visit.requests.size))
   students = visit.requests.map(request => request.student)
   Booking { assistant: visit.assistant, students, until: now + (due - now).abs() }
+}
+
+fn assistant_free_at(bookings: [Booking], assistant: Assistant, now: Moment) -> Moment {
+  bookings.first_where(booking => booking.assistant == assistant)?.until else now
+}
+
+fn student_free_at(bookings: [Booking], student: Student, now: Moment) -> Moment {
+  bookings.first_where(booking => booking.students.has(student))?.until else now
 }
