@@ -550,9 +550,6 @@ fn Lab.can_visit(self, skills: Skills, kind: Kind, request: Request) -> Bool {
   skills.cover(kind, request.step) and @visits.of_student(request.student) is none
 }
 
-// A help visit can be joined for this long after it began.
-const time_to_join = 2m
-
 // Adds a student to a help visit that began at most two minutes ago, on the step that they're
 // waiting on. It's then a group visit, as if they'd been in it from the start, and nobody moves in
 // either queue. `next_visit` gives its assistant the new list of students, in queue order.
@@ -598,34 +595,8 @@ export fn Lab.join_visit(edit self, id: VisitId, student: Student, now: Moment) 
   }
 
   visit = @visits.with_id(id) else fail :unknown_visit
-  if not @present.has(student) { fail :unknown_student }
-  if @visits.of_student(student) is not none { fail :being_visited }
-  if not visit.can_be_shared() { fail :visit_not_shared }
-  request =
-    @help.requests.first_where(each => each.student == student) else fail :no_request_on_step
-  if request.step != visit.step { fail :no_request_on_step }
-  if visit.requests.size >= @max_group_size { fail :visit_full }
-  if now - visit.started > time_to_join { fail :too_late_to_join }
-
-  skills = @assistants[visit.assistant]
-  if not skills.cover(:help, visit.step) { fail :step_not_handled }
-  if request.is_repeat
-      and @help.requests.any(other => not other.is_repeat and @can_visit(skills, :help, other)) {
-    fail :first_request_waiting
-  }
-
-  students = Set.of(visit.requests.map(each => each.student) + [student])
-  group = @help.requests.filter(each => students.has(each.student))
-  proof pigeonhole(
-    group,
-    each => each.student,
-    visit.requests.map(each => each.student) + [student],
-  )
-  prove every other: Request {
-    @can_visit(skills, :help, other) == @could_take(visit.assistant, :help, other)
-  }
-
-  prove @may_serve(visit.assistant, student)
+  if @refusal_to_join(visit, student, now) is some(reason) { fail reason }
+  group = @group_with(visit, student)
   if @would_join_cost_a_check(visit, student, group, now) { fail :time_needed_for_checks }
   @visits.regroup(id, group)
 }

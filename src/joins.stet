@@ -2,6 +2,52 @@
 
 part of labqueue
 
+// A help visit can be joined for this long after it began.
+const time_to_join = 2m
+
+// Says why a student can't join a visit, however much time there is for checks.
+fn Lab.refusal_to_join(self, visit: Visit, student: Student, now: Moment) -> Refusal? {
+  proved require @visits.under_way.has(visit)
+  claim (result is none)
+    == (@is_open_to(visit, student, now) and @may_serve(visit.assistant, student))
+
+  if not @present.has(student) { return :unknown_student }
+  if @visits.of_student(student) is not none { return :being_visited }
+  if not visit.can_be_shared() { return :visit_not_shared }
+  request =
+    @help.requests.first_where(each => each.student == student) else return :no_request_on_step
+  if request.step != visit.step { return :no_request_on_step }
+  if visit.requests.size >= @max_group_size { return :visit_full }
+  if now - visit.started > time_to_join { return :too_late_to_join }
+
+  skills = @assistants[visit.assistant]
+  prove every other: Request {
+    @can_visit(skills, :help, other) == @could_take(visit.assistant, :help, other)
+  }
+
+  if not skills.cover(:help, visit.step) { return :step_not_handled }
+  if request.is_repeat
+      and @help.requests.any(other => not other.is_repeat and @can_visit(skills, :help, other)) {
+    return :first_request_waiting
+  }
+
+  none
+}
+
+// Returns the requests for help of a visit's students and one more, in queue order.
+fn Lab.group_with(self, visit: Visit, student: Student) -> List<Request> {
+  claim result == @group_after_join(visit, student) and result.size <= visit.requests.size + 1
+
+  students = Set.of(visit.requests.map(each => each.student) + [student])
+  group = @help.requests.filter(each => students.has(each.student))
+  proof pigeonhole(
+    group,
+    each => each.student,
+    visit.requests.map(each => each.student) + [student],
+  )
+  group
+}
+
 // Whether time would be short if a student joined a visit and made it this group, and their joining
 // would hold up a first check.
 fn Lab.would_join_cost_a_check(
