@@ -1,7 +1,8 @@
 // Sends teaching assistants to benches during a programming lab. The lab's server keeps the
 // terminals and the clock, reports what happens, and asks for each assistant's next visit.
 
-part src/forecast, src/joins, src/kept_free, src/lemmas, src/owed, src/rules, src/standby
+part src/forecast, src/joins, src/kept_free, src/lemmas, src/owed, src/reports, src/rules
+part src/standby
 
 // A panic would end the server, or lose it every student's place.
 must only panic explicitly
@@ -719,47 +720,11 @@ export fn Lab.finish_visit(edit self, id: VisitId, unresolved: [Student], now: M
   }
 
   @visits.end(id)
-
-  // Time is only kept for first checks, and a further one says little about how long those take.
-  if visit.kind == :help or visit.requests[0].is_first_check() {
-    edit typical = @lengths.of_visit(visit.kind, visit.requests.size)
-    typical = learned(typical, now - visit.started)
-  }
-
-  prove every other in @visits.under_way {
-    every request in other.requests {
-      not visit.includes(request.student)
-        and (other.kind != :help or was.help.requests.has(request))
-    }
-  }
-
+  @learn_length(visit, now)
   match visit.kind {
-    :check => {
-      student = visit.requests[0].student
-      @checks.withdraw(student)
-      @grades.record(student, visit.step, is_accepted: still_stuck.is_empty())
-    }
-    :help if visit.is_group() => {
-      @help.withdraw_all(resolved)
-      @helped.extend(resolved)
-      prove every request in was.help.requests {
-        visit.includes(request.student) or @help.requests.has(request)
-      }
-
-      @help.mark_tried_group(still_stuck)
-      prove every request in was.help.requests {
-        visit.includes(request.student) or @help.requests.has(request)
-      }
-    }
-    :help => {
-      request = visit.requests[0]
-      @help.withdraw(request.student)
-      @helped.add(request.student)
-      prove @help.requests == was.help.requests.filter(other => other.student != request.student)
-      if resolved.is_empty() {
-        @help.ask(request.student, request.bench, request.step, is_repeat: true)
-      }
-    }
+    :check => @settle_check(visit.requests[0], is_accepted: still_stuck.is_empty())
+    :help if visit.is_group() => @settle_group(resolved, still_stuck)
+    :help => @settle_one_to_one(visit.requests[0], is_resolved: still_stuck.is_empty())
   }
 }
 
