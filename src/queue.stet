@@ -132,16 +132,20 @@ spec fn is_last_of_kind(requests: [Request], at: Int) -> Bool {
 pub fn Queue.withdraw(edit self, student: Student) {
   claim @requests == (old @requests).filter(request => request.student != student)
 
-  @requests.retain(request => request.student != student)
-  @failed_groups.retain(failure => failure.0 != student)
+  // `withdraw_all([student])` would take over twice as long.
+  @withdraw_where(each => each == student)
 }
 
 // Does the same for several students.
 pub fn Queue.withdraw_all(edit self, students: [Student]) {
   claim @requests == (old @requests).filter(request => not students.has(request.student))
 
-  @requests.retain(request => not students.has(request.student))
-  @failed_groups.retain(failure => not students.has(failure.0))
+  @withdraw_where(each => students.has(each))
+}
+
+fn Queue.withdraw_where(edit self, is_leaving: pure fn(Student) -> Bool) {
+  @requests.retain(request => not is_leaving(request.student))
+  @failed_groups.retain(failure => not is_leaving(failure.0))
 }
 
 // Notes that a group visit didn't help these students. Nobody moves.
