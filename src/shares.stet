@@ -12,6 +12,9 @@ pub fn share_out(asked: [Step], count: Size) -> List<Step> {
     result.count(step => steps.has(step)) == shares_on(steps, asked, count)
   }
 
+  // Picking at even spaces from the sorted list is what rounds the shares. Pick i lands on or
+  // before a step just if i is less than the exact running total of shares up to that step. So each
+  // running total is rounded up, as in `share_of`.
   rising = asked.sorted()
   picked = List.filled_by(count, i => rising[Int(i128(i) * rising.size / count)])
   prove every step: Step {
