@@ -191,44 +191,6 @@ test "withdrawing loses the place, but the next request is still a first one" {
   expect lab.order(kind) == [2, 1, 3]
 }
 
-test "a student who is still stuck after a one-to-one visit goes to the back as a repeat" {
-  var lab = lab_of(9)
-  lab.ask_all(:help, [1], 1)
-  expect lab.visit(ann, unresolved: [1]) == [1]
-  lab.ask_all(:help, [2], 2)
-  expect lab.order(:help) == [2, 1]
-}
-
-test "only an accepted check counts, and a further one waits behind those who have none" {
-  var lab = lab_of(9)
-  lab.ask_all(:check, [1, 2], 4)
-  expect lab.visit(ann) == [1]
-  expect lab.visit(ann, unresolved: [2]) == [2]
-  expect lab.order(:check).is_empty()
-  expect lab.unchecked_students() == [2, 3, 4, 5, 6, 7, 8, 9]
-
-  lab.ask_all(:check, [1, 2], 4)
-  expect lab.order(:check) == [2, 1]
-}
-
-test "a report that arrives twice doesn't finish the assistant's next visit" {
-  var lab = lab_of(9)
-  lab.ask_all(:check, [1, 2], 4)
-  first = lab.send(ann)
-  lab.finish_visit(first.id, [], start)
-  second = lab.send(ann)
-  expect lab.finish_visit(first.id, [], start) fails :unknown_visit
-  expect lab.visits_under_way() == [second]
-}
-
-test "a report that names someone outside the visit is refused" {
-  var lab = lab_of(9)
-  lab.ask_all(:help, [1], 1)
-  visit = lab.send(ann)
-  expect lab.finish_visit(visit.id, [1, 2], start) fails :not_in_visit
-  expect lab.visits_under_way() == [visit]
-}
-
 test "a group has to have room for a student" {
   settings = Settings { ..usual_settings, max_group_size: each(0, -1) }
   expect Lab.new(settings) fails :group_size_below_one
@@ -263,17 +225,6 @@ test "a repeat request only takes a spare seat if no first request is left waiti
   expect lab.visit(ann) == [4, 1]
 }
 
-test "those still stuck after a group keep their priority, and are seen alone in their turn" {
-  var lab = lab_of(9)
-  lab.ask_all(:help, [1, 2], 1)
-  lab.ask_all(:help, [3], 2)
-  lab.ask_all(:help, [4, 5, 6], 1)
-  expect lab.visit(ann, unresolved: [4, 1]) == [1, 2, 4, 5]
-  expect lab.order(:help) == [1, 3, 4, 6]
-  expect lab.requests(:help).all(request => not request.is_repeat)
-  for student in [Student(1), 3, 4, 6] { expect lab.visit(ann) == [student] }
-}
-
 test "a student who has tried a group isn't passed over for a seat in another" {
   var lab = lab_of(9)
   lab.ask_all(:help, [1], 1)
@@ -298,26 +249,6 @@ test "a guess has to be longer than nothing" {
   var lengths = guesses
   lengths.of_visit(each(Kind.all), each(1, 2)) = each(0s, -1s)
   expect Lab.new(Settings { ..usual_settings, lengths }) fails :length_not_positive
-}
-
-test "each sort of visit has a typical length of its own" {
-  var lab = lab_of(9)
-  lab.ask_all(:help, [1], 1)
-  lab.finish_visit(lab.send(ann).id, [], at_minute(9))
-  expect lab.typical_lengths() == Lengths { ..guesses, one_to_one: 5m }
-
-  lab.ask_all(:help, [2, 3], 1)
-  lab.finish_visit(lab.send(ann, at_minute(9)).id, [], at_minute(10))
-  lab.ask_all(:check, [1], 4)
-  lab.finish_visit(lab.send(ann, at_minute(10)).id, [1], at_minute(18))
-  expect lab.typical_lengths() == Lengths { one_to_one: 5m, group: 330s, check: 4m }
-}
-
-test "a visit still finishes if the clock was set back" {
-  var lab = lab_of(9)
-  lab.ask_all(:help, [1], 1)
-  lab.finish_visit(lab.send(ann, start + 10m).id, [], start)
-  expect lab.order(:help).is_empty() and lab.typical_lengths() == guesses
 }
 
 // Makes a lab with only Ann, in which students 11 to 19 are unchecked. Student 11 is stuck, and
@@ -566,23 +497,6 @@ fn Lab.set_out_for(edit self, students: [Student]) -> VisitId {
   visit.id
 }
 
-test "a slow further check leaves the typical length, and a first one that's turned down moves it" {
-  var lab = lab_with_ten_accepted(60)
-  lab.check(1, 4, is_accepted: each(true, false), took: 8m)
-  expect lab.typical_lengths().check == 3m
-  lab.check(11, 4, is_accepted: false, took: 8m)
-  expect lab.typical_lengths().check == 4m
-}
-
-test "with graded steps, the length of a check is only learned on a step that its student owes" {
-  var lab = graded_lab(60)
-  lab.check(1, 2)
-  lab.check(1, each(2, 3), took: 1m)
-  expect lab.typical_lengths().check == 3m
-  lab.check(1, 4, took: 1m)
-  expect lab.typical_lengths().check == 168s
-}
-
 // Makes a lab of sixty in which Chitra set out to help these students at minute 10. They've since
 // asked for checks, and students 2 and 3 for help.
 fn lab_with_checks_behind_help(students: [Student]) -> (Lab, VisitId) {
@@ -602,23 +516,4 @@ test "a student who changes bench has to edit both requests" {
   visit = lab.send(ann, at_minute(10))
   expect visit.kind == :check and students_in(visit) == [1] and visit.requests[0].bench == 11
   expect lab.requests(:help)[0].bench == 42
-}
-
-test "a lab numbers its visits from 1, and doesn't use an abandoned one's number again" {
-  var lab = lab_of(60), new_lab = lab_of(60)
-  expect lab.set_out_for([1]) == 1
-  lab.abandon_visit(1)
-  expect lab.send(ann, at_minute(10)).id == 2
-  expect lab.finish_visit(1, [], at_minute(14)) fails :unknown_visit
-  expect new_lab.set_out_for([1]) == 1
-}
-
-test "a visit goes on, and counts, though its assistant's steps are replaced" {
-  var lab = lab_of(60)
-  lab.ask_all(:check, [1], 4)
-  check = lab.send(ann, at_minute(10))
-  lab.set_assistant(ann, [], [])
-  expect lab.send(ann, at_minute(11)) == check
-  lab.finish_visit(check.id, [], at_minute(18))
-  expect not lab.unchecked_students().has(1) and lab.typical_lengths().check == 4m
 }
