@@ -438,7 +438,7 @@ export fn Lab.next_visit(edit self, assistant: Assistant, now: Moment) -> Visit?
   // ---- Further checks ----
 
   // One never goes ahead of help that the assistant may give, however short time is.
-  claim if new_visit is some(visit) and is_further_check(visit) {
+  claim if new_visit is some(visit) and was.is_further_check(visit) {
     every request in was.help.requests {
       not was.may_take(assistant, :help, request, is_short, now)
     }
@@ -446,7 +446,7 @@ export fn Lab.next_visit(edit self, assistant: Assistant, now: Moment) -> Visit?
 
   // Nor does it take time that's needed for a first check that's waiting, even if that student
   // isn't free yet.
-  claim if new_visit is some(visit) and is_further_check(visit) {
+  claim if new_visit is some(visit) and was.is_further_check(visit) {
     not was.has_check_waiting_for(assistant)
       or was.leaves_room_for_every_check(assistant, was.allowed_for_check(), now)
   }
@@ -703,7 +703,7 @@ export fn Lab.finish_visit(edit self, id: VisitId, unresolved: [Student], now: M
   }
 
   // A further check changes nothing that the time for first ones is worked out from.
-  claim if succeeds and was.visits.with_id(id) is some(visit) and is_further_check(visit) {
+  claim if succeeds and was.visits.with_id(id) is some(visit) and was.is_further_check(visit) {
     @lengths == was.lengths and identical(@grades, was.grades)
   }
 

@@ -97,7 +97,6 @@ spec fn Lab.has_checker_to_wait_for(self, student: Student, now: Moment) -> Bool
   }
 }
 
-// A first check is one that its student owes. Time is kept for no others.
 spec fn Lab.could_take_first_check(self, assistant: Assistant, request: Request) -> Bool {
   not request.is_repeat and @could_take(assistant, :check, request)
 }
@@ -448,10 +447,13 @@ spec fn is_one_to_one(visit: Visit) -> Bool { visit.kind == :help and visit.requ
 
 spec fn is_group_help(visit: Visit) -> Bool { visit.kind == :help and visit.requests.size >= 2 }
 
-spec fn is_further_check(visit: Visit) -> Bool {
-  visit.kind == :check and any request in visit.requests { request.is_repeat }
+spec fn Lab.is_further_check(self, visit: Visit) -> Bool {
+  visit.kind == :check
+    and any request in visit.requests { not is_owed(@grades, request.student, request.step) }
 }
 
+// A first check is one that its student owes, and any other is a further one. The terms about
+// waiting requests go by `is_repeat`, which one of Lab's claims keeps equal to not being owed.
 spec fn Lab.is_first_check(self, visit: Visit) -> Bool {
   visit.kind == :check
     and any request in visit.requests { is_owed(@grades, request.student, request.step) }
@@ -486,8 +488,8 @@ spec fn are_only_marked(before: [Request], after: [Request], still_stuck: [Stude
   }
 }
 
-// The ticket's terms for a join: a free student who's waiting on the step of a help visit that has
-// a seat, began at most two minutes ago, and isn't only for someone who has tried a group.
+// A join is for a free student, who's waiting on the step of a help visit that has a
+// seat, began at most two minutes ago, and isn't only for someone who has tried a group.
 spec fn Lab.is_open_to(self, visit: Visit, student: Student, now: Moment) -> Bool {
   @present.has(student)
     and not @is_being_visited(:help, student)
