@@ -1,4 +1,4 @@
-// Facts that the lab's proofs cite.
+// Facts that the lab's proofs cite. Their terms are in rules.stet.
 
 part of labqueue
 
@@ -10,56 +10,6 @@ proof fn filter_twice<T: Exact>(
 ) {
   require every item in items { both(item) == (f(item) and g(item)) }
   claim identical(items.filter(f).filter(g), items.filter(both))
-}
-
-spec fn Owed.steps(self) -> [Step] { [@step] + @later_steps }
-
-spec fn Owed.count_on(self, steps: [Step]) -> Int {
-  Int(steps.has(@step)) + @later_steps.count(step => steps.has(step))
-}
-
-// No check that time should be kept for is left out.
-spec fn Lab.is_all_owed(self, owed: [Owed]) -> Bool {
-  opaque
-  has_waiting = every request in @waiting_checks() {
-    any each in owed {
-      each.student == request.student and each.steps().has(request.step)
-    }
-  }
-
-  has_due = @waiting_checks().is_empty() or every student in @present {
-    @due_steps(student).is_empty() or any each in owed {
-      each.student == student and each.later_steps.size == @later_count(student)
-    }
-  }
-
-  has_waiting
-    and has_due
-    and every steps: List<Step> { @owed_on(steps) <= owed.sum(each => each.count_on(steps)) }
-}
-
-// None is made up either.
-spec fn Lab.is_only_owed(self, owed: [Owed]) -> Bool {
-  opaque
-  if @waiting_checks().is_empty() { return owed.is_empty() }
-  owed.sum(each => 1 + each.later_steps.size) <= @owed_count() and every each in owed {
-    @present.has(each.student)
-      and each.later_steps.size == @later_count(each.student)
-      and every step in each.steps() { @smallest_team() <= @checker_count(step) }
-  }
-}
-
-spec fn are_checks_of(checks: [Check], owed: [Owed]) -> Bool {
-  checks.size == owed.size and every i, each in owed {
-    checks[i].step == each.step and checks[i].later_steps == each.later_steps
-  }
-}
-
-// These are just the graded steps that are due for their student.
-spec fn Lab.is_owed_by_student(self, owed: Owed) -> Bool {
-  due = @due_steps(owed.student)
-  owed.later_steps.size == due.size - 1
-    and every step: Step { owed.steps().has(step) == due.has(step) }
 }
 
 // So if these checks fit, there's room for every one that's owed.
