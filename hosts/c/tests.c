@@ -148,25 +148,11 @@ static void test_joining_a_visit(void) {
   labqueue_drop_Lab(&lab);
 }
 
-static void test_a_student_reported_by_a_lent_number_stays(void) {
+// Makes a lab in which the first students are in a queue, and Ann has set out for the first few.
+static labqueue_Lab lab_with_visit(labqueue_Kind kind, int visit_size, int queue_size) {
   labqueue_Lab lab = new_lab(60);
-  labqueue_Lab_set_assistant(&lab, ANN, every_step, empty);
-  EXPECT(is_ok(labqueue_Lab_ask(&lab, HELP, 7, 70, 2)));
-  labqueue_Visit sent = send(&lab, ANN, 0);
-  labqueue_drop_Visit(&sent);
-
-  const labqueue_Visit *lent = &labqueue_Lab_visits_under_way(&lab).data[0];
-  labqueue_IntSlice still_stuck = {&lent->requests.data[0].student, 1};
-  EXPECT(is_ok(labqueue_Lab_finish_visit(&lab, lent->id, still_stuck, 4 * MINUTE)));
-  EXPECT(labqueue_Lab_place(&lab, HELP, 7).is_some);
-  labqueue_drop_Lab(&lab);
-}
-
-// Makes a lab in which students 1 to 5 are in a queue, and Ann has set out for the first few.
-static labqueue_Lab lab_with_visit(labqueue_Kind kind, int visit_size) {
-  labqueue_Lab lab = new_lab(5);
   labqueue_Lab_set_assistant(&lab, ANN, every_step, every_step);
-  for (int student = 1; student <= 5; student++) {
+  for (int student = 1; student <= queue_size; student++) {
     EXPECT(is_ok(labqueue_Lab_ask(&lab, kind, student, student, student <= visit_size ? 1 : 2)));
   }
 
@@ -194,10 +180,11 @@ static void expect_same_queue_and_grades(labqueue_Lab *lab, labqueue_Lab *other,
 
 // A server mustn't pass what it was lent, but it's an easy slip that shouldn't cost a student their
 // place. This points at each student of a visit, in each list that the lab lends.
-static void test_a_lent_report_does_what_a_copy_does(labqueue_Kind kind, int visit_size) {
+static void test_a_lent_report_does_what_a_copy_does(labqueue_Kind kind, int visit_size, int queue_size) {
   for (int at = 0; at < visit_size; at++) {
     for (int is_from_queue = 0; is_from_queue <= 1; is_from_queue++) {
-      labqueue_Lab lab = lab_with_visit(kind, visit_size), other = lab_with_visit(kind, visit_size);
+      labqueue_Lab lab = lab_with_visit(kind, visit_size, queue_size);
+      labqueue_Lab other = lab_with_visit(kind, visit_size, queue_size);
       const labqueue_Visit *visit = &labqueue_Lab_visits_under_way(&lab).data[0];
       const labqueue_Request *requests =
           is_from_queue ? labqueue_Lab_requests(&lab, kind).data : visit->requests.data;
@@ -207,6 +194,7 @@ static void test_a_lent_report_does_what_a_copy_does(labqueue_Kind kind, int vis
       EXPECT(is_ok(labqueue_Lab_finish_visit(&other, visit->id, copied, MINUTE)));
       EXPECT(is_ok(labqueue_Lab_finish_visit(&lab, visit->id, lent, MINUTE)));
       expect_same_queue_and_grades(&lab, &other, kind);
+      EXPECT(labqueue_Lab_place(&lab, kind, student).is_some == (kind == HELP));
       labqueue_drop_Lab(&lab);
       labqueue_drop_Lab(&other);
     }
@@ -338,9 +326,9 @@ int main(void) {
   test_an_edit_keeps_its_place();
   test_a_group_visit();
   test_joining_a_visit();
-  test_a_lent_report_does_what_a_copy_does(CHECK, 1);
-  for (int size = 3; size >= 1; size--) test_a_lent_report_does_what_a_copy_does(HELP, size);
-  test_a_student_reported_by_a_lent_number_stays();
+  test_a_lent_report_does_what_a_copy_does(CHECK, 1, 5);
+  test_a_lent_report_does_what_a_copy_does(HELP, 1, 1);
+  for (int size = 1; size <= 3; size++) test_a_lent_report_does_what_a_copy_does(HELP, size, 5);
   test_checks_go_first_when_time_is_short();
   test_graded_steps();
   test_bad_settings_are_refused();
