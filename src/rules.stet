@@ -462,7 +462,7 @@ spec fn Lab.team_size(self, line: [Request], now: Moment) -> Int {
   })
 }
 
-// The rule in README.md: a line is dealt out in rounds of one typical check, and a place in it is
+// The rule in NOTES.md: a line is dealt out in rounds of one typical check, and a place in it is
 // near if its round starts before help would end.
 spec fn Lab.is_near(self, line: [Request], at: Int, now: Moment) -> Bool {
   team_size = @team_size(line, now)

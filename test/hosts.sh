@@ -5,14 +5,19 @@ set -eu
 stet build --lib c labqueue.stet -o dist/c
 
 compile() {
-  cc -O2 -Wall -Wextra -Werror -iquote dist/c "hosts/c/$1.c" dist/c/liblabqueue.a -pthread -o "dist/$1"
+  cc -O2 -Wall -Wextra -Werror -iquote dist/c "$1" dist/c/liblabqueue.a -pthread -o "dist/$(basename "$1" .c)"
 }
 
-compile tests
+compile hosts/c/tests.c
 dist/tests
 
+sed -n '/^```c$/,/^```$/p' README.md | sed '1d;$d' > dist/example.c
+compile dist/example.c
+printed=$(dist/example)
+[ "$printed" = "$(printf 'Go to bench 11\nGo to bench 12')" ] || { echo "README.md's example printed: $printed"; exit 1; }
+
 # The server fails if a student is left unchecked. Its checks really take 2 minutes on average.
-compile lab_server
+compile hosts/c/lab_server.c
 late_count=0
 for sheet in ungraded graded; do
   for habit in wait revise; do
