@@ -120,6 +120,7 @@ fn Lab.bookings_with_visit(
   spec visited = students
   bookings.push(Booking { assistant, students, until: now + away })
 
+  // The new booking is the only one for its assistant, and for its students if they were free.
   prove bookings.find_where(booking => booking.assistant == assistant) == bookings.size - 1
   prove if requests.all(request => @visits.of_student(request.student) is none) {
     every student in visited {

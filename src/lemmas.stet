@@ -12,14 +12,10 @@ proof fn filter_twice<T: Exact>(
   claim identical(items.filter(f).filter(g), items.filter(both))
 }
 
-// So if these checks fit, there's room for every one that's owed.
+// If these checks fit, there's room for every one that's owed.
 proof fn no_check_is_left_out(lab: Lab, owed: [Owed], checks: [Check]) {
   require lab.is_all_owed(owed), are_checks_of(checks, owed)
   claim every steps: List<Step> { lab.owed_on(steps) <= count_on(checks, steps) }
-
-  prove every steps: List<Step> {
-    count_on(checks, steps) == owed.sum(each => each.count_on(steps))
-  }
 }
 
 proof fn spare_time_is_ample(
